@@ -1,0 +1,81 @@
+// Takes samples of a process's threads from /proc.
+import io
+import ./thread { Stat, Thread, ThreadId }
+
+pub type Pid = Int where it >= 1
+
+// One pass over a process's threads. `uptime` is on the same clock as their start times.
+pub data Sample { uptime: Duration, process: Stat, threads: List<Thread> }
+
+pub type Problem = no_queue_times | malformed(Text)
+
+pub Problem is Shown {
+  fn text(self) -> Text {
+    match self {
+      :no_queue_times => "this kernel doesn't report the time that threads wait for a processor"
+      :malformed(file) => "{file} isn't in the form that Linux writes"
+    }
+  }
+}
+
+// Without CONFIG_SCHED_INFO the file is missing, and some older kernels fill it with zeros. Either
+// would make a starved pool look as if it never waited.
+pub fn check_kernel() {
+  text = io.read("/proc/self/schedstat") catch io.Error { reason: :missing, .. } {
+    fail Problem.no_queue_times
+  }
+
+  if text.trim() == "0 0 0".bytes { fail Problem.no_queue_times }
+}
+
+// Returns none if the thread or process that `folder` describes has ended.
+pub fn read_if_alive(folder: Path, name: Str) -> List<u8>? {
+  io.read("{folder}/{name}") catch e {
+    // If it ends after the file is opened, the error is ESRCH, which arrives as `other`.
+    if e.reason is :missing or (e.reason is :other and not io.exists(folder)) { return none }
+    fail e
+  }
+}
+
+fn read_stat(folder: Path) -> Stat? {
+  thread.parse_stat(try read_if_alive(folder, "stat")) else fail Problem.malformed("{folder}/stat")
+}
+
+fn read_thread(folder: Path) -> Thread? {
+  stat = try read_stat(folder)
+  if stat.state is :dead { return none }
+
+  times = thread.parse_schedstat(try read_if_alive(folder, "schedstat"))
+    else fail Problem.malformed("{folder}/schedstat")
+  Thread { id: stat.id, name: stat.name, state: stat.state, times }
+}
+
+fn read_uptime() -> Duration {
+  text = io.read("/proc/uptime")
+  hundredths =
+    text.cut(' ').0.replace(".", "").parse_digits(10) else fail Problem.malformed("/proc/uptime")
+  10ms * hundredths
+}
+
+fn list_threads(process: Path) -> List<Text> {
+  var names = io.list_names("{process}/task") catch e {
+    if e.reason is :missing or (e.reason is :other and not io.exists(process)) { return [] }
+    fail e
+  }
+
+  // The kernel lists them in several calls, and may repeat one if threads come and go meanwhile.
+  names.dedup()
+  names
+}
+
+// Returns none if the process has no living thread. A thread that ends while it's being read is
+// left out.
+pub fn take_sample(pid: Pid) -> Sample? {
+  folder: Path = "/proc/{pid}"
+  uptime = read_uptime()
+  threads = list_threads(folder).filter_map(name => read_thread("{folder}/task/{name}"))
+  if threads.is_empty() { return none }
+
+  // This is read last, so that a process that took over the number meanwhile is noticed.
+  Sample { uptime, process: try read_stat(folder), threads }
+}

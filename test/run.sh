@@ -1,0 +1,5 @@
+#!/bin/sh
+# Runs the built program, $PROGRAM, on this shell.
+set -eu
+
+"$PROGRAM" $$ | grep -q "^$$ "

@@ -2,9 +2,10 @@ import cli
 import io
 import printf
 import system
+import ./pools
 import ./procfs { Pid }
 
-// Lists a process's threads.
+// Lists a process's thread pools.
 data Options {
   pid: Pid,  // the server's process ID
 }
@@ -20,9 +21,8 @@ NoSuchProcess is Shown {
 fn run(options: Options) {
   procfs.check_kernel()
   sample = procfs.take_sample(options.pid) else fail NoSuchProcess { pid: options.pid }
-  for thread in sample.threads {
-    name = printf.replace_control_chars(thread.name.utf8_lossy())
-    Console.print("{thread.id.number} {thread.state} {name}")
+  for name, members in pools.discover(sample.threads, sample.process) {
+    Console.print("{printf.replace_control_chars(name)}: {members.size}")
   }
 }
 

@@ -34,7 +34,7 @@ test "threads that are dead, or end while they're read, are left out" with scena
     write_thread(8, "worker-1", "R")
     write_thread(9, "worker-2", "Z")
     write_file("/proc/7/task/10/stat", stat_line(10, "worker-3", "R"))
-    expect run_command("7") == CommandResult { stdout: "7 asleep shop\n8 runnable worker-1\n" }
+    expect run_command("7") == CommandResult { stdout: "shop (main): 1\nworker-*: 1\n" }
   })
 }
 

@@ -2,4 +2,4 @@
 # Runs the built program, $PROGRAM, on this shell.
 set -eu
 
-"$PROGRAM" $$ | grep -q "^$$ "
+"$PROGRAM" $$ | grep -qF "(main): 1"

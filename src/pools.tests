@@ -1,0 +1,82 @@
+import ./thread { ThreadId, Times }
+
+const process = Stat {
+  id: ThreadId { number: 1, started: 0s },
+  name: copy "python3".bytes,
+  state: :asleep,
+  used: 0s,
+}
+
+// Cuts the name as the kernel does.
+fn named(number: Int, name: [u8]) -> Thread {
+  id = ThreadId { number, started: 0s }
+  Thread { id, name: name.first_items(15), state: :asleep, times: Times {} }
+}
+
+fn summary(threads: [Thread]) -> Text {
+  discover(threads, process).map((name, members) => "{name}={members.size}").join(", ")
+}
+
+fn pools_of(names: [Str]) -> Text {
+  summary(List.filled_by(names.size, at => named(at + 2, names[at])))
+}
+
+test "members are told apart by the number at the end" {
+  expect pools_of(["worker-1", "worker-20", "io_0", "worker-3"]) == "worker-*=3, io_*=1"
+  expect pools_of(["GC Thread#0", "GC Thread#1", "w1", "w2", "7"]) == "GC Thread#*=2, w*=2, *=1"
+  expect pools_of(["pool-1-thread-1", "pool-1-thread-12", "pool-2-thread-1"])
+    == "pool-1-thread-*=2, pool-2-thread-*=1"
+}
+
+test "a number elsewhere counts too, however much of the name it pushes out" {
+  expect pools_of(["1_scheduler", "12_scheduler", "1_aux"]) == "*_scheduler=2, *_aux=1"
+  expect pools_of(["9_dirty_io_scheduler", "10_dirty_io_scheduler", "100_dirty_io_scheduler"])
+    == "*_dirty_io_sc=3"
+  expect pools_of(["shard3-io", "shard4-io", "shard3-log"]) == "shard*-io=2, shard*-log=1"
+}
+
+test "a name that has lost its member's number keeps its pool's" {
+  expect pools_of([
+    "http-nio-8080-exec-1",
+    "http-nio-8080-exec-2",
+    "http-nio-8443-exec-1",
+    "http-nio-8443-exec-2",
+  ]) == "http-nio-8080-e=2, http-nio-8443-e=2"
+  expect pools_of(["pool-10-thread-1", "pool-11-thread-1"])
+    == "pool-10-thread-=1, pool-11-thread-=1"
+  expect pools_of(["tokio-runtime-worker", "tokio-runtime-worker"]) == "tokio-runtime-w=2"
+}
+
+test "a digit in a word is no member's number" {
+  expect pools_of(["C1 CompilerThread0", "C2 CompilerThread0", "log4j-flush"])
+    == "C1 CompilerThre=1, C2 CompilerThre=1, log4j-flush=1"
+}
+
+test "the main thread is apart from the threads that inherited its name" {
+  expect summary([named(1, "python3"), named(2, "python3"), named(3, "python3"), named(4, "")])
+    == "python3 (main)=1, python3=2, (unnamed)=1"
+}
+
+test "a character that the kernel cut in two is dropped" {
+  expect pools_of(["обработчик-1", "обработчик-2"]) == "обработ=2"
+}
+
+table Piece | text: Str {
+  word      | "pool"
+  letter    | "a"
+  dash      | "-"
+  digit     | "1"
+  digits    | "20"
+  wide      | "é"
+}
+
+test "every thread is in exactly one pool" (names: List<List<Piece>>, raw: List<u8>) {
+  var threads = [named(0, raw)] + List<Thread>()
+  for at, pieces in names {
+    threads.push(named(at + 1, pieces.map(piece => piece.text).join("")))
+  }
+
+  var numbers = discover(threads, process).values().flat_map(all => all.map(one => one.id.number))
+  numbers.sort()
+  expect numbers == threads.map(thread => thread.id.number)
+}

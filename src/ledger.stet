@@ -1,0 +1,95 @@
+// Divides each thread's time among the pools that it has been in. A thread has one account, under
+// its identity and not its name, so a new name only changes where its next time goes.
+import ./thread { Thread, ThreadId, Times }
+
+// What one thread did while it was in one pool. Times are in microseconds.
+pub data Share {
+  watched: Size = 0,
+  running: Size = 0,
+  queued: Size = 0,
+  blocked: Size = 0,  // The kernel keeps no total of this, so it's estimated from the states.
+}
+
+pub type Account {
+  pub readonly opening: Times,  // Time before this was spent before the checkup.
+  pub readonly counted: Times,  // Time up to this has been given to a pool.
+  pub readonly shares: Map<Text, Share> = Map(),
+  was_runnable: Bool = false,
+}
+  // The pools' shares add up to just what the thread spent.
+  claim @shares.values().sum(share => share.running) == @counted.running - @opening.running
+  claim @shares.values().sum(share => share.queued) == @counted.queued - @opening.queued
+
+// The kernel adds a wait to the thread's total only when the wait ends, so a thread that never gets
+// a processor seems never to have waited. It shows by staying runnable without running.
+fn Account.is_stalled(self, thread: Thread) -> Bool {
+  @was_runnable and thread.state is :runnable and thread.times.running <= @counted.running
+}
+
+// Gives `pool` the time that the thread has spent since it was last seen, `interval` ago.
+fn Account.charge(edit self, pool: Str, thread: Thread, interval: Size) {
+  claim @opening == old @opening
+  claim @counted.running == max(old @counted.running, thread.times.running)
+  claim @counted.queued >= thread.times.queued
+  claim @counted.queued <= max(old @counted.queued + interval, thread.times.queued)
+  claim every other: Text {
+    other == pool or @shares.get(other) == (old @shares).get(other)
+  }
+
+  // Once the kernel reports a wait that was counted here, only the rest of it is new.
+  stalled = if @is_stalled(thread) { interval } else { 0 }
+  now = Times {
+    running: max(@counted.running, thread.times.running),
+    queued: max(@counted.queued + stalled, thread.times.queued),
+  }
+
+  edit share = @shares.get_or_insert(pool, Share {})
+  share.watched += interval
+  share.running += now.running - @counted.running
+  share.queued += now.queued - @counted.queued
+  if thread.state is :blocked { share.blocked += interval }
+  @counted = now
+  @was_runnable = thread.state is :runnable
+}
+
+// An account stays after its thread has gone, since a thread can be missed by one sample and be
+// back in the next.
+pub type Ledger {
+  began: Duration,  // The machine's uptime when the checkup began.
+  pub readonly accounts: Map<ThreadId, Account> = Map(),
+}
+
+pub fn Ledger.new(began: Duration) -> Ledger { Ledger { began } }
+
+pub fn Ledger.charge(edit self, pool: Str, thread: Thread, interval: Size) {
+  // The thread's running time is counted up to the kernel's total, from where it was first opened.
+  claim @accounts.get(thread.id) is some(account) and match (old @accounts).get(thread.id) {
+    some(before) => account.opening == before.opening
+      and account.counted.running == max(before.counted.running, thread.times.running)
+    none => account.counted.running == thread.times.running
+      and (thread.id.started > @began or account.opening == thread.times)
+  }
+
+  claim every other: ThreadId {
+    other == thread.id or identical(@accounts.get(other), (old @accounts).get(other))
+  }
+
+  // All the time of a thread that started during the checkup belongs to it.
+  opening = if thread.id.started > @began { Times {} } else { thread.times }
+  @accounts.get_or_insert(thread.id, Account { opening, counted: opening })
+    .charge(pool, thread, interval)
+}
+
+pub data Member { number: Int, share: Share }
+
+// Returns every thread that each pool has had.
+pub fn Ledger.members_by_pool(self) -> Map<Text, List<Member>> {
+  var members = Map<Text, List<Member>>()
+  for id, account in @accounts {
+    for pool, share in account.shares {
+      members.get_or_insert(pool, []).push(Member { number: id.number, share })
+    }
+  }
+
+  members
+}

@@ -1,0 +1,32 @@
+// What was measured of one pool.
+import ./occupancy { Bar }
+
+pub type Threads = Int where it >= 1
+
+// How much of its time in the pool one member was busy.
+pub data Load { thread: Int, percent: Int }
+
+// It covers the time from the first sample that the pool was in to the last. Times are in
+// microseconds, and apart from `watched` they're added up over the members.
+pub data Evidence {
+  samples: Size,  // Those in which it had members that weren't stopped.
+  watched: Size,
+
+  size: Threads,  // The median.
+  smallest: Threads,
+  largest: Threads,
+  last_size: Threads,
+  threads_seen: Threads,
+
+  busy_at_once: List<Bar>,
+  most_busy: Size,
+  full_samples: Size,
+
+  running: Size,
+  queued: Size,
+  blocked: Size,
+  loads: List<Load>,  // Busiest first, of the members that were there at least half of the time.
+} where size <= largest and most_busy <= largest
+
+// Unlike `samples`, this counts those between the first and the last in which it had no members.
+pub fn Evidence.samples_spanned(self) -> Int { @busy_at_once.sum(bar => bar.samples) }

@@ -1,0 +1,105 @@
+// Adds up samples as they're taken, so that a long checkup doesn't have to keep them.
+import ./evidence { Evidence, Load }
+import ./ledger { Ledger, Member }
+import ./occupancy { Headcount, Occupancy }
+import ./pools
+import ./procfs { Sample }
+import ./thread { Stat, Thread }
+
+// How far a checkup has come. `elapsed` is in microseconds since its first sample.
+pub data Progress { samples: Size = 0, elapsed: Size = 0 }
+
+data Tally {
+  occupancy: Occupancy = Occupancy(),
+  watched: Size = 0,
+  last_size: Size = 0,
+  last_seen: Progress,
+}
+
+pub type Watch {
+  pub readonly first: Stat,
+  pub readonly latest: Stat,
+  pub readonly progress: Progress = Progress {},
+  ledger: Ledger,
+  tallies: Map<Text, Tally> = Map(),
+}
+
+pub fn Watch.new(first: Sample) -> Watch {
+  var watch = Watch { first: first.process, latest: first.process, ledger: Ledger(first.uptime) }
+  watch.record(first, 0)
+  watch
+}
+
+// Adds a sample that was taken `interval` microseconds after the one before.
+pub fn Watch.record(edit self, sample: Sample, interval: Size) {
+  before = @progress
+  @progress = Progress { samples: before.samples + 1, elapsed: before.elapsed + interval }
+  @latest = sample.process
+
+  for pool, members in pools.discover(sample.threads, sample.process) {
+    // A stopped pool would look idle, but it says nothing about how much work there is.
+    is_stopped = members.all(member => member.state is :stopped)
+    for member in members {
+      @ledger.charge(pool, member, if is_stopped { 0 } else { interval })
+    }
+
+    edit tally = @tallies.get_or_insert(pool, Tally { last_seen: before })
+    tally.add_absence(before)
+    if not is_stopped { tally.add_sample(members, interval) }
+    tally.last_size = members.size
+    tally.last_seen = @progress
+  }
+}
+
+// A pool that went away and came back was idle meanwhile.
+fn Tally.add_absence(edit self, until: Progress) {
+  @occupancy.add(Headcount { members: 0, busy: 0 }, until.samples - @last_seen.samples)
+  @watched += until.elapsed - @last_seen.elapsed
+}
+
+fn Tally.add_sample(edit self, members: [Thread], interval: Size) {
+  busy = members.count(member => member.state.is_busy())
+  @occupancy.add(Headcount { members: members.size, busy })
+  @watched += interval
+}
+
+// A member that only passed through had too few jobs to be compared with the others.
+fn loads(members: [Member], watched: Size) -> List<Load> {
+  var found = List<Load>()
+  for member in members {
+    share = member.share
+    if share.watched == 0 or share.watched * 2 < watched { continue }
+    percent = (share.running + share.queued + share.blocked) * 100 / share.watched
+    found.push(Load { thread: member.number, percent })
+  }
+
+  found.sorted_by(load => (-load.percent, load.thread))
+}
+
+fn Tally.evidence(self, members: [Member]) -> Evidence {
+  // Both are empty if the pool was stopped in every sample.
+  sizes = @occupancy.sizes()
+  busy_at_once = @occupancy.busy_at_once()
+
+  Evidence {
+    samples: sizes.sum(bar => bar.samples),
+    watched: @watched,
+    size: occupancy.median(sizes) else @last_size,
+    smallest: sizes.first()?.value else @last_size,
+    largest: sizes.last()?.value else @last_size,
+    last_size: @last_size,
+    threads_seen: members.size,
+    busy_at_once,
+    most_busy: busy_at_once.last()?.value else 0,
+    full_samples: @occupancy.count(headcount => headcount.is_full()),
+    running: members.sum(member => member.share.running),
+    queued: members.sum(member => member.share.queued),
+    blocked: members.sum(member => member.share.blocked),
+    loads: loads(members, @watched),
+  }
+}
+
+pub fn Watch.evidence_by_pool(self) -> Map<Text, Evidence> {
+  members = @ledger.members_by_pool()
+  Map.of_pairs(@tallies.map((pool, tally) => (pool, tally.evidence(members[pool]))))
+}

@@ -1,0 +1,93 @@
+import ./occupancy { Bar }
+import ./thread { State, ThreadId, Times }
+
+const process = Stat { id: ThreadId { number: 1, started: 0s }, name: [], state: :asleep, used: 0s }
+
+// It starts after the checkup has begun, so all of its time counts.
+fn worker(number: Int, name: Str, state: State, running: Size = 0, queued: Size = 0) -> Thread {
+  id = ThreadId { number, started: 2s }
+  Thread { id, name: name.bytes, state, times: Times { running, queued } }
+}
+
+fn watch_of(samples: [List<Thread>]) -> Watch {
+  var watch = Watch(Sample { uptime: 1s, process, threads: [] })
+  for threads in samples { watch.record(Sample { uptime: 2s, process, threads }, 100) }
+  watch
+}
+
+test "a pool's evidence allows for a member that comes and goes" {
+  watch = watch_of([
+    [worker(2, "w-1", :runnable, 90, 10)],
+    [worker(2, "w-1", :runnable, 150, 50), worker(3, "w-2", :asleep, 5)],
+    [worker(2, "w-1", :blocked, 150, 50)],
+  ])
+  expect watch.evidence_by_pool()["w-*"] == Evidence {
+    samples: 3,
+    watched: 300,
+    size: 1,
+    smallest: 1,
+    largest: 2,
+    last_size: 1,
+    threads_seen: 2,
+    busy_at_once: [Bar { value: 1, samples: 3 }],
+    most_busy: 1,
+    full_samples: 2,
+    running: 155,
+    queued: 50,
+    blocked: 100,
+    loads: [Load { thread: 2, percent: 100 }],
+  }
+}
+
+test "a pool is idle while it's away, but not before it comes or after it has gone" {
+  pool = watch_of([[], [worker(2, "a", :runnable)], [], [], [worker(3, "a", :runnable)], []])
+    .evidence_by_pool()["a"]
+  expect pool.busy_at_once == [Bar { value: 0, samples: 2 }, Bar { value: 1, samples: 2 }]
+  expect pool.samples == 2 and pool.samples_spanned() == 4 and pool.watched == 400
+}
+
+test "samples of a stopped pool don't count" {
+  pool = watch_of([[worker(2, "a", :stopped)], [worker(2, "a", :stopped)]]).evidence_by_pool()["a"]
+  expect pool.samples == 0 and pool.watched == 0 and pool.size == 1 and pool.loads.is_empty()
+}
+
+// What one of three threads did in an interval. It's none if the sample missed the thread.
+type Name = red | green
+data Step { name: Name, is_busy: Bool, ran: u8, waited: u8 }
+
+test "agrees with a plain model as threads come, go and are renamed" (rounds: List<[Step?; 3]>) {
+  var totals = [Times {}; 3], samples = List<List<Thread>>()
+  for round in rounds {
+    var threads = List<Thread>()
+    for at, slot in round {
+      step = slot else continue
+      totals[at].running += Int(step.ran) + 1
+      totals[at].queued += step.waited
+      state: State = if step.is_busy { :runnable } else { :asleep }
+      threads.push(
+        worker(at + 2, "{step.name.name}-{at}", state, totals[at].running, totals[at].queued)
+      )
+    }
+
+    samples.push(threads)
+  }
+
+  found = watch_of(samples).evidence_by_pool()
+  for name in Name.all {
+    present = rounds
+      .map(round => round.filter_map(slot => slot).filter(step => step.name == name))
+      .filter(steps => not steps.is_empty())
+    expect found.has("{name.name}-*") == not present.is_empty()
+    pool = found.get("{name.name}-*") else continue
+
+    busy = present.map(steps => steps.count(step => step.is_busy))
+    expect pool.samples == present.size
+    expect pool.running == present.sum(steps => steps.sum(step => Int(step.ran) + 1))
+    expect pool.queued == present.sum(steps => steps.sum(step => Int(step.waited)))
+    expect pool.size == present.map(steps => steps.size).sorted()[(present.size - 1) / 2]
+    expect pool.last_size == present[present.size - 1].size
+    expect pool.most_busy == busy.max()
+    expect pool.busy_at_once.sum(bar => bar.value * bar.samples) == busy.sum()
+    expect pool.full_samples == present.count(steps => steps.all(step => step.is_busy))
+  }
+}

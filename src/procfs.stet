@@ -37,6 +37,16 @@ pub fn read_if_alive(folder: Path, name: Str) -> List<u8>? {
   }
 }
 
+// Returns one field of a status file, or none if its thread or process has ended.
+pub fn read_status(folder: Path, field: Str) -> List<u8>? {
+  text = try read_if_alive(folder, "status")
+  for line in text.split('\n') {
+    if line.strip_prefix("{field}:") is some(value) { return value.trim() }
+  }
+
+  fail Problem.malformed("{folder}/status")
+}
+
 fn read_stat(folder: Path) -> Stat? {
   thread.parse_stat(try read_if_alive(folder, "stat")) else fail Problem.malformed("{folder}/stat")
 }

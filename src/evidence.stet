@@ -30,3 +30,5 @@ pub data Evidence {
 
 // Unlike `samples`, this counts those between the first and the last in which it had no members.
 pub fn Evidence.samples_spanned(self) -> Int { @busy_at_once.sum(bar => bar.samples) }
+
+pub fn Evidence.mostly_waits(self) -> Bool { @queued > @running }

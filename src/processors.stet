@@ -104,5 +104,7 @@ fn quotas(pid: Pid) -> List<Hundredths> {
 pub fn available(pid: Pid, threads: [Thread]) -> Hundredths? {
   allowed = allowed_by_affinity(pid, threads)
   if allowed.is_empty() { return none }
-  (quotas(pid) + [count_online(allowed) * 100]).min()
+  var limits = quotas(pid)
+  limits.push(count_online(allowed) * 100)
+  limits.min()
 }

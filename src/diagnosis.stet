@@ -1,0 +1,125 @@
+// The rules that turn a pool's evidence into a diagnosis and a suggested size.
+import ./evidence { Evidence, Threads }
+import ./processors { Hundredths }
+
+pub const min_samples = 20
+
+// These are in the order in which they're tried.
+pub table Verdict | title: Str {
+  waiting         | "waiting for a processor"
+  saturated       | "saturated"
+  uneven          | "unevenly loaded"
+  oversized       | "oversized"
+  healthy         | "healthy"
+}
+
+pub data Diagnosis { verdict: Verdict, suggested_size: Threads }
+
+// The processors that the server may use, and how many of them all its threads did use.
+pub data Capacity { available: Hundredths, used: Hundredths }
+
+// Any thread waits a little each time that it wakes, so the wait has to add up to a tenth of a
+// thread before it matters. And a pool that spends longer on the disk is held up by that.
+fn is_waiting(pool: Evidence) -> Bool {
+  runnable = pool.running + pool.queued
+  pool.queued * 4 >= runnable and pool.queued * 10 >= pool.watched and pool.blocked <= runnable
+}
+
+fn is_saturated(pool: Evidence) -> Bool { pool.full_samples * 2 >= pool.samples_spanned() }
+
+// Counts the members that had at most a quarter of the busiest one's load.
+pub fn underused_members(pool: Evidence) -> Size {
+  busiest = pool.loads.first() else return 0
+  pool.loads.count(load => load.percent * 4 <= busiest.percent)
+}
+
+fn is_uneven(pool: Evidence) -> Bool {
+  busiest = pool.loads.first() else return false
+  busiest.percent >= 50 and underused_members(pool) * 4 >= pool.loads.size
+}
+
+// The most that were busy at once, and a quarter more. The samples can miss short jobs, but the
+// kernel's totals don't, so their average counts if it's higher.
+pub fn needed_size(pool: Evidence) -> Threads {
+  require pool.watched > 0
+
+  busy = max(pool.most_busy, (pool.running + pool.queued).ceil_div(pool.watched))
+  max(busy + busy.ceil_div(4), 1)
+}
+
+// It isn't worth anyone's while to remove a single thread.
+fn is_oversized(pool: Evidence) -> Bool {
+  needed = needed_size(pool)
+  needed * 2 <= pool.size and pool.size - needed >= 2
+}
+
+fn verdict_on(pool: Evidence) -> Verdict {
+  if is_waiting(pool) { return :waiting }
+  if is_saturated(pool) { return :saturated }
+  if is_uneven(pool) { return :uneven }
+  if is_oversized(pool) { return :oversized }
+  :healthy
+}
+
+fn nearest(dividend: Int, divisor: Int) -> Int { (dividend + divisor / 2) / divisor }
+
+// Removes the threads that were only queuing. It leaves one for each processor, since with fewer
+// the pool would just lose its share to whatever it competes with.
+fn size_without_queue(pool: Evidence, capacity: Capacity) -> Threads {
+  floor = max(capacity.available.ceil_div(100), 1)
+  min(pool.size, max(pool.size - nearest(pool.queued, pool.watched), floor))
+}
+
+// Adds half as many threads again, or as many as the idle processors can run if that's fewer. Each
+// new thread is taken to want as much of a processor as the present ones do.
+fn grown_size(pool: Evidence, capacity: Capacity) -> Threads {
+  wanted = pool.size.ceil_div(2)
+  idle = max(capacity.available - capacity.used, 0)
+  demand = (pool.running + pool.queued) * 100 / pool.watched
+  affordable = if demand == 0 { wanted } else { nearest(idle * pool.size, demand) }
+  max(pool.largest, pool.size + min(wanted, affordable))
+}
+
+// Returns none if there are too few samples.
+pub fn diagnose(pool: Evidence, capacity: Capacity) -> Diagnosis? {
+  claim (result is none) == (pool.samples < 20 or pool.watched == 0)
+
+  // A pool that mostly waits isn't advised to grow, from its usual size or from its latest.
+  claim if result is some(diagnosis)
+      and (pool.queued > pool.running or diagnosis.verdict is :waiting) {
+    diagnosis.suggested_size <= pool.size and diagnosis.suggested_size <= pool.last_size
+  }
+
+  // Any other pool keeps enough threads for all that it was seen to do at once.
+  claim if result is some(diagnosis)
+      and pool.queued <= pool.running
+      and diagnosis.verdict is not :waiting {
+    diagnosis.suggested_size >= pool.most_busy
+  }
+
+  // Only a saturated pool is advised to outgrow what it has been, and an oversized one shrinks.
+  claim if result is some(diagnosis) {
+    diagnosis.suggested_size >= 1
+      and (diagnosis.suggested_size <= pool.largest or diagnosis.verdict is :saturated)
+      and (diagnosis.suggested_size < pool.size or diagnosis.verdict is not :oversized)
+  }
+
+  if pool.samples < min_samples or pool.watched == 0 { return none }
+
+  verdict = verdict_on(pool)
+  proposed = match verdict {
+    :waiting => size_without_queue(pool, capacity)
+    :saturated => grown_size(pool, capacity)
+    :oversized => needed_size(pool)
+    :uneven | :healthy => pool.largest
+  }
+
+  must_not_grow = pool.mostly_waits() or verdict is :waiting
+  suggested_size = if must_not_grow {
+    min(proposed, min(pool.size, pool.last_size))
+  } else {
+    proposed
+  }
+
+  Diagnosis { verdict, suggested_size }
+}

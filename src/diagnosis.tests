@@ -1,0 +1,109 @@
+import ./evidence { Load }
+import ./occupancy { Bar }
+
+// A pool that had the same size and number busy in 100 samples. Its times are in hundredths of a
+// thread.
+fn steady(
+  size: Threads,
+  busy: Size,
+  running: Size = 0,
+  queued: Size = 0,
+  blocked: Size = 0,
+) -> Evidence {
+  Evidence {
+    samples: 100,
+    watched: 100,
+    size,
+    smallest: size,
+    largest: size,
+    last_size: size,
+    threads_seen: size,
+    busy_at_once: [Bar { value: busy, samples: 100 }],
+    most_busy: busy,
+    full_samples: if busy == size { 100 } else { 0 },
+    running,
+    queued,
+    blocked,
+    loads: [],
+  }
+}
+
+fn with_loads(pool: Evidence, percents: [Int]) -> Evidence {
+  Evidence { ..pool, loads: percents.map(percent => Load { thread: 1, percent }) }
+}
+
+// The pool is the only work on these processors.
+fn advice(pool: Evidence, processors: Size = 4) -> Text {
+  diagnosis =
+    diagnose(pool, Capacity { available: processors * 100, used: pool.running }) else return "none"
+  "{diagnosis.verdict.name} {diagnosis.suggested_size}"
+}
+
+test "it takes 20 samples" {
+  expect advice(Evidence { ..steady(8, 0), samples: 19 }) == "none"
+  expect advice(Evidence { ..steady(8, 0), samples: 20 }) == "oversized 1"
+}
+
+test "a saturated pool grows as far as the processors allow" {
+  expect advice(steady(8, 8, running: 800), processors: 64) == "saturated 12"
+  expect advice(steady(8, 8, running: 800), processors: 10) == "saturated 10"
+  expect advice(steady(8, 8, running: 790, queued: 10), processors: 8) == "saturated 8"
+  expect advice(steady(1, 1, running: 100)) == "saturated 2"
+  expect advice(steady(16, 16, running: 40, queued: 30, blocked: 1530)) == "saturated 24"
+  expect advice(steady(4, 4, blocked: 400)) == "saturated 6"
+}
+
+test "the server's other pools use processors too" {
+  diagnosis = diagnose(steady(2, 2, running: 200), Capacity { available: 400, used: 405 })
+  expect diagnosis == Diagnosis { verdict: :saturated, suggested_size: 2 }
+}
+
+test "a pool is saturated if it's full half of the time" {
+  expect advice(Evidence { ..steady(2, 2, running: 120), full_samples: 50 }) == "saturated 3"
+  expect advice(Evidence { ..steady(2, 2, running: 120), full_samples: 49 }) == "healthy 2"
+}
+
+test "a waiting pool loses its queue, down to a thread for each processor" {
+  expect advice(steady(16, 16, running: 400, queued: 1190)) == "waiting 4"
+  expect advice(steady(100, 10, running: 400, queued: 600)) == "waiting 94"
+  expect advice(steady(8, 8, running: 100, queued: 700)) == "waiting 4"
+  expect advice(steady(2, 2, queued: 200), processors: 64) == "waiting 2"
+  expect advice(steady(4, 4, running: 300, queued: 100), processors: 64) == "waiting 4"
+  expect advice(steady(4, 4, running: 301, queued: 99), processors: 64) == "saturated 6"
+}
+
+test "a pool that mostly waits doesn't grow under any other diagnosis" {
+  expect advice(steady(16, 16, running: 30, queued: 40, blocked: 1530)) == "saturated 16"
+  expect advice(Evidence { ..steady(3, 1, running: 1, queued: 2), largest: 9 }) == "healthy 3"
+  expect advice(Evidence { ..steady(16, 16, running: 400, queued: 1200), last_size: 2 })
+    == "waiting 2"
+}
+
+test "the short waits of an idle pool don't matter" {
+  expect advice(steady(50, 1, running: 2, queued: 9)) == "oversized 2"
+  expect advice(steady(50, 1, running: 2, queued: 10)) == "waiting 50"
+}
+
+test "an oversized pool keeps its peak and a quarter more" {
+  expect advice(steady(300, 8, running: 200)) == "oversized 10"
+  expect advice(steady(20, 8, running: 200)) == "oversized 10"
+  expect advice(steady(19, 8, running: 200)) == "healthy 19"
+  expect advice(steady(2, 0)) == "healthy 2"
+}
+
+test "work that the samples missed still needs threads" {
+  expect advice(steady(20, 0, running: 350)) == "oversized 5"
+}
+
+test "a pool is uneven if a quarter of its members do little beside a busy one" {
+  pool = steady(8, 4, running: 200)
+  expect advice(with_loads(pool, [100, 0, 0, 0, 0, 0, 0, 0])) == "uneven 8"
+  expect advice(with_loads(pool, [80, 80, 80, 80, 80, 80, 20, 20])) == "uneven 8"
+  expect advice(with_loads(pool, [80, 80, 80, 80, 80, 80, 21, 20])) == "healthy 8"
+  expect advice(with_loads(pool, [49, 0, 0, 0, 0, 0, 0, 0])) == "healthy 8"
+  expect advice(with_loads(pool, [100])) == "healthy 8"
+}
+
+test "a pool that adds threads as it needs them may keep its largest size" {
+  expect advice(Evidence { ..steady(4, 3, running: 200), largest: 9 }) == "healthy 9"
+}

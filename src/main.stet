@@ -1,29 +1,80 @@
 import cli
 import io
-import printf
 import system
-import ./pools
+import tasks
+import ./processors
 import ./procfs { Pid }
+import ./report
+import ./watch { Watch }
 
-// Lists a process's thread pools.
+claim never uses files except [files.read]
+claim never uses programs
+
+type Samples = Int where it >= 1
+
+// The kernel updates a running thread's time at each tick, which can be 10ms apart. With a shorter
+// pause, that thread would seem to be stuck in the queue.
+type Interval = Duration where it >= 20ms, "must be at least 20ms"
+
+// Groups a server's threads into pools, and says which are saturated, oversized, unevenly loaded or
+// waiting for a processor.
 data Options {
-  pid: Pid,  // the server's process ID
+  pid: Pid,                    // the server's process ID
+  samples: Samples = 100,      // how many samples to take
+  interval: Interval = 100ms,  // the average pause between samples
 }
 
-Options is cli.Cli { pid as "PID" }
+Options is cli.Cli {
+  pid as "PID", samples as "-n --samples", interval as "-i --interval"
+}
 
-type NoSuchProcess { pid: Pid }
+type Refusal = no_process(Pid) | only_a_thread(number: Pid, process: Int)
 
-NoSuchProcess is Shown {
-  fn text(self) -> Text { "no process with the ID {@pid} is running" }
+Refusal is Shown {
+  fn text(self) -> Text {
+    match self {
+      :no_process(pid) => "no process with the ID {pid} is running"
+      :only_a_thread(number, process) => "{number} is a thread of process {process}"
+    }
+  }
+}
+
+// The pause varies, so that the samples can't keep in step with a server's own timer.
+fn next_pause(interval: Interval) -> Duration {
+  interval - interval / 4 + 1us * Random.below((interval / 2).micros())
+}
+
+type Ending = finished | process_ended
+
+fn keep_sampling(edit watch: Watch, options: Options, began: MonotonicTime) -> Ending {
+  var previous = began
+  while watch.progress.samples < options.samples {
+    _ = tasks.sleep(next_pause(options.interval))
+
+    now = Clock.monotonic()
+    sample = procfs.take_sample(options.pid) else return :process_ended
+    if sample.process.id != watch.first.id { return :process_ended }  // Another has its ID now.
+    watch.record(sample, (now - previous).micros())
+    previous = now
+  }
+
+  :finished
 }
 
 fn run(options: Options) {
+  pid = options.pid
   procfs.check_kernel()
-  sample = procfs.take_sample(options.pid) else fail NoSuchProcess { pid: options.pid }
-  for name, members in pools.discover(sample.threads, sample.process) {
-    Console.print("{printf.replace_control_chars(name)}: {members.size}")
-  }
+  process = procfs.process_of(pid) else fail Refusal.no_process(pid)
+  if process != pid { fail Refusal.only_a_thread(pid, process) }
+
+  began = Clock.monotonic()
+  first = procfs.take_sample(pid) else fail Refusal.no_process(pid)
+  available = processors.available(pid, first.threads) else fail Refusal.no_process(pid)
+
+  var watch = Watch(first)
+  ending = keep_sampling(edit watch, options, began)
+  if ending is :process_ended { Log.line("poolcheck: the process ended during the checkup") }
+  io.with_stdout(add => add(report.render(watch, available)))
 }
 
 fn main() -> u8 {

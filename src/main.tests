@@ -1,5 +1,6 @@
 // These tests run the real main on a simulated machine, whose /proc they write.
-import server/scenarios { CommandResult, run_command, write_file }
+import tasks
+import server/scenarios { CommandResult, run_command, start_command, write_file }
 
 fn with_machine(scene: fn()) {
   files: List<(Str, [u8])> = [("/proc/self/schedstat", "9 9 1\n"), ("/proc/uptime", "50.00 7.00\n")]
@@ -12,6 +13,7 @@ fn stat_line(number: Int, name: Str, state: Str, started: Int = 100, used: Int =
 
 fn write_thread(number: Int, name: Str, state: Str, running: Duration = 0s, queued: Duration = 0s) {
   write_file("/proc/7/task/{number}/stat", stat_line(number, name, state))
+  write_file("/proc/7/task/{number}/status", "Cpus_allowed_list:\t0-3\n")
   write_file(
     "/proc/7/task/{number}/schedstat",
     "{running.micros() * 1000} {queued.micros() * 1000} 1\n",
@@ -21,7 +23,14 @@ fn write_thread(number: Int, name: Str, state: Str, running: Duration = 0s, queu
 // Process 7, with just its main thread.
 fn write_server() {
   write_file("/proc/7/stat", stat_line(7, "shop", "S"))
+  write_file("/proc/7/status", "Name:\tshop\nTgid:\t7\n")
   write_thread(7, "shop", "S")
+}
+
+// Returns the cells of a pool's row in the table, without its name.
+fn row(output: Str, pool: Str) -> Text {
+  line = output.lines().first_where(line => line.starts_with("{pool}  ")) else return "no row"
+  line[pool.size..].words().list().join(" ")
 }
 
 fn refused(message: Str) -> CommandResult {
@@ -34,7 +43,55 @@ test "threads that are dead, or end while they're read, are left out" with scena
     write_thread(8, "worker-1", "R")
     write_thread(9, "worker-2", "Z")
     write_file("/proc/7/task/10/stat", stat_line(10, "worker-3", "R"))
-    expect run_command("7") == CommandResult { stdout: "shop (main): 1\nworker-*: 1\n" }
+    expect row(run_command("7 -n 1").stdout, "worker-*") == "1 1.00 1 - - - too few samples"
+  })
+}
+
+test "each pool gets a row, with those that need attention first" with scenarios {
+  with_machine(() => {
+    write_server()
+    for at in 10..20 { write_thread(at, "idle-{at}", "S") }
+    for at in 20..24 { write_thread(at, "disk-{at}", "D") }
+    for at in 30..36 { write_thread(at, "starved-{at}", "R") }
+    result = run_command("7")
+    expect result.exit_code == 0 and result.stderr == ""
+    expect result.stdout.starts_with("shop (process 7): 100 samples in ")
+    expect result.stdout.lines()[1..8].join("\n") == """
+      Processors: 0.00 used of 4.00 available
+
+      POOL         THREADS  BUSY  PEAK  RUNNING  QUEUED  SUGGESTED  DIAGNOSIS
+      starved-*          6  6.00     6     0.00    6.00          4  waiting for a processor
+      disk-*             4  4.00     4     0.00    0.00          6  saturated
+      idle-*            10  0.00     0     0.00    0.00          1  oversized
+      shop (main)        1  0.00     0     0.00    0.00          1  healthy
+      """
+  })
+}
+
+test "too few samples produce no diagnosis" with scenarios {
+  with_machine(() => {
+    write_server()
+    expect row(run_command("7 -n 19").stdout, "shop (main)")
+      == "1 0.00 0 0.00 0.00 - too few samples"
+    expect row(run_command("7 -n 20").stdout, "shop (main)") == "1 0.00 0 0.00 0.00 1 healthy"
+  })
+}
+
+test "a process that ends, or whose ID is reused, is reported as far as it was seen"
+    with scenarios {
+  with_machine(() => {
+    write_server()
+    checkup = start_command("7 -i 1s")
+    _ = tasks.sleep(500ms)
+    if each(true, false) {
+      write_thread(7, "shop", "Z")
+    } else {
+      write_file("/proc/7/stat", stat_line(7, "shop", "S", started: 5001))
+    }
+
+    expect checkup.wait_for_exit(1m) == 0
+    expect checkup.stderr() == "poolcheck: the process ended during the checkup\n"
+    expect checkup.stdout().starts_with("shop (process 7): 1 sample in 0.0s\n")
   })
 }
 
@@ -49,6 +106,9 @@ test "a process that can't be sampled is refused" with scenarios {
     write_file("/proc/7/task/7/stat", "7 (shop")
     expect run_command("7") == refused("/proc/7/task/7/stat isn't in the form that Linux writes")
 
+    write_file("/proc/8/status", "Tgid:\t7\n")
+    expect run_command("8") == refused("8 is a thread of process 7")
+
     write_file("/proc/self/schedstat", "0 0 0\n")
     expect run_command("7")
       == refused("this kernel doesn't report the time that threads wait for a processor")
@@ -56,5 +116,7 @@ test "a process that can't be sampled is refused" with scenarios {
 }
 
 test "a wrong command line exits with 2" with scenarios {
-  with_machine(() => { expect run_command(each("", "0", "shop")).exit_code == 2 })
+  with_machine(() => {
+    expect run_command(each("", "0", "shop", "7 -n 0", "7 -i 19ms")).exit_code == 2
+  })
 }

@@ -47,6 +47,12 @@ pub fn read_status(folder: Path, field: Str) -> List<u8>? {
   fail Problem.malformed("{folder}/status")
 }
 
+// /proc also answers to a thread's number. This returns the ID of the process that it's in.
+pub fn process_of(number: Pid) -> Int? {
+  (try read_status("/proc/{number}", "Tgid")).parse_digits(10)
+    else fail Problem.malformed("/proc/{number}/status")
+}
+
 fn read_stat(folder: Path) -> Stat? {
   thread.parse_stat(try read_if_alive(folder, "stat")) else fail Problem.malformed("{folder}/stat")
 }

@@ -18,7 +18,7 @@ data Tally {
 
 pub type Watch {
   pub readonly first: Stat,
-  pub readonly latest: Stat,
+  latest: Stat,
   pub readonly progress: Progress = Progress {},
   ledger: Ledger,
   tallies: Map<Text, Tally> = Map(),
@@ -50,6 +50,9 @@ pub fn Watch.record(edit self, sample: Sample, interval: Size) {
     tally.last_seen = @progress
   }
 }
+
+// The whole process's running time in microseconds, including threads that no sample caught.
+pub fn Watch.process_running(self) -> Size { (@latest.used - @first.used).micros() }
 
 // A pool that went away and came back was idle meanwhile.
 fn Tally.add_absence(edit self, until: Progress) {

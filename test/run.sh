@@ -2,4 +2,5 @@
 # Runs the built program, $PROGRAM, on this shell.
 set -eu
 
-"$PROGRAM" $$ | grep -qF "(main): 1"
+"$PROGRAM" $$ -n 20 -i 20ms > out
+grep -q "(main) .* healthy$" out

@@ -1,0 +1,74 @@
+// Puts a checkup's findings into words.
+import printf
+import unicode
+import ./diagnosis { Capacity, Diagnosis, min_samples }
+import ./evidence { Evidence }
+import ./processors { Hundredths }
+import ./watch { Watch }
+
+data Finding { name: Text, pool: Evidence, diagnosis: Diagnosis? }
+
+// Those that need attention come first, and those with no diagnosis last.
+fn Finding.rank(self) -> Int {
+  if @diagnosis is some(found) { Int(found.verdict) } else { diagnosis.Verdict.all.size }
+}
+
+fn decimal(amount: Hundredths) -> Text { "{amount / 100}.{(amount % 100).zero_pad(2)}" }
+
+fn average(total: Int, count: Int) -> Text {
+  if count == 0 { "-" } else { (F64(total) / F64(count)).to_fixed(2) }
+}
+
+fn size_range(pool: Evidence) -> Text {
+  if pool.smallest == pool.largest { return "{pool.size}" }
+  "{pool.size} ({pool.smallest}-{pool.largest})"
+}
+
+fn Finding.row(self) -> List<Text> {
+  [
+    @name,
+    size_range(@pool),
+    average(@pool.busy_at_once.sum(bar => bar.value * bar.samples), @pool.samples_spanned()),
+    "{@pool.most_busy}",
+    average(@pool.running, @pool.watched),
+    average(@pool.queued, @pool.watched),
+    if @diagnosis is some(found) { "{found.suggested_size}" } else { "-" },
+    if @diagnosis is some(found) { found.verdict.title } else { "too few samples" },
+  ]
+}
+
+fn overview(findings: [Finding]) -> Text {
+  var rows: List<List<Text>> = [
+    ["POOL", "THREADS", "BUSY", "PEAK", "RUNNING", "QUEUED", "SUGGESTED", "DIAGNOSIS"],
+  ]
+  for finding in findings { rows.push(finding.row()) }
+  unicode.format_table(rows, [:left, :right, :right, :right, :right, :right, :right])
+    + "BUSY, RUNNING and QUEUED are average numbers of threads. PEAK is the most busy at once.\n"
+}
+
+fn heading(watch: Watch, capacity: Capacity) -> Text {
+  name = printf.replace_control_chars(watch.first.name.utf8_lossy())
+  samples = watch.progress.samples.with_noun("sample", "samples")
+  seconds = (F64(watch.progress.elapsed) / 1e6).to_fixed(1)
+  "{name} (process {watch.first.id.number}): {samples} in {seconds}s\n"
+    + "Processors: {decimal(capacity.used)} used of {decimal(capacity.available)} available\n"
+}
+
+pub fn render(watch: Watch, available: Hundredths) -> Text {
+  elapsed = watch.progress.elapsed
+  used = if elapsed == 0 { 0 } else { watch.process_running() * 100 / elapsed }
+  capacity = Capacity { available, used }
+
+  findings = watch.evidence_by_pool()
+    .map((name, pool) => Finding { name, pool, diagnosis: diagnosis.diagnose(pool, capacity) })
+    .sorted_by(finding => (finding.rank(), finding.name[..]))
+
+  var text = "{heading(watch, capacity)}\n{overview(findings)}"
+  if findings.any(finding => finding.diagnosis is none) {
+    text.add(
+      "A diagnosis takes {min_samples} samples in which the pool exists and isn't stopped.\n"
+    )
+  }
+
+  text
+}

@@ -1,36 +1,4 @@
-import ./evidence { Load }
-import ./occupancy { Bar }
-
-// A pool that had the same size and number busy in 100 samples. Its times are in hundredths of a
-// thread.
-fn steady(
-  size: Threads,
-  busy: Size,
-  running: Size = 0,
-  queued: Size = 0,
-  blocked: Size = 0,
-) -> Evidence {
-  Evidence {
-    samples: 100,
-    watched: 100,
-    size,
-    smallest: size,
-    largest: size,
-    last_size: size,
-    threads_seen: size,
-    busy_at_once: [Bar { value: busy, samples: 100 }],
-    most_busy: busy,
-    full_samples: if busy == size { 100 } else { 0 },
-    running,
-    queued,
-    blocked,
-    loads: [],
-  }
-}
-
-fn with_loads(pool: Evidence, percents: [Int]) -> Evidence {
-  Evidence { ..pool, loads: percents.map(percent => Load { thread: 1, percent }) }
-}
+import ./fixtures { steady, with_loads }
 
 // The pool is the only work on these processors.
 fn advice(pool: Evidence, processors: Size = 4) -> Text {

@@ -68,6 +68,29 @@ test "each pool gets a row, with those that need attention first" with scenarios
   })
 }
 
+test "a name can't send control characters to the terminal" with scenarios {
+  with_machine(() => {
+    write_server()
+    write_file("/proc/7/stat", stat_line(7, "\u{1b}[2J", "S"))
+    write_thread(8, "\u{1b}[2J\n)", "D")
+    output = run_command("7").stdout
+    expect output.contains(": saturated\n") and not output.contains("\u{1b}")
+  })
+}
+
+test "time that no sample caught is pointed out" with scenarios {
+  with_machine(() => {
+    write_server()
+    checkup = start_command("7")
+    _ = tasks.sleep(1s)
+    write_thread(7, "shop", "S", running: 1s)
+    write_file("/proc/7/stat", stat_line(7, "shop", "S", used: 400))
+    expect checkup.wait_for_exit(1m) == 0
+    expect checkup.stdout().lines()[2]
+      == "75% of its running time is in no pool, since threads ended between samples."
+  })
+}
+
 test "too few samples produce no diagnosis" with scenarios {
   with_machine(() => {
     write_server()

@@ -3,6 +3,7 @@ import printf
 import unicode
 import ./diagnosis { Capacity, Diagnosis, min_samples }
 import ./evidence { Evidence }
+import ./explanation
 import ./processors { Hundredths }
 import ./watch { Watch }
 
@@ -46,6 +47,23 @@ fn overview(findings: [Finding]) -> Text {
     + "BUSY, RUNNING and QUEUED are average numbers of threads. PEAK is the most busy at once.\n"
 }
 
+// A server has many lone threads with nothing wrong, and their rows say all that there is to say.
+fn Finding.section(self) -> Text? {
+  found = try @diagnosis
+  if found.verdict is :healthy and @pool.largest == 1 { return none }
+
+  lines = explanation.explain(@pool, found).map(line => "  {line}\n").join("")
+  "\n{printf.replace_control_chars(@name)}: {found.verdict.title}\n{lines}"
+}
+
+// A thread's time since its last sample is lost when it ends, and a short-lived thread may be in no
+// sample at all. The process's total is in whole ticks, so a small gap means nothing.
+fn unseen_time_warning(total: Size, findings: [Finding]) -> Text? {
+  unseen = total - findings.sum(finding => finding.pool.running)
+  if unseen < 100ms.micros() or unseen * 10 < total { return none }
+  "{unseen * 100 / total}% of its running time is in no pool, since threads ended between samples.\n"
+}
+
 fn heading(watch: Watch, capacity: Capacity) -> Text {
   name = printf.replace_control_chars(watch.first.name.utf8_lossy())
   samples = watch.progress.samples.with_noun("sample", "samples")
@@ -63,12 +81,14 @@ pub fn render(watch: Watch, available: Hundredths) -> Text {
     .map((name, pool) => Finding { name, pool, diagnosis: diagnosis.diagnose(pool, capacity) })
     .sorted_by(finding => (finding.rank(), finding.name[..]))
 
-  var text = "{heading(watch, capacity)}\n{overview(findings)}"
+  var text = heading(watch, capacity)
+  if unseen_time_warning(watch.process_running(), findings) is some(warning) { text.add(warning) }
+  text.add("\n{overview(findings)}")
   if findings.any(finding => finding.diagnosis is none) {
     text.add(
       "A diagnosis takes {min_samples} samples in which the pool exists and isn't stopped.\n"
     )
   }
 
-  text
+  text + findings.filter_map(finding => finding.section()).join("")
 }

@@ -1,0 +1,109 @@
+// Says what a diagnosis rests on, and what to do about it.
+import ./diagnosis { Diagnosis, Verdict }
+import ./evidence { Evidence }
+
+const max_chart_rows = 8
+const chart_width = 40
+
+// It rounds down, so that 100% means all.
+fn percent(part: Int, whole: Int) -> Text { "{part * 100 / whole}%" }
+
+fn waiting_reasons(pool: Evidence) -> List<Text> {
+  queued = percent(pool.queued, pool.running + pool.queued)
+  [
+    "Its threads were queued for {queued} of the time that they wanted a processor.",
+    "More threads won't help. It needs more processors, or less competition for them.",
+  ]
+}
+
+fn fullness(pool: Evidence) -> Text {
+  full = percent(pool.full_samples, pool.samples_spanned())
+  "All or nearly all of its threads were busy in {full} of the samples."
+}
+
+fn saturated_reasons(pool: Evidence) -> List<Text> {
+  busy = pool.running + pool.queued + pool.blocked
+  if pool.blocked * 2 <= busy { return [fullness(pool)] }
+
+  blocked = percent(pool.blocked, busy)
+  [
+    fullness(pool),
+    "They spent {blocked} of their busy time in uninterruptible waits, usually for a disk.",
+  ]
+}
+
+fn uneven_reasons(pool: Evidence) -> List<Text> {
+  busiest = pool.loads[0]
+  underused = diagnosis.underused_members(pool)
+  enough = min(diagnosis.needed_size(pool), pool.largest)
+  [
+    "Thread {busiest.thread} was busy {busiest.percent}% of the time, "
+      + "and {underused} of {pool.loads.size} had a quarter of that load or less.",
+    "Spread the work before resizing. But if any thread can take any job, {enough} would do.",
+  ]
+}
+
+fn oversized_reasons(pool: Evidence) -> List<Text> {
+  [
+    "No more than {pool.most_busy} of its threads were seen busy at once.",
+    "Threads that wait on a lock or the network look idle, so rule that out first.",
+  ]
+}
+
+fn reasons(pool: Evidence, verdict: Verdict) -> List<Text> {
+  match verdict {
+    :waiting => waiting_reasons(pool)
+    :saturated => saturated_reasons(pool)
+    :uneven => uneven_reasons(pool)
+    :oversized => oversized_reasons(pool)
+    :healthy => [fullness(pool)]
+  }
+}
+
+fn turnover(pool: Evidence) -> Text? {
+  if pool.threads_seen == pool.smallest { return none }
+  "Threads came and went: {pool.threads_seen} in all, at most {pool.largest} at once, "
+    + "and {pool.last_size} when it was last seen."
+}
+
+fn suggestion(pool: Evidence, found: Diagnosis) -> Text {
+  size = found.suggested_size
+  if size > pool.largest { return "Suggested size: {size}, up from {pool.size}." }
+  if size < pool.size { return "Suggested size: {size}, down from {pool.size}." }
+  if found.verdict is :saturated and (pool.mostly_waits() or size == pool.size) {
+    return "Suggested size: {size}, since more threads would only queue for a processor."
+  }
+
+  if size > pool.size {
+    "Suggested size: {size}, the most that it had."
+  } else {
+    "Suggested size: {size}, as it is."
+  }
+}
+
+// Draws the distribution of the number that were busy at once, in rows of equal ranges.
+fn chart(pool: Evidence) -> List<Text> {
+  fewest = pool.busy_at_once[0].value
+  step = (pool.most_busy - fewest + 1).ceil_div(max_chart_rows)
+  total = pool.samples_spanned()
+
+  var rows = List<Text>()
+  for low in Int(fewest)..=Int(pool.most_busy) by step {
+    high = min(low + step - 1, pool.most_busy)
+    samples = pool.busy_at_once.filter(bar => low <= bar.value <= high).sum(bar => bar.samples)
+    label = if low == high { "{low}" } else { "{low}-{high}" }
+    marks = "#".repeat((samples * chart_width).ceil_div(total))
+    rows.push("{label.pad_start(9)} busy  {marks.pad_end(chart_width)} {"{samples}".pad_start(5)}")
+  }
+
+  rows
+}
+
+// Returns the lines of a pool's section in the report.
+pub fn explain(pool: Evidence, found: Diagnosis) -> List<Text> {
+  var lines = reasons(pool, found.verdict)
+  if turnover(pool) is some(line) { lines.push(line) }
+  lines.push(suggestion(pool, found))
+  lines.push("Samples, by how many threads were busy at once:")
+  lines + chart(pool)
+}

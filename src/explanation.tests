@@ -1,0 +1,69 @@
+import ./diagnosis { Capacity }
+import ./fixtures { steady, with_loads }
+import ./occupancy { Bar }
+
+// The lines above the chart, for a pool that has four processors to itself.
+fn words_for(pool: Evidence) -> Text {
+  found = diagnosis.diagnose(pool, Capacity { available: 400, used: pool.running })
+    else panic("no diagnosis")
+  explain(pool, found).join("\n").cut_text("\nSamples, by").0
+}
+
+test "a waiting pool" {
+  expect words_for(steady(16, 16, running: 400, queued: 1200)) == """
+    Its threads were queued for 75% of the time that they wanted a processor.
+    More threads won't help. It needs more processors, or less competition for them.
+    Suggested size: 4, down from 16.
+    """
+}
+
+test "a saturated pool" {
+  expect words_for(steady(4, 4, running: 400)) == """
+    All or nearly all of its threads were busy in 100% of the samples.
+    Suggested size: 4, since more threads would only queue for a processor.
+    """
+  expect words_for(steady(4, 4, running: 40, blocked: 360)) == """
+    All or nearly all of its threads were busy in 100% of the samples.
+    They spent 90% of their busy time in uninterruptible waits, usually for a disk.
+    Suggested size: 6, up from 4.
+    """
+}
+
+test "an uneven pool" {
+  expect words_for(with_loads(steady(4, 1, running: 100), [95, 5, 0, 0])) == """
+    Thread 1 was busy 95% of the time, and 3 of 4 had a quarter of that load or less.
+    Spread the work before resizing. But if any thread can take any job, 2 would do.
+    Suggested size: 4, as it is.
+    """
+}
+
+test "an oversized pool" {
+  expect words_for(steady(300, 4, running: 100)) == """
+    No more than 4 of its threads were seen busy at once.
+    Threads that wait on a lock or the network look idle, so rule that out first.
+    Suggested size: 5, down from 300.
+    """
+}
+
+test "a healthy pool whose threads come and go" {
+  expect words_for(Evidence { ..steady(4, 3, running: 200), largest: 9, threads_seen: 30 }) == """
+    All or nearly all of its threads were busy in 0% of the samples.
+    Threads came and went: 30 in all, at most 9 at once, and 4 when it was last seen.
+    Suggested size: 9, the most that it had.
+    """
+}
+
+test "a wide distribution is drawn in ranges" {
+  bars = [
+    Bar { value: 2, samples: 75 },
+    Bar { value: 3, samples: 24 },
+    Bar { value: 10, samples: 1 },
+  ]
+  expect chart(Evidence { ..steady(20, 10), busy_at_once: bars }) == [
+    "      2-3 busy  ########################################    99",
+    "      4-5 busy                                               0",
+    "      6-7 busy                                               0",
+    "      8-9 busy                                               0",
+    "       10 busy  #                                            1",
+  ]
+}

@@ -1,7 +1,7 @@
 import cli
 import io
+import sockets { SignalQueue }
 import system
-import tasks
 import ./processors
 import ./procfs { Pid }
 import ./report
@@ -17,7 +17,7 @@ type Samples = Int where it >= 1
 type Interval = Duration where it >= 20ms, "must be at least 20ms"
 
 // Groups a server's threads into pools, and says which are saturated, oversized, unevenly loaded or
-// waiting for a processor.
+// waiting for a processor. Ctrl-C ends the sampling early and prints the report.
 data Options {
   pid: Pid,                    // the server's process ID
   samples: Samples = 100,      // how many samples to take
@@ -44,12 +44,17 @@ fn next_pause(interval: Interval) -> Duration {
   interval - interval / 4 + 1us * Random.below((interval / 2).micros())
 }
 
-type Ending = finished | process_ended
+type Ending = finished | interrupted | process_ended
 
-fn keep_sampling(edit watch: Watch, options: Options, began: MonotonicTime) -> Ending {
+fn keep_sampling(
+  edit watch: Watch,
+  options: Options,
+  began: MonotonicTime,
+  signals: SignalQueue,
+) -> Ending {
   var previous = began
   while watch.progress.samples < options.samples {
-    _ = tasks.sleep(next_pause(options.interval))
+    if signals.next(wait: next_pause(options.interval)) is not none { return :interrupted }
 
     now = Clock.monotonic()
     sample = procfs.take_sample(options.pid) else return :process_ended
@@ -72,7 +77,10 @@ fn run(options: Options) {
   available = processors.available(pid, first.threads) else fail Refusal.no_process(pid)
 
   var watch = Watch(first)
-  ending = keep_sampling(edit watch, options, began)
+  ending = sockets.receive_signals(
+    [:int, :term],
+    signals => keep_sampling(edit watch, options, began, signals),
+  )
   if ending is :process_ended { Log.line("poolcheck: the process ended during the checkup") }
   io.with_stdout(add => add(report.render(watch, available)))
 }

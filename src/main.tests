@@ -118,6 +118,17 @@ test "a process that ends, or whose ID is reused, is reported as far as it was s
   })
 }
 
+test "a signal ends the sampling, and what was seen is reported" with scenarios {
+  with_machine(() => {
+    write_server()
+    checkup = start_command("7 -n 100000")
+    _ = tasks.sleep(5s)
+    checkup.signal(each(:int, :term))
+    expect checkup.wait_for_exit(1s) == 0
+    expect row(checkup.stdout(), "shop (main)") == "1 0.00 0 0.00 0.00 1 healthy"
+  })
+}
+
 test "a process that can't be sampled is refused" with scenarios {
   with_machine(() => {
     expect run_command("7") == refused("no process with the ID 7 is running")

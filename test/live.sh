@@ -1,0 +1,74 @@
+#!/bin/sh
+# Runs the built program, $PROGRAM, on real threads under the real scheduler.
+set -eu
+
+if ! command -v cc > /dev/null || [ ! -e /proc/self/schedstat ]; then
+  echo "it needs a C compiler, and a Linux kernel that has schedstat" > "$SKIP_FILE"
+  exit 0
+fi
+
+cc -O1 -pthread -o workload "$(dirname "$0")/workload.c"
+mkfifo started
+server=
+trap '[ -z "$server" ] || kill -9 "$server"' EXIT
+one_processor=$(awk '/^Cpus_allowed_list/ { print $2 + 0 }' /proc/self/status)
+
+start() {
+  "$@" > started &
+  server=$!
+  read -r _ < started
+}
+
+checkup() { "$PROGRAM" "$server" -i 20ms "$@" > report; }
+
+stop() {
+  kill -9 "$server"
+  wait "$server" 2> /dev/null || true
+  server=
+}
+
+failed() {
+  echo "expected $1 in:"
+  cat report
+  exit 1
+}
+
+# Takes a pool's stem, its size, its suggested size and its diagnosis.
+expect_row() { grep -Eq "^$1-\* +$2 .* $3  $4\$" report || failed "$*"; }
+
+start taskset -c "$one_processor" ./workload idle 300 disk 4 shard 8 spin 6
+checkup -n 100
+expect_row idle 300 1 oversized
+expect_row disk 4 6 saturated
+expect_row shard 8 8 "unevenly loaded"
+expect_row spin 6 1 "waiting for a processor"
+grep -q "of 1.00 available" report || failed "one processor"
+
+checkup -n 19
+expect_row spin 6 - "too few samples"
+
+kill -STOP "$server"
+checkup -n 25
+expect_row idle 300 - "too few samples"
+stop
+
+# One thread keeps changing pools. A pool's running time is an average over its own part of the
+# checkup, so this only adds the two up roughly. Counting twice would double the sum.
+start ./workload renamed 1
+checkup -n 200
+awk '/^Processors:/ { used = $2 }
+  /^p[io]ng-\* / { pools += 1; running += $5 }
+  END { exit !(pools == 2 && running > used * 0.75 && running < used * 1.25) }' report ||
+  failed "the process's time, shared between ping-* and pong-*"
+stop
+
+# Threads end while their files are being read.
+start ./workload spawner 40
+checkup -n 100
+grep -q "^job-\* " report || failed "a row for job-*"
+stop
+
+start ./workload idle 3000
+checkup -n 20
+expect_row idle 3000 1 oversized
+stop

@@ -21,8 +21,8 @@ pub data Capacity { available: Hundredths, used: Hundredths }
 // Any thread waits a little each time that it wakes, so the wait has to add up to a tenth of a
 // thread before it matters. And a pool that spends longer on the disk is held up by that.
 fn is_waiting(pool: Evidence) -> Bool {
-  runnable = pool.running + pool.queued
-  pool.queued * 4 >= runnable and pool.queued * 10 >= pool.watched and pool.blocked <= runnable
+  wanted = pool.running + pool.queued
+  pool.queued * 4 >= wanted and pool.queued * 10 >= pool.watched and pool.blocked <= wanted
 }
 
 fn is_saturated(pool: Evidence) -> Bool { pool.full_samples * 2 >= pool.samples_spanned() }
@@ -70,9 +70,18 @@ fn size_without_queue(pool: Evidence, capacity: Capacity) -> Threads {
   min(pool.size, max(pool.size - nearest(pool.queued, pool.watched), floor))
 }
 
+// A thread that ends takes its last wait with it. So a pool may have mostly waited if its threads
+// were seen to be runnable for much longer than the kernel's totals explain.
+pub fn may_queue_unseen(pool: Evidence) -> Bool {
+  unexplained = pool.runnable - pool.running - pool.queued
+  pool.runnable > pool.running * 2 and unexplained * 10 >= pool.watched
+}
+
 // Adds half as many threads again, or as many as the idle processors can run if that's fewer. Each
 // new thread is taken to want as much of a processor as the present ones do.
 fn grown_size(pool: Evidence, capacity: Capacity) -> Threads {
+  if may_queue_unseen(pool) { return pool.largest }
+
   wanted = pool.size.ceil_div(2)
   idle = max(capacity.available - capacity.used, 0)
   demand = (pool.running + pool.queued) * 100 / pool.watched

@@ -47,6 +47,12 @@ test "a pool that mostly waits doesn't grow under any other diagnosis" {
     == "waiting 2"
 }
 
+test "a pool doesn't grow if most of its runnable time may have been spent queued" {
+  expect advice(Evidence { ..steady(4, 4, running: 199), runnable: 400 }, 64) == "saturated 4"
+  expect advice(Evidence { ..steady(4, 4, running: 200), runnable: 400 }, 64) == "saturated 6"
+  expect advice(Evidence { ..steady(4, 4, running: 1, blocked: 397), runnable: 3 }) == "saturated 6"
+}
+
 test "the short waits of an idle pool don't matter" {
   expect advice(steady(50, 1, running: 2, queued: 9)) == "oversized 2"
   expect advice(steady(50, 1, running: 2, queued: 10)) == "waiting 50"

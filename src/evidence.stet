@@ -24,6 +24,7 @@ pub data Evidence {
 
   running: Size,
   queued: Size,
+  runnable: Size,  // This and `blocked` are estimated from the states that the samples caught.
   blocked: Size,
   loads: List<Load>,  // Busiest first, of the members that were there at least half of the time.
 } where size <= largest and most_busy <= largest

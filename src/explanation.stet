@@ -70,6 +70,10 @@ fn suggestion(pool: Evidence, found: Diagnosis) -> Text {
   size = found.suggested_size
   if size > pool.largest { return "Suggested size: {size}, up from {pool.size}." }
   if size < pool.size { return "Suggested size: {size}, down from {pool.size}." }
+  if found.verdict is :saturated and diagnosis.may_queue_unseen(pool) {
+    return "Suggested size: {size}, since its threads may be queuing unseen. Try a shorter interval."
+  }
+
   if found.verdict is :saturated and (pool.mostly_waits() or size == pool.size) {
     return "Suggested size: {size}, since more threads would only queue for a processor."
   }

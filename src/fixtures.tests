@@ -23,6 +23,7 @@ pub fn steady(
     full_samples: if busy == size { 100 } else { 0 },
     running,
     queued,
+    runnable: running + queued,
     blocked,
     loads: [],
   }

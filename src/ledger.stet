@@ -7,7 +7,10 @@ pub data Share {
   watched: Size = 0,
   running: Size = 0,
   queued: Size = 0,
-  blocked: Size = 0,  // The kernel keeps no total of this, so it's estimated from the states.
+
+  // These two are estimated from the states that the samples caught.
+  runnable: Size = 0,
+  blocked: Size = 0,
 }
 
 pub type Account {
@@ -47,6 +50,7 @@ fn Account.charge(edit self, pool: Str, thread: Thread, interval: Size) {
   share.watched += interval
   share.running += now.running - @counted.running
   share.queued += now.queued - @counted.queued
+  if thread.state is :runnable { share.runnable += interval }
   if thread.state is :blocked { share.blocked += interval }
   @counted = now
   @was_runnable = thread.state is :runnable

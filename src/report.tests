@@ -57,3 +57,21 @@ test "whatever the threads do, the printed advice keeps the rules" (phases: List
     }
   }
 }
+
+// Each job is caught once while it's queued, and then runs and ends before the next sample.
+test "a pool whose threads end before their waits are reported isn't advised to grow" {
+  process = Stat { id: ThreadId { number: 1, started: 0s }, name: [], state: :asleep, used: 0s }
+  var watch = Watch(Sample { uptime: 1s, process, threads: [] })
+  for round in 1..=20 {
+    threads = List.filled_by(4, at => Thread {
+      id: ThreadId { number: round * 4 + at, started: 2s },
+      name: "job".bytes,
+      state: :runnable,
+      times: Times { running: 1 },
+    })
+
+    watch.record(Sample { uptime: 2s, process, threads }, 100)
+  }
+
+  expect render(watch, 400).contains("Suggested size: 4, since its threads may be queuing unseen.")
+}

@@ -97,6 +97,7 @@ fn Tally.evidence(self, members: [Member]) -> Evidence {
     full_samples: @occupancy.count(headcount => headcount.is_full()),
     running: members.sum(member => member.share.running),
     queued: members.sum(member => member.share.queued),
+    runnable: members.sum(member => member.share.runnable),
     blocked: members.sum(member => member.share.blocked),
     loads: loads(members, @watched),
   }

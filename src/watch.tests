@@ -34,6 +34,7 @@ test "a pool's evidence allows for a member that comes and goes" {
     full_samples: 2,
     running: 155,
     queued: 50,
+    runnable: 200,
     blocked: 100,
     loads: [Load { thread: 2, percent: 100 }],
   }

@@ -44,10 +44,13 @@ fn uneven_reasons(pool: Evidence) -> List<Text> {
 }
 
 fn oversized_reasons(pool: Evidence) -> List<Text> {
-  [
-    "No more than {pool.most_busy} of its threads were seen busy at once.",
-    "Threads that wait on a lock or the network look idle, so rule that out first.",
-  ]
+  peak = if pool.most_busy == 0 {
+    "None of its threads was ever seen busy."
+  } else {
+    "No more than {pool.most_busy} of its threads were seen busy at once."
+  }
+
+  [peak, "Threads that wait on a lock or the network look idle, so rule that out first."]
 }
 
 fn reasons(pool: Evidence, verdict: Verdict) -> List<Text> {
@@ -69,6 +72,10 @@ fn turnover(pool: Evidence) -> Text? {
 fn suggestion(pool: Evidence, found: Diagnosis) -> Text {
   size = found.suggested_size
   if size > pool.largest { return "Suggested size: {size}, up from {pool.size}." }
+  if size < pool.size and size == pool.last_size {
+    return "Suggested size: {size}, as it was when last seen."
+  }
+
   if size < pool.size { return "Suggested size: {size}, down from {pool.size}." }
   if found.verdict is :saturated and diagnosis.may_queue_unseen(pool) {
     return "Suggested size: {size}, since its threads may be queuing unseen. Try a shorter interval."

@@ -67,3 +67,12 @@ test "a wide distribution is drawn in ranges" {
     "       10 busy  #                                            1",
   ]
 }
+
+test "a pool that never worked" {
+  expect words_for(steady(8, 0)).starts_with("None of its threads was ever seen busy.\n")
+}
+
+test "a pool that mostly waits and has already shrunk isn't told to shrink" {
+  pool = Evidence { ..steady(4, 3, running: 1, queued: 2), smallest: 3, last_size: 3 }
+  expect words_for(pool).ends_with("Suggested size: 3, as it was when last seen.")
+}

@@ -19,6 +19,11 @@ start() {
   read -r _ < started
 }
 
+# Waits until no more than this many threads are runnable, as the rest are when they've just started.
+settle() {
+  while [ "$(cat /proc/"$server"/task/*/stat | grep -c ') R ')" -gt "$1" ]; do sleep 0.1; done
+}
+
 checkup() { "$PROGRAM" "$server" -i 20ms "$@" > report; }
 
 stop() {
@@ -37,6 +42,7 @@ failed() {
 expect_row() { grep -Eq "^$1-\* +$2 .* $3  $4\$" report || failed "$*"; }
 
 start taskset -c "$one_processor" ./workload idle 300 disk 4 shard 8 spin 6
+settle 6
 checkup -n 100
 expect_row idle 300 1 oversized
 expect_row disk 4 6 saturated
@@ -48,6 +54,7 @@ checkup -n 19
 expect_row spin 6 - "too few samples"
 
 kill -STOP "$server"
+settle 0
 checkup -n 25
 expect_row idle 300 - "too few samples"
 stop
@@ -69,6 +76,7 @@ grep -q "^job-\* " report || failed "a row for job-*"
 stop
 
 start ./workload idle 3000
+settle 0
 checkup -n 20
 expect_row idle 3000 1 oversized
 stop

@@ -3,13 +3,14 @@
 #define _GNU_SOURCE
 #include <pthread.h>
 #include <sched.h>
+#include <semaphore.h>
 #include <stdio.h>
 #include <stdlib.h>
 #include <string.h>
 #include <sys/prctl.h>
 #include <unistd.h>
 
-static pthread_barrier_t all_named;
+static sem_t named;
 static pthread_attr_t attributes;
 
 static void set_name(const char *stem, long number) {
@@ -20,7 +21,7 @@ static void set_name(const char *stem, long number) {
 
 static void begin(const char *stem, void *number) {
   set_name(stem, (long)number);
-  pthread_barrier_wait(&all_named);
+  sem_post(&named);
 }
 
 // The parent of a vfork is in an uninterruptible wait, as if for a disk. That makes a thread busy
@@ -85,9 +86,9 @@ static const struct { const char *name; void *(*run)(void *); } kinds[] = {
 };
 
 int main(int argc, char **argv) {
-  int total = 1;
+  int total = 0;
   for (int at = 2; at < argc; at += 2) total += atoi(argv[at]);
-  pthread_barrier_init(&all_named, NULL, total);
+  sem_init(&named, 0, 0);
   pthread_attr_init(&attributes);
   pthread_attr_setstacksize(&attributes, 256 << 10);
   alarm(60);
@@ -102,7 +103,7 @@ int main(int argc, char **argv) {
     }
   }
 
-  pthread_barrier_wait(&all_named);
+  while (total-- > 0) sem_wait(&named);
   puts("started");
   fflush(stdout);
   for (;;) pause();

@@ -19,3 +19,41 @@
 5. Nobody is told to cut a pool below the threads that it was seen to use at once, unless they were
    waiting for a processor, and never to no threads at all.
 6. The checkup only reads. It never changes or signals the server.
+
+## Other rules
+Names
+- The last number in a name is the member's own, so `worker-1` and `worker-2` make `worker-*`, and
+  `pool-1-thread-*` is apart from `pool-2-thread-*`. Threads with no number are grouped by name.
+- Digits inside a word, as in `G1 Service` and `log4j`, aren't a member's number.
+- Linux keeps 15 bytes of a name. One of that length that doesn't end in a digit has lost its
+  member's number if several threads share it or it ends in a separator, so `http-nio-8080-e` is
+  apart from `http-nio-8443-e`. Pools whose names differ only after 15 bytes can't be told apart.
+- The main thread is a pool of its own. Others that have the process's name make one pool.
+
+Samples and time
+- Each pause is a random 75% to 125% of the interval, which is at least 20ms. A sample reads the
+  threads one after another, so it isn't quite one instant.
+- Time between two samples goes to the pool that the thread is in at the second.
+- A thread that starts during the checkup counts from its start. One that ends loses its time since
+  the last sample, and the report says so if that's a tenth of the process's running time or more.
+- A thread that's runnable in two samples and didn't run between them was queued all that time. On
+  a `nohz_full` processor, whose totals are updated once a second, use an interval of 2s or more.
+- A wait that began before the checkup and ends during it counts in full.
+- A pool is judged from the first sample that it's in to the last, and is idle in any between in
+  which it has no threads. Samples in which all its threads are stopped don't count.
+- Dead threads are in no sample. If the process ends, the report covers what was seen.
+- A thread's ID in place of the process's is refused, and so is a kernel that keeps no queue times.
+
+Diagnoses and sizes
+- A pool isn't diagnosed as waiting if less than a tenth of a thread is queued on average, or if it
+  spends longer in uninterruptible waits than wanting a processor. Rule 3 still holds for it.
+- Loads are compared only among the threads that were in the pool for half of its time or more.
+- An oversized pool has at least two threads to spare. Its average of running and queued threads
+  stands in for its peak if that's higher.
+- Where a pool's size varied, "unchanged" means its largest size, and a saturated pool gets at least
+  that. But one that's waiting, or mostly waits, is held to the lower of its median and latest sizes.
+- A saturated pool isn't advised to exceed its largest size if most of its runnable time may have
+  been spent queued, as when its threads end before their waits are reported.
+- The available processors are those online that any of its threads may use, or the tightest cgroup
+  quota if that's less, as at the start. Those that the server itself didn't use count as idle, for
+  each saturated pool alike, so grow one pool at a time.

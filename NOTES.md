@@ -52,6 +52,8 @@ Diagnoses and sizes
   stands in for its peak if that's higher.
 - Where a pool's size varied, "unchanged" means its largest size, and a saturated pool gets at least
   that. But one that's waiting, or mostly waits, is held to the lower of its median and latest sizes.
+- An unevenly loaded pool is also told how many threads would do if any could take any job: its peak
+  and a quarter more, up to its largest size. That's left out if it's more than the suggested size.
 - A saturated pool isn't advised to exceed its largest size if most of its runnable time may have
   been spent queued, as when its threads end before their waits are reported.
 - The available processors are those online that any of its threads may use, or the tightest cgroup

@@ -13,7 +13,12 @@ pub table Verdict | title: Str {
   healthy         | "healthy"
 }
 
-pub data Diagnosis { verdict: Verdict, suggested_size: Threads }
+// Every size that the report advises is here, so that the claims on `diagnose` cover it.
+pub data Diagnosis {
+  verdict: Verdict,
+  suggested_size: Threads,
+  size_if_spread: Threads? = none,  // What an uneven pool needs if any thread can take any job.
+}
 
 // The processors that the server may use, and how many of them all its threads did use.
 pub data Capacity { available: Hundredths, used: Hundredths }
@@ -40,7 +45,7 @@ fn is_uneven(pool: Evidence) -> Bool {
 
 // The most that were busy at once, and a quarter more. The samples can miss short jobs, but the
 // kernel's totals don't, so their average counts if it's higher.
-pub fn needed_size(pool: Evidence) -> Threads {
+fn needed_size(pool: Evidence) -> Threads {
   require pool.watched > 0
 
   busy = max(pool.most_busy, (pool.running + pool.queued).ceil_div(pool.watched))
@@ -113,6 +118,11 @@ pub fn diagnose(pool: Evidence, capacity: Capacity) -> Diagnosis? {
       and (diagnosis.suggested_size < pool.size or diagnosis.verdict is not :oversized)
   }
 
+  // A second size is never more than the suggestion, nor too few for what the pool did at once.
+  claim if result is some(diagnosis) and diagnosis.size_if_spread is some(size) {
+    diagnosis.verdict is :uneven and pool.most_busy <= size <= diagnosis.suggested_size
+  }
+
   if pool.samples < min_samples or pool.watched == 0 { return none }
 
   verdict = verdict_on(pool)
@@ -130,5 +140,7 @@ pub fn diagnose(pool: Evidence, capacity: Capacity) -> Diagnosis? {
     proposed
   }
 
-  Diagnosis { verdict, suggested_size }
+  enough = min(needed_size(pool), pool.largest)
+  size_if_spread = if verdict is :uneven and enough <= suggested_size { enough } else { none }
+  Diagnosis { verdict, suggested_size, size_if_spread }
 }

@@ -1,5 +1,5 @@
 // Says what a diagnosis rests on, and what to do about it.
-import ./diagnosis { Diagnosis, Verdict }
+import ./diagnosis { Diagnosis }
 import ./evidence { Evidence }
 
 const max_chart_rows = 8
@@ -32,14 +32,15 @@ fn saturated_reasons(pool: Evidence) -> List<Text> {
   ]
 }
 
-fn uneven_reasons(pool: Evidence) -> List<Text> {
+fn uneven_reasons(pool: Evidence, found: Diagnosis) -> List<Text> {
   busiest = pool.loads[0]
   underused = diagnosis.underused_members(pool)
-  enough = min(diagnosis.needed_size(pool), pool.largest)
+  alternative =
+    found.size_if_spread.map(size => " But if any thread can take any job, {size} would do.")
   [
     "Thread {busiest.thread} was busy {busiest.percent}% of the time, "
       + "and {underused} of {pool.loads.size} had a quarter of that load or less.",
-    "Spread the work before resizing. But if any thread can take any job, {enough} would do.",
+    "Spread the work before resizing.{alternative else ""}",
   ]
 }
 
@@ -53,11 +54,11 @@ fn oversized_reasons(pool: Evidence) -> List<Text> {
   [peak, "Threads that wait on a lock or the network look idle, so rule that out first."]
 }
 
-fn reasons(pool: Evidence, verdict: Verdict) -> List<Text> {
-  match verdict {
+fn reasons(pool: Evidence, found: Diagnosis) -> List<Text> {
+  match found.verdict {
     :waiting => waiting_reasons(pool)
     :saturated => saturated_reasons(pool)
-    :uneven => uneven_reasons(pool)
+    :uneven => uneven_reasons(pool, found)
     :oversized => oversized_reasons(pool)
     :healthy => [fullness(pool)]
   }
@@ -112,7 +113,7 @@ fn chart(pool: Evidence) -> List<Text> {
 
 // Returns the lines of a pool's section in the report.
 pub fn explain(pool: Evidence, found: Diagnosis) -> List<Text> {
-  var lines = reasons(pool, found.verdict)
+  var lines = reasons(pool, found)
   if turnover(pool) is some(line) { lines.push(line) }
   lines.push(suggestion(pool, found))
   lines.push("Samples, by how many threads were busy at once:")

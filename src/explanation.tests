@@ -37,6 +37,28 @@ test "an uneven pool" {
     """
 }
 
+test "an uneven pool that mostly waits isn't given a larger second size" {
+  pool = Evidence {
+    ..steady(5, 4, running: 4, queued: 11, blocked: 300),
+    largest: 9,
+    last_size: 7,
+    threads_seen: 9,
+    most_busy: 5,
+  }
+
+  expect words_for(with_loads(pool, [95, 95, 95, 0, 0])) == """
+    Thread 1 was busy 95% of the time, and 2 of 5 had a quarter of that load or less.
+    Spread the work before resizing.
+    Threads came and went: 9 in all, at most 9 at once, and 7 when it was last seen.
+    Suggested size: 5, as it is.
+    """
+}
+
+test "an uneven pool that mostly waits is still told if fewer threads would do" {
+  pool = with_loads(steady(8, 1, running: 4, queued: 11, blocked: 80), [95, 0, 0, 0, 0, 0, 0, 0])
+  expect words_for(pool).contains("if any thread can take any job, 2 would do.")
+}
+
 test "an oversized pool" {
   expect words_for(steady(300, 4, running: 100)) == """
     No more than 4 of its threads were seen busy at once.

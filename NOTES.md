@@ -10,6 +10,9 @@
 - **What is "mostly waits"?** Its threads spent longer queued for a processor than running on one.
 - **What is the size of a pool whose threads come and go?** The median over the samples that it's
   in.
+- **Whose is the number in a lone thread's cut name?** Nothing tells `pool-1-worker-t` from
+  `shard-1-compact`, so it's taken as the member's, in `pool-*-worker`. If a second thread gets the
+  same name, both are in `pool-1-worker-t` from then on, and the earlier samples stay where they were.
 
 ## Rules that must always hold
 1. Every thread in a sample belongs to exactly one pool.
@@ -26,9 +29,13 @@ Names
   `pool-1-thread-*` is apart from `pool-2-thread-*`. Threads with no number are grouped by name.
 - Digits inside a word, as in `G1 Service` and `log4j`, aren't a member's number.
 - Linux keeps 15 bytes of a name. One of that length that doesn't end in a digit has lost its
-  member's number if several threads share it or it ends in a separator, so `http-nio-8080-e` is
-  apart from `http-nio-8443-e`. Pools whose names differ only after 15 bytes can't be told apart.
-- The main thread is a pool of its own. Others that have the process's name make one pool.
+  member's number if it ends in a separator, if its number follows `-nio-`, `-nio2-`, `-apr-` or
+  `-bio-` as Tomcat's ports do, or once several threads have had it at the same time. So
+  `http-nio-8080-e` is apart from `http-nio-8443-e`. Pools whose names differ only after 15 bytes
+  can't be told apart.
+- A thread that isn't renamed stays in its pool, except when its cut name is first shared.
+- The main thread is a pool of its own. Others that have the name that the process had at the start
+  make one pool.
 
 Samples and time
 - Each pause is a random 75% to 125% of the interval, which is at least 20ms. A sample reads the

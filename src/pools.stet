@@ -9,6 +9,9 @@ const max_digits = 3
 
 const separators = ascii_set("-_#: ")
 
+// Tomcat puts a connector's port after one of these, as in "http-nio-8080-exec-1".
+const connector_kinds: List<Text> = ["-nio-", "-nio2-", "-apr-", "-bio-"]
+
 // Says whether the digits at `start..end` are a part of a word, as in "G1 Service" and "log4j".
 fn is_in_word(name: [u8], start: Int, end: Int) -> Bool {
   follows_initial = start == 1 and name[0].is_letter()
@@ -16,7 +19,7 @@ fn is_in_word(name: [u8], start: Int, end: Int) -> Bool {
 }
 
 // Returns the name with a * in place of the member's own number, if it has one. `is_shared` says
-// that several threads have exactly this name.
+// that several threads have had exactly this name.
 fn pattern(name: [u8], is_shared: Bool) -> List<u8> {
   end = (name.find_last_where(byte => byte.is_digit()) else return name) + 1
   var start = end
@@ -25,8 +28,9 @@ fn pattern(name: [u8], is_shared: Bool) -> List<u8> {
 
   // In "http-nio-8080-e" and "pool-10-thread-", the member's number was cut off, and the one that's
   // left belongs to the pool.
+  is_port = connector_kinds.any(kind => name[..start].ends_with(kind))
   lost_its_number =
-    name.size >= max_name_bytes and (is_shared or separators.has(name[name.size - 1]))
+    name.size >= max_name_bytes and (is_shared or is_port or separators.has(name[name.size - 1]))
   if lost_its_number or is_in_word(name, start, end) { return name }
 
   // A longer number pushes more of the rest out, as in "9_dirty_io_sche" and "10_dirty_io_sch", so
@@ -37,26 +41,45 @@ fn pattern(name: [u8], is_shared: Bool) -> List<u8> {
 
 fn readable(name: [u8]) -> Text { name.trim_partial_char().utf8_lossy() }
 
-// A thread that was never named has the process's name. The main thread has it too, but does
-// another job, and would keep the others from ever being all busy.
-fn pool_name(thread: Thread, process: Stat, is_shared: Bool) -> Text {
-  if thread.id.number == process.id.number { return "{readable(thread.name)} (main)" }
-  if thread.name.is_empty() { return "(unnamed)" }
-  if thread.name == process.name { return readable(thread.name) }
-  readable(pattern(thread.name, is_shared))
+// What a checkup knows about names. It lasts from one sample to the next, so that a pool keeps its
+// name when it shrinks to one thread, or when the process is renamed.
+pub type Naming {
+  process: Stat,                  // As it was in the first sample.
+  shared: Set<List<u8>> = Set(),  // The names that several threads have had at once.
 }
 
-fn shared_names(threads: [Thread]) -> Set<List<u8>> {
-  var seen = Set<List<u8>>(), shared = Set<List<u8>>()
-  for thread in threads {
-    if seen.has(thread.name) { shared.add(thread.name) } else { seen.add(thread.name) }
+pub fn Naming.new(process: Stat) -> Naming { Naming { process } }
+
+pub fn Naming.learn(edit self, threads: [Thread]) {
+  // All that changes is that a name becomes shared, if two of these threads have it.
+  claim @process == old @process
+  claim every name in old @shared { @shared.has(name) }
+  claim every name in @shared {
+    (old @shared).has(name) or threads.count(thread => thread.name == name) >= 2
   }
 
-  shared
+  var seen = Set<List<u8>>()
+  for at, thread in threads {
+    invariant every name in seen { threads[..at].count(other => other.name == name) >= 1 }
+    invariant every name in @shared {
+      (old @shared).has(name) or threads[..at].count(other => other.name == name) >= 2
+    }
+
+    if seen.has(thread.name) { @shared.add(thread.name) } else { seen.add(thread.name) }
+  }
+}
+
+// A thread that was never named has the process's name. The main thread has it too, but does
+// another job, and would keep the others from ever being all busy.
+fn Naming.pool_of(self, thread: Thread) -> Text {
+  if thread.id.number == @process.id.number { return "{readable(thread.name)} (main)" }
+  if thread.name.is_empty() { return "(unnamed)" }
+  if thread.name == @process.name { return readable(thread.name) }
+  readable(pattern(thread.name, @shared.has(thread.name)))
 }
 
 // Returns each pool's members, by the pool's name.
-pub fn discover(threads: [Thread], process: Stat) -> Map<Text, List<Thread>> {
+pub fn discover(threads: [Thread], naming: Naming) -> Map<Text, List<Thread>> {
   // Every thread is in a pool, and in no second one.
   claim every thread in threads {
     any _, members in result { members.has(thread) }
@@ -75,13 +98,7 @@ pub fn discover(threads: [Thread], process: Stat) -> Map<Text, List<Thread>> {
 
   claim result.values().sum(members => members.size) == threads.size
 
-  shared = shared_names(threads)
-  found = threads.group_by(thread => pool_name(thread, process, shared.has(thread.name)))
-  proof sum_by_groups(
-    threads,
-    thread => pool_name(thread, process, shared.has(thread.name)),
-    found,
-    _ => 1,
-  )
+  found = threads.group_by(thread => naming.pool_of(thread))
+  proof sum_by_groups(threads, thread => naming.pool_of(thread), found, _ => 1)
   found
 }

@@ -13,8 +13,14 @@ fn named(number: Int, name: [u8]) -> Thread {
   Thread { id, name: name.first_items(15), state: :asleep, times: Times {} }
 }
 
+fn discover_afresh(threads: [Thread]) -> Map<Text, List<Thread>> {
+  var naming = Naming(process)
+  naming.learn(threads)
+  discover(threads, naming)
+}
+
 fn summary(threads: [Thread]) -> Text {
-  discover(threads, process).map((name, members) => "{name}={members.size}").join(", ")
+  discover_afresh(threads).map((name, members) => "{name}={members.size}").join(", ")
 }
 
 fn pools_of(names: [Str]) -> Text {
@@ -47,6 +53,14 @@ test "a name that has lost its member's number keeps its pool's" {
   expect pools_of(["tokio-runtime-worker", "tokio-runtime-worker"]) == "tokio-runtime-w=2"
 }
 
+test "a lone thread's number is its pool's only if it's a connector's port" {
+  expect pools_of(["http-nio-80-exec-1", "ajp-nio-8009-exec-1", "http-nio2-81-exec-1"])
+    == "http-nio-80-exe=1, ajp-nio-8009-ex=1, http-nio2-81-ex=1"
+  expect pools_of(["conn-8080-reader", "conn-8443-reader"]) == "conn-*-reade=2"
+  expect pools_of(["io-nio-1", "io-nio-2", "io-nio-1-w", "io-nio-2-w"])
+    == "io-nio-*=2, io-nio-*-w=2"
+}
+
 test "a digit in a word is no member's number" {
   expect pools_of(["C1 CompilerThread0", "C2 CompilerThread0", "log4j-flush"])
     == "C1 CompilerThre=1, C2 CompilerThre=1, log4j-flush=1"
@@ -76,7 +90,7 @@ test "every thread is in exactly one pool" (names: List<List<Piece>>, raw: List<
     threads.push(named(at + 1, pieces.map(piece => piece.text).join("")))
   }
 
-  var numbers = discover(threads, process).values().flat_map(all => all.map(one => one.id.number))
+  var numbers = discover_afresh(threads).values().flat_map(all => all.map(one => one.id.number))
   numbers.sort()
   expect numbers == threads.map(thread => thread.id.number)
 }

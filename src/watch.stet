@@ -2,7 +2,7 @@
 import ./evidence { Evidence, Load }
 import ./ledger { Ledger, Member }
 import ./occupancy { Headcount, Occupancy }
-import ./pools
+import ./pools { Naming }
 import ./procfs { Sample }
 import ./thread { Stat, Thread }
 
@@ -20,12 +20,19 @@ pub type Watch {
   pub readonly first: Stat,
   latest: Stat,
   pub readonly progress: Progress = Progress {},
+  naming: Naming,
   ledger: Ledger,
   tallies: Map<Text, Tally> = Map(),
 }
 
 pub fn Watch.new(first: Sample) -> Watch {
-  var watch = Watch { first: first.process, latest: first.process, ledger: Ledger(first.uptime) }
+  var watch = Watch {
+    first: first.process,
+    latest: first.process,
+    naming: Naming(first.process),
+    ledger: Ledger(first.uptime),
+  }
+
   watch.record(first, 0)
   watch
 }
@@ -35,8 +42,9 @@ pub fn Watch.record(edit self, sample: Sample, interval: Size) {
   before = @progress
   @progress = Progress { samples: before.samples + 1, elapsed: before.elapsed + interval }
   @latest = sample.process
+  @naming.learn(sample.threads)
 
-  for pool, members in pools.discover(sample.threads, sample.process) {
+  for pool, members in pools.discover(sample.threads, @naming) {
     // A stopped pool would look idle, but it says nothing about how much work there is.
     is_stopped = members.all(member => member.state is :stopped)
     for member in members {

@@ -92,3 +92,50 @@ test "agrees with a plain model as threads come, go and are renamed" (rounds: Li
     expect pool.full_samples == present.count(steps => steps.all(step => step.is_busy))
   }
 }
+
+// Each sample is a list of names, which are cut as the kernel cuts them. A thread's number is its
+// position. This returns each pool's name, its number of samples and its latest size.
+fn pools_over(samples: [List<Str>]) -> Text {
+  watch = watch_of(
+    samples.map(
+      names => List.filled_by(names.size, at => worker(at + 2, names[at].first_bytes(15), :asleep))
+    )
+  )
+  watch.evidence_by_pool()
+    .map((name, pool) => "{name}: {pool.samples} samples, {pool.last_size} last")
+    .join("; ")
+}
+
+test "a connector's pool keeps its name as it grows from one thread and shrinks again" {
+  lone: List<Str> = ["http-nio-8080-exec-1", "http-nio-8443-exec-1"]
+  expect pools_over([lone, lone + ["http-nio-8080-exec-2"], lone])
+    == "http-nio-8080-e: 3 samples, 1 last; http-nio-8443-e: 3 samples, 1 last"
+}
+
+test "a pool whose name was cut keeps it when it shrinks to one thread" {
+  both: List<Str> = ["pool-1-worker-thread-1", "pool-1-worker-thread-2"]
+  expect pools_over([both, ["pool-1-worker-thread-1"], [], ["pool-1-worker-thread-3"]])
+    == "pool-1-worker-t: 3 samples, 1 last"
+}
+
+test "a pool whose members' numbers weren't cut off keeps its name at any size" {
+  (one, two) = each(("w-1", "w-2"), ("9_dirty_io_scheduler", "10_dirty_io_scheduler"))
+  pools = pools_over([[one], [one, two], [one]])
+  expect pools.ends_with(": 3 samples, 1 last") and not pools.contains(";")
+}
+
+// Until then, nothing tells "pool-1-worker-t" from a member such as "shard-1-compact".
+test "any other cut name gets a pool of its own from when it's first shared" {
+  lone: List<Str> = ["pool-1-worker-thread-1"]
+  both = lone + ["pool-1-worker-thread-2"]
+  expect pools_over([lone, both, lone, both, lone])
+    == "pool-*-worker: 1 samples, 1 last; pool-1-worker-t: 4 samples, 1 last"
+}
+
+test "threads that inherited the process's name stay in their pool when it's renamed" {
+  threads = [worker(2, "python3", :asleep)]
+  python = Stat { ..process, name: "python3".bytes }
+  var watch = Watch(Sample { uptime: 1s, process: python, threads })
+  watch.record(Sample { uptime: 2s, process: Stat { ..process, name: "shop".bytes }, threads }, 100)
+  expect watch.evidence_by_pool().keys() == ["python3"]
+}

@@ -5,7 +5,35 @@ import ./thread { Stat, Thread, ThreadId }
 pub type Pid = Int where it >= 1
 
 // One pass over a process's threads. `uptime` is on the same clock as their start times.
-pub data Sample { uptime: Duration, process: Stat, threads: List<Thread> }
+pub type Sample {
+  pub readonly uptime: Duration,
+  pub readonly process: Stat,
+  pub readonly threads: List<Thread>,
+}
+  // No thread is in it twice.
+  claim @threads.all_distinct(thread => thread.id)
+
+// The kernel lists threads in several calls, and may repeat one if others come and go meanwhile.
+// The second reading could have another name, and so put the thread in two pools.
+pub fn Sample.new(uptime: Duration, process: Stat, take readings: List<Thread>) -> Sample {
+  claim result.uptime == uptime and result.process == process
+  claim every thread in result.threads { (old readings).has(thread) }
+  claim every reading in old readings { result.threads.any(thread => thread.id == reading.id) }
+
+  var seen = Set<ThreadId>(), threads = List<Thread>()
+  for at, reading in take readings {
+    invariant threads.all_distinct(thread => thread.id)
+    invariant every thread in threads { seen.has(thread.id) and (old readings).has(thread) }
+    invariant every id in seen { threads.any(thread => thread.id == id) }
+    invariant every done in (old readings)[..at] { seen.has(done.id) }
+
+    if seen.has(reading.id) { continue }
+    seen.add(reading.id)
+    threads.push(reading)
+  }
+
+  Sample { uptime, process, threads }
+}
 
 pub type Problem = no_queue_times | malformed(Text)
 
@@ -74,14 +102,10 @@ fn read_uptime() -> Duration {
 }
 
 fn list_threads(process: Path) -> List<Text> {
-  var names = io.list_names("{process}/task") catch e {
+  io.list_names("{process}/task") catch e {
     if e.reason is :missing or (e.reason is :other and not io.exists(process)) { return [] }
     fail e
   }
-
-  // The kernel lists them in several calls, and may repeat one if threads come and go meanwhile.
-  names.dedup()
-  names
 }
 
 // Returns none if the process has no living thread. A thread that ends while it's being read is
@@ -93,5 +117,5 @@ pub fn take_sample(pid: Pid) -> Sample? {
   if threads.is_empty() { return none }
 
   // This is read last, so that a process that took over the number meanwhile is noticed.
-  Sample { uptime, process: try read_stat(folder), threads }
+  Sample(uptime, try read_stat(folder), threads)
 }

@@ -24,7 +24,7 @@ fn Simulated.follow(edit self, habit: Habit) -> Size {
 // returns how long each pool really waited.
 fn watch_of(phases: [[Habit?; 4]]) -> (Watch, Map<Name, Int>) {
   process = Stat { id: ThreadId { number: 1, started: 0s }, name: [], state: :asleep, used: 0s }
-  var watch = Watch(Sample { uptime: 1s, process, threads: [] })
+  var watch = Watch(Sample(1s, process, []))
   var kernel = [Simulated {}; 4], waits = Map<Name, Int>()
   for phase in phases {
     for _ in 0..7 {
@@ -40,7 +40,7 @@ fn watch_of(phases: [[Habit?; 4]]) -> (Watch, Map<Name, Int>) {
         })
       }
 
-      watch.record(Sample { uptime: 2s, process, threads }, 100)
+      watch.record(Sample(2s, process, threads), 100)
     }
   }
 
@@ -75,7 +75,7 @@ test "whatever the threads do, the printed advice keeps the rules" (phases: List
 // Each job is caught once while it's queued, and then runs and ends before the next sample.
 test "a pool whose threads end before their waits are reported isn't advised to grow" {
   process = Stat { id: ThreadId { number: 1, started: 0s }, name: [], state: :asleep, used: 0s }
-  var watch = Watch(Sample { uptime: 1s, process, threads: [] })
+  var watch = Watch(Sample(1s, process, []))
   for round in 1..=20 {
     threads = List.filled_by(4, at => Thread {
       id: ThreadId { number: round * 4 + at, started: 2s },
@@ -84,7 +84,7 @@ test "a pool whose threads end before their waits are reported isn't advised to 
       times: Times { running: 1 },
     })
 
-    watch.record(Sample { uptime: 2s, process, threads }, 100)
+    watch.record(Sample(2s, process, threads), 100)
   }
 
   expect render(watch, 400).contains("Suggested size: 4, since its threads may be queuing unseen.")

@@ -10,8 +10,8 @@ fn worker(number: Int, name: Str, state: State, running: Size = 0, queued: Size 
 }
 
 fn watch_of(samples: [List<Thread>]) -> Watch {
-  var watch = Watch(Sample { uptime: 1s, process, threads: [] })
-  for threads in samples { watch.record(Sample { uptime: 2s, process, threads }, 100) }
+  var watch = Watch(Sample(1s, process, []))
+  for threads in samples { watch.record(Sample(2s, process, threads), 100) }
   watch
 }
 
@@ -45,6 +45,12 @@ test "a pool is idle while it's away, but not before it comes or after it has go
     .evidence_by_pool()["a"]
   expect pool.busy_at_once == [Bar { value: 0, samples: 2 }, Bar { value: 1, samples: 2 }]
   expect pool.samples == 2 and pool.samples_spanned() == 4 and pool.watched == 400
+}
+
+test "a thread that's listed twice is in one pool, and its stalled wait counts once" {
+  starved = worker(2, "a", :runnable)
+  found = watch_of([[starved], [starved, starved, worker(2, "b", :runnable)]]).evidence_by_pool()
+  expect found.keys() == ["a"] and found["a"].largest == 1 and found["a"].queued == 100
 }
 
 test "samples of a stopped pool don't count" {
@@ -135,7 +141,7 @@ test "any other cut name gets a pool of its own from when it's first shared" {
 test "threads that inherited the process's name stay in their pool when it's renamed" {
   threads = [worker(2, "python3", :asleep)]
   python = Stat { ..process, name: "python3".bytes }
-  var watch = Watch(Sample { uptime: 1s, process: python, threads })
-  watch.record(Sample { uptime: 2s, process: Stat { ..process, name: "shop".bytes }, threads }, 100)
+  var watch = Watch(Sample(1s, python, threads))
+  watch.record(Sample(2s, Stat { ..process, name: "shop".bytes }, threads), 100)
   expect watch.evidence_by_pool().keys() == ["python3"]
 }

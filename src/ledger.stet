@@ -1,5 +1,7 @@
 // Divides each thread's time among the pools that it has been in. A thread has one account, under
 // its identity and not its name, so a new name only changes where its next time goes.
+part proofs/waits
+
 import ./thread { Thread, ThreadId, Times }
 
 // What one thread did while it was in one pool. Times are in microseconds.
@@ -35,6 +37,17 @@ fn Account.charge(edit self, pool: Str, thread: Thread, interval: Size) {
   claim @counted.running == max(old @counted.running, thread.times.running)
   claim @counted.queued >= thread.times.queued
   claim @counted.queued <= max(old @counted.queued + interval, thread.times.queued)
+
+  // A wait is counted before the kernel reports it only if the thread stayed runnable and didn't
+  // run.
+  claim @was_runnable == (thread.state is :runnable)
+  claim @counted.queued
+    == if old @was_runnable and @was_runnable and @counted.running == old @counted.running {
+      max(old @counted.queued + interval, thread.times.queued)
+    } else {
+      max(old @counted.queued, thread.times.queued)
+    }
+
   claim every other: Text {
     other == pool or @shares.get(other) == (old @shares).get(other)
   }

@@ -1,0 +1,63 @@
+// Proves that no wait is counted twice, over a thread's whole history. The program doesn't run
+// this.
+part of ledger
+
+// A thread in one sample. `waited` is how long it has really been queued so far, which includes a
+// wait that the kernel hasn't reported yet.
+pub data Sighting { pool: Text, thread: Thread, interval: Size, waited: Size }
+
+// What we take Linux to do. No total goes down, no wait is reported before it has happened, and a
+// thread that stays runnable without running is queued all that time.
+spec fn can_follow(before: Sighting, after: Sighting) -> Bool {
+  stayed_queued = before.thread.state is :runnable
+    and after.thread.state is :runnable
+    and after.thread.times.running == before.thread.times.running
+  after.thread.id == before.thread.id
+    and after.thread.times.running >= before.thread.times.running
+    and after.waited >= before.waited + if stayed_queued { after.interval } else { 0 }
+    and after.thread.times.queued <= after.waited
+}
+
+spec fn is_possible(history: [Sighting]) -> Bool {
+  history.size > 0
+    and history[0].thread.times.queued <= history[0].waited
+    and every at in 1..history.size { can_follow(history[at - 1], history[at]) }
+}
+
+// Charges each sighting in turn, to whichever pool it names, and returns the thread's account.
+pub fn account_after(history: [Sighting], began: Duration) -> Account {
+  proved require is_possible(history)
+
+  // Its pools get all the waiting that the kernel has reported, and no more than really happened.
+  // So once a stalled wait has been reported, it has been counted just once.
+  spec last = history[history.size - 1]
+  claim last.thread.times.queued
+    <= result.opening.queued + result.shares.values().sum(share => share.queued)
+    <= last.waited
+
+  // They get just the running time that it has had since its account was opened.
+  claim result.opening.running + result.shares.values().sum(share => share.running)
+    == last.thread.times.running
+  claim result.opening
+    == if last.thread.id.started > began { Times {} } else { history[0].thread.times }
+
+  id = history[0].thread.id
+  var ledger = Ledger(began)
+  for at, sighting in history {
+    invariant ledger.began == began
+    invariant if at == 0 {
+      not ledger.accounts.has(id)
+    } else {
+      ledger.accounts.get(id) is some(account)
+        and history[at - 1].thread.id == id
+        and account.opening == (if id.started > began { Times {} } else { history[0].thread.times })
+        and account.was_runnable == (history[at - 1].thread.state is :runnable)
+        and account.counted.running == history[at - 1].thread.times.running
+        and history[at - 1].thread.times.queued <= account.counted.queued <= history[at - 1].waited
+    }
+
+    ledger.charge(sighting.pool, sighting.thread, sighting.interval)
+  }
+
+  ledger.accounts[id]
+}

@@ -31,23 +31,44 @@ fn Account.is_stalled(self, thread: Thread) -> Bool {
   @was_runnable and thread.state is :runnable and thread.times.running <= @counted.running
 }
 
+pub spec fn Account.share(self, pool: Str) -> Share { @shares.get(pool) else Share {} }
+
+// Says that `pool` got the thread's new time and one interval, and that no other pool got anything.
+pub spec fn is_one_charge(
+  before: Account,
+  after: Account,
+  pool: Str,
+  thread: Thread,
+  interval: Size,
+) -> Bool {
+  (was, now) = (before.share(pool), after.share(pool))
+  is_runnable = thread.state is :runnable
+  stayed_queued =
+    before.was_runnable and is_runnable and after.counted.running == before.counted.running
+  stalled = if stayed_queued { interval } else { 0 }
+
+  after.opening == before.opening
+    and after.was_runnable == is_runnable
+    and after.counted.running == max(before.counted.running, thread.times.running)
+    and after.counted.queued == max(before.counted.queued + stalled, thread.times.queued)
+    and now.running - was.running == after.counted.running - before.counted.running
+    and now.queued - was.queued == after.counted.queued - before.counted.queued
+    and now.watched - was.watched == interval
+    and now.runnable - was.runnable == (if is_runnable { interval } else { 0 })
+    and now.blocked - was.blocked == (if thread.state is :blocked { interval } else { 0 })
+    and after.shares.has(pool)
+    and every other: Text {
+      other == pool or after.shares.get(other) == before.shares.get(other)
+    }
+}
+
 // Gives `pool` the time that the thread has spent since it was last seen, `interval` ago.
 fn Account.charge(edit self, pool: Str, thread: Thread, interval: Size) {
   claim @opening == old @opening
   claim @counted.running == max(old @counted.running, thread.times.running)
   claim @counted.queued >= thread.times.queued
   claim @counted.queued <= max(old @counted.queued + interval, thread.times.queued)
-
-  // A wait is counted before the kernel reports it only if the thread stayed runnable and didn't
-  // run.
-  claim @was_runnable == (thread.state is :runnable)
-  claim @counted.queued
-    == if old @was_runnable and @was_runnable and @counted.running == old @counted.running {
-      max(old @counted.queued + interval, thread.times.queued)
-    } else {
-      max(old @counted.queued, thread.times.queued)
-    }
-
+  claim is_one_charge(old self, self, pool, thread, interval)
   claim every other: Text {
     other == pool or @shares.get(other) == (old @shares).get(other)
   }
@@ -72,13 +93,32 @@ fn Account.charge(edit self, pool: Str, thread: Thread, interval: Size) {
 // An account stays after its thread has gone, since a thread can be missed by one sample and be
 // back in the next.
 pub type Ledger {
-  began: Duration,  // The machine's uptime when the checkup began.
+  pub readonly began: Duration,  // The machine's uptime when the checkup began.
   pub readonly accounts: Map<ThreadId, Account> = Map(),
 }
 
 pub fn Ledger.new(began: Duration) -> Ledger { Ledger { began } }
 
+// The thread's account, or the one that it's about to get.
+spec fn Ledger.account_for(self, thread: Thread) -> Account {
+  opening = if thread.id.started > @began { Times {} } else { thread.times }
+  @accounts.get(thread.id) else Account { opening, counted: opening }
+}
+
+pub spec fn Ledger.has_charged_once(
+  self,
+  since: Ledger,
+  pool: Str,
+  thread: Thread,
+  interval: Size,
+) -> Bool {
+  @accounts.get(thread.id) is some(account)
+    and is_one_charge(since.account_for(thread), account, pool, thread, interval)
+}
+
 pub fn Ledger.charge(edit self, pool: Str, thread: Thread, interval: Size) {
+  claim @began == old @began and @has_charged_once(old self, pool, thread, interval)
+
   // The thread's running time is counted up to the kernel's total, from where it was first opened.
   claim @accounts.get(thread.id) is some(account) and match (old @accounts).get(thread.id) {
     some(before) => account.opening == before.opening
@@ -95,6 +135,27 @@ pub fn Ledger.charge(edit self, pool: Str, thread: Thread, interval: Size) {
   opening = if thread.id.started > @began { Times {} } else { thread.times }
   @accounts.get_or_insert(thread.id, Account { opening, counted: opening })
     .charge(pool, thread, interval)
+}
+
+// Charges all of a pool's members, and no other thread.
+pub fn Ledger.charge_all(edit self, pool: Str, members: [Thread], interval: Size) {
+  proved require members.all_distinct(member => member.id)
+  claim @began == old @began
+  claim every member in members { @has_charged_once(old self, pool, member, interval) }
+  claim every id: ThreadId {
+    members.any(member => member.id == id) or identical(@accounts.get(id), (old @accounts).get(id))
+  }
+
+  for at, member in members {
+    invariant @began == old @began
+    invariant every done in members[..at] { @has_charged_once(old self, pool, done, interval) }
+    invariant every id: ThreadId {
+      members[..at].any(done => done.id == id)
+        or identical(@accounts.get(id), (old @accounts).get(id))
+    }
+
+    @charge(pool, member, interval)
+  }
 }
 
 pub data Member { number: Int, share: Share }

@@ -78,8 +78,22 @@ fn Naming.pool_of(self, thread: Thread) -> Text {
   readable(pattern(thread.name, @shared.has(thread.name)))
 }
 
-// Returns each pool's members, by the pool's name.
-pub fn discover(threads: [Thread], naming: Naming) -> Map<Text, List<Thread>> {
+// Each pool's members in one sample, by the pool's name.
+pub type Pools = Map<Text, List<Thread>>
+
+// No thread, by its identity, is in a pool twice or in two pools.
+pub spec fn are_disjoint(pools: Pools) -> Bool {
+  (every _, members in pools { members.all_distinct(member => member.id) })
+    and every one, members in pools {
+      every other, others in pools {
+        every a in members {
+          every b in others { one == other or a.id != b.id }
+        }
+      }
+    }
+}
+
+pub fn discover(threads: [Thread], naming: Naming) -> Pools {
   // Every thread is in a pool, and in no second one.
   claim every thread in threads {
     any _, members in result { members.has(thread) }
@@ -97,6 +111,8 @@ pub fn discover(threads: [Thread], naming: Naming) -> Map<Text, List<Thread>> {
   }
 
   claim result.values().sum(members => members.size) == threads.size
+  claim every _, members in result { members.size > 0 }
+  claim if threads.all_distinct(thread => thread.id) { are_disjoint(result) }
 
   found = threads.group_by(thread => naming.pool_of(thread))
   proof sum_by_groups(threads, thread => naming.pool_of(thread), found, _ => 1)

@@ -2,9 +2,9 @@
 import ./evidence { Evidence, Load }
 import ./ledger { Ledger, Member }
 import ./occupancy { Headcount, Occupancy }
-import ./pools { Naming }
+import ./pools { Naming, Pools }
 import ./procfs { Sample }
-import ./thread { Stat, Thread }
+import ./thread { Stat, Thread, ThreadId }
 
 // How far a checkup has come. `elapsed` is in microseconds since its first sample.
 pub data Progress { samples: Size = 0, elapsed: Size = 0 }
@@ -39,23 +39,73 @@ pub fn Watch.new(first: Sample) -> Watch {
 
 // Adds a sample that was taken `interval` microseconds after the one before.
 pub fn Watch.record(edit self, sample: Sample, interval: Size) {
+  // Each thread of the sample is charged once, to the pool that it's in. No other thread is.
+  claim every pool, members in pools.discover(sample.threads, @naming) {
+    every member in members {
+      @ledger.has_charged_once(old @ledger, pool, member, time_watched(members, interval))
+    }
+  }
+
+  claim every id: ThreadId {
+    sample.threads.any(thread => thread.id == id)
+      or identical(@ledger.accounts.get(id), (old @ledger).accounts.get(id))
+  }
+
   before = @progress
   @progress = Progress { samples: before.samples + 1, elapsed: before.elapsed + interval }
   @latest = sample.process
   @naming.learn(sample.threads)
 
-  for pool, members in pools.discover(sample.threads, @naming) {
-    // A stopped pool would look idle, but it says nothing about how much work there is.
-    is_stopped = members.all(member => member.state is :stopped)
-    for member in members {
-      @ledger.charge(pool, member, if is_stopped { 0 } else { interval })
-    }
-
+  found = pools.discover(sample.threads, @naming)
+  charge_pools(edit @ledger, found, interval)
+  for pool, members in found {
     edit tally = @tallies.get_or_insert(pool, Tally { last_seen: before })
     tally.add_absence(before)
-    if not is_stopped { tally.add_sample(members, interval) }
+    if not is_stopped(members) { tally.add_sample(members, interval) }
     tally.last_size = members.size
     tally.last_seen = @progress
+  }
+}
+
+// A stopped pool would look idle, but it says nothing about how much work there is.
+fn is_stopped(members: [Thread]) -> Bool { members.all(member => member.state is :stopped) }
+
+spec fn is_active(members: [Thread]) -> Bool {
+  any member in members { member.state is not :stopped }
+}
+
+spec fn time_watched(members: [Thread], interval: Size) -> Size {
+  if is_active(members) { interval } else { 0 }
+}
+
+fn charge_pools(edit ledger: Ledger, found: Pools, interval: Size) {
+  proved require pools.are_disjoint(found)
+  claim every pool, members in found {
+    every member in members {
+      ledger.has_charged_once(old ledger, pool, member, time_watched(members, interval))
+    }
+  }
+
+  claim every id: ThreadId {
+    (any _, members in found { members.any(member => member.id == id) })
+      or identical(ledger.accounts.get(id), (old ledger).accounts.get(id))
+  }
+
+  for pool, members in found {
+    invariant ledger.began == (old ledger).began
+    invariant every done, others in found {
+      _rest.has(done) or every member in others {
+        ledger.has_charged_once(old ledger, done, member, time_watched(others, interval))
+      }
+    }
+
+    invariant every id: ThreadId {
+      (any done, others in found {
+        not _rest.has(done) and others.any(member => member.id == id)
+      }) or identical(ledger.accounts.get(id), (old ledger).accounts.get(id))
+    }
+
+    ledger.charge_all(pool, members, if is_stopped(members) { 0 } else { interval })
   }
 }
 

@@ -118,6 +118,9 @@ pub spec fn Ledger.has_charged_once(
 
 pub fn Ledger.charge(edit self, pool: Str, thread: Thread, interval: Size) {
   claim @began == old @began and @has_charged_once(old self, pool, thread, interval)
+  claim every name: Text {
+    @has_pool(name) == (name == pool or (old self).has_pool(name))
+  }
 
   // The thread's running time is counted up to the kernel's total, from where it was first opened.
   claim @accounts.get(thread.id) is some(account) and match (old @accounts).get(thread.id) {
@@ -146,7 +149,15 @@ pub fn Ledger.charge_all(edit self, pool: Str, members: [Thread], interval: Size
     members.any(member => member.id == id) or identical(@accounts.get(id), (old @accounts).get(id))
   }
 
+  claim every name: Text {
+    @has_pool(name) == ((name == pool and members.size > 0) or (old self).has_pool(name))
+  }
+
   for at, member in members {
+    invariant every name: Text {
+      @has_pool(name) == ((name == pool and at > 0) or (old self).has_pool(name))
+    }
+
     invariant @began == old @began
     invariant every done in members[..at] { @has_charged_once(old self, pool, done, interval) }
     invariant every id: ThreadId {
@@ -160,14 +171,52 @@ pub fn Ledger.charge_all(edit self, pool: Str, members: [Thread], interval: Size
 
 pub data Member { number: Int, share: Share }
 
+pub spec fn Ledger.has_pool(self, pool: Str) -> Bool {
+  any _, account in @accounts { account.shares.has(pool) }
+}
+
+spec fn members_in(accounts: [MapEntry<ThreadId, Account>], pool: Str) -> [Member] {
+  accounts
+    .filter(entry => entry.value.shares.has(pool))
+    .map(entry => Member { number: entry.key.number, share: entry.value.share(pool) })
+}
+
+// Every thread that the pool has had, once each, with its share of that pool.
+pub spec fn Ledger.members_of(self, pool: Str) -> [Member] {
+  members_in(@accounts.entry_list(), pool)
+}
+
+spec fn listed(members: Map<Text, List<Member>>, pool: Str) -> [Member] {
+  if members.get(pool) is some(found) { found } else { [] }
+}
+
 // Returns every thread that each pool has had.
 pub fn Ledger.members_by_pool(self) -> Map<Text, List<Member>> {
+  claim every pool: Text { listed(result, pool) == @members_of(pool) }
+
   var members = Map<Text, List<Member>>()
+  spec var done = 0
   for id, account in @accounts {
-    for pool, share in account.shares {
-      members.get_or_insert(pool, []).push(Member { number: id.number, share })
+    invariant done == @accounts.size - _rest.size()
+    invariant every name: Text {
+      listed(members, name) == members_in(@accounts.entry_list()[..done], name)
     }
+
+    enlist(edit members, id.number, account)
+    spec done += 1
   }
 
   members
+}
+
+fn enlist(edit members: Map<Text, List<Member>>, number: Int, account: Account) {
+  claim every pool: Text {
+    listed(members, pool)
+      == listed(old members, pool)
+        + if account.shares.get(pool) is some(share) { [Member { number, share }] } else { [] }
+  }
+
+  for pool, share in account.shares {
+    members.get_or_insert(pool, []).push(Member { number, share })
+  }
 }

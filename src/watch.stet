@@ -24,6 +24,7 @@ pub type Watch {
   ledger: Ledger,
   tallies: Map<Text, Tally> = Map(),
 }
+  claim every pool: Text { @tallies.has(pool) == @ledger.has_pool(pool) }
 
 pub fn Watch.new(first: Sample) -> Watch {
   var watch = Watch {
@@ -58,13 +59,7 @@ pub fn Watch.record(edit self, sample: Sample, interval: Size) {
 
   found = pools.discover(sample.threads, @naming)
   charge_pools(edit @ledger, found, interval)
-  for pool, members in found {
-    edit tally = @tallies.get_or_insert(pool, Tally { last_seen: before })
-    tally.add_absence(before)
-    if not is_stopped(members) { tally.add_sample(members, interval) }
-    tally.last_size = members.size
-    tally.last_seen = @progress
-  }
+  tally_pools(edit @tallies, found, before, @progress, interval)
 }
 
 // A stopped pool would look idle, but it says nothing about how much work there is.
@@ -91,7 +86,18 @@ fn charge_pools(edit ledger: Ledger, found: Pools, interval: Size) {
       or identical(ledger.accounts.get(id), (old ledger).accounts.get(id))
   }
 
+  claim every pool: Text {
+    ledger.has_pool(pool)
+      == ((old ledger).has_pool(pool) or (found.get(pool) is some(members) and members.size > 0))
+  }
+
   for pool, members in found {
+    invariant every name: Text {
+      ledger.has_pool(name)
+        == ((old ledger).has_pool(name)
+          or (not _rest.has(name) and found.get(name) is some(others) and others.size > 0))
+    }
+
     invariant ledger.began == (old ledger).began
     invariant every done, others in found {
       _rest.has(done) or every member in others {
@@ -106,6 +112,26 @@ fn charge_pools(edit ledger: Ledger, found: Pools, interval: Size) {
     }
 
     ledger.charge_all(pool, members, if is_stopped(members) { 0 } else { interval })
+  }
+}
+
+fn tally_pools(
+  edit tallies: Map<Text, Tally>,
+  found: Pools,
+  before: Progress,
+  after: Progress,
+  interval: Size,
+) {
+  claim every pool: Text {
+    tallies.has(pool) == ((old tallies).has(pool) or found.has(pool))
+  }
+
+  for pool, members in found {
+    edit tally = tallies.get_or_insert(pool, Tally { last_seen: before })
+    tally.add_absence(before)
+    if not is_stopped(members) { tally.add_sample(members, interval) }
+    tally.last_size = members.size
+    tally.last_seen = after
   }
 }
 
@@ -137,7 +163,17 @@ fn loads(members: [Member], watched: Size) -> List<Load> {
   found.sorted_by(load => (-load.percent, load.thread))
 }
 
+spec fn adds_up(pool: Evidence, members: [Member]) -> Bool {
+  pool.threads_seen == members.size
+    and pool.running == members.sum(member => member.share.running)
+    and pool.queued == members.sum(member => member.share.queued)
+    and pool.runnable == members.sum(member => member.share.runnable)
+    and pool.blocked == members.sum(member => member.share.blocked)
+}
+
 fn Tally.evidence(self, members: [Member]) -> Evidence {
+  claim adds_up(result, members)
+
   // Both are empty if the pool was stopped in every sample.
   sizes = @occupancy.sizes()
   busy_at_once = @occupancy.busy_at_once()
@@ -162,6 +198,14 @@ fn Tally.evidence(self, members: [Member]) -> Evidence {
 }
 
 pub fn Watch.evidence_by_pool(self) -> Map<Text, Evidence> {
+  // A pool has the shares that threads gave to it, and no others.
+  claim every pool, evidence in result { adds_up(evidence, @ledger.members_of(pool)) }
+
+  // Every pool that was given a share is there.
+  claim every pool: Text { result.has(pool) == @ledger.has_pool(pool) }
+
   members = @ledger.members_by_pool()
-  Map.of_pairs(@tallies.map((pool, tally) => (pool, tally.evidence(members[pool]))))
+  var found = Map<Text, Evidence>()
+  for pool, tally in @tallies { found[pool] = tally.evidence(members[pool]) }
+  found
 }

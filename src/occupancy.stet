@@ -13,7 +13,15 @@ pub type Occupancy { samples_with: Map<Headcount, Int> = Map() }
 
 pub fn Occupancy.new() -> Occupancy { Occupancy {} }
 
+// The number of samples in which the pool had members.
+pub spec fn Occupancy.samples_present(self) -> Int {
+  @samples_with.entry_list().sum(entry => if entry.key.members > 0 { entry.value } else { 0 })
+}
+
 pub fn Occupancy.add(edit self, headcount: Headcount, samples: Size = 1) {
+  claim @samples_present()
+    == (old self).samples_present() + if headcount.members > 0 { samples } else { 0 }
+
   if samples > 0 { @samples_with.get_or_insert(headcount, 0) += samples }
 }
 
@@ -26,6 +34,10 @@ pub data Bar { value: Size, samples: Int }
 
 // Returns bars in rising order of their values. It skips the samples that have no value.
 fn Occupancy.bars(self, value_of: fn(Headcount) -> Size?) -> List<Bar> {
+  claim result.sum(bar => bar.samples)
+    == @samples_with.entry_list()
+      .sum(entry => if value_of(entry.key) is none { 0 } else { entry.value })
+
   var totals = Map<Size, Int>()
   for headcount, samples in @samples_with {
     if value_of(headcount) is some(value) { totals.get_or_insert(value, 0) += samples }
@@ -38,6 +50,8 @@ pub fn Occupancy.busy_at_once(self) -> List<Bar> { @bars(headcount => headcount.
 
 // Leaves out the samples in which the pool had no members.
 pub fn Occupancy.sizes(self) -> List<Bar> {
+  claim result.sum(bar => bar.samples) == @samples_present()
+
   @bars(headcount => if headcount.members > 0 { headcount.members } else { none })
 }
 

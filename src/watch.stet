@@ -23,10 +23,27 @@ pub type Watch {
   naming: Naming,
   ledger: Ledger,
   tallies: Map<Text, Tally> = Map(),
+  pub readonly history: ProofOnly<List<Pools>> = proof_only([]),  // The pools in each sample.
 }
+  claim @history.size == @progress.samples
+  claim every pool: Text { agrees(@tallies.get(pool), @history, pool) }
   claim every pool: Text { @tallies.has(pool) == @ledger.has_pool(pool) }
 
+// Counts the samples in which the pool had a member that wasn't stopped.
+pub spec fn samples_of(history: [Pools], pool: Str) -> Int {
+  history.count(sample => sample.get(pool) is some(members) and is_active(members))
+}
+
+spec fn agrees(tally: Tally?, history: [Pools], pool: Str) -> Bool {
+  match tally {
+    some(kept) => kept.occupancy.samples_present() == samples_of(history, pool)
+    none => every sample in history { not sample.has(pool) }
+  }
+}
+
 pub fn Watch.new(first: Sample) -> Watch {
+  claim result.history.size == 1
+
   var watch = Watch {
     first: first.process,
     latest: first.process,
@@ -40,6 +57,8 @@ pub fn Watch.new(first: Sample) -> Watch {
 
 // Adds a sample that was taken `interval` microseconds after the one before.
 pub fn Watch.record(edit self, sample: Sample, interval: Size) {
+  claim identical(@history, old @history + [pools.discover(sample.threads, @naming)])
+
   // Each thread of the sample is charged once, to the pool that it's in. No other thread is.
   claim every pool, members in pools.discover(sample.threads, @naming) {
     every member in members {
@@ -52,14 +71,15 @@ pub fn Watch.record(edit self, sample: Sample, interval: Size) {
       or identical(@ledger.accounts.get(id), (old @ledger).accounts.get(id))
   }
 
-  before = @progress
-  @progress = Progress { samples: before.samples + 1, elapsed: before.elapsed + interval }
   @latest = sample.process
   @naming.learn(sample.threads)
-
   found = pools.discover(sample.threads, @naming)
+
+  before = @progress
+  @progress = Progress { samples: before.samples + 1, elapsed: before.elapsed + interval }
   charge_pools(edit @ledger, found, interval)
-  tally_pools(edit @tallies, found, before, @progress, interval)
+  tally_pools(edit @tallies, found, before, @progress, interval, @history)
+  @history = proof_only(@history + [found])
 }
 
 // A stopped pool would look idle, but it says nothing about how much work there is.
@@ -121,12 +141,19 @@ fn tally_pools(
   before: Progress,
   after: Progress,
   interval: Size,
+  history: ProofOnly<List<Pools>>,
 ) {
+  proved require every pool: Text { agrees(tallies.get(pool), history, pool) }
+  claim every pool: Text { agrees(tallies.get(pool), history + [found], pool) }
   claim every pool: Text {
     tallies.has(pool) == ((old tallies).has(pool) or found.has(pool))
   }
 
   for pool, members in found {
+    invariant every name: Text {
+      agrees(tallies.get(name), if _rest.has(name) { history } else { history + [found] }, name)
+    }
+
     edit tally = tallies.get_or_insert(pool, Tally { last_seen: before })
     tally.add_absence(before)
     if not is_stopped(members) { tally.add_sample(members, interval) }
@@ -173,6 +200,7 @@ spec fn adds_up(pool: Evidence, members: [Member]) -> Bool {
 
 fn Tally.evidence(self, members: [Member]) -> Evidence {
   claim adds_up(result, members)
+  claim result.samples == @occupancy.samples_present()
 
   // Both are empty if the pool was stopped in every sample.
   sizes = @occupancy.sizes()
@@ -200,6 +228,9 @@ fn Tally.evidence(self, members: [Member]) -> Evidence {
 pub fn Watch.evidence_by_pool(self) -> Map<Text, Evidence> {
   // A pool has the shares that threads gave to it, and no others.
   claim every pool, evidence in result { adds_up(evidence, @ledger.members_of(pool)) }
+
+  // Its samples are just those that it was in, and wasn't stopped.
+  claim every pool, evidence in result { evidence.samples == samples_of(@history, pool) }
 
   // Every pool that was given a share is there.
   claim every pool: Text { result.has(pool) == @ledger.has_pool(pool) }

@@ -34,11 +34,28 @@ pub spec fn samples_of(history: [Pools], pool: Str) -> Int {
   history.count(sample => sample.get(pool) is some(members) and is_active(members))
 }
 
-spec fn agrees(tally: Tally?, history: [Pools], pool: Str) -> Bool {
-  match tally {
-    some(kept) => kept.occupancy.samples_present() == samples_of(history, pool)
-    none => every sample in history { not sample.has(pool) }
+// The pool's size in the last sample that it was in, or 0 if it was in none.
+pub spec fn latest_size(history: [Pools], pool: Str) -> Int {
+  last = history.last() else return 0
+  if last.get(pool) is some(members) {
+    members.size
+  } else {
+    latest_size(history[..history.size - 1], pool)
   }
+}
+
+pub spec fn busy_in(sample: Pools, pool: Str) -> Int {
+  members = sample.get(pool) else return 0
+  members.count(member => member.state is :runnable | :blocked)
+}
+
+spec fn agrees(tally: Tally?, history: [Pools], pool: Str) -> Bool {
+  kept = tally else return every sample in history { not sample.has(pool) }
+  kept.occupancy.samples_present() == samples_of(history, pool)
+    and kept.last_size == latest_size(history, pool)
+    and every sample in history {
+      busy_in(sample, pool) == 0 or kept.occupancy.has_reached(busy_in(sample, pool))
+    }
 }
 
 pub fn Watch.new(first: Sample) -> Watch {
@@ -200,7 +217,10 @@ spec fn adds_up(pool: Evidence, members: [Member]) -> Bool {
 
 fn Tally.evidence(self, members: [Member]) -> Evidence {
   claim adds_up(result, members)
-  claim result.samples == @occupancy.samples_present()
+  claim result.samples == @occupancy.samples_present() and result.last_size == @last_size
+  claim every busy: Size {
+    if @occupancy.has_reached(busy) { busy <= result.most_busy }
+  }
 
   // Both are empty if the pool was stopped in every sample.
   sizes = @occupancy.sizes()
@@ -231,6 +251,12 @@ pub fn Watch.evidence_by_pool(self) -> Map<Text, Evidence> {
 
   // Its samples are just those that it was in, and wasn't stopped.
   claim every pool, evidence in result { evidence.samples == samples_of(@history, pool) }
+
+  // Its latest size is the real one, and no sample had more of its members busy than its peak.
+  claim every pool, evidence in result { evidence.last_size == latest_size(@history, pool) }
+  claim every pool, evidence in result {
+    every sample in @history { busy_in(sample, pool) <= evidence.most_busy }
+  }
 
   // Every pool that was given a share is there.
   claim every pool: Text { result.has(pool) == @ledger.has_pool(pool) }

@@ -34,6 +34,20 @@ pub spec fn samples_of(history: [Pools], pool: Str) -> Int {
   history.count(sample => sample.get(pool) is some(members) and is_active(members))
 }
 
+// Counts those of them in which it had fewer than `limit` members.
+pub spec fn samples_below(history: [Pools], pool: Str, limit: Int) -> Int {
+  history.count(
+    sample => sample.get(pool) is some(members) and is_active(members) and members.size < limit
+  )
+}
+
+// It had fewer members in less than half of its samples, and more in no more than half.
+pub spec fn is_usual_size(history: [Pools], pool: Str, size: Int) -> Bool {
+  2 * samples_below(history, pool, size)
+    < samples_of(history, pool)
+    <= 2 * samples_below(history, pool, size + 1)
+}
+
 // The pool's size in the last sample that it was in, or 0 if it was in none.
 pub spec fn latest_size(history: [Pools], pool: Str) -> Int {
   last = history.last() else return 0
@@ -52,6 +66,9 @@ pub spec fn busy_in(sample: Pools, pool: Str) -> Int {
 spec fn agrees(tally: Tally?, history: [Pools], pool: Str) -> Bool {
   kept = tally else return every sample in history { not sample.has(pool) }
   kept.occupancy.samples_present() == samples_of(history, pool)
+    and (every limit: Int {
+      kept.occupancy.samples_below(limit) == samples_below(history, pool, limit)
+    })
     and kept.last_size == latest_size(history, pool)
     and every sample in history {
       busy_in(sample, pool) == 0 or kept.occupancy.has_reached(busy_in(sample, pool))
@@ -218,6 +235,12 @@ spec fn adds_up(pool: Evidence, members: [Member]) -> Bool {
 fn Tally.evidence(self, members: [Member]) -> Evidence {
   claim adds_up(result, members)
   claim result.samples == @occupancy.samples_present() and result.last_size == @last_size
+  claim if result.samples > 0 {
+    2 * @occupancy.samples_below(result.size)
+      < result.samples
+      <= 2 * @occupancy.samples_below(result.size + 1)
+  }
+
   claim every busy: Size {
     if @occupancy.has_reached(busy) { busy <= result.most_busy }
   }
@@ -251,6 +274,11 @@ pub fn Watch.evidence_by_pool(self) -> Map<Text, Evidence> {
 
   // Its samples are just those that it was in, and wasn't stopped.
   claim every pool, evidence in result { evidence.samples == samples_of(@history, pool) }
+
+  // Its usual size is the median of those.
+  claim every pool, evidence in result {
+    evidence.samples == 0 or is_usual_size(@history, pool, evidence.size)
+  }
 
   // Its latest size is the real one, and no sample had more of its members busy than its peak.
   claim every pool, evidence in result { evidence.last_size == latest_size(@history, pool) }

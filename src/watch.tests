@@ -1,3 +1,4 @@
+import ./evidence { Load }
 import ./occupancy { Bar }
 import ./thread { State, ThreadId, Times }
 

@@ -1,0 +1,42 @@
+// What the samples showed of a pool, for claims to compare its evidence with. A history has the
+// pools of each sample, oldest first. The program doesn't keep one.
+import ./pools { Pools }
+import ./thread { Thread }
+
+pub spec fn is_active(members: [Thread]) -> Bool {
+  any member in members { member.state is not :stopped }
+}
+
+// Counts the samples in which the pool had a member that wasn't stopped.
+pub spec fn samples_of(history: [Pools], pool: Str) -> Int {
+  history.count(sample => sample.get(pool) is some(members) and is_active(members))
+}
+
+// Counts those of them in which it had fewer than `limit` members.
+pub spec fn samples_below(history: [Pools], pool: Str, limit: Int) -> Int {
+  history.count(
+    sample => sample.get(pool) is some(members) and is_active(members) and members.size < limit
+  )
+}
+
+// It had fewer members in less than half of its samples, and more in no more than half.
+pub spec fn is_usual_size(history: [Pools], pool: Str, size: Int) -> Bool {
+  2 * samples_below(history, pool, size)
+    < samples_of(history, pool)
+    <= 2 * samples_below(history, pool, size + 1)
+}
+
+// The pool's size in the last sample that it was in, or 0 if it was in none.
+pub spec fn latest_size(history: [Pools], pool: Str) -> Int {
+  last = history.last() else return 0
+  if last.get(pool) is some(members) {
+    members.size
+  } else {
+    latest_size(history[..history.size - 1], pool)
+  }
+}
+
+pub spec fn busy_in(sample: Pools, pool: Str) -> Int {
+  members = sample.get(pool) else return 0
+  members.count(member => member.state is :runnable | :blocked)
+}

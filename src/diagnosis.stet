@@ -118,6 +118,14 @@ pub fn diagnose(pool: Evidence, capacity: Capacity) -> Diagnosis? {
       and (diagnosis.suggested_size < pool.size or diagnosis.verdict is not :oversized)
   }
 
+  // Nor does a pool outgrow what it has been if it was runnable for over twice as long as it ran,
+  // and the kernel's totals leave a tenth of a thread of that unexplained.
+  claim if result is some(diagnosis)
+      and pool.runnable > 2 * pool.running
+      and 10 * (pool.runnable - pool.running - pool.queued) >= pool.watched {
+    diagnosis.suggested_size <= pool.largest
+  }
+
   // A second size is never more than the suggestion, nor too few for what the pool did at once.
   claim if result is some(diagnosis) and diagnosis.size_if_spread is some(size) {
     diagnosis.verdict is :uneven and pool.most_busy <= size <= diagnosis.suggested_size

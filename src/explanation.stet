@@ -71,6 +71,8 @@ fn turnover(pool: Evidence) -> Text? {
 }
 
 fn suggestion(pool: Evidence, found: Diagnosis) -> Text {
+  claim result.starts_with("Suggested size: {found.suggested_size},")
+
   size = found.suggested_size
   if size > pool.largest { return "Suggested size: {size}, up from {pool.size}." }
   if size < pool.size and size == pool.last_size {

@@ -4,6 +4,7 @@ import unicode
 import ./diagnosis { Capacity, Diagnosis, min_samples }
 import ./evidence { Evidence }
 import ./explanation
+import ./history { busy_in, is_usual_size, latest_size, samples_of }
 import ./processors { Hundredths }
 import ./watch { Watch }
 
@@ -12,6 +13,54 @@ data Finding { name: Text, pool: Evidence, diagnosis: Diagnosis? }
 // Those that need attention come first, and those with no diagnosis last.
 fn Finding.rank(self) -> Int {
   if @diagnosis is some(found) { Int(found.verdict) } else { diagnosis.Verdict.all.size }
+}
+
+// Its members were queued for longer than they ran, while they were in it.
+spec fn mostly_waited(watch: Watch, pool: Str) -> Bool {
+  members = watch.ledger.members_of(pool)
+  members.sum(member => member.share.queued) > members.sum(member => member.share.running)
+}
+
+// The spec's rules, from the samples that were recorded to the advice that's printed.
+fn findings_of(watch: Watch, capacity: Capacity) -> List<Finding> {
+  // Every pool of every sample has a finding, and only one.
+  claim every sample in watch.history {
+    every pool, _ in sample {
+      any finding in result { finding.name == pool }
+    }
+  }
+
+  claim result.all_distinct(finding => finding.name)
+
+  // It has a diagnosis only if it was in 20 samples, and always then, unless no time passed.
+  claim every finding in result {
+    (finding.diagnosis is none)
+      == (samples_of(watch.history, finding.name) < 20 or finding.pool.watched == 0)
+  }
+
+  // If it mostly waited, no size that it's given is above its usual size or its latest.
+  claim every finding in result {
+    if finding.diagnosis is some(found) and mostly_waited(watch, finding.name) {
+      most = max(found.suggested_size, found.size_if_spread else 0)
+      is_usual_size(watch.history, finding.name, finding.pool.size)
+        and most <= finding.pool.size
+        and most <= latest_size(watch.history, finding.name)
+    }
+  }
+
+  // If it didn't wait, no size is below the number that any sample found busy.
+  claim every finding in result {
+    if finding.diagnosis is some(found)
+        and found.verdict is not :waiting
+        and not mostly_waited(watch, finding.name) {
+      least = min(found.suggested_size, found.size_if_spread else found.suggested_size)
+      every sample in watch.history { busy_in(sample, finding.name) <= least }
+    }
+  }
+
+  watch.evidence_by_pool()
+    .map((name, pool) => Finding { name, pool, diagnosis: diagnosis.diagnose(pool, capacity) })
+    .sorted_by(finding => (finding.rank(), finding.name[..]))
 }
 
 fn decimal(amount: Hundredths) -> Text { "{amount / 100}.{(amount % 100).zero_pad(2)}" }
@@ -26,6 +75,12 @@ fn size_range(pool: Evidence) -> Text {
 }
 
 fn Finding.row(self) -> List<Text> {
+  claim result.size == 8 and result[0] == @name
+  claim match @diagnosis {
+    some(found) => result[6] == "{found.suggested_size}" and result[7] == found.verdict.title
+    none => result[6] == "-" and result[7] == "too few samples"
+  }
+
   [
     @name,
     size_range(@pool),
@@ -49,6 +104,8 @@ fn overview(findings: [Finding]) -> Text {
 
 // A server has many lone threads with nothing wrong, and their rows say all that there is to say.
 fn Finding.section(self) -> Text? {
+  claim if @diagnosis is none { result is none }
+
   found = try @diagnosis
   if found.verdict is :healthy and @pool.largest == 1 { return none }
 
@@ -77,9 +134,7 @@ pub fn render(watch: Watch, available: Hundredths) -> Text {
   used = if elapsed == 0 { 0 } else { watch.process_running() * 100 / elapsed }
   capacity = Capacity { available, used }
 
-  findings = watch.evidence_by_pool()
-    .map((name, pool) => Finding { name, pool, diagnosis: diagnosis.diagnose(pool, capacity) })
-    .sorted_by(finding => (finding.rank(), finding.name[..]))
+  findings = findings_of(watch, capacity)
 
   var text = heading(watch, capacity)
   if unseen_time_warning(watch.process_running(), findings) is some(warning) { text.add(warning) }

@@ -12,16 +12,17 @@ pub type Watch {
   latest: Stat,
   pub readonly progress: Progress = Progress {},
   naming: Naming,
-  ledger: Ledger,
+  pub readonly ledger: Ledger,
   tallies: Map<Text, Tally> = Map(),
   pub readonly history: ProofOnly<List<Pools>> = proof_only([]),  // The pools in each sample.
 }
   claim @history.size == @progress.samples
+  claim every sample in @history { pools.are_disjoint(sample) }
   claim every pool: Text { agrees(@tallies.get(pool), @history, pool) }
   claim every pool: Text { @tallies.has(pool) == @ledger.has_pool(pool) }
 
 pub fn Watch.new(first: Sample) -> Watch {
-  claim result.history.size == 1
+  claim result.history.size == 1 and result.ledger.began == first.uptime
 
   var watch = Watch {
     first: first.process,
@@ -36,6 +37,7 @@ pub fn Watch.new(first: Sample) -> Watch {
 
 // Adds a sample that was taken `interval` microseconds after the one before.
 pub fn Watch.record(edit self, sample: Sample, interval: Size) {
+  claim @ledger.began == (old @ledger).began
   claim identical(@history, old @history + [pools.discover(sample.threads, @naming)])
 
   // Each thread of the sample is charged once, to the pool that it's in. No other thread is.
@@ -67,6 +69,7 @@ spec fn time_watched(members: [Thread], interval: Size) -> Size {
 
 fn charge_pools(edit ledger: Ledger, found: Pools, interval: Size) {
   proved require pools.are_disjoint(found)
+  claim ledger.began == (old ledger).began
   claim every pool, members in found {
     every member in members {
       ledger.has_charged_once(old ledger, pool, member, time_watched(members, interval))

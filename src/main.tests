@@ -11,8 +11,15 @@ fn stat_line(number: Int, name: Str, state: Str, started: Int = 100, used: Int =
   "{number} ({name}) {state} 1 1 1 0 -1 0 0 0 0 0 {used} 0 0 0 20 0 1 0 {started} 0 0\n"
 }
 
-fn write_thread(number: Int, name: Str, state: Str, running: Duration = 0s, queued: Duration = 0s) {
-  write_file("/proc/7/task/{number}/stat", stat_line(number, name, state))
+fn write_thread(
+  number: Int,
+  name: Str,
+  state: Str,
+  running: Duration = 0s,
+  queued: Duration = 0s,
+  started: Int = 100,
+) {
+  write_file("/proc/7/task/{number}/stat", stat_line(number, name, state, started))
   write_file("/proc/7/task/{number}/status", "Cpus_allowed_list:\t0-3\n")
   write_file(
     "/proc/7/task/{number}/schedstat",
@@ -89,6 +96,62 @@ test "time that no sample caught is pointed out" with scenarios {
     expect checkup.stdout().lines()[2]
       == "75% of its running time is in no pool, since threads ended between samples."
   })
+}
+
+// Returns a pool's average numbers of running and queued threads, in tenths.
+fn tenths_running_and_queued(output: Str, pool: Str) -> List<Int> {
+  cells = row(output, pool).words().list().map(cell => "{cell}")
+  cells[3..5].map(
+    cell => ((cell.to_float() else panic("{output}")) * 10.0).round().to_int_clamped(0, 1000)
+  )
+}
+
+// The server has been running for a while, and its totals follow the clock. Its worker runs for
+// 60% of the time and is queued for 20%.
+test "a renamed thread's time is divided by the clock between its pools" with scenarios {
+  with_machine(() => {
+    write_server()
+    write_file("/proc/7/stat", stat_line(7, "shop", "S", used: 3000))
+    write_thread(8, "before-1", "S", running: 30s, queued: 9s)
+    checkup = start_command("7 -n 1000 -i 200ms")
+    for step in 1..=400 {
+      _ = tasks.sleep(50ms)
+      name = if step <= 200 { "before-1" } else { "after-1" }
+      write_thread(8, name, "S", running: 30s + 30ms * step, queued: 9s + 10ms * step)
+      write_file("/proc/7/stat", stat_line(7, "shop", "S", used: 3000 + 3 * step))
+    }
+
+    checkup.signal(:int)
+    expect checkup.wait_for_exit(1s) == 0
+    output = checkup.stdout()
+    expect tenths_running_and_queued(output, "before-*") == [6, 2]
+    expect tenths_running_and_queued(output, "after-*") == [6, 2]
+
+    // The totals move in steps, and this figure is rounded down.
+    expect output.lines()[1] is "Processors: 0.59 used of 4.00 available"
+      | "Processors: 0.60 used of 4.00 available"
+    expect output.lines()[2] == ""
+  })
+}
+
+// The machine has been up for 5,000 ticks when the checkup begins.
+test "a late thread brings its past only if it started during the checkup" with scenarios {
+  with_machine(() => {
+    write_server()
+    checkup = start_command("7 -n 2 -i 1s")
+    _ = tasks.sleep(500ms)
+    write_thread(8, "old", "S", running: 400ms, started: 5000)
+    write_thread(9, "new", "S", running: 400ms, started: 5001)
+    expect checkup.wait_for_exit(1m) == 0
+    expect tenths_running_and_queued(checkup.stdout(), "old") == [0, 0]
+    expect 3 <= tenths_running_and_queued(checkup.stdout(), "new")[0] <= 5
+  })
+}
+
+test "the pauses vary, from 75% to 125% of the interval" {
+  pauses = List.filled_by(1000, _ => next_pause(100ms))
+  expect pauses.all(pause => 75ms <= pause <= 125ms)
+  expect pauses.any(pause => pause < 80ms) and pauses.any(pause => pause > 120ms)
 }
 
 test "too few samples produce no diagnosis" with scenarios {

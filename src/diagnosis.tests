@@ -1,4 +1,5 @@
 import ./fixtures { steady, with_loads }
+import ./occupancy { Bar }
 
 // The pool is the only work on these processors.
 fn advice(pool: Evidence, processors: Size = 4) -> Text {
@@ -80,4 +81,39 @@ test "a pool is uneven if a quarter of its members do little beside a busy one" 
 
 test "a pool that adds threads as it needs them may keep its largest size" {
   expect advice(Evidence { ..steady(4, 3, running: 200), largest: 9 }) == "healthy 9"
+}
+
+test "a pool that spends longer on the disk than wanting a processor isn't waiting" {
+  expect advice(steady(4, 4, running: 150, queued: 50, blocked: 200), 64) == "waiting 4"
+  expect advice(steady(4, 4, running: 150, queued: 50, blocked: 201), 64) == "saturated 6"
+}
+
+test "a waiting pool keeps a thread for a part of a processor" {
+  pool = steady(8, 8, running: 150, queued: 650)
+  expect diagnose(pool, Capacity { available: 110, used: 110 })?.suggested_size == 2
+}
+
+test "the samples in which a pool was away count against its being saturated" {
+  bars = [Bar { value: 0, samples: 101 }, Bar { value: 2, samples: 100 }]
+  expect advice(Evidence { ..steady(2, 2, running: 100), busy_at_once: bars }) == "healthy 2"
+}
+
+test "a saturated pool gets at least its largest size" {
+  expect advice(Evidence { ..steady(4, 4, running: 400), largest: 9 }, 64) == "saturated 9"
+}
+
+test "queued time counts toward what a pool wants of the processors" {
+  expect advice(steady(20, 20, running: 800, queued: 200, blocked: 1000), 10) == "saturated 24"
+  expect advice(steady(20, 0, running: 350, queued: 60)) == "oversized 7"
+}
+
+test "uneven comes after saturated, and before oversized" {
+  expect advice(with_loads(steady(4, 4, running: 200), [100, 20, 20, 20])) == "saturated 6"
+  expect advice(with_loads(steady(8, 1, running: 50), [50, 0, 0, 0, 0, 0, 0, 0])) == "uneven 8"
+}
+
+test "an uneven pool's second size is at most its largest" {
+  pool = with_loads(Evidence { ..steady(4, 4, running: 200), full_samples: 1 }, [95, 95, 5, 5])
+  expect diagnose(pool, Capacity { available: 400, used: 200 })
+    == Diagnosis { verdict: :uneven, suggested_size: 4, size_if_spread: 4 }
 }

@@ -64,6 +64,7 @@ test "a lone thread's number is its pool's only if it's a connector's port" {
 test "a digit in a word is no member's number" {
   expect pools_of(["C1 CompilerThread0", "C2 CompilerThread0", "log4j-flush"])
     == "C1 CompilerThre=1, C2 CompilerThre=1, log4j-flush=1"
+  expect pools_of(["#1 io", "#2 io"]) == "#* io=2"
 }
 
 test "the main thread is apart from the threads that inherited its name" {

@@ -59,6 +59,22 @@ test "samples of a stopped pool don't count" {
   expect pool.samples == 0 and pool.watched == 0 and pool.size == 1 and pool.loads.is_empty()
 }
 
+test "a pool that comes back stopped was still idle while it was away" {
+  pool =
+    watch_of([[worker(2, "a", :runnable)], [], [worker(2, "a", :stopped)]]).evidence_by_pool()["a"]
+  expect pool.samples == 1 and pool.samples_spanned() == 2 and pool.watched == 200
+}
+
+test "loads are busiest first, each over the member's own time, if that's half of the pool's" {
+  pool = watch_of([
+    [worker(2, "a", :asleep, 10), worker(3, "a", :asleep, 60), worker(4, "a", :asleep, 99)],
+    [worker(2, "a", :asleep, 20), worker(3, "a", :asleep, 120)],
+    [worker(2, "a", :asleep, 30)],
+    [worker(2, "a", :asleep, 40)],
+  ]).evidence_by_pool()["a"]
+  expect pool.loads == [Load { thread: 3, percent: 60 }, Load { thread: 2, percent: 10 }]
+}
+
 // What one of three threads did in an interval. It's none if the sample missed the thread.
 type Name = red | green
 data Step { name: Name, is_busy: Bool, ran: u8, waited: u8 }

@@ -98,3 +98,20 @@ test "a pool that mostly waits and has already shrunk isn't told to shrink" {
   pool = Evidence { ..steady(4, 3, running: 1, queued: 2), smallest: 3, last_size: 3 }
   expect words_for(pool).ends_with("Suggested size: 3, as it was when last seen.")
 }
+
+test "a saturated pool that mostly waits is told why it isn't to grow" {
+  pool = steady(16, 16, running: 30, queued: 40, blocked: 1530)
+  expect words_for(pool)
+    .ends_with("Suggested size: 16, since more threads would only queue for a processor.")
+}
+
+test "the samples in which a pool was away count toward how often it was full" {
+  bars = [Bar { value: 0, samples: 25 }, Bar { value: 2, samples: 100 }]
+  expect fullness(Evidence { ..steady(2, 2), busy_at_once: bars })
+    .contains(" in 80% of the samples")
+}
+
+test "the second size is the diagnosis's own, for a pool whose size varied too" {
+  pool = Evidence { ..steady(4, 1, running: 100), largest: 9 }
+  expect words_for(with_loads(pool, [95, 5, 0, 0])).contains("any job, 2 would do.")
+}

@@ -1,3 +1,4 @@
+import ./fixtures { steady }
 import ./procfs { Sample }
 import ./thread { Stat, State, Thread, ThreadId, Times }
 
@@ -47,6 +48,21 @@ fn watch_of(phases: [[Habit?; 4]]) -> (Watch, Map<Name, Int>) {
   (watch, waits)
 }
 
+// Returns every size that the report gives a pool, with the one in its row first.
+fn sizes_advised(output: Str, row: Str, pool: Str) -> List<Int> {
+  var sizes =
+    [row.words().filter_map(word => word.to_int()).last() else panic("{row}")] + List<Int>()
+  if output.cut_text("\n{pool}: ").1 is some(rest) {
+    section = rest.cut_text("\n\n").0
+    expect section.contains("Suggested size: {sizes[0]},")
+    if section.cut_text(" would do") is (before, some(_)) {
+      sizes.push(before.cut_last(' ').1?.to_int() else panic("{section}"))
+    }
+  }
+
+  sizes
+}
+
 test "whatever the threads do, the printed advice keeps the rules" (phases: List<[Habit?; 4]>) {
   (watch, waits) = watch_of(phases)
   output = render(watch, 6400)
@@ -62,14 +78,86 @@ test "whatever the threads do, the printed advice keeps the rules" (phases: List
     expect row.ends_with("-  too few samples") == (counted * 7 < 20)
     expect counted * 7 >= 20 or not output.contains("\n{name.name}: ")
 
+    if counted * 7 < 20 { continue }
+
     ran = 7 * members.sum(habits => habits.sum(habit => Int(habit.ran)))
-    if output.cut_text("\n{name.name}: ").1 is some(rest) and waits[name] > ran {
-      section = rest.cut_text("\n\n").0
-      suggested =
-        section.cut_text("Suggested size: ").1?.cut(',').0.to_int() else panic("{section}")
-      expect suggested <= members[members.size - 1].size
+    sizes = members
+      .filter(habits => habits.any(habit => habit.state is not :stopped))
+      .map(habits => habits.size)
+      .sorted()
+    peak = members.map(habits => habits.count(habit => habit.state is :runnable | :blocked)).max()
+    for size in sizes_advised(output, row, name.name) {
+      if waits[name] > ran {
+        expect 1 <= size <= min(members[members.size - 1].size, sizes[(sizes.size - 1) / 2])
+      } else if not row.ends_with("waiting for a processor") {
+        expect size >= max(peak else 0, 1)
+      }
     }
   }
+}
+
+// The pool "w-*" has three threads in 10 samples, is away for 5, and then has two in 10 more. One
+// of them is always busy, and "late" is only in the last sample.
+test "a whole report" {
+  process = Stat {
+    id: ThreadId { number: 1, started: 0s },
+    name: "shop".bytes,
+    state: :asleep,
+    used: 9s,
+  }
+
+  var watch = Watch(Sample(1s, process, []))
+  var ran = 0
+  for round in 0..25 {
+    size = if round < 10 { 3 } else if round < 15 { 0 } else { 2 }
+    if size > 0 { ran += 1 }
+    var threads = List.filled_by(size, at => Thread {
+      id: ThreadId { number: at + 2, started: 2s },
+      name: "w-{at}".bytes,
+      state: if at == 0 { :runnable } else { :asleep },
+      times: Times { running: 40_000 * ran, queued: 5000 * ran },
+    })
+
+    threads.push(Thread { id: process.id, name: process.name, state: :asleep, times: Times {} })
+    if round == 24 {
+      id = ThreadId { number: 9, started: 2s }
+      threads.push(Thread { id, name: "late".bytes, state: :asleep, times: Times {} })
+    }
+
+    watch.record(Sample(2s, Stat { ..process, used: 11s }, threads), 100_000)
+  }
+
+  expect render(watch, 400) == """
+    shop (process 1): 26 samples in 2.5s
+    Processors: 0.80 used of 4.00 available
+
+    POOL         THREADS  BUSY  PEAK  RUNNING  QUEUED  SUGGESTED  DIAGNOSIS
+    shop (main)        1  0.00     0     0.00    0.00          1  healthy
+    w-*          2 (2-3)  0.80     1     0.80    0.10          3  healthy
+    late               1  0.00     0     0.00    0.00          -  too few samples
+    BUSY, RUNNING and QUEUED are average numbers of threads. PEAK is the most busy at once.
+    A diagnosis takes 20 samples in which the pool exists and isn't stopped.
+
+    w-*: healthy
+      All or nearly all of its threads were busy in 0% of the samples.
+      Threads came and went: 3 in all, at most 3 at once, and 2 when it was last seen.
+      Suggested size: 3, the most that it had.
+      Samples, by how many threads were busy at once:
+              0 busy  ########                                     5
+              1 busy  ################################            20
+
+    """
+}
+
+test "unseen time is pointed out from a tenth of the whole, and from 100ms" {
+  seen = [Finding { name: "a", pool: steady(1, 1, running: 900_000), diagnosis: none }]
+  expect unseen_time_warning(1_000_000, seen)?.starts_with("10% of its running time") == true
+  expect unseen_time_warning(999_999, seen) is none
+  expect unseen_time_warning(100_000, []) is not none
+  expect unseen_time_warning(99_999, []) is none
+
+  more = [Finding { name: "a", pool: steady(1, 1, running: 9_000_001), diagnosis: none }]
+  expect unseen_time_warning(10_000_000, more) is none
 }
 
 // Each job is caught once while it's queued, and then runs and ends before the next sample.

@@ -44,11 +44,14 @@ pub fn parse_stat(text: [u8]) -> Stat? {
   // proc(5) numbers the fields from 1, and these begin with its third.
   fields = after_name.words().list()
   if fields.size < 20 { return none }
+
+  used = (try parse_ticks(fields[11])) + (try parse_ticks(fields[12]))
+  if Size.of(used.micros()) is none { return none }  // That's over 2,000 years.
   Stat {
     id: ThreadId { number: try number.parse_digits(10), started: try parse_ticks(fields[19]) },
     name,
     state: parse_state(try fields[0].first()),
-    used: (try parse_ticks(fields[11])) + (try parse_ticks(fields[12])),
+    used,
   }
 }
 

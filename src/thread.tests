@@ -27,6 +27,7 @@ test "damaged files don't panic" (text: List<u8>) {
 
 expect parse_stat("7 (a) R 1 2 3") is none
 expect parse_stat("") is none
+expect parse_stat("7 (a) {real_fields.replace(" 7 5 ", " 99999999999999 5 ")}") is none
 
 expect "RDSITtZX".bytes.map(parse_state)
   == [:runnable, :blocked, :asleep, :asleep, :stopped, :stopped, :dead, :dead]

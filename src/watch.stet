@@ -9,7 +9,7 @@ import ./thread { Stat, Thread, ThreadId }
 
 pub type Watch {
   pub readonly first: Stat,
-  latest: Stat,
+  most_used: Duration,  // The process's highest total of running time.
   pub readonly progress: Progress = Progress {},
   naming: Naming,
   pub readonly ledger: Ledger,
@@ -26,7 +26,7 @@ pub fn Watch.new(first: Sample) -> Watch {
 
   var watch = Watch {
     first: first.process,
-    latest: first.process,
+    most_used: first.process.used,
     naming: Naming(first.process),
     ledger: Ledger(first.uptime),
   }
@@ -52,7 +52,7 @@ pub fn Watch.record(edit self, sample: Sample, interval: Size) {
       or identical(@ledger.accounts.get(id), (old @ledger).accounts.get(id))
   }
 
-  @latest = sample.process
+  @most_used = max(@most_used, sample.process.used)
   @naming.learn(sample.threads)
   found = pools.discover(sample.threads, @naming)
 
@@ -111,7 +111,7 @@ fn charge_pools(edit ledger: Ledger, found: Pools, interval: Size) {
 }
 
 // The whole process's running time in microseconds, including threads that no sample caught.
-pub fn Watch.process_running(self) -> Size { (@latest.used - @first.used).micros() }
+pub fn Watch.process_running(self) -> Size { (@most_used - @first.used).micros() }
 
 pub fn Watch.evidence_by_pool(self) -> Map<Text, Evidence> {
   // A pool has the shares that threads gave to it, and no others.

@@ -75,6 +75,16 @@ test "loads are busiest first, each over the member's own time, if that's half o
   expect pool.loads == [Load { thread: 3, percent: 60 }, Load { thread: 2, percent: 10 }]
 }
 
+test "a process's total that goes down is counted up to its highest, as a thread's is" {
+  var watch = Watch(Sample(1s, Stat { ..process, used: 30s }, []))
+  watch.record(Sample(2s, Stat { ..process, used: 310ms }, []), 100)
+  expect watch.process_running() == 0
+
+  watch.record(Sample(2s, Stat { ..process, used: 31s }, []), 100)
+  watch.record(Sample(2s, Stat { ..process, used: 310ms }, []), 100)
+  expect watch.process_running() == 1_000_000
+}
+
 // What one of three threads did in an interval. It's none if the sample missed the thread.
 type Name = red | green
 data Step { name: Name, is_busy: Bool, ran: u8, waited: u8 }

@@ -45,7 +45,10 @@ Samples and time
   the last sample, and the report says so if that's a tenth of the process's running time or more.
 - A thread that's runnable in two samples and didn't run between them was queued all that time. On
   a `nohz_full` processor, whose totals are updated once a second, use an interval of 2s or more.
-- A total that goes down is taken to stand still until it passes its highest value.
+- A thread that calls exec takes over the main thread's number. That's noticed if the other threads
+  have all ended, and the main thread's totals fall or its running time outruns the clock by over
+  10ms. It then counts from that sample. A takeover with no such jump passes for the old main thread.
+- Any other total that goes down is taken to stand still until it passes its highest value.
 - A wait that began before the checkup and ends during it counts in full.
 - A pool is judged from the first sample that it's in to the last, and is idle in any between in
   which it has no threads. Samples in which all its threads are stopped don't count.

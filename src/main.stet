@@ -3,8 +3,9 @@ import io
 import sockets { SignalQueue }
 import system
 import ./processors
-import ./procfs { Pid }
+import ./procfs { Pid, Sample }
 import ./report
+import ./takeover
 import ./watch { Watch }
 
 claim never uses files except [files.read]
@@ -49,17 +50,20 @@ type Ending = finished | interrupted | process_ended
 fn keep_sampling(
   edit watch: Watch,
   options: Options,
+  first: Sample,
   began: MonotonicTime,
   signals: SignalQueue,
 ) -> Ending {
-  var previous = began
+  var previous = began, latest = first
   while watch.progress.samples < options.samples {
     if signals.next(wait: next_pause(options.interval)) is not none { return :interrupted }
 
     now = Clock.monotonic()
     sample = procfs.take_sample(options.pid) else return :process_ended
     if sample.process.id != watch.first.id { return :process_ended }  // Another has its ID now.
-    watch.record(sample, (now - previous).micros())
+    interval: Size = (now - previous).micros()
+    latest = takeover.marked(sample, latest, interval)
+    watch.record(latest, interval)
     previous = now
   }
 
@@ -79,7 +83,7 @@ fn run(options: Options) {
   var watch = Watch(first)
   ending = sockets.receive_signals(
     [:int, :term],
-    signals => keep_sampling(edit watch, options, began, signals),
+    signals => keep_sampling(edit watch, options, first, began, signals),
   )
   if ending is :process_ended { Log.line("poolcheck: the process ended during the checkup") }
   io.with_stdout(add => add(report.render(watch, available)))

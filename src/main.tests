@@ -134,6 +134,19 @@ test "a renamed thread's time is divided by the clock between its pools" with sc
   })
 }
 
+test "a worker that calls exec doesn't bring its past to the main thread" with scenarios {
+  with_machine(() => {
+    write_server()
+    write_thread(8, "worker-1", "S", running: 30s, queued: 9s)
+    checkup = start_command("7 -n 3 -i 1s")
+    _ = tasks.sleep(500ms)
+    write_thread(8, "worker-1", "Z")
+    write_thread(7, "shop", "S", running: 30s, queued: 9s)
+    expect checkup.wait_for_exit(1m) == 0
+    expect row(checkup.stdout(), "shop (main)") == "1 0.00 0 0.00 0.00 - too few samples"
+  })
+}
+
 // The machine has been up for 5,000 ticks when the checkup begins.
 test "a late thread brings its past only if it started during the checkup" with scenarios {
   with_machine(() => {

@@ -5,7 +5,11 @@
 pub const tick = 10ms
 
 // The kernel reuses thread numbers, so it takes the start time too to tell two threads apart.
-pub data ThreadId { number: Int, started: Duration }
+pub data ThreadId {
+  number: Int,
+  started: Duration,
+  taken_over: Duration? = none,  // When another thread got those two, by exec (takeover.stet).
+}
 
 pub type State =
   | runnable  // Running, or queued for a processor. The kernel doesn't say which.

@@ -69,6 +69,13 @@ awk '/^Processors:/ { used = $2 }
   failed "the process's time, shared between ping-* and pong-*"
 stop
 
+# A busy thread calls exec, and so becomes the main thread, which has only ever slept.
+start ./workload usurper 1
+checkup -n 150
+awk '/ \(main\) / { rows += 1; running += $6 } END { exit !(rows > 0 && running < 0.2) }' report ||
+  failed "none of the usurper's time in the main thread's pool"
+stop
+
 # Threads end while their files are being read.
 start ./workload spawner 40
 checkup -n 100

@@ -8,6 +8,7 @@
 #include <stdlib.h>
 #include <string.h>
 #include <sys/prctl.h>
+#include <time.h>
 #include <unistd.h>
 
 static sem_t named;
@@ -66,6 +67,14 @@ static void *renamed(void *number) {
   }
 }
 
+// Runs for a second or two, and then replaces the process.
+static void *usurper(void *number) {
+  begin("usurper", number);
+  for (time_t end = time(NULL) + 2; time(NULL) < end;) continue;
+  execlp("sleep", "sleep", "60", (char *)NULL);
+  exit(1);
+}
+
 static void *job(void *number) {
   set_name("job", (long)number);
   usleep(500);
@@ -82,7 +91,7 @@ static void *spawner(void *number) {
 
 static const struct { const char *name; void *(*run)(void *); } kinds[] = {
   {"idle", idle}, {"disk", disk}, {"shard", shard},
-  {"spin", spin}, {"renamed", renamed}, {"spawner", spawner},
+  {"spin", spin}, {"renamed", renamed}, {"spawner", spawner}, {"usurper", usurper},
 };
 
 int main(int argc, char **argv) {

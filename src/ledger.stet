@@ -154,11 +154,6 @@ pub fn Ledger.charge_all(edit self, pool: Str, members: [Thread], interval: Size
   }
 
   for at, member in members {
-    invariant every name: Text {
-      @has_pool(name) == ((name == pool and at > 0) or (old self).has_pool(name))
-    }
-
-    invariant @began == old @began
     invariant every done in members[..at] { @has_charged_once(old self, pool, done, interval) }
     invariant every id: ThreadId {
       members[..at].any(done => done.id == id)

@@ -150,7 +150,4 @@ proof fn splits_at(bars: [Bar], at: Int, limit: Int) {
   require 0 <= at <= bars.size
   require every position, bar in bars { (bar.value < limit) == (position < at) }
   claim samples_below(bars, limit) == bars[..at].sum(bar => bar.samples)
-
-  prove samples_below(bars[..at], limit) == bars[..at].sum(bar => bar.samples)
-  prove samples_below(bars[at..], limit) == 0
 }

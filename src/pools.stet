@@ -61,9 +61,6 @@ pub fn Naming.learn(edit self, threads: [Thread]) {
   var seen = Set<List<u8>>()
   for at, thread in threads {
     invariant every name in seen { threads[..at].count(other => other.name == name) >= 1 }
-    invariant every name in @shared {
-      (old @shared).has(name) or threads[..at].count(other => other.name == name) >= 2
-    }
 
     if seen.has(thread.name) { @shared.add(thread.name) } else { seen.add(thread.name) }
   }

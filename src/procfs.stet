@@ -21,11 +21,9 @@ pub fn Sample.new(uptime: Duration, process: Stat, take readings: List<Thread>) 
   claim every reading in old readings { result.threads.any(thread => thread.id == reading.id) }
 
   var seen = Set<ThreadId>(), threads = List<Thread>()
-  for at, reading in take readings {
-    invariant threads.all_distinct(thread => thread.id)
+  for reading in take readings {
     invariant every thread in threads { seen.has(thread.id) and (old readings).has(thread) }
     invariant every id in seen { threads.any(thread => thread.id == id) }
-    invariant every done in (old readings)[..at] { seen.has(done.id) }
 
     if seen.has(reading.id) { continue }
     seen.add(reading.id)

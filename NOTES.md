@@ -12,7 +12,7 @@
   in.
 - **Whose is the number in a lone thread's cut name?** Nothing tells `pool-1-worker-t` from
   `shard-1-compact`, so it's taken as the member's, in `pool-*-worker`. If a second thread gets the
-  same name, both are in `pool-1-worker-t` from then on, and the earlier samples stay where they were.
+  same name, both are in `pool-1-worker-t` from then on, and earlier samples stay where they were.
 
 ## Rules that must always hold
 1. Every thread in a sample belongs to exactly one pool.

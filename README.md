@@ -48,21 +48,45 @@ of these that fits.
 NOTES.md has the finer rules, and those for names.
 
 ## What's proved and what's tested
+The proofs begin with the samples, as they were read, and end with each pool's diagnosis and sizes.
+
 Proved:
-- Grouping puts every thread of a sample in exactly one pool.
-- The running time that a thread gives to its pools adds up to just what the kernel's total for it
-  grew by, however it's renamed. Its queued time is divided in the same way, from one total for the
-  thread. That total includes waits that the kernel hasn't reported yet, and finding those is only
-  tested.
-- A pool that was measured to be queued for longer than it ran is never advised to exceed its usual
-  size, or its latest.
-- A pool with fewer than 20 samples gets no diagnosis and no size.
-- No suggestion is below 1. None is below the most threads seen busy at once, unless the pool was
-  queued for longer than it ran, or is diagnosed as waiting.
+- **One pool for each thread.** A sample has no thread twice, and grouping puts each of its threads
+  in exactly one pool. Every pool of every sample gets one finding in the report.
+- **No time counted twice.** Recording a sample charges each of its threads once, to the pool that
+  it's in, and charges no other thread. A pool's running and queued times are the sums of just what
+  was charged to it. However a thread is renamed, its pools together get just the running time that
+  the kernel's total for it grew by, up to its highest value.
+- **Nor a wait that the kernel reports late.** However a thread is renamed, its pools together get
+  all of the waiting that's been reported since it was first counted, and no more than really
+  happened. This takes three things of Linux on trust: no total goes down, no wait is reported
+  before it has happened, and a thread that stays runnable without running is queued all that time.
+- **No growth for a pool that mostly waits.** If its threads were charged more queued time than
+  running time, no size that it's given is above its median size over the samples, or its size in
+  the last sample that it was in. That includes an unevenly loaded pool's second size.
+- **No diagnosis from too few samples.** A pool gets no diagnosis and no size unless it had a thread
+  that wasn't stopped in at least 20 samples. With that many it gets both, unless the time that it
+  was watched for is zero.
+- **No cut that's too deep.** No suggested size is below 1. Neither size is below the number of the
+  pool's threads that any sample found busy, unless it mostly waits or is diagnosed as waiting.
+- **The numbers shown.** A pool's row and its "Suggested size" line have the size that was decided
+  on. A pool with no diagnosis has "-" for that in its row, and no section.
 
-The compiler checks that it changes no file and runs no program, and it can read only /proc, the
-list of online processors and /sys/fs/cgroup.
+The compiler checks that it changes no file, and starts or signals no program. It can read only
+/proc, the list of online processors and /sys/fs/cgroup, which is also checked at run time. So are
+overflows and the ranges of numbers, such as that a second size is at least 1.
 
-Only tested: reading /proc, which names make one pool, adding up a pool's samples and times, which
-diagnosis fits, the exact sizes, and the printed report. test/live.sh tries the built program on
-real threads. Processor quotas are tested only on simulated cgroup files.
+Only tested:
+- Reading /proc, and timing the samples.
+- Telling one thread from another. The proofs take a thread's identity as given. A thread that calls
+  exec gets the main thread's, and noticing that is only tested. It goes unnoticed if the main
+  thread's totals don't jump, and the difference between the two threads' totals is then miscounted.
+- Which names make one pool, and that a pool keeps its name as its size changes.
+- How long a pool was watched, its smallest and largest sizes, how often it was full, and its
+  members' loads.
+- Which diagnosis fits, and the exact sizes.
+- The rest of the report's wording, including the line with the second size, and putting its rows
+  and sections together.
+
+test/live.sh tries the built program on real threads. Processor quotas are tested only on simulated
+cgroup files.

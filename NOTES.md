@@ -47,7 +47,8 @@ Samples and time
   a `nohz_full` processor, whose totals are updated once a second, use an interval of 2s or more.
 - A thread that calls exec takes over the main thread's number. That's noticed if the other threads
   have all ended, and the main thread's totals fall or its running time outruns the clock by over
-  10ms. It then counts from that sample. A takeover with no such jump passes for the old main thread.
+  10ms. It then counts from that sample. A takeover with no such jump passes for the old main
+  thread.
 - Any other total that goes down is taken to stand still until it passes its highest value.
 - A wait that began before the checkup and ends during it counts in full.
 - A pool is judged from the first sample that it's in to the last, and is idle in any between in
@@ -62,7 +63,8 @@ Diagnoses and sizes
 - An oversized pool has at least two threads to spare. Its average of running and queued threads
   stands in for its peak if that's higher.
 - Where a pool's size varied, "unchanged" means its largest size, and a saturated pool gets at least
-  that. But one that's waiting, or mostly waits, is held to the lower of its median and latest sizes.
+  that. But one that's waiting, or mostly waits, is held to the lower of its median and latest
+  sizes.
 - An unevenly loaded pool is also told how many threads would do if any could take any job: its peak
   and a quarter more, up to its largest size. That's left out if it's more than the suggested size.
 - A saturated pool isn't advised to exceed its largest size if most of its runnable time may have

@@ -51,16 +51,18 @@ pub type Naming {
 pub fn Naming.new(process: Stat) -> Naming { Naming { process } }
 
 pub fn Naming.learn(edit self, threads: [Thread]) {
-  // All that changes is that a name becomes shared, if two of these threads have it.
+  // All that changes is that each name that two of these threads have becomes shared.
   claim @process == old @process
-  claim every name in old @shared { @shared.has(name) }
-  claim every name in @shared {
-    (old @shared).has(name) or threads.count(thread => thread.name == name) >= 2
+  claim every name: List<u8> {
+    @shared.has(name)
+      == ((old @shared).has(name) or threads.count(thread => thread.name == name) >= 2)
   }
 
   var seen = Set<List<u8>>()
   for at, thread in threads {
-    invariant every name in seen { threads[..at].count(other => other.name == name) >= 1 }
+    invariant every name: List<u8> {
+      seen.has(name) == (threads[..at].count(other => other.name == name) >= 1)
+    }
 
     if seen.has(thread.name) { @shared.add(thread.name) } else { seen.add(thread.name) }
   }

@@ -178,6 +178,25 @@ test "a pool whose threads end before their waits are reported isn't advised to 
   expect render(watch, 400).contains("Suggested size: 4, since its threads may be queuing unseen.")
 }
 
+// As above, but one sample catches a burst of 30 jobs in place of the usual four.
+test "nor is such a pool advised to grow to the size of a burst" {
+  process = Stat { id: ThreadId { number: 1, started: 0s }, name: [], state: :asleep, used: 0s }
+  asleep = each(0, 1)  // With none it's saturated, and with one it's healthy.
+  var watch = Watch(Sample(1s, process, []))
+  for round in 1..=20 {
+    threads = List.filled_by(if round == 10 { 30 } else { 4 }, at => Thread {
+      id: ThreadId { number: round * 30 + at, started: 2s },
+      name: "job".bytes,
+      state: if at < asleep { :asleep } else { :runnable },
+      times: Times { running: 1 },
+    })
+
+    watch.record(Sample(2s, process, threads), 100)
+  }
+
+  expect render(watch, 400).contains("Suggested size: 4,")
+}
+
 test "a wait that's reported after a rename stays with the pool that did the waiting" {
   starved = Habit { name: :red, state: :runnable, ran: 0, waited: 0 }
   working = Habit { name: :green, state: :runnable, ran: 90, waited: 3 }

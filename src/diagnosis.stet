@@ -94,19 +94,27 @@ fn grown_size(pool: Evidence, capacity: Capacity) -> Threads {
   max(pool.largest, pool.size + min(wanted, affordable))
 }
 
+// Its threads were charged more waiting than running. Or the samples found them runnable for over
+// twice as long as they ran, and what was charged leaves a tenth of a thread of that unexplained.
+pub spec fn seems_to_mostly_wait(pool: Evidence) -> Bool {
+  pool.queued > pool.running
+    or (pool.runnable > 2 * pool.running
+      and 10 * (pool.runnable - pool.running - pool.queued) >= pool.watched)
+}
+
 // Returns none if there are too few samples.
 pub fn diagnose(pool: Evidence, capacity: Capacity) -> Diagnosis? {
   claim (result is none) == (pool.samples < 20 or pool.watched == 0)
 
   // A pool that mostly waits isn't advised to grow, from its usual size or from its latest.
   claim if result is some(diagnosis)
-      and (pool.queued > pool.running or diagnosis.verdict is :waiting) {
+      and (seems_to_mostly_wait(pool) or diagnosis.verdict is :waiting) {
     diagnosis.suggested_size <= pool.size and diagnosis.suggested_size <= pool.last_size
   }
 
   // Any other pool keeps enough threads for all that it was seen to do at once.
   claim if result is some(diagnosis)
-      and pool.queued <= pool.running
+      and not seems_to_mostly_wait(pool)
       and diagnosis.verdict is not :waiting {
     diagnosis.suggested_size >= pool.most_busy
   }
@@ -116,14 +124,6 @@ pub fn diagnose(pool: Evidence, capacity: Capacity) -> Diagnosis? {
     diagnosis.suggested_size >= 1
       and (diagnosis.suggested_size <= pool.largest or diagnosis.verdict is :saturated)
       and (diagnosis.suggested_size < pool.size or diagnosis.verdict is not :oversized)
-  }
-
-  // Nor does a pool outgrow what it has been if it was runnable for over twice as long as it ran,
-  // and the kernel's totals leave a tenth of a thread of that unexplained.
-  claim if result is some(diagnosis)
-      and pool.runnable > 2 * pool.running
-      and 10 * (pool.runnable - pool.running - pool.queued) >= pool.watched {
-    diagnosis.suggested_size <= pool.largest
   }
 
   // A second size is never more than the suggestion, nor too few for what the pool did at once.

@@ -1,11 +1,12 @@
 // Puts a checkup's findings into words.
 import printf
 import unicode
-import ./diagnosis { Capacity, Diagnosis, min_samples }
+import ./diagnosis { Capacity, Diagnosis, min_samples, seems_to_mostly_wait }
 import ./evidence { Evidence }
 import ./explanation
 import ./history { busy_in, is_usual_size, latest_size, samples_of }
 import ./processors { Hundredths }
+import ./tally { adds_up }
 import ./watch { Watch }
 
 data Finding { name: Text, pool: Evidence, diagnosis: Diagnosis? }
@@ -13,12 +14,6 @@ data Finding { name: Text, pool: Evidence, diagnosis: Diagnosis? }
 // Those that need attention come first, and those with no diagnosis last.
 fn Finding.rank(self) -> Int {
   if @diagnosis is some(found) { Int(found.verdict) } else { diagnosis.Verdict.all.size }
-}
-
-// Its members were queued for longer than they ran, while they were in it.
-spec fn mostly_waited(watch: Watch, pool: Str) -> Bool {
-  members = watch.ledger.members_of(pool)
-  members.sum(member => member.share.queued) > members.sum(member => member.share.running)
 }
 
 // The spec's rules, from the samples that were recorded to the advice that's printed.
@@ -32,6 +27,9 @@ fn findings_of(watch: Watch, capacity: Capacity) -> List<Finding> {
 
   claim result.all_distinct(finding => finding.name)
 
+  // Its times are just those of its members, while they were in it.
+  claim every finding in result { adds_up(finding.pool, watch.ledger.members_of(finding.name)) }
+
   // It has a diagnosis only if it was in 20 samples, and always then, unless no time passed.
   claim every finding in result {
     (finding.diagnosis is none)
@@ -40,7 +38,7 @@ fn findings_of(watch: Watch, capacity: Capacity) -> List<Finding> {
 
   // If it mostly waited, no size that it's given is above its usual size or its latest.
   claim every finding in result {
-    if finding.diagnosis is some(found) and mostly_waited(watch, finding.name) {
+    if finding.diagnosis is some(found) and seems_to_mostly_wait(finding.pool) {
       most = max(found.suggested_size, found.size_if_spread else 0)
       is_usual_size(watch.history, finding.name, finding.pool.size)
         and most <= finding.pool.size
@@ -52,7 +50,7 @@ fn findings_of(watch: Watch, capacity: Capacity) -> List<Finding> {
   claim every finding in result {
     if finding.diagnosis is some(found)
         and found.verdict is not :waiting
-        and not mostly_waited(watch, finding.name) {
+        and not seems_to_mostly_wait(finding.pool) {
       least = min(found.suggested_size, found.size_if_spread else found.suggested_size)
       every sample in watch.history { busy_in(sample, finding.name) <= least }
     }

@@ -8,6 +8,9 @@
   and the report says so beside each such diagnosis.
 - **How few samples are too few?** Fewer than 20 of that pool.
 - **What is "mostly waits"?** Its threads spent longer queued for a processor than running on one.
+  A thread that ends takes its last wait with it, so a pool also counts if the samples found it
+  runnable for over twice as long as it was seen to run, with a tenth of a thread unexplained. That
+  also holds back a pool whose threads are too short-lived for their running to be seen.
 - **What is the size of a pool whose threads come and go?** The median over the samples that it's
   in.
 - **Whose is the number in a lone thread's cut name?** Nothing tells `pool-1-worker-t` from
@@ -67,8 +70,6 @@ Diagnoses and sizes
   sizes.
 - An unevenly loaded pool is also told how many threads would do if any could take any job: its peak
   and a quarter more, up to its largest size. That's left out if it's more than the suggested size.
-- A saturated pool isn't advised to exceed its largest size if most of its runnable time may have
-  been spent queued, as when its threads end before their waits are reported.
 - The available processors are those online that any of its threads may use, or the tightest cgroup
   quota if that's less, as at the start. Those that the server itself didn't use count as idle, for
   each saturated pool alike, so grow one pool at a time.

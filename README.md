@@ -62,8 +62,9 @@ Proved:
   happened. This takes three things of Linux on trust: no total goes down, no wait is reported
   before it has happened, and a thread that stays runnable without running is queued all that time.
 - **No growth for a pool that mostly waits.** If its threads were charged more queued time than
-  running time, no size that it's given is above its median size over the samples, or its size in
-  the last sample that it was in. That includes an unevenly loaded pool's second size.
+  running time, or seem to have queued unseen (NOTES.md says when), no size that it's given is above
+  its median size over the samples, or its size in the last sample that it was in. That includes an
+  unevenly loaded pool's second size.
 - **No diagnosis from too few samples.** A pool gets no diagnosis and no size unless it had a thread
   that wasn't stopped in at least 20 samples. With that many it gets both, unless the time that it
   was watched for is zero.

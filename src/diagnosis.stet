@@ -85,8 +85,6 @@ pub fn may_queue_unseen(pool: Evidence) -> Bool {
 // Adds half as many threads again, or as many as the idle processors can run if that's fewer. Each
 // new thread is taken to want as much of a processor as the present ones do.
 fn grown_size(pool: Evidence, capacity: Capacity) -> Threads {
-  if may_queue_unseen(pool) { return pool.largest }
-
   wanted = pool.size.ceil_div(2)
   idle = max(capacity.available - capacity.used, 0)
   demand = (pool.running + pool.queued) * 100 / pool.watched
@@ -141,7 +139,7 @@ pub fn diagnose(pool: Evidence, capacity: Capacity) -> Diagnosis? {
     :uneven | :healthy => pool.largest
   }
 
-  must_not_grow = pool.mostly_waits() or verdict is :waiting
+  must_not_grow = pool.mostly_waits() or may_queue_unseen(pool) or verdict is :waiting
   suggested_size = if must_not_grow {
     min(proposed, min(pool.size, pool.last_size))
   } else {

@@ -86,8 +86,11 @@ test "whatever the threads do, the printed advice keeps the rules" (phases: List
       .map(habits => habits.size)
       .sorted()
     peak = members.map(habits => habits.count(habit => habit.state is :runnable | :blocked)).max()
+    runnable = 700 * members.sum(habits => habits.count(habit => habit.state is :runnable))
+    seems_queued =
+      runnable > 2 * ran and diagnosis.may_queue_unseen(watch.evidence_by_pool()[name.name])
     for size in sizes_advised(output, row, name.name) {
-      if waits[name] > ran {
+      if waits[name] > ran or seems_queued {
         expect 1 <= size <= min(members[members.size - 1].size, sizes[(sizes.size - 1) / 2])
       } else if not row.ends_with("waiting for a processor") {
         expect size >= max(peak else 0, 1)

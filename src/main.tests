@@ -134,6 +134,20 @@ test "a renamed thread's time is divided by the clock between its pools" with sc
   })
 }
 
+// They had been queued for 6s when the checkup began, and got a processor just afterward.
+test "a wait from before the checkup doesn't make an idle pool look starved" with scenarios {
+  with_machine(() => {
+    write_server()
+    for at in 10..14 { write_thread(at, "late-{at}", "R") }
+    checkup = start_command("7")
+    _ = tasks.sleep(50ms)
+    for at in 10..14 { write_thread(at, "late-{at}", "S", running: 1ms, queued: 6s) }
+    expect checkup.wait_for_exit(1m) == 0
+    expect tenths_running_and_queued(checkup.stdout(), "late-*") == [0, 0]
+    expect row(checkup.stdout(), "late-*").ends_with(" 4 healthy")
+  })
+}
+
 test "a worker that calls exec doesn't bring its past to the main thread" with scenarios {
   with_machine(() => {
     write_server()

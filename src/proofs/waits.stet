@@ -6,15 +6,19 @@ part of ledger
 // wait that the kernel hasn't reported yet.
 pub data Sighting { pool: Text, thread: Thread, interval: Size, waited: Size }
 
+spec fn stayed_queued(before: Sighting, after: Sighting) -> Bool {
+  before.thread.state is :runnable
+    and after.thread.state is :runnable
+    and after.thread.times.running == before.thread.times.running
+}
+
 // What we take Linux to do. No total goes down, no wait is reported before it has happened, and a
 // thread that stays runnable without running is queued all that time.
 spec fn can_follow(before: Sighting, after: Sighting) -> Bool {
-  stayed_queued = before.thread.state is :runnable
-    and after.thread.state is :runnable
-    and after.thread.times.running == before.thread.times.running
   after.thread.id == before.thread.id
     and after.thread.times.running >= before.thread.times.running
-    and after.waited >= before.waited + if stayed_queued { after.interval } else { 0 }
+    and after.waited
+      >= before.waited + if stayed_queued(before, after) { after.interval } else { 0 }
     and after.thread.times.queued <= after.waited
 }
 
@@ -22,6 +26,20 @@ spec fn is_possible(history: [Sighting]) -> Bool {
   history.size > 0
     and history[0].thread.times.queued <= history[0].waited
     and every at in 1..history.size { can_follow(history[at - 1], history[at]) }
+}
+
+// It takes more to say when a wait happened: a thread waits no longer than the interval, and a wait
+// has been reported once it has ended.
+spec fn is_timely_step(before: Sighting, after: Sighting) -> Bool {
+  after.waited <= before.waited + after.interval
+    and (stayed_queued(before, after) or after.thread.times.queued >= before.waited)
+}
+
+spec fn is_timely(history: [Sighting]) -> Bool {
+  history.size > 0
+    and (history[0].thread.state is :runnable
+      or history[0].thread.times.queued == history[0].waited)
+    and every at in 1..history.size { is_timely_step(history[at - 1], history[at]) }
 }
 
 // Charges each sighting in turn, to whichever pool it names, and returns the thread's account.
@@ -38,8 +56,23 @@ pub fn account_after(history: [Sighting], began: Duration) -> Account {
   // They get just the running time that it has had since its account was opened.
   claim result.opening.running + result.shares.values().sum(share => share.running)
     == last.thread.times.running
-  claim result.opening
-    == if last.thread.id.started > began { Times {} } else { history[0].thread.times }
+
+  // Nothing is left out of a thread that started during the checkup. An older one's past is.
+  spec first = history[0]
+  claim if last.thread.id.started > began {
+    result.opening == Times {}
+  } else {
+    result.opening.running == first.thread.times.running
+      and result.opening.queued >= first.thread.times.queued
+  }
+
+  // No waiting after its first sighting is left out, and at most one interval from before counts.
+  claim if last.thread.id.started <= began and is_timely(history) {
+    result.opening.queued <= first.waited and any sighting in history {
+      result.shares.values().sum(share => share.queued)
+        <= last.waited - first.waited + sighting.interval
+    }
+  }
 
   id = history[0].thread.id
   var ledger = Ledger(began)

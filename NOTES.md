@@ -53,7 +53,8 @@ Samples and time
   10ms. It then counts from that sample. A takeover with no such jump passes for the old main
   thread.
 - Any other total that goes down is taken to stand still until it passes its highest value.
-- A wait that began before the checkup and ends during it counts in full.
+- A wait that began before the checkup counts only from the first sample, and at most up to the
+  sample after it ends.
 - A pool is judged from the first sample that it's in to the last, and is idle in any between in
   which it has no threads. Samples in which all its threads are stopped don't count.
 - Dead threads are in no sample. If the process ends, the report covers what was seen.

@@ -58,9 +58,11 @@ Proved:
   was charged to it. However a thread is renamed, its pools together get just the running time that
   the kernel's total for it grew by, up to its highest value.
 - **Nor a wait that the kernel reports late.** However a thread is renamed, its pools together get
-  all of the waiting that's been reported since it was first counted, and no more than really
-  happened. This takes three things of Linux on trust: no total goes down, no wait is reported
-  before it has happened, and a thread that stays runnable without running is queued all that time.
+  all of its reported waiting since it was first counted, and no more than really happened. At most
+  one interval's worth of that is from before the checkup. This takes some things of Linux on trust:
+  no total goes down, a wait is reported once it has ended and not before it has happened, a thread
+  that stays runnable without running is queued all that time, and none waits longer than the
+  interval between two of its samples.
 - **No growth for a pool that mostly waits.** If its threads were charged more queued time than
   running time, or seem to have queued unseen (NOTES.md says when), no size that it's given is above
   its median size over the samples, or its size in the last sample that it was in. That includes an

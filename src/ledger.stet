@@ -20,15 +20,31 @@ pub type Account {
   pub readonly counted: Times,  // Time up to this has been given to a pool.
   pub readonly shares: Map<Text, Share> = Map(),
   was_runnable: Bool = false,
+  in_old_wait: Bool,  // It may have been queued ever since before the checkup.
 }
   // The pools' shares add up to just what the thread spent.
   claim @shares.values().sum(share => share.running) == @counted.running - @opening.running
   claim @shares.values().sum(share => share.queued) == @counted.queued - @opening.queued
 
+// All the time of a thread that started during the checkup belongs to it.
+fn Account.new(thread: Thread, began: Duration) -> Account {
+  is_old = thread.id.started <= began
+  opening = if is_old { thread.times } else { Times {} }
+  Account { opening, counted: opening, in_old_wait: is_old and thread.state is :runnable }
+}
+
+fn Account.has_yet_to_run(self, thread: Thread) -> Bool {
+  thread.state is :runnable and thread.times.running <= @counted.running
+}
+
 // The kernel adds a wait to the thread's total only when the wait ends, so a thread that never gets
 // a processor seems never to have waited. It shows by staying runnable without running.
-fn Account.is_stalled(self, thread: Thread) -> Bool {
-  @was_runnable and thread.state is :runnable and thread.times.running <= @counted.running
+fn Account.is_stalled(self, thread: Thread) -> Bool { @was_runnable and @has_yet_to_run(thread) }
+
+// A wait that was under way when the checkup began is reported whole. Whatever doesn't fit in the
+// time since then came before it.
+fn Account.wait_before_checkup(self, thread: Thread, interval: Size) -> Size {
+  if @in_old_wait { max(thread.times.queued - @counted.queued - interval, 0) } else { 0 }
 }
 
 pub spec fn Account.share(self, pool: Str) -> Share { @shares.get(pool) else Share {} }
@@ -43,16 +59,19 @@ pub spec fn is_one_charge(
 ) -> Bool {
   (was, now) = (before.share(pool), after.share(pool))
   is_runnable = thread.state is :runnable
-  stayed_queued =
-    before.was_runnable and is_runnable and after.counted.running == before.counted.running
-  stalled = if stayed_queued { interval } else { 0 }
+  has_yet_to_run = is_runnable and after.counted.running == before.counted.running
+  stalled = if before.was_runnable and has_yet_to_run { interval } else { 0 }
+  new_wait = after.counted.queued - before.counted.queued
+  waited = if before.in_old_wait { min(new_wait, interval) } else { new_wait }
 
-  after.opening == before.opening
+  after.opening.running == before.opening.running
+    and after.opening.queued == before.opening.queued + new_wait - waited
+    and after.in_old_wait == (before.in_old_wait and has_yet_to_run)
     and after.was_runnable == is_runnable
     and after.counted.running == max(before.counted.running, thread.times.running)
     and after.counted.queued == max(before.counted.queued + stalled, thread.times.queued)
     and now.running - was.running == after.counted.running - before.counted.running
-    and now.queued - was.queued == after.counted.queued - before.counted.queued
+    and now.queued - was.queued == waited
     and now.watched - was.watched == interval
     and now.runnable - was.runnable == (if is_runnable { interval } else { 0 })
     and now.blocked - was.blocked == (if thread.state is :blocked { interval } else { 0 })
@@ -64,7 +83,7 @@ pub spec fn is_one_charge(
 
 // Gives `pool` the time that the thread has spent since it was last seen, `interval` ago.
 fn Account.charge(edit self, pool: Str, thread: Thread, interval: Size) {
-  claim @opening == old @opening
+  claim @opening == old @opening or old @in_old_wait
   claim @counted.running == max(old @counted.running, thread.times.running)
   claim @counted.queued >= thread.times.queued
   claim @counted.queued <= max(old @counted.queued + interval, thread.times.queued)
@@ -72,6 +91,11 @@ fn Account.charge(edit self, pool: Str, thread: Thread, interval: Size) {
   claim every other: Text {
     other == pool or @shares.get(other) == (old @shares).get(other)
   }
+
+  earlier = @wait_before_checkup(thread, interval)
+  @opening.queued += earlier
+  @counted.queued += earlier
+  @in_old_wait = @in_old_wait and @has_yet_to_run(thread)
 
   // Once the kernel reports a wait that was counted here, only the rest of it is new.
   stalled = if @is_stalled(thread) { interval } else { 0 }
@@ -101,8 +125,7 @@ pub fn Ledger.new(began: Duration) -> Ledger { Ledger { began } }
 
 // The thread's account, or the one that it's about to get.
 spec fn Ledger.account_for(self, thread: Thread) -> Account {
-  opening = if thread.id.started > @began { Times {} } else { thread.times }
-  @accounts.get(thread.id) else Account { opening, counted: opening }
+  @accounts.get(thread.id) else Account(thread, @began)
 }
 
 pub spec fn Ledger.has_charged_once(
@@ -124,7 +147,7 @@ pub fn Ledger.charge(edit self, pool: Str, thread: Thread, interval: Size) {
 
   // The thread's running time is counted up to the kernel's total, from where it was first opened.
   claim @accounts.get(thread.id) is some(account) and match (old @accounts).get(thread.id) {
-    some(before) => account.opening == before.opening
+    some(before) => account.opening.running == before.opening.running
       and account.counted.running == max(before.counted.running, thread.times.running)
     none => account.counted.running == thread.times.running
       and (thread.id.started > @began or account.opening == thread.times)
@@ -134,10 +157,7 @@ pub fn Ledger.charge(edit self, pool: Str, thread: Thread, interval: Size) {
     other == thread.id or identical(@accounts.get(other), (old @accounts).get(other))
   }
 
-  // All the time of a thread that started during the checkup belongs to it.
-  opening = if thread.id.started > @began { Times {} } else { thread.times }
-  @accounts.get_or_insert(thread.id, Account { opening, counted: opening })
-    .charge(pool, thread, interval)
+  @accounts.get_or_insert(thread.id, Account(thread, @began)).charge(pool, thread, interval)
 }
 
 // Charges all of a pool's members, and no other thread.

@@ -76,6 +76,7 @@ pub fn account_after(history: [Sighting], began: Duration) -> Account {
 
   id = history[0].thread.id
   var ledger = Ledger(began)
+  spec var ended = 0  // The sighting at which a wait from before the checkup ended.
   for at, sighting in history {
     invariant ledger.began == began
     invariant if at == 0 {
@@ -83,12 +84,38 @@ pub fn account_after(history: [Sighting], began: Duration) -> Account {
     } else {
       ledger.accounts.get(id) is some(account)
         and history[at - 1].thread.id == id
-        and account.opening == (if id.started > began { Times {} } else { history[0].thread.times })
+        and (if id.started > began {
+          account.opening == Times {} and not account.in_old_wait
+        } else {
+          account.opening.running == first.thread.times.running
+            and account.opening.queued >= first.thread.times.queued
+        })
         and account.was_runnable == (history[at - 1].thread.state is :runnable)
         and account.counted.running == history[at - 1].thread.times.running
         and history[at - 1].thread.times.queued <= account.counted.queued <= history[at - 1].waited
     }
 
+    invariant 0 <= ended < history.size
+    invariant if at > 0 and id.started <= began and is_timely(history) {
+      ledger.accounts.get(id) is some(account)
+        and account.opening.queued <= first.waited
+        and if account.in_old_wait {
+          account.was_runnable
+            and account.counted.queued - account.opening.queued
+              == history[at - 1].waited - first.waited
+        } else {
+          account.opening.queued >= first.waited - history[ended].interval
+        }
+    }
+
+    spec ended = if ledger.accounts.get(id) is some(account) and account.in_old_wait {
+      at
+    } else {
+      ended
+    }
+
+    prove if at > 0 and is_timely(history) { is_timely_step(history[at - 1], sighting) }
+    prove if at > 0 { can_follow(history[at - 1], sighting) }
     ledger.charge(sighting.pool, sighting.thread, sighting.interval)
   }
 

@@ -175,6 +175,15 @@ test "a late thread brings its past only if it started during the checkup" with 
   })
 }
 
+// LXC gives a container its own uptime, but start times are still measured from the host's boot.
+test "a thread in the first sample brings no past, whatever the uptime says" with scenarios {
+  with_machine(() => {
+    write_server()
+    write_thread(8, "old", "S", running: 30s, queued: 40s, started: 900_000)
+    expect row(run_command("7 -n 20").stdout, "old") == "1 0.00 0 0.00 0.00 1 healthy"
+  })
+}
+
 test "the pauses vary, from 75% to 125% of the interval" {
   pauses = List.filled_by(1000, _ => next_pause(100ms))
   expect pauses.all(pause => 75ms <= pause <= 125ms)

@@ -22,7 +22,19 @@ pub type Watch {
   claim every pool: Text { @tallies.has(pool) == @ledger.has_pool(pool) }
 
 pub fn Watch.new(first: Sample) -> Watch {
-  claim result.history.size == 1 and result.ledger.began == first.uptime
+  claim identical(result.history, [pools.discover(first.threads, result.naming)])
+
+  // Whatever the clocks say, none of the time that's in the first sample is the checkup's.
+  claim every thread in first.threads {
+    result.ledger.accounts.get(thread.id) is some(account)
+      and account.opening == thread.times
+      and account.counted == thread.times
+  }
+
+  // Nor does the checkup begin any later than that sample shows.
+  claim result.ledger.began >= first.uptime
+  claim result.ledger.began == first.uptime
+    or first.threads.any(thread => thread.id.started == result.ledger.began)
 
   var watch = Watch {
     first: first.process,

@@ -117,7 +117,7 @@ fn Account.charge(edit self, pool: Str, thread: Thread, interval: Size) {
 // An account stays after its thread has gone, since a thread can be missed by one sample and be
 // back in the next.
 pub type Ledger {
-  pub readonly began: Duration,  // The machine's uptime when the checkup began.
+  pub readonly began: Duration,  // When the checkup began, to compare with threads' start times.
   pub readonly accounts: Map<ThreadId, Account> = Map(),
 }
 

@@ -4,7 +4,7 @@ import ./thread { Stat, Thread, ThreadId }
 
 pub type Pid = Int where it >= 1
 
-// One pass over a process's threads. `uptime` is on the same clock as their start times.
+// One pass over a process's threads. `uptime` is usually on the same clock as their start times.
 pub type Sample {
   pub readonly uptime: Duration,
   pub readonly process: Stat,

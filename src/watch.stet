@@ -36,11 +36,13 @@ pub fn Watch.new(first: Sample) -> Watch {
   claim result.ledger.began == first.uptime
     or first.threads.any(thread => thread.id.started == result.ledger.began)
 
+  // A container may have an uptime of its own, which is behind the clock that start times are on.
+  newest = first.threads.map(thread => thread.id.started).max() else first.uptime
   var watch = Watch {
     first: first.process,
     most_used: first.process.used,
     naming: Naming(first.process),
-    ledger: Ledger(first.uptime),
+    ledger: Ledger(max(first.uptime, newest)),
   }
 
   watch.record(first, 0)

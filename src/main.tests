@@ -161,6 +161,36 @@ test "a worker that calls exec doesn't bring its past to the main thread" with s
   })
 }
 
+test "nor does a starved worker, which has hardly run" with scenarios {
+  with_machine(() => {
+    write_server()
+    write_thread(8, "worker-1", "S", running: 5ms, queued: 9s)
+    checkup = start_command("7 -n 3 -i 1s")
+    _ = tasks.sleep(500ms)
+    write_thread(8, "worker-1", "Z")
+    write_thread(7, "shop", "S", running: 5ms, queued: 9s)
+    expect checkup.wait_for_exit(1m) == 0
+    expect tenths_running_and_queued(checkup.stdout(), "shop (main)") == [0, 0]
+  })
+}
+
+test "a thread that starts and calls exec between two samples isn't taken to be stalled"
+    with scenarios {
+  with_machine(() => {
+    write_server()
+    write_thread(7, "shop", "S", running: 1h)
+    checkup = start_command("7 -n 1000 -i 200ms")
+    for step in 1..=200 {
+      _ = tasks.sleep(50ms)
+      write_thread(7, "shop", "R", running: 50ms * step)
+    }
+
+    checkup.signal(:int)
+    expect checkup.wait_for_exit(1s) == 0
+    expect tenths_running_and_queued(checkup.stdout(), "shop (main)") == [10, 0]
+  })
+}
+
 // The machine has been up for 5,000 ticks when the checkup begins.
 test "a late thread brings its past only if it started during the checkup" with scenarios {
   with_machine(() => {

@@ -2,7 +2,7 @@
 // main thread's number and start time. It keeps its own totals, which have been counted already, so
 // it mustn't be charged to the old main thread's account.
 import ./procfs { Sample }
-import ./thread { Thread, tick }
+import ./thread { Thread, ThreadId, tick }
 
 fn is_main(thread: Thread, sample: Sample) -> Bool { thread.id.number == sample.process.id.number }
 
@@ -22,9 +22,22 @@ fn others_ended(previous: Sample, sample: Sample) -> Bool {
   not others.is_empty() and not sample.threads.any(thread => others.has(thread.id))
 }
 
+spec fn unmarked(thread: Thread) -> Thread {
+  Thread { ..thread, id: ThreadId { ..thread.id, taken_over: none } }
+}
+
 // Returns the sample, with the time of the latest takeover in its main thread's identity.
 // `previous` is what this returned `interval` microseconds earlier.
 pub fn marked(take sample: Sample, previous: Sample, interval: Size) -> Sample {
+  // Every thread is kept, as it was read.
+  claim every reading in (old sample).threads {
+    result.threads.any(thread => thread.id.number == reading.id.number)
+  }
+
+  claim every thread in result.threads {
+    (old sample).threads.any(reading => unmarked(reading) == unmarked(thread))
+  }
+
   leader = main_thread(sample) else return sample
   taken_over = match main_thread(previous) {
     some(before) if could_be_same(before, leader, interval) or not others_ended(previous, sample) =>

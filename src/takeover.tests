@@ -1,4 +1,5 @@
 import ./thread { Stat, ThreadId, Times }
+import ./watch { Watch }
 
 const process = Stat { id: ThreadId { number: 1, started: 0s }, name: [], state: :asleep, used: 0s }
 
@@ -40,4 +41,48 @@ test "the new main thread keeps its identity, and no other thread's changes" {
   second = marked(sample_at(2s, [(1, 10, 0)]), first, 100_000)
   third = marked(sample_at(3s, [(1, 20, 0), (3, 0, 0)]), second, 100_000)
   expect third.threads.map(thread => thread.id.taken_over) == [2s, none]
+}
+
+// Returns all the time that pools get from these samples, which are 1ms apart.
+fn charged(samples: [List<Thread>]) -> Times {
+  var latest = Sample(1s, process, samples[0])
+  var watch = Watch(latest)
+  for at in 1..samples.size {
+    latest = marked(Sample(1s + 1ms * at, process, samples[at]), latest, 1000)
+    watch.record(latest, 1000)
+  }
+
+  pools = watch.evidence_by_pool().values()
+  Times { running: pools.sum(pool => pool.running), queued: pools.sum(pool => pool.queued) }
+}
+
+fn runnable(number: Int, running: Size, queued: Size) -> Thread {
+  id = ThreadId { number, started: 0s }
+  Thread { id, name: [], state: :runnable, times: Times { running, queued } }
+}
+
+data Past { running: u16, queued: u16 }
+type Few = Int where 0 <= it <= 3
+
+// The worker is stalled for some intervals, runs for a microsecond and calls exec. If it has no
+// past, it started after the last of those samples.
+test "whichever thread calls exec, no time is made up, and what follows is counted" (
+  leader: Past,
+  worker: Past?,
+  stalls: Few,
+) {
+  var before =
+    [Thread { ..runnable(1, leader.running, leader.queued), state: :asleep }] + List<Thread>()
+  if worker is some(past) { before.push(runnable(2, past.running, past.queued)) }
+  waited = if worker is none { 0 } else { stalls * 1000 }
+  running = Int(worker?.running else 0) + 1
+  queued = Int(worker?.queued else 0) + waited
+
+  var samples = List.filled(stalls + 1, before)
+  samples.push([runnable(1, running, queued)])
+  at_exec = charged(samples)
+  expect at_exec.running <= 1 and at_exec.queued == waited
+
+  samples.push([runnable(1, running + 900, queued + 100)])
+  expect charged(samples) == Times { running: at_exec.running + 900, queued: waited + 100 }
 }

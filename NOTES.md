@@ -48,10 +48,10 @@ Samples and time
   the last sample, and the report says so if that's a tenth of the process's running time or more.
 - A thread that's runnable in two samples and didn't run between them was queued all that time. On
   a `nohz_full` processor, whose totals are updated once a second, use an interval of 2s or more.
-- A thread that calls exec takes over the main thread's number. That's noticed if the other threads
-  have all ended, and the main thread's totals fall or its running time outruns the clock by over
-  10ms. It then counts from that sample. A takeover with no such jump passes for the old main
-  thread.
+- A thread that calls exec takes over the main thread's number. That's assumed if the main thread's
+  totals fall. It's also assumed if the other threads have all ended, and the main thread's running
+  time outruns the clock by over 10ms, or its new time could be what one of them was counted for.
+  It then counts from that sample, so a false alarm loses one interval of the main thread's time.
 - Any other total that goes down is taken to stand still until it passes its highest value.
 - A wait that began before the checkup counts only from the first sample, and at most up to the
   sample after it ends.

@@ -82,8 +82,8 @@ overflows and the ranges of numbers, such as that a second size is at least 1.
 Only tested:
 - Reading /proc, and timing the samples.
 - Telling one thread from another. The proofs take a thread's identity as given. A thread that calls
-  exec gets the main thread's, and noticing that is only tested. It goes unnoticed if the main
-  thread's totals don't jump, and the difference between the two threads' totals is then miscounted.
+  exec gets the main thread's, and noticing that is only tested. An exec that falls between the
+  readings of the two threads in one sample can go unnoticed, and its past is then counted again.
 - Which names make one pool, and that a pool keeps its name as its size changes.
 - How long a pool was watched, its smallest and largest sizes, how often it was full, and its
   members' loads.

@@ -62,7 +62,7 @@ fn keep_sampling(
     sample = procfs.take_sample(options.pid) else return :process_ended
     if sample.process.id != watch.first.id { return :process_ended }  // Another has its ID now.
     interval: Size = (now - previous).micros()
-    latest = takeover.marked(sample, latest, interval)
+    latest = takeover.marked(sample, latest, interval, watch.ledger)
     watch.record(latest, interval)
     previous = now
   }

@@ -14,8 +14,12 @@ fn sample_at(uptime: Duration, threads: [(Int, Size, Size)]) -> Sample {
 }
 
 // The samples are 100ms apart.
+fn marked_after(previous: Sample, sample: Sample) -> Sample {
+  marked(sample, previous, 100_000, Watch(previous).ledger)
+}
+
 fn is_takeover(before: [(Int, Size, Size)], after: [(Int, Size, Size)]) -> Bool {
-  sample = marked(sample_at(2s, after), sample_at(1s, before), 100_000)
+  sample = marked_after(sample_at(1s, before), sample_at(2s, after))
   sample.threads.any(thread => thread.id.taken_over is not none)
 }
 
@@ -31,6 +35,10 @@ test "it's a takeover if the other threads have ended and the main one's totals 
   expect not is_takeover([(1, 50, 50)], [(1, 900_000, 50)])
 }
 
+test "a busy main thread keeps its identity as its short-lived helpers end" {
+  expect not is_takeover([(1, 900_000, 500), (2, 800, 40)], [(1, 990_000, 900), (3, 0, 0)])
+}
+
 test "a main thread that had ended can only come back by a takeover" {
   expect is_takeover([(2, 9, 9)], [(1, 9, 9)])
   expect not is_takeover([(1, 9, 9), (2, 9, 9)], [(2, 9, 9)])
@@ -38,8 +46,8 @@ test "a main thread that had ended can only come back by a takeover" {
 
 test "the new main thread keeps its identity, and no other thread's changes" {
   first = sample_at(1s, [(1, 50, 0), (2, 9, 0)])
-  second = marked(sample_at(2s, [(1, 10, 0)]), first, 100_000)
-  third = marked(sample_at(3s, [(1, 20, 0), (3, 0, 0)]), second, 100_000)
+  second = marked_after(first, sample_at(2s, [(1, 10, 0)]))
+  third = marked_after(second, sample_at(3s, [(1, 20, 0), (3, 0, 0)]))
   expect third.threads.map(thread => thread.id.taken_over) == [2s, none]
 }
 
@@ -48,7 +56,7 @@ fn charged(samples: [List<Thread>]) -> Times {
   var latest = Sample(1s, process, samples[0])
   var watch = Watch(latest)
   for at in 1..samples.size {
-    latest = marked(Sample(1s + 1ms * at, process, samples[at]), latest, 1000)
+    latest = marked(Sample(1s + 1ms * at, process, samples[at]), latest, 1000, watch.ledger)
     watch.record(latest, 1000)
   }
 

@@ -7,8 +7,17 @@ fn with_machine(scene: fn()) {
   scenarios.run(main, autostart: false, files: files, scene)
 }
 
-fn stat_line(number: Int, name: Str, state: Str, started: Int = 100, used: Int = 0) -> Text {
-  "{number} ({name}) {state} 1 1 1 0 -1 0 0 0 0 0 {used} 0 0 0 20 0 1 0 {started} 0 0\n"
+fn stat_line(
+  number: Int,
+  name: Str,
+  state: Str,
+  started: Int = 100,
+  used: Int = 0,
+  flags: Int = 0,
+  signals: Int = 0,
+) -> Text {
+  "{number} ({name}) {state} 1 1 1 0 -1 {flags} 0 0 0 0 {used} 0 0 0 20 0 1 0 {started} "
+    + "0 0 0 0 0 0 0 0 {signals} 0\n"
 }
 
 fn write_thread(
@@ -244,6 +253,36 @@ test "a process that ends, or whose ID is reused, is reported as far as it was s
     expect checkup.wait_for_exit(1m) == 0
     expect checkup.stderr() == "poolcheck: the process ended during the checkup\n"
     expect checkup.stdout().starts_with("shop (process 7): 1 sample in 0.0s\n")
+  })
+}
+
+// A pass over its threads can find none, as when one of them calls exec and changes its number.
+test "a process hasn't ended just because no thread was found for a moment" with scenarios {
+  with_machine(() => {
+    write_server()
+    checkup = start_command("7")
+    _ = tasks.sleep(1s)
+    write_thread(7, "shop", "Z")
+    _ = tasks.sleep(300ms)
+    write_thread(7, "shop", "S")
+    expect checkup.wait_for_exit(1m) == 0
+    expect checkup.stderr() == "" and checkup.stdout().starts_with("shop (process 7): 100 samples")
+  })
+}
+
+test "threads that are woken only to be killed aren't busy" with scenarios {
+  with_machine(() => {
+    write_server()
+    for at in 10..14 { write_thread(at, "idle-{at}", "S") }
+    checkup = start_command("7")
+    _ = tasks.sleep(5s)
+    for at in 10..14 {
+      write_file("/proc/7/task/{at}/stat", stat_line(at, "idle-{at}", "R", signals: 256))
+    }
+
+    expect checkup.wait_for_exit(1m) == 0
+    expect row(checkup.stdout(), "idle-*") == "4 0.00 0 0.00 0.00 1 oversized"
+    expect checkup.stderr() == "poolcheck: the process ended during the checkup\n"
   })
 }
 

@@ -1,12 +1,29 @@
+import sim
 import system { FakeDisk }
 
 with Fs, Disk, FileInfo, FileControl = FakeDisk.new()
 
 fn put(path: Str, text: Str) { Fs.files[path] = copy text.bytes }
 
+// What a thread's stat file shows as it's killed, or once it has ended by itself. A living thread
+// may have any flag but PF_SIGNALED, and any pending signal but SIGKILL.
+table Stage | state: Str | flags: Int  | signals: Int {
+  alive     | "S"        | 0xffff_fbff | 0x7fff_feff
+  woken     | "R"        | 0x40_0040   | 0x100
+  exiting   | "R"        | 0x40_044c   | 0
+  dumping   | "D"        | 0x40_0640   | 0
+  killed    | "Z"        | 0x40_044c   | 0
+  finished  | "Z"        | 0x40_004c   | 0
+}
+
+fn fields_at(stage: Stage) -> Text {
+  "{stage.state} 1 1 1 0 -1 {stage.flags} 0 0 0 0 0 0 0 0 20 0 1 0 100 "
+    + "0 0 0 0 0 0 0 0 {stage.signals} 0\n"
+}
+
 // Process 7, with threads 7 and 8.
 fn put_server() {
-  fields = "S 1 1 1 0 -1 0 0 0 0 0 0 0 0 0 20 0 1 0 100 0 0\n"
+  fields = fields_at(:alive)
   put("/proc/uptime", "50.25 7.00\n")
   put("/proc/7/stat", "7 (shop) {fields}")
   for number in 7..=8 {
@@ -20,6 +37,24 @@ test "a sample has the uptime, and each thread's own times" {
   sample = take_sample(7) else panic("no sample")
   expect sample.uptime == 50250ms
   expect sample.threads.map(one => (one.id.number, Int(one.times.running))) == [(7, 7), (8, 8)]
+}
+
+test "a sample is of a working process, and one that's still there is given time to recover" {
+  sim.set_max_delay(0ms)
+  put_server()
+  (leader, worker, process) = (each(Stage.all), each(Stage.all), each(Stage.all))
+  put("/proc/7/task/7/stat", "7 (shop) {fields_at(leader)}")
+  put("/proc/7/task/8/stat", "8 (shop) {fields_at(worker)}")
+  put("/proc/7/stat", "7 (shop) {fields_at(process)}")
+
+  began = Clock.monotonic()
+  sample = take_sample(7)
+  living = [leader, worker].count(stage => stage is :alive)
+  if living > 0 and [leader, worker, process].all(stage => stage is :alive | :finished) {
+    expect sample?.threads.size == living and Clock.monotonic() - began < 10ms
+  } else {
+    expect sample is none and 1s <= Clock.monotonic() - began < 2s
+  }
 }
 
 // Leaving a living thread out would make its pool look smaller than it is.

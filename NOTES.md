@@ -58,6 +58,8 @@ Samples and time
 - A pool is judged from the first sample that it's in to the last, and is idle in any between in
   which it has no threads. Samples in which all its threads are stopped don't count.
 - Dead threads are in no sample. If the process ends, the report covers what was seen.
+- A sample that finds no thread, or one that's being killed, is taken again, since an exec looks
+  like that too. After a second of that, the process counts as ended.
 - A thread's ID in place of the process's is refused, and so is a kernel that keeps no queue times.
 
 Diagnoses and sizes

@@ -1,5 +1,6 @@
 // Takes samples of a process's threads from /proc.
 import io
+import tasks
 import ./thread { Stat, Thread, ThreadId }
 
 pub type Pid = Int where it >= 1
@@ -106,14 +107,26 @@ fn list_threads(process: Path) -> List<Text> {
   }
 }
 
-// Returns none if the process has no living thread. A thread that ends while it's being read is
-// left out.
+// An exec looks just like the end of a process until it's over, which takes less than this.
+const exec_time = 1s
+const retry_pause = 10ms
+
+// Returns none if the process has ended. A thread that ends while it's being read is left out.
 pub fn take_sample(pid: Pid) -> Sample? {
   folder: Path = "/proc/{pid}"
-  uptime = read_uptime()
-  threads = list_threads(folder).filter_map(name => read_thread("{folder}/task/{name}"))
-  if threads.is_empty() { return none }
+  deadline = Clock.monotonic() + exec_time
+  while Clock.monotonic() < deadline {
+    uptime = read_uptime()
+    threads = list_threads(folder).filter_map(name => read_thread("{folder}/task/{name}"))
 
-  // This is read last, so that a process that took over the number meanwhile is noticed.
-  Sample(uptime, try read_stat(folder), threads)
+    // This is read last, so that a process that took over the number meanwhile is noticed.
+    process = try read_stat(folder)
+
+    // Threads that are woken to be killed would look busy, and their pools would seem to shrink.
+    is_dying = process.state is :killed or threads.any(thread => thread.state is :killed)
+    if not is_dying and not threads.is_empty() { return Sample(uptime, process, threads) }
+    if tasks.sleep(retry_pause) is not :woke { break }
+  }
+
+  none
 }

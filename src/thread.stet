@@ -16,6 +16,7 @@ pub type State =
   | blocked   // In an uninterruptible wait, usually for a disk.
   | asleep
   | stopped  // By a signal or a debugger.
+  | killed   // Its process is ending, or another of its threads has called exec.
   | dead
 
 pub fn State.is_busy(self) -> Bool { self is :runnable | :blocked }
@@ -38,6 +39,14 @@ table parse_state(letter: u8) -> State {
   else       => :asleep
 }
 
+const pf_signaled: u64 = 0x400
+const sigkill: u64 = 0x100
+
+// The kernel wakes a thread with a pending SIGKILL, which turns into a flag once the thread runs.
+fn is_killed(flags: u64, pending: u64) -> Bool {
+  (pending & sigkill) != 0 or (flags & pf_signaled) != 0
+}
+
 fn parse_ticks(digits: [u8]) -> Duration? { tick * try digits.parse_digits(10) }
 
 pub fn parse_stat(text: [u8]) -> Stat? {
@@ -47,14 +56,15 @@ pub fn parse_stat(text: [u8]) -> Stat? {
 
   // proc(5) numbers the fields from 1, and these begin with its third.
   fields = after_name.words().list()
-  if fields.size < 20 { return none }
+  if fields.size < 29 { return none }
 
   used = (try parse_ticks(fields[11])) + (try parse_ticks(fields[12]))
   if Size.of(used.micros()) is none { return none }  // That's over 2,000 years.
+  killed = is_killed(try fields[6].to_u64(), try fields[28].to_u64())
   Stat {
     id: ThreadId { number: try number.parse_digits(10), started: try parse_ticks(fields[19]) },
     name,
-    state: parse_state(try fields[0].first()),
+    state: if killed { :killed } else { parse_state(try fields[0].first()) },
     used,
   }
 }

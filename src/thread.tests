@@ -1,4 +1,5 @@
-const real_fields = "R 1986 1986 1522 0 -1 4194304 103 0 0 0 7 5 90 90 20 0 1 0 4406 3133440 409\n"
+const real_fields = "R 1986 1986 1522 0 -1 4194304 103 0 0 0 7 5 90 90 20 0 1 0 4406 3133440 409 "
+  + "18446744073709551615 94448840400896 94448840420777 140730094156496 0 0 0 0 0 0 0 0 0 17 1\n"
 
 test "a stat file gives the thread's identity, name, state and time" {
   expect parse_stat("1992 (cat) {real_fields}") == Stat {

@@ -41,6 +41,15 @@ test "a number elsewhere counts too, however much of the name it pushes out" {
   expect pools_of(["shard3-io", "shard4-io", "shard3-log"]) == "shard*-io=2, shard*-log=1"
 }
 
+test "names that differ only in their last bytes are in different pools" {
+  expect pools_of(["connection-1-rx", "connection-1-tx", "connection-2-rx", "connection-2-tx"])
+    == "connection-*-rx=2, connection-*-tx=2"
+}
+
+test "a pool isn't split where its members' numbers reach four digits" {
+  expect pools_of(["conn-999-reader", "conn-1000-reader"]) == "conn-*-reader=2"
+}
+
 test "a name that has lost its member's number keeps its pool's" {
   expect pools_of([
     "http-nio-8080-exec-1",

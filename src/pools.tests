@@ -104,3 +104,25 @@ test "every thread is in exactly one pool" (names: List<List<Piece>>, raw: List<
   numbers.sort()
   expect numbers == threads.map(thread => thread.id.number)
 }
+
+// The two pools' names are alike but for their last letter, and members join one sample at a time.
+test "members are together whatever their numbers, and apart wherever their names show it" {
+  stem = "connection".first_bytes(each(2..=10)) + "-"
+  rest = "-" + "readwrite".first_bytes(each(0..=9))
+  numbers = each([1, 23, 456, 7890, 1234567], [1234567, 7890, 456, 23, 1])
+    .filter(number => "{stem}{number}-".size < 15)
+
+  var naming = Naming(process), left = List<Thread>(), right = List<Thread>()
+  for number in numbers {
+    left.push(named(2 * number, "{stem}{number}{rest}a"))
+    right.push(named(2 * number + 1, "{stem}{number}{rest}b"))
+    naming.learn(left)
+    naming.learn(right)
+  }
+
+  expect discover(left, naming).keys() == discover_afresh(left[..1]).keys()
+  if left[0].name != right[0].name {
+    distinct = right.filter(thread => thread.name.ends_with("b"))
+    expect discover(left + distinct, naming).values() == [left, distinct]
+  }
+}

@@ -14,7 +14,7 @@
 - **What is the size of a pool whose threads come and go?** The median over the samples that it's
   in.
 - **Whose is the number in a lone thread's cut name?** Nothing tells `pool-1-worker-t` from
-  `shard-1-compact`, so it's taken as the member's, in `pool-*-worker`. If a second thread gets the
+  `shard-1-compact`, so it's taken as the member's, in `pool-*-worker-t`. If a second thread gets the
   same name, both are in `pool-1-worker-t` from then on, and earlier samples stay where they were.
 
 ## Rules that must always hold
@@ -36,6 +36,8 @@ Names
   `-bio-` as Tomcat's ports do, or once several threads have had it at the same time. So
   `http-nio-8080-e` is apart from `http-nio-8443-e`. Pools whose names differ only after 15 bytes
   can't be told apart.
+- A longer number pushes more of a name out, so `9_dirty_io_sche` and `10_dirty_io_sch` make one
+  pool, for numbers of up to seven digits. A name that fits several pools joins the first seen.
 - A thread that isn't renamed stays in its pool, except when its cut name is first shared.
 - The main thread is a pool of its own. Others that have the name that the process had at the start
   make one pool.

@@ -4,8 +4,8 @@ import ./thread { Stat, Thread }
 // The kernel keeps only this many bytes of a thread's name.
 const max_name_bytes = 15
 
-// Leaves room for the longest number that we expect in the middle of a name.
-const max_digits = 3
+// The longest number that we expect in the middle of a name, which is a thread's ID.
+const max_digits = 7
 
 const separators = ascii_set("-_#: ")
 
@@ -18,25 +18,37 @@ fn is_in_word(name: [u8], start: Int, end: Int) -> Bool {
   follows_initial or name[end].is_letter()
 }
 
-// Returns the name with a * in place of the member's own number, if it has one. `is_shared` says
-// that several threads have had exactly this name.
-fn pattern(name: [u8], is_shared: Bool) -> List<u8> {
-  end = (name.find_last_where(byte => byte.is_digit()) else return name) + 1
+// A name with a * in place of the member's own number, if it has one. A longer number pushes more
+// of the rest out, as in "9_dirty_io_sche" and "10_dirty_io_sch".
+data Pattern {
+  head: List<u8>,  // The part that every member has room for.
+  tail: List<u8> = [],
+  may_be_cut: Bool = false,
+}
+
+fn Pattern.fits(self, other: Pattern) -> Bool {
+  @head == other.head
+    and (@tail == other.tail
+      or (@may_be_cut and other.tail.starts_with(@tail))
+      or (other.may_be_cut and @tail.starts_with(other.tail)))
+}
+
+// `is_shared` says that several threads have had exactly this name.
+fn pattern(name: [u8], is_shared: Bool) -> Pattern {
+  end = (name.find_last_where(byte => byte.is_digit()) else return Pattern { head: name }) + 1
   var start = end
   while start > 0 and name[start - 1].is_digit() { start -= 1 }
-  if end == name.size { return concat([name[..start], "*"]) }
+  if end == name.size { return Pattern { head: concat([name[..start], "*"]) } }
 
   // In "http-nio-8080-e" and "pool-10-thread-", the member's number was cut off, and the one that's
   // left belongs to the pool.
   is_port = connector_kinds.any(kind => name[..start].ends_with(kind))
-  lost_its_number =
-    name.size >= max_name_bytes and (is_shared or is_port or separators.has(name[name.size - 1]))
-  if lost_its_number or is_in_word(name, start, end) { return name }
+  may_be_cut = name.size >= max_name_bytes
+  lost_its_number = may_be_cut and (is_shared or is_port or separators.has(name[name.size - 1]))
+  if lost_its_number or is_in_word(name, start, end) { return Pattern { head: name } }
 
-  // A longer number pushes more of the rest out, as in "9_dirty_io_sche" and "10_dirty_io_sch", so
-  // keep only what every member has room for.
-  room = max(max_name_bytes - start - max_digits, 0)
-  concat([name[..start], "*", name[end..].first_items(room)])
+  kept = name[end..].first_items(max(max_name_bytes - start - max_digits, 0))
+  Pattern { head: concat([name[..start], "*", kept]), tail: name[end + kept.size..], may_be_cut }
 }
 
 fn readable(name: [u8]) -> Text { name.trim_partial_char().utf8_lossy() }
@@ -44,14 +56,15 @@ fn readable(name: [u8]) -> Text { name.trim_partial_char().utf8_lossy() }
 // What a checkup knows about names. It lasts from one sample to the next, so that a pool keeps its
 // name when it shrinks to one thread, or when the process is renamed.
 pub type Naming {
-  process: Stat,                  // As it was in the first sample.
+  process: Stat,  // As it was in the first sample.
   shared: Set<List<u8>> = Set(),  // The names that several threads have had at once.
+  patterns: Map<List<u8>, List<Pattern>> = Map(),  // Each pool's first, by its head.
 }
 
 pub fn Naming.new(process: Stat) -> Naming { Naming { process } }
 
 pub fn Naming.learn(edit self, threads: [Thread]) {
-  // All that changes is that each name that two of these threads have becomes shared.
+  // Just the names that two of these threads have become shared.
   claim @process == old @process
   claim every name: List<u8> {
     @shared.has(name)
@@ -66,6 +79,13 @@ pub fn Naming.learn(edit self, threads: [Thread]) {
 
     if seen.has(thread.name) { @shared.add(thread.name) } else { seen.add(thread.name) }
   }
+
+  // The longest go first, since a short one could fit two pools and so join them.
+  found = threads.map(thread => pattern(thread.name, @shared.has(thread.name)))
+  for new in found.sorted_by(one => -one.tail.size) {
+    edit known = @patterns.get_or_insert(new.head, [])
+    if not known.any(one => one.fits(new)) { known.push(new) }
+  }
 }
 
 // A thread that was never named has the process's name. The main thread has it too, but does
@@ -74,7 +94,11 @@ fn Naming.pool_of(self, thread: Thread) -> Text {
   if thread.id.number == @process.id.number { return "{readable(thread.name)} (main)" }
   if thread.name.is_empty() { return "(unnamed)" }
   if thread.name == @process.name { return readable(thread.name) }
-  readable(pattern(thread.name, @shared.has(thread.name)))
+
+  own = pattern(thread.name, @shared.has(thread.name))
+  first =
+    @patterns[own.head].first_where(one => one.fits(own)) else panic("the name wasn't learned")
+  readable(first.head + first.tail)
 }
 
 // Each pool's members in one sample, by the pool's name.
@@ -92,6 +116,7 @@ pub spec fn are_disjoint(pools: Pools) -> Bool {
     }
 }
 
+// The naming has to have learned these threads.
 pub fn discover(threads: [Thread], naming: Naming) -> Pools {
   // Every thread is in a pool, and in no second one.
   claim every thread in threads {

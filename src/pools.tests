@@ -37,7 +37,7 @@ test "members are told apart by the number at the end" {
 test "a number elsewhere counts too, however much of the name it pushes out" {
   expect pools_of(["1_scheduler", "12_scheduler", "1_aux"]) == "*_scheduler=2, *_aux=1"
   expect pools_of(["9_dirty_io_scheduler", "10_dirty_io_scheduler", "100_dirty_io_scheduler"])
-    == "*_dirty_io_sc=3"
+    == "*_dirty_io_sche=3"
   expect pools_of(["shard3-io", "shard4-io", "shard3-log"]) == "shard*-io=2, shard*-log=1"
 }
 

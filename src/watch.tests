@@ -162,7 +162,7 @@ test "any other cut name gets a pool of its own from when it's first shared" {
   lone: List<Str> = ["pool-1-worker-thread-1"]
   both = lone + ["pool-1-worker-thread-2"]
   expect pools_over([lone, both, lone, both, lone])
-    == "pool-*-worker: 1 samples, 1 last; pool-1-worker-t: 4 samples, 1 last"
+    == "pool-*-worker-t: 1 samples, 1 last; pool-1-worker-t: 4 samples, 1 last"
 }
 
 test "threads that inherited the process's name stay in their pool when it's renamed" {

@@ -75,6 +75,12 @@ test "loads are busiest first, each over the member's own time, if that's half o
   expect pool.loads == [Load { thread: 3, percent: 60 }, Load { thread: 2, percent: 10 }]
 }
 
+// It ran for half of the time, but both samples happened to catch it blocked.
+test "a member isn't busy for more than all of the time" {
+  watch = watch_of([[worker(2, "a", :blocked, 50)], [worker(2, "a", :blocked, 100)]])
+  expect watch.evidence_by_pool()["a"].loads == [Load { thread: 2, percent: 100 }]
+}
+
 test "a process's total that goes down is counted up to its highest, as a thread's is" {
   var watch = Watch(Sample(1s, Stat { ..process, used: 30s }, []))
   watch.record(Sample(2s, Stat { ..process, used: 310ms }, []), 100)

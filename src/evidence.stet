@@ -2,9 +2,10 @@
 import ./occupancy { Bar }
 
 pub type Threads = Int where it >= 1
+pub type Percent = Int where 0 <= it <= 100
 
 // How much of its time in the pool one member was busy.
-pub data Load { thread: Int, percent: Int }
+pub data Load { thread: Int, percent: Percent }
 
 // It covers the time from the first sample that the pool was in to the last. Times are in
 // microseconds, and apart from `watched` they're added up over the members.

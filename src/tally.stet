@@ -77,7 +77,9 @@ fn loads(members: [Member], watched: Size) -> List<Load> {
   for member in members {
     share = member.share
     if share.watched == 0 or share.watched * 2 < watched { continue }
-    percent = (share.running + share.queued + share.blocked) * 100 / share.watched
+
+    // The blocked time is an estimate, so it can overlap the time that was measured.
+    percent = min((share.running + share.queued + share.blocked) * 100 / share.watched, 100)
     found.push(Load { thread: member.number, percent })
   }
 

@@ -84,6 +84,20 @@ test "each pool gets a row, with those that need attention first" with scenarios
   })
 }
 
+// On cgroups v1, a main thread that has ended shows as being in the root cgroup.
+test "a server's quota is found after its main thread has ended" with scenarios {
+  with_machine(() => {
+    write_server()
+    write_thread(7, "shop", "Z")
+    write_thread(8, "worker-1", "S")
+    write_file("/proc/7/cgroup", "1:cpu:/\n")
+    write_file("/proc/7/task/8/cgroup", "1:cpu:/shop\n")
+    write_file("/sys/fs/cgroup/cpu/shop/cpu.cfs_quota_us", "100000\n")
+    write_file("/sys/fs/cgroup/cpu/shop/cpu.cfs_period_us", "100000\n")
+    expect run_command("7 -n 1").stdout.lines()[1] == "Processors: 0.00 used of 1.00 available"
+  })
+}
+
 test "a name can't send control characters to the terminal" with scenarios {
   with_machine(() => {
     write_server()

@@ -53,4 +53,28 @@ test "our own quota isn't taken for that of a process in another container" {
   expect available_with(["0-3"]) == 400
 }
 
+// Threads 6 to 8 are listed in that order, and each has its number of processors as its quota.
+test "the quota is a living thread's, and the main one's if it's alive" {
+  var threads = List<Thread>(), living = List<Int>()
+  for number in 6..=8 {
+    (is_sampled, is_alive) = each((true, true), (true, false), (false, false))
+    id = ThreadId { number, started: 0s }
+    if is_sampled {
+      threads.push(Thread { id, name: [], state: :asleep, times: Times {} })
+    }
+
+    if not is_alive { continue }
+
+    living.push(number)
+    put("/proc/7/task/{number}/status", "Cpus_allowed_list:\t0-63\n")
+    put("/proc/7/task/{number}/cgroup", "1:cpu:/{number}\n")
+    put("/sys/fs/cgroup/cpu/{number}/cpu.cfs_quota_us", "{number}000\n")
+    put("/sys/fs/cgroup/cpu/{number}/cpu.cfs_period_us", "1000\n")
+  }
+
+  put("/proc/7/cgroup", if living.has(7) { "1:cpu:/7\n" } else { "1:cpu:/\n" })
+  expected = if living.has(7) { 700 } else { living.first().map(number => number * 100) }
+  expect available(7, threads) == expected
+}
+
 expect parse_quota("100 0") is none

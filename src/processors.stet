@@ -86,13 +86,13 @@ fn quotas_along(hierarchy: Hierarchy, cgroup: Str) -> List<Hundredths> {
   quotas
 }
 
-fn quotas(pid: Pid) -> List<Hundredths> {
-  memberships = (procfs.read_if_alive("/proc/{pid}", "cgroup") else return []).utf8_lossy()
+// Returns none if the thread has ended.
+fn quotas_of_thread(folder: Path) -> List<Hundredths>? {
+  memberships = (try procfs.read_if_alive(folder, "cgroup")).utf8_lossy()
   var found = List<Hundredths>()
   for line in memberships.lines() {
-    (_, some(after_id)) = line.cut(':') else fail Problem.malformed("/proc/{pid}/cgroup")
-    (controllers, some(cgroup)) =
-      after_id.cut(':') else fail Problem.malformed("/proc/{pid}/cgroup")
+    (_, some(after_id)) = line.cut(':') else fail Problem.malformed("{folder}/cgroup")
+    (controllers, some(cgroup)) = after_id.cut(':') else fail Problem.malformed("{folder}/cgroup")
     if controllers.is_empty() { found += quotas_along(:v2, cgroup) }
     if controllers.split(',').has("cpu") { found += quotas_along(:v1, cgroup) }
   }
@@ -100,11 +100,20 @@ fn quotas(pid: Pid) -> List<Hundredths> {
   found
 }
 
+// Any living thread stands in for a main one that has ended, which cgroups v1 shows in the root.
+fn quotas(pid: Pid, threads: [Thread]) -> List<Hundredths> {
+  for number in threads.map(thread => thread.id.number).sorted_by(number => number != pid) {
+    if quotas_of_thread("/proc/{pid}/task/{number}") is some(found) { return found }
+  }
+
+  []
+}
+
 // Returns none if all of the threads have ended.
 pub fn available(pid: Pid, threads: [Thread]) -> Hundredths? {
   allowed = allowed_by_affinity(pid, threads)
   if allowed.is_empty() { return none }
-  var limits = quotas(pid)
+  var limits = quotas(pid, threads)
   limits.push(count_online(allowed) * 100)
   limits.min()
 }

@@ -29,7 +29,7 @@ test "processors that are offline don't count" {
 }
 
 test "the tightest quota above the process counts" {
-  put("/proc/7/cgroup", "0::/pods/shop/app\n")
+  put("/proc/7/task/7/cgroup", "0::/pods/shop/app\n")
   put("/sys/fs/cgroup/pods/cpu.max", "400000 100000\n")
   put("/sys/fs/cgroup/pods/shop/cpu.max", "150000 100000\n")
   put("/sys/fs/cgroup/pods/shop/app/cpu.max", "max 100000\n")
@@ -38,7 +38,7 @@ test "the tightest quota above the process counts" {
 }
 
 test "a container on cgroups v1 has its own quota at the top" {
-  put("/proc/7/cgroup", "3:cpuset:/other\n2:cpu,cpuacct:/docker/abc\n0::/\n")
+  put("/proc/7/task/7/cgroup", "3:cpuset:/other\n2:cpu,cpuacct:/docker/abc\n0::/\n")
   put("/sys/fs/cgroup/cpu/cpu.cfs_period_us", "100000\n")
   put("/sys/fs/cgroup/cpu/cpu.cfs_quota_us", "50000\n")
   expect available_with(["0-63"]) == 50
@@ -48,7 +48,7 @@ test "a container on cgroups v1 has its own quota at the top" {
 }
 
 test "our own quota isn't taken for that of a process in another container" {
-  put("/proc/7/cgroup", "0::/../other\n")
+  put("/proc/7/task/7/cgroup", "0::/../other\n")
   put("/sys/fs/cgroup/cpu.max", "100000 100000\n")
   expect available_with(["0-3"]) == 400
 }

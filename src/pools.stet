@@ -59,12 +59,13 @@ pub type Naming {
   process: Stat,  // As it was in the first sample.
   shared: Set<List<u8>> = Set(),  // The names that several threads have had at once.
   patterns: Map<List<u8>, List<Pattern>> = Map(),  // Each pool's first, by its head.
+  pool_names: Map<Pattern, Text> = Map(),
 }
 
 pub fn Naming.new(process: Stat) -> Naming { Naming { process } }
 
 pub fn Naming.learn(edit self, threads: [Thread]) {
-  // Just the names that two of these threads have become shared.
+  // A name becomes shared just if two of these threads have it.
   claim @process == old @process
   claim every name: List<u8> {
     @shared.has(name)
@@ -82,9 +83,13 @@ pub fn Naming.learn(edit self, threads: [Thread]) {
 
   // The longest go first, since a short one could fit two pools and so join them.
   found = threads.map(thread => pattern(thread.name, @shared.has(thread.name)))
-  for new in found.sorted_by(one => -one.tail.size) {
-    edit known = @patterns.get_or_insert(new.head, [])
-    if not known.any(one => one.fits(new)) { known.push(new) }
+  for own in found.sorted_by(one => -one.tail.size) {
+    if @pool_names.has(own) { continue }
+
+    edit known = @patterns.get_or_insert(own.head, [])
+    first = known.first_where(one => one.fits(own)) else own
+    @pool_names[own] = readable(first.head + first.tail)
+    if first == own { known.push(own) }
   }
 }
 
@@ -94,11 +99,7 @@ fn Naming.pool_of(self, thread: Thread) -> Text {
   if thread.id.number == @process.id.number { return "{readable(thread.name)} (main)" }
   if thread.name.is_empty() { return "(unnamed)" }
   if thread.name == @process.name { return readable(thread.name) }
-
-  own = pattern(thread.name, @shared.has(thread.name))
-  first =
-    @patterns[own.head].first_where(one => one.fits(own)) else panic("the name wasn't learned")
-  readable(first.head + first.tail)
+  @pool_names[pattern(thread.name, @shared.has(thread.name))]
 }
 
 // Each pool's members in one sample, by the pool's name.

@@ -50,6 +50,11 @@ test "a pool isn't split where its members' numbers reach four digits" {
   expect pools_of(["conn-999-reader", "conn-1000-reader"]) == "conn-*-reader=2"
 }
 
+test "a name that fits two pools doesn't join them" {
+  expect pools_of(["partition-100-rd", "partition-1-rd", "partition-1-rw"])
+    == "partition-*-rd=2, partition-*-rw=1"
+}
+
 test "a name that has lost its member's number keeps its pool's" {
   expect pools_of([
     "http-nio-8080-exec-1",

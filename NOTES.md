@@ -14,8 +14,17 @@
 - **What is the size of a pool whose threads come and go?** The median over the samples that it's
   in.
 - **Whose is the number in a lone thread's cut name?** Nothing tells `pool-1-worker-t` from
-  `shard-1-compact`, so it's taken as the member's, in `pool-*-worker-t`. If a second thread gets the
-  same name, both are in `pool-1-worker-t` from then on, and earlier samples stay where they were.
+  `shard-1-compact`, so it's taken as the member's, in `pool-*-worker-t`. If a second thread gets
+  the same name, both are in `pool-1-worker-t` from then on, and earlier samples stay where they
+  were. So `shard-1-compact` leaves its pool for good if it starts a thread that inherits its name.
+  And a name that's cut at a separator, such as `Thread-1 (read_`, is a pool of its own, since it
+  looks like `pool-10-thread-`. The alternative is an option by which the user names the pools.
+- **Which processors can a saturated pool grow onto?** Any that the server may use and didn't. That
+  includes those that other processes keep busy, and those that the pool's own threads are pinned
+  away from. The alternative is to count only the idle ones in the pool's own affinity.
+- **Are `nohz_full` processors to be supported?** Their totals are updated once a second, so a
+  thread that runs flat out on one is also counted as queued, and diagnosed as waiting, unless the
+  interval is 2s or more. The alternative is to detect them, and refuse a shorter interval.
 
 ## Rules that must always hold
 1. Every thread in a sample belongs to exactly one pool.
@@ -48,8 +57,7 @@ Samples and time
 - Time between two samples goes to the pool that the thread is in at the second.
 - A thread that starts during the checkup counts from its start. One that ends loses its time since
   the last sample, and the report says so if that's a tenth of the process's running time or more.
-- A thread that's runnable in two samples and didn't run between them was queued all that time. On
-  a `nohz_full` processor, whose totals are updated once a second, use an interval of 2s or more.
+- A thread that's runnable in two samples and didn't run between them was queued all that time.
 - A thread that calls exec takes over the main thread's number. That's assumed if the main thread's
   totals fall. It's also assumed if the other threads have all ended, and the main thread's running
   time outruns the clock by over 10ms, or its new time could be what one of them was counted for.
@@ -76,5 +84,5 @@ Diagnoses and sizes
 - An unevenly loaded pool is also told how many threads would do if any could take any job: its peak
   and a quarter more, up to its largest size. That's left out if it's more than the suggested size.
 - The available processors are those online that any of its threads may use, or the tightest cgroup
-  quota if that's less, as at the start. Those that the server itself didn't use count as idle, for
-  each saturated pool alike, so grow one pool at a time.
+  quota if that's less, as at the start. The cgroup is the main thread's, or another's if that has
+  ended. The unused processors count for each saturated pool alike, so grow one pool at a time.

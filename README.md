@@ -8,8 +8,9 @@ diagnosis, the evidence for it and a suggested size.
     out/poolcheck PID                 # 100 samples, about 100ms apart
     out/poolcheck PID -n 600 -i 1s    # ten minutes. Ctrl-C stops early and still reports
 
-Run it while the server is under the load that you care about. It prints a table, and then a section
-for each pool that isn't a lone healthy thread:
+Run it while the server is under the load that you care about, and with `-i 2s` if it's on
+`nohz_full` processors. It prints a table, and then a section for each pool that isn't a lone
+healthy thread:
 
     workload (process 7787): 100 samples in 14.0s
     Processors: 3.92 used of 4.00 available
@@ -56,7 +57,7 @@ Proved:
 - **No time counted twice.** Recording a sample charges each of its threads once, to the pool that
   it's in, and charges no other thread. A pool's running and queued times are the sums of just what
   was charged to it. However a thread is renamed, its pools together get just the running time that
-  the kernel's total for it grew by, up to its highest value.
+  the kernel's total for it grew by, up to its highest value. The first sample brings no time.
 - **Nor a wait that the kernel reports late.** However a thread is renamed, its pools together get
   all of its reported waiting since it was first counted, and no more than really happened. At most
   one interval's worth of that is from before the checkup. This takes some things of Linux on trust:
@@ -71,7 +72,8 @@ Proved:
   that wasn't stopped in at least 20 samples. With that many it gets both, unless the time that it
   was watched for is zero.
 - **No cut that's too deep.** No suggested size is below 1. Neither size is below the number of the
-  pool's threads that any sample found busy, unless it mostly waits or is diagnosed as waiting.
+  pool's threads that any sample found busy, unless the rule against growth applies to it, or it's
+  diagnosed as waiting.
 - **The numbers shown.** A pool's row and its "Suggested size" line have the size that was decided
   on. A pool with no diagnosis has "-" for that in its row, and no section.
 
@@ -80,7 +82,7 @@ The compiler checks that it changes no file, and starts or signals no program. I
 overflows and the ranges of numbers, such as that a second size is at least 1.
 
 Only tested:
-- Reading /proc, and timing the samples.
+- Reading /proc, timing the samples, and telling when the process has ended.
 - Telling one thread from another. The proofs take a thread's identity as given. A thread that calls
   exec gets the main thread's, and noticing that is only tested. An exec that falls between the
   readings of the two threads in one sample can go unnoticed, and its past is then counted again.

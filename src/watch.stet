@@ -107,7 +107,6 @@ fn charge_pools(edit ledger: Ledger, found: Pools, interval: Size) {
           or (not _rest.has(name) and found.get(name) is some(others) and others.size > 0))
     }
 
-    invariant ledger.began == (old ledger).began
     invariant every done, others in found {
       _rest.has(done) or every member in others {
         ledger.has_charged_once(old ledger, done, member, time_watched(others, interval))

@@ -163,41 +163,52 @@ test "unseen time is pointed out from a tenth of the whole, and from 100ms" {
   expect unseen_time_warning(10_000_000, more) is none
 }
 
-// Each job is caught once while it's queued, and then runs and ends before the next sample.
-test "a pool whose threads end before their waits are reported isn't advised to grow" {
+// Each job is caught by one sample, when it has run for 1ms, and ends before the next. The tenth of
+// the 20 samples catches a burst.
+fn report_on_jobs(usual: Size, burst: Size, asleep: Size = 0, waited: Duration = 0s) -> Text {
   process = Stat { id: ThreadId { number: 1, started: 0s }, name: [], state: :asleep, used: 0s }
   var watch = Watch(Sample(1s, process, []))
   for round in 1..=20 {
-    threads = List.filled_by(4, at => Thread {
-      id: ThreadId { number: round * 4 + at, started: 2s },
-      name: "job".bytes,
-      state: :runnable,
-      times: Times { running: 1 },
-    })
-
-    watch.record(Sample(2s, process, threads), 100)
-  }
-
-  expect render(watch, 400).contains("Suggested size: 4, since its threads may be queuing unseen.")
-}
-
-// As above, but one sample catches a burst of 30 jobs in place of the usual four.
-test "nor is such a pool advised to grow to the size of a burst" {
-  process = Stat { id: ThreadId { number: 1, started: 0s }, name: [], state: :asleep, used: 0s }
-  asleep = each(0, 1)  // With none it's saturated, and with one it's healthy.
-  var watch = Watch(Sample(1s, process, []))
-  for round in 1..=20 {
-    threads = List.filled_by(if round == 10 { 30 } else { 4 }, at => Thread {
-      id: ThreadId { number: round * 30 + at, started: 2s },
+    threads = List.filled_by(if round == 10 { burst } else { usual }, at => Thread {
+      id: ThreadId { number: round * burst + at, started: 2s },
       name: "job".bytes,
       state: if at < asleep { :asleep } else { :runnable },
-      times: Times { running: 1 },
+      times: Times { running: 1ms.micros(), queued: waited.micros() },
     })
 
-    watch.record(Sample(2s, process, threads), 100)
+    watch.record(Sample(2s, process, threads), 100ms.micros())
   }
 
-  expect render(watch, 400).contains("Suggested size: 4,")
+  render(watch, 400)
+}
+
+const no_size =
+  "\n  No size is suggested, since its threads may be queuing unseen. Try a shorter interval.\n"
+
+test "a pool whose threads end before their waits are reported isn't advised to grow" {
+  size = each(2, 4)
+  expect report_on_jobs(size, burst: size).contains(
+    "Suggested size: {size}, since its threads may be queuing unseen. Try a shorter interval.\n"
+  )
+}
+
+test "nor is such a pool advised to grow to the size of a burst" {
+  asleep = each(0, 1)  // With none it's saturated, and with one it's healthy.
+  output = report_on_jobs(4, burst: 30, asleep: asleep)
+  expect output.contains(no_size) and not output.contains("Suggested size")
+}
+
+test "nor is it cut below its peak, so it gets no size" {
+  output = report_on_jobs(2, burst: 6)
+  expect output.contains("\njob   2 (2-6)  2.20     6     0.02    0.00          -  saturated\n")
+  expect output.contains("\njob: saturated\n") and output.contains(no_size)
+  expect not output.contains("Suggested size") and not output.contains("A diagnosis takes")
+}
+
+test "but if its waits are reported, it's held to its usual size" {
+  output = report_on_jobs(2, burst: 6, waited: 50ms)
+  expect output.contains(" 2  waiting for a processor\n")
+  expect output.contains("Suggested size: 2, as it is.\n")
 }
 
 test "a wait that's reported after a rename stays with the pool that did the waiting" {

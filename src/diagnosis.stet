@@ -110,9 +110,9 @@ pub fn diagnose(pool: Evidence, capacity: Capacity) -> Diagnosis? {
     diagnosis.suggested_size <= pool.size and diagnosis.suggested_size <= pool.last_size
   }
 
-  // Any other pool keeps enough threads for all that it was seen to do at once.
+  // Unless it was seen to wait, it keeps enough threads for all that it was seen to do at once.
   claim if result is some(diagnosis)
-      and not seems_to_mostly_wait(pool)
+      and pool.queued <= pool.running
       and diagnosis.verdict is not :waiting {
     diagnosis.suggested_size >= pool.most_busy
   }

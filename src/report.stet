@@ -46,11 +46,11 @@ fn findings_of(watch: Watch, capacity: Capacity) -> List<Finding> {
     }
   }
 
-  // If it didn't wait, no size is below the number that any sample found busy.
+  // Unless it was seen to wait, no size is below the number that any sample found busy.
   claim every finding in result {
     if finding.diagnosis is some(found)
         and found.verdict is not :waiting
-        and not seems_to_mostly_wait(finding.pool) {
+        and finding.pool.queued <= finding.pool.running {
       least = min(found.suggested_size, found.size_if_spread else found.suggested_size)
       every sample in watch.history { busy_in(sample, finding.name) <= least }
     }

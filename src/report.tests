@@ -92,7 +92,9 @@ test "whatever the threads do, the printed advice keeps the rules" (phases: List
     for size in sizes_advised(output, row, name.name) {
       if waits[name] > ran or seems_queued {
         expect 1 <= size <= min(members[members.size - 1].size, sizes[(sizes.size - 1) / 2])
-      } else if not row.ends_with("waiting for a processor") {
+      }
+
+      if waits[name] <= ran and not row.ends_with("waiting for a processor") {
         expect size >= max(peak else 0, 1)
       }
     }

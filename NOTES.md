@@ -29,10 +29,10 @@
 ## Rules that must always hold
 1. Every thread in a sample belongs to exactly one pool.
 2. A thread's time is never counted twice, however often it's renamed.
-3. A pool that mostly waits for a processor is never advised to grow.
+3. A pool that mostly waits for a processor, or may be queuing unseen, is never advised to grow.
 4. Too few samples produce no diagnosis, and no suggested size.
-5. Nobody is told to cut a pool below the threads that it was seen to use at once, unless they were
-   waiting for a processor, and never to no threads at all.
+5. Nobody is told to cut a pool below its peak, unless it's diagnosed as waiting, or was charged more
+   queued than running time, and never to no threads at all.
 6. The checkup only reads. It never changes or signals the server.
 
 ## Other rules
@@ -79,8 +79,10 @@ Diagnoses and sizes
 - An oversized pool has at least two threads to spare. Its average of running and queued threads
   stands in for its peak if that's higher.
 - Where a pool's size varied, "unchanged" means its largest size, and a saturated pool gets at least
-  that. But one that's waiting, or mostly waits, is held to the lower of its median and latest
-  sizes.
+  that. But one that's waiting, mostly waits or may be queuing unseen is held to the lower of its
+  median and latest sizes.
+- If that's below its peak, and it's held only because it may be queuing unseen, it gets no size and
+  no second size. It keeps its diagnosis and its section.
 - An unevenly loaded pool is also told how many threads would do if any could take any job: its peak
   and a quarter more, up to its largest size. That's left out if it's more than the suggested size.
 - The available processors are those online that any of its threads may use, or the tightest cgroup

@@ -46,6 +46,10 @@ of these that fits.
 | oversized | Its peak, and a quarter more, is at most half of its size | Its peak, and a quarter more |
 | healthy | Otherwise | Unchanged |
 
+Threads that end between samples take their waits with them, so a pool of short-lived ones may be
+queuing unseen. It's never told to grow. If holding it to its size would put it below its peak, and
+it wasn't seen to wait, it has "-" for a size. Try a shorter interval then.
+
 NOTES.md has the finer rules, and those for names.
 
 ## What's proved and what's tested
@@ -69,13 +73,17 @@ Proved:
   its median size over the samples, or its size in the last sample that it was in. That includes an
   unevenly loaded pool's second size.
 - **No diagnosis from too few samples.** A pool gets no diagnosis and no size unless it had a thread
-  that wasn't stopped in at least 20 samples. With that many it gets both, unless the time that it
-  was watched for is zero.
+  that wasn't stopped in at least 20 samples. With that many it gets a diagnosis, unless the time
+  that it was watched for is zero.
 - **No cut that's too deep.** No suggested size is below 1. Neither size is below the number of the
-  pool's threads that any sample found busy, unless the rule against growth applies to it, or it's
-  diagnosed as waiting.
+  pool's threads that any sample found busy, unless it's diagnosed as waiting, or was charged more
+  queued time than running time.
+- **A size whenever one is safe.** A diagnosis comes without a size just when the rules on growth and
+  on cuts both apply, and the PEAK in its row is above its median size or its latest. It then has no
+  second size either.
 - **The numbers shown.** A pool's row and its "Suggested size" line have the size that was decided
-  on. A pool with no diagnosis has "-" for that in its row, and no section.
+  on. With no size, they have "-" and "No size is suggested". A pool with no diagnosis has "-" too,
+  and no section.
 
 The compiler checks that it changes no file, and starts or signals no program. It can read only
 /proc, the list of online processors and /sys/fs/cgroup, which is also checked at run time. So are

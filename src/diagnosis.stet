@@ -16,7 +16,7 @@ pub table Verdict | title: Str {
 // Every size that the report advises is here, so that the claims on `diagnose` cover it.
 pub data Diagnosis {
   verdict: Verdict,
-  suggested_size: Threads,
+  suggested_size: Threads?,         // It's none if the samples can't settle on a safe one.
   size_if_spread: Threads? = none,  // What an uneven pool needs if any thread can take any job.
 }
 
@@ -100,33 +100,49 @@ pub spec fn seems_to_mostly_wait(pool: Evidence) -> Bool {
       and 10 * (pool.runnable - pool.running - pool.queued) >= pool.watched)
 }
 
+// It only seems to mostly wait, and had more busy at once than its usual size or its latest. So any
+// size would either grow a pool that may be waiting, or choke one that may not be.
+pub spec fn has_no_safe_size(pool: Evidence, verdict: Verdict) -> Bool {
+  seems_to_mostly_wait(pool)
+    and pool.queued <= pool.running
+    and verdict is not :waiting
+    and (pool.most_busy > pool.size or pool.most_busy > pool.last_size)
+}
+
 // Returns none if there are too few samples.
 pub fn diagnose(pool: Evidence, capacity: Capacity) -> Diagnosis? {
   claim (result is none) == (pool.samples < 20 or pool.watched == 0)
+  claim if result is some(diagnosis) {
+    (diagnosis.suggested_size is none) == has_no_safe_size(pool, diagnosis.verdict)
+  }
 
   // A pool that mostly waits isn't advised to grow, from its usual size or from its latest.
   claim if result is some(diagnosis)
+      and diagnosis.suggested_size is some(size)
       and (seems_to_mostly_wait(pool) or diagnosis.verdict is :waiting) {
-    diagnosis.suggested_size <= pool.size and diagnosis.suggested_size <= pool.last_size
+    size <= pool.size and size <= pool.last_size
   }
 
   // Unless it was seen to wait, it keeps enough threads for all that it was seen to do at once.
   claim if result is some(diagnosis)
+      and diagnosis.suggested_size is some(size)
       and pool.queued <= pool.running
       and diagnosis.verdict is not :waiting {
-    diagnosis.suggested_size >= pool.most_busy
+    size >= pool.most_busy
   }
 
   // Only a saturated pool is advised to outgrow what it has been, and an oversized one shrinks.
-  claim if result is some(diagnosis) {
-    diagnosis.suggested_size >= 1
-      and (diagnosis.suggested_size <= pool.largest or diagnosis.verdict is :saturated)
-      and (diagnosis.suggested_size < pool.size or diagnosis.verdict is not :oversized)
+  claim if result is some(diagnosis) and diagnosis.suggested_size is some(size) {
+    size >= 1
+      and (size <= pool.largest or diagnosis.verdict is :saturated)
+      and (size < pool.size or diagnosis.verdict is not :oversized)
   }
 
   // A second size is never more than the suggestion, nor too few for what the pool did at once.
-  claim if result is some(diagnosis) and diagnosis.size_if_spread is some(size) {
-    diagnosis.verdict is :uneven and pool.most_busy <= size <= diagnosis.suggested_size
+  claim if result is some(diagnosis) and diagnosis.size_if_spread is some(second) {
+    diagnosis.verdict is :uneven
+      and diagnosis.suggested_size is some(size)
+      and pool.most_busy <= second <= size
   }
 
   if pool.samples < min_samples or pool.watched == 0 { return none }
@@ -139,11 +155,15 @@ pub fn diagnose(pool: Evidence, capacity: Capacity) -> Diagnosis? {
     :uneven | :healthy => pool.largest
   }
 
-  must_not_grow = pool.mostly_waits() or may_queue_unseen(pool) or verdict is :waiting
-  suggested_size = if must_not_grow {
+  was_seen_waiting = pool.mostly_waits() or verdict is :waiting
+  suggested_size = if was_seen_waiting or may_queue_unseen(pool) {
     min(proposed, min(pool.size, pool.last_size))
   } else {
     proposed
+  }
+
+  if suggested_size < pool.most_busy and not was_seen_waiting {
+    return Diagnosis { verdict, suggested_size: none }
   }
 
   enough = min(needed_size(pool), pool.largest)

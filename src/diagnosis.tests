@@ -5,7 +5,8 @@ import ./occupancy { Bar }
 fn advice(pool: Evidence, processors: Size = 4) -> Text {
   diagnosis =
     diagnose(pool, Capacity { available: processors * 100, used: pool.running }) else return "none"
-  "{diagnosis.verdict.name} {diagnosis.suggested_size}"
+  size = diagnosis.suggested_size else return "{diagnosis.verdict.name} -"
+  "{diagnosis.verdict.name} {size}"
 }
 
 test "it takes 20 samples" {
@@ -52,6 +53,17 @@ test "a pool doesn't grow if most of its runnable time may have been spent queue
   expect advice(Evidence { ..steady(4, 4, running: 199), runnable: 400 }, 64) == "saturated 4"
   expect advice(Evidence { ..steady(4, 4, running: 200), runnable: 400 }, 64) == "saturated 6"
   expect advice(Evidence { ..steady(4, 4, running: 1, blocked: 397), runnable: 3 }) == "saturated 6"
+}
+
+test "such a pool gets no size if that would be below its peak, unless it was seen to wait" {
+  bursty = Evidence { ..steady(2, 1, running: 20), runnable: 100, largest: 5, most_busy: 3 }
+  expect advice(bursty) == "healthy -"
+  expect advice(Evidence { ..bursty, most_busy: 2 }) == "healthy 2"
+  expect advice(Evidence { ..bursty, most_busy: 2, last_size: 1 }) == "healthy -"
+  expect advice(Evidence { ..bursty, size: 20, largest: 20, last_size: 2 }) == "oversized -"
+  expect advice(Evidence { ..bursty, queued: 10 }) == "waiting 2"
+  expect advice(Evidence { ..bursty, queued: 20, blocked: 50 }) == "healthy -"
+  expect advice(Evidence { ..bursty, queued: 21, blocked: 50 }) == "healthy 2"
 }
 
 test "the short waits of an idle pool don't matter" {

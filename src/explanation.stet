@@ -71,9 +71,13 @@ fn turnover(pool: Evidence) -> Text? {
 }
 
 fn suggestion(pool: Evidence, found: Diagnosis) -> Text {
-  claim result.starts_with("Suggested size: {found.suggested_size},")
+  claim match found.suggested_size {
+    some(size) => result.starts_with("Suggested size: {size},")
+    none => result.starts_with("No size is suggested,")
+  }
 
   size = found.suggested_size
+    else return "No size is suggested, since its threads may be queuing unseen. Try a shorter interval."
   if size > pool.largest { return "Suggested size: {size}, up from {pool.size}." }
   if size < pool.size and size == pool.last_size {
     return "Suggested size: {size}, as it was when last seen."

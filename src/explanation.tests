@@ -59,6 +59,15 @@ test "an uneven pool that mostly waits is still told if fewer threads would do" 
   expect words_for(pool).contains("if any thread can take any job, 2 would do.")
 }
 
+test "an uneven pool that gets no size gets no second size" {
+  pool = Evidence { ..steady(8, 2, running: 60), runnable: 200, last_size: 1 }
+  expect words_for(with_loads(pool, [60, 0, 0, 0])) == """
+    Thread 1 was busy 60% of the time, and 3 of 4 had a quarter of that load or less.
+    Spread the work before resizing.
+    No size is suggested, since its threads may be queuing unseen. Try a shorter interval.
+    """
+}
+
 test "an oversized pool" {
   expect words_for(steady(300, 4, running: 100)) == """
     No more than 4 of its threads were seen busy at once.

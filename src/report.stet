@@ -1,7 +1,7 @@
 // Puts a checkup's findings into words.
 import printf
 import unicode
-import ./diagnosis { Capacity, Diagnosis, min_samples, seems_to_mostly_wait }
+import ./diagnosis { Capacity, Diagnosis, has_no_safe_size, min_samples, seems_to_mostly_wait }
 import ./evidence { Evidence }
 import ./explanation
 import ./history { busy_in, is_usual_size, latest_size, samples_of }
@@ -36,10 +36,18 @@ fn findings_of(watch: Watch, capacity: Capacity) -> List<Finding> {
       == (samples_of(watch.history, finding.name) < 20 or finding.pool.watched == 0)
   }
 
+  // A diagnosis comes with a size unless none is safe, and then it has no second size either.
+  claim every finding in result {
+    if finding.diagnosis is some(found) {
+      (found.suggested_size is none) == has_no_safe_size(finding.pool, found.verdict)
+        and (found.suggested_size is not none or found.size_if_spread is none)
+    }
+  }
+
   // If it mostly waited, no size that it's given is above its usual size or its latest.
   claim every finding in result {
     if finding.diagnosis is some(found) and seems_to_mostly_wait(finding.pool) {
-      most = max(found.suggested_size, found.size_if_spread else 0)
+      most = max(found.suggested_size else 0, found.size_if_spread else 0)
       is_usual_size(watch.history, finding.name, finding.pool.size)
         and most <= finding.pool.size
         and most <= latest_size(watch.history, finding.name)
@@ -49,9 +57,10 @@ fn findings_of(watch: Watch, capacity: Capacity) -> List<Finding> {
   // Unless it was seen to wait, no size is below the number that any sample found busy.
   claim every finding in result {
     if finding.diagnosis is some(found)
+        and found.suggested_size is some(size)
         and found.verdict is not :waiting
         and finding.pool.queued <= finding.pool.running {
-      least = min(found.suggested_size, found.size_if_spread else found.suggested_size)
+      least = min(size, found.size_if_spread else size)
       every sample in watch.history { busy_in(sample, finding.name) <= least }
     }
   }
@@ -74,9 +83,14 @@ fn size_range(pool: Evidence) -> Text {
 
 fn Finding.row(self) -> List<Text> {
   claim result.size == 8 and result[0] == @name
+  claim match @diagnosis?.suggested_size {
+    some(size) => result[6] == "{size}"
+    none => result[6] == "-"
+  }
+
   claim match @diagnosis {
-    some(found) => result[6] == "{found.suggested_size}" and result[7] == found.verdict.title
-    none => result[6] == "-" and result[7] == "too few samples"
+    some(found) => result[7] == found.verdict.title
+    none => result[7] == "too few samples"
   }
 
   [
@@ -86,7 +100,7 @@ fn Finding.row(self) -> List<Text> {
     "{@pool.most_busy}",
     average(@pool.running, @pool.watched),
     average(@pool.queued, @pool.watched),
-    if @diagnosis is some(found) { "{found.suggested_size}" } else { "-" },
+    if @diagnosis?.suggested_size is some(size) { "{size}" } else { "-" },
     if @diagnosis is some(found) { found.verdict.title } else { "too few samples" },
   ]
 }

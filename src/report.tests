@@ -48,16 +48,26 @@ fn watch_of(phases: [[Habit?; 4]]) -> (Watch, Map<Name, Int>) {
   (watch, waits)
 }
 
+const no_size =
+  "\n  No size is suggested, since its threads may be queuing unseen. Try a shorter interval.\n"
+
 // Returns every size that the report gives a pool, with the one in its row first.
 fn sizes_advised(output: Str, row: Str, pool: Str) -> List<Int> {
-  var sizes =
-    [row.words().filter_map(word => word.to_int()).last() else panic("{row}")] + List<Int>()
-  if output.cut_text("\n{pool}: ").1 is some(rest) {
-    section = rest.cut_text("\n\n").0
-    expect section.contains("Suggested size: {sizes[0]},")
-    if section.cut_text(" would do") is (before, some(_)) {
-      sizes.push(before.cut_last(' ').1?.to_int() else panic("{section}"))
-    }
+  cell = row.words().filter(word => word == "-" or word.to_int() is not none).last()
+  size = (cell else panic("{row}")).to_int()
+  rest = output.cut_text("\n{pool}: ").1 else return [size else panic("no section for {row}")]
+  section = rest.cut_text("\n\n").0
+
+  var sizes = List<Int>()
+  if size is some(first) {
+    expect section.contains("Suggested size: {first},")
+    sizes.push(first)
+  } else {
+    expect section.contains(no_size) and not section.contains(" would do")
+  }
+
+  if section.cut_text(" would do") is (before, some(_)) {
+    sizes.push(before.cut_last(' ').1?.to_int() else panic("{section}"))
   }
 
   sizes
@@ -89,14 +99,14 @@ test "whatever the threads do, the printed advice keeps the rules" (phases: List
     runnable = 700 * members.sum(habits => habits.count(habit => habit.state is :runnable))
     seems_queued =
       runnable > 2 * ran and diagnosis.may_queue_unseen(watch.evidence_by_pool()[name.name])
-    for size in sizes_advised(output, row, name.name) {
-      if waits[name] > ran or seems_queued {
-        expect 1 <= size <= min(members[members.size - 1].size, sizes[(sizes.size - 1) / 2])
-      }
+    ceiling = min(members[members.size - 1].size, sizes[(sizes.size - 1) / 2])
+    was_seen_waiting = waits[name] > ran or row.ends_with("waiting for a processor")
 
-      if waits[name] <= ran and not row.ends_with("waiting for a processor") {
-        expect size >= max(peak else 0, 1)
-      }
+    advised = sizes_advised(output, row, name.name)
+    expect advised.is_empty() == (seems_queued and not was_seen_waiting and ceiling < (peak else 0))
+    for size in advised {
+      if waits[name] > ran or seems_queued { expect 1 <= size <= ceiling }
+      if not was_seen_waiting { expect size >= max(peak else 0, 1) }
     }
   }
 }
@@ -183,9 +193,6 @@ fn report_on_jobs(usual: Size, burst: Size, asleep: Size = 0, waited: Duration =
 
   render(watch, 400)
 }
-
-const no_size =
-  "\n  No size is suggested, since its threads may be queuing unseen. Try a shorter interval.\n"
 
 test "a pool whose threads end before their waits are reported isn't advised to grow" {
   size = each(2, 4)

@@ -27,9 +27,10 @@ fn write_thread(
   running: Duration = 0s,
   queued: Duration = 0s,
   started: Int = 100,
+  allowed: Str = "0-3",
 ) {
   write_file("/proc/7/task/{number}/stat", stat_line(number, name, state, started))
-  write_file("/proc/7/task/{number}/status", "Cpus_allowed_list:\t0-3\n")
+  write_file("/proc/7/task/{number}/status", "Cpus_allowed_list:\t{allowed}\n")
   write_file(
     "/proc/7/task/{number}/schedstat",
     "{running.micros() * 1000} {queued.micros() * 1000} 1\n",
@@ -234,6 +235,102 @@ test "a thread in the first sample brings no past, whatever the uptime says" wit
     write_server()
     write_thread(8, "old", "S", running: 30s, queued: 40s, started: 900_000)
     expect row(run_command("7 -n 20").stdout, "old") == "1 0.00 0 0.00 0.00 1 healthy"
+  })
+}
+
+// What a processor does throughout a checkup.
+type Use = busy | idle | waits_for_disk
+
+// A thread that keeps its state. If that's R, it runs all of the time.
+data Worker { name: Text, state: Text = "R", allowed: Text = "0-3" }
+
+fn write_processors(processors: [Use], elapsed: Duration) {
+  var text = "cpu  1 1 1 1 1 1 1 1 0 0\n"
+  for number, use in processors {
+    ticks = Use.all.map(one => 900 + if one == use { elapsed.ms() / 10 } else { 0 })
+    text.add("cpu{number} {ticks[0]} 5 5 {ticks[1]} {ticks[2]} 0 5 5 0 0\n")
+  }
+
+  write_file("/proc/stat", "{text}intr 7 0 0\nctxt 9\n")
+}
+
+// Writes the totals of a machine and its server. The first worker is the main thread.
+fn write_totals(processors: [Use], workers: [Worker], elapsed: Duration) {
+  write_processors(processors, elapsed)
+  used = workers.count(worker => worker.state == "R") * (elapsed.ms() / 10)
+  write_file("/proc/7/stat", stat_line(7, workers[0].name, "S", used: used))
+  for at, worker in workers {
+    running = if worker.state == "R" { elapsed } else { 0s }
+    write_thread(at + 7, worker.name, worker.state, running, allowed: worker.allowed)
+  }
+}
+
+// The totals move in steps, just ahead of the clock, so the server seems to use up to 4% too much.
+fn checkup_of(processors: [Use], workers: [Worker]) -> Text {
+  write_server()
+  write_totals(processors, workers, 0s)
+  began = Clock.monotonic()
+  checkup = start_command("7 -n 20")
+  while checkup.stdout().is_empty() and checkup.stderr().is_empty() {
+    _ = tasks.sleep(50ms)
+    write_totals(processors, workers, Clock.monotonic() - began + 60ms)
+  }
+
+  expect checkup.wait_for_exit(1s) == 0
+  checkup.stdout()
+}
+
+// Returns the lines of a saturated pool's section that are about its size.
+fn advice_for(output: Str, pool: Str) -> Text {
+  rest = output.cut_text("\n{pool}: saturated\n").1 else panic("{output}")
+  lines = rest.cut_text("\n  Samples, by").0.lines().map(line => line.trim())
+  lines.filter(line => line.contains("to spare") or line.contains("size")).join("\n")
+}
+
+fn grows(spare: Str, size: Int, from: Int) -> Text {
+  "The processors that it may use had {spare} to spare.\nSuggested size: {size}, up from {from}."
+}
+
+fn stays(size: Int) -> Text {
+  "The processors that it may use had 0.00 to spare.\n"
+    + "Suggested size: {size}, since more threads would only queue for a processor."
+}
+
+// Makes a sleeping main thread, and a pool w-*.
+fn server_with(size: Size, state: Str = "R", allowed: Str = "0-3") -> List<Worker> {
+  [Worker { name: "shop", state: "S", allowed }]
+    + List.filled_by(size, at => Worker { name: "w-{at + 1}", state, allowed })
+}
+
+test "a pool doesn't grow onto processors that another process keeps busy" with scenarios {
+  with_machine(() => {
+    (last, expected) = each((Use.busy, stays(2)), (Use.idle, grows("1.00", 3, from: 2)))
+    expect advice_for(checkup_of([:busy, :busy, :busy, last], server_with(2)), "w-*") == expected
+  })
+}
+
+test "nor onto those that it's pinned away from" with scenarios {
+  with_machine(() => {
+    output = checkup_of(
+      [:busy, :busy, :busy, :busy, :idle, :idle, :idle, :idle],
+      [
+        Worker { name: "shop", state: "S", allowed: "0-7" },
+        Worker { name: "a-1", allowed: "0-1" },
+        Worker { name: "a-2", allowed: "0-1" },
+        Worker { name: "b-1", allowed: "2-5" },
+        Worker { name: "b-2", allowed: "2-5" },
+      ],
+    )
+    expect output.lines()[1].ends_with(" used of 8.00 available")
+    expect advice_for(output, "a-*") == stays(2)
+    expect advice_for(output, "b-*") == grows("2.00", 3, from: 2)
+  })
+}
+
+test "a pool that needs no processor grows with none to spare" with scenarios {
+  with_machine(() => {
+    expect advice_for(checkup_of([Use.busy; 4], server_with(4, state: "D")), "w-*")
+      == grows("0.00", 6, from: 4)
   })
 }
 

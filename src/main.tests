@@ -334,6 +334,47 @@ test "a pool that needs no processor grows with none to spare" with scenarios {
   })
 }
 
+// Who has a processor. A thread of pool a or b spins on it, and may also use those that it marks.
+type Tenant = other(Use) | member(of_a: Bool, marks: [Bool; 5])
+type Quota = Int where 1 <= it <= 6
+
+fn decimal(hundredths: Int) -> Text { "{hundredths / 100}.{(hundredths % 100).zero_pad(2)}" }
+
+test "on any machine, a pool grows just as far as its own idle processors allow" (
+  tenants: [Tenant; 5],
+  quota: Quota?,
+) with scenarios {
+  processors = tenants.map(tenant => if tenant is :other(use) { use } else { Use.busy })
+  var workers = [Worker { name: "shop", state: "S", allowed: "0-4" }] + List<Worker>()
+  var pools = Map<Text, List<List<Int>>>()
+  for own, tenant in tenants {
+    :member(of_a, marks) = tenant else continue
+    stem = if of_a { "a" } else { "b" }
+    allowed = [0, 1, 2, 3, 4].filter(number => number == own or marks[number])
+    workers.push(Worker { name: "{stem}-{own}", allowed: allowed.map(n => "{n}").join(",") })
+    pools.get_or_insert("{stem}-*", []).push(allowed)
+  }
+
+  with_machine(() => {
+    if quota is some(limit) {
+      write_file("/proc/7/task/7/cgroup", "0::/shop\n")
+      write_file("/sys/fs/cgroup/shop/cpu.max", "{limit}000 1000\n")
+    }
+
+    output = checkup_of(processors, workers)
+    used = output.lines()[1].words().get(1)?.replace(".", "").to_int() else panic("{output}")
+    unused = max(min(quota else 5, 5) * 100 - used, 0)
+    for pool, members in pools {
+      idle = Set.of(members.join([])).count(number => processors[number] is not :busy)
+      spare = min(unused, idle * 100)
+      size = members.size + min(members.size.ceil_div(2), (spare + 50) / 100)
+      advice = advice_for(output, pool)
+      expect advice.contains("Suggested size: {size},")
+      expect advice.starts_with("The processors that it may use had {decimal(spare)} to spare.\n")
+    }
+  })
+}
+
 test "the pauses vary, from 75% to 125% of the interval" {
   pauses = List.filled_by(1000, _ => next_pause(100ms))
   expect pauses.all(pause => 75ms <= pause <= 125ms)

@@ -7,7 +7,7 @@ import ./thread { Thread }
 pub type Hundredths = Size
 
 // Reads a list such as "0-3,8".
-fn parse_list(text: [u8]) -> Set<Int>? {
+pub fn parse_list(text: [u8]) -> Set<Int>? {
   var numbers = Set<Int>()
   for range in text.trim().split(',') {
     (low, high) = range.cut('-')
@@ -19,12 +19,16 @@ fn parse_list(text: [u8]) -> Set<Int>? {
   numbers
 }
 
+// Returns the list of processors that a thread may use, or none if it has ended.
+pub fn read_affinity(pid: Pid, thread_number: Int) -> List<u8>? {
+  procfs.read_status("/proc/{pid}/task/{thread_number}", "Cpus_allowed_list")
+}
+
 // Each thread has its own affinity, and a server may pin its main thread alone.
 fn allowed_by_affinity(pid: Pid, threads: [Thread]) -> Set<Int> {
   var lists = Set<List<u8>>()
   for thread in threads {
-    folder: Path = "/proc/{pid}/task/{thread.id.number}"
-    lists.add(procfs.read_status(folder, "Cpus_allowed_list") else continue)
+    lists.add(read_affinity(pid, thread.id.number) else continue)
   }
 
   var allowed = Set<Int>()

@@ -19,9 +19,6 @@
   were. So `shard-1-compact` leaves its pool for good if it starts a thread that inherits its name.
   And a name that's cut at a separator, such as `Thread-1 (read_`, is a pool of its own, since it
   looks like `pool-10-thread-`. The alternative is an option by which the user names the pools.
-- **Which processors can a saturated pool grow onto?** Any that the server may use and didn't. That
-  includes those that other processes keep busy, and those that the pool's own threads are pinned
-  away from. The alternative is to count only the idle ones in the pool's own affinity.
 - **Are `nohz_full` processors to be supported?** Their totals are updated once a second, so a
   thread that runs flat out on one is also counted as queued, and diagnosed as waiting, unless the
   interval is 2s or more. The alternative is to detect them, and refuse a shorter interval.
@@ -34,6 +31,8 @@
 5. Nobody is told to cut a pool below its peak, unless it's diagnosed as waiting, or was charged more
    queued than running time, and never to no threads at all.
 6. The checkup only reads. It never changes or signals the server.
+7. No growth counts on a processor that was busy, or that the pool may not use, where that can be
+   found out.
 
 ## Other rules
 Names
@@ -87,4 +86,12 @@ Diagnoses and sizes
   and a quarter more, up to its largest size. That's left out if it's more than the suggested size.
 - The available processors are those online that any of its threads may use, or the tightest cgroup
   quota if that's less, as at the start. The cgroup is the main thread's, or another's if that has
-  ended. The unused processors count for each saturated pool alike, so grow one pool at a time.
+  ended.
+- A saturated pool's section gives its spare processors just before the suggestion, even if it gets
+  no size. Pools that share a spare processor each count it, so grow one pool at a time.
+- Idle time is averaged from the first sample to the last, to the nearest hundredth of a processor.
+  The checkup's own work isn't idle time, nor is time that a hypervisor takes from a busy processor.
+  A processor counts only if it was online at both ends.
+- A pool's own processors are those of every thread that it has had since the second sample. Each
+  thread's are read when it's first seen in the pool, and again at the end if it's still there. One
+  that ends before it can be read adds none.

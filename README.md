@@ -41,10 +41,17 @@ of these that fits.
 | Diagnosis | When | Suggested size |
 |-|-|-|
 | waiting for a processor | It's queued for at least a quarter of the time that it wants a processor | Its size less the threads that are queued on average, but no fewer than the processors, and never more than it has |
-| saturated | In half of the samples or more, at least 90% of the threads that it had then were busy | Half as many again, or as many as the idle processors can run |
+| saturated | In half of the samples or more, at least 90% of the threads that it had then were busy | Half as many again, or as many as its spare processors can run |
 | unevenly loaded | One thread is busy at least half of the time, and a quarter of them have a quarter of its load or less | Unchanged |
 | oversized | Its peak, and a quarter more, is at most half of its size | Its peak, and a quarter more |
 | healthy | Otherwise | Unchanged |
+
+A saturated pool's spare processors are the lesser of those that the server could use and didn't,
+and those that were idle, on average, of the online ones that any of the pool's threads may use. One
+that only waits for a disk is idle. **If the idle times or the pool's own processors can't be found
+out, only the first figure is used, so the pool may be told to grow onto processors that it can't
+have.** That happens if /proc/stat is hidden or lacks one of the pool's processors, or if all of its
+threads end before their affinities can be read.
 
 Threads that end between samples take their waits with them, so a pool of short-lived ones may be
 queuing unseen. It's never told to grow. If holding it to its size would put it below its peak, and
@@ -72,6 +79,10 @@ Proved:
   running time, or seem to have queued unseen (NOTES.md says when), no size that it's given is above
   its median size over the samples, or its size in the last sample that it was in. That includes an
   unevenly loaded pool's second size.
+- **No growth without room.** If a pool is told to have more threads than it has ever had, the ones
+  added to its median size fit, to the nearest thread, in the processors that the server didn't use,
+  and in the idle ones that were found for it. Each is taken to want as much of a processor as the
+  present ones did. Finding those processors is only tested.
 - **No diagnosis from too few samples.** A pool gets no diagnosis and no size unless it had a thread
   that wasn't stopped in at least 20 samples. With that many it gets a diagnosis, unless the time
   that it was watched for is zero.
@@ -97,6 +108,7 @@ Only tested:
 - Which names make one pool, and that a pool keeps its name as its size changes.
 - How long a pool was watched, its smallest and largest sizes, how often it was full, and its
   members' loads.
+- Each pool's own processors, how many of them were idle, and the figure that's shown as spare.
 - Which diagnosis fits, and the exact sizes.
 - The rest of the report's wording, including the line with the second size, and putting its rows
   and sections together.

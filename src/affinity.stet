@@ -31,6 +31,8 @@ pub fn Affinities.read_all(edit self, pools: Pools) {
   }
 }
 
+pub fn Affinities.pools(self) -> List<Text> { @lists.keys() }
+
 // Returns those that any of the pool's threads is known to be allowed, even if they're offline.
 pub fn Affinities.processors_of(self, pool: Str) -> Set<Int> {
   var allowed = Set<Int>()

@@ -18,6 +18,7 @@ pub data Diagnosis {
   verdict: Verdict,
   suggested_size: Threads?,         // It's none if the samples can't settle on a safe one.
   size_if_spread: Threads? = none,  // What an uneven pool needs if any thread can take any job.
+  spare: Hundredths? = none,        // The processors that a saturated pool has to grow onto.
 }
 
 // The processors that the server may use, and how many of them all its threads did use.
@@ -82,13 +83,17 @@ pub fn may_queue_unseen(pool: Evidence) -> Bool {
   pool.runnable > pool.running * 2 and unexplained * 10 >= pool.watched
 }
 
-// Adds half as many threads again, or as many as the idle processors can run if that's fewer. Each
+fn spare_processors(capacity: Capacity, idle: Hundredths?) -> Hundredths {
+  unused = max(capacity.available - capacity.used, 0)
+  min(unused, idle else unused)
+}
+
+// Adds half as many threads again, or as many as the spare processors can run if that's fewer. Each
 // new thread is taken to want as much of a processor as the present ones do.
-fn grown_size(pool: Evidence, capacity: Capacity) -> Threads {
+fn grown_size(pool: Evidence, spare: Hundredths) -> Threads {
   wanted = pool.size.ceil_div(2)
-  idle = max(capacity.available - capacity.used, 0)
   demand = (pool.running + pool.queued) * 100 / pool.watched
-  affordable = if demand == 0 { wanted } else { nearest(idle * pool.size, demand) }
+  affordable = if demand == 0 { wanted } else { nearest(spare * pool.size, demand) }
   max(pool.largest, pool.size + min(wanted, affordable))
 }
 
@@ -109,8 +114,18 @@ pub spec fn has_no_safe_size(pool: Evidence, verdict: Verdict) -> Bool {
     and (pool.most_busy > pool.size or pool.most_busy > pool.last_size)
 }
 
-// Returns none if there are too few samples.
-pub fn diagnose(pool: Evidence, capacity: Capacity) -> Diagnosis? {
+// The pool has had this size already, or these hundredths of a processor could run the threads that
+// it adds, to the nearest thread.
+pub spec fn has_room(pool: Evidence, size: Int, processors: Int) -> Bool {
+  size <= pool.largest
+    or (pool.watched > 0
+      and (2 * (size - pool.size) - 1) * ((pool.running + pool.queued) * 100 / pool.watched)
+        <= 2 * processors * pool.size)
+}
+
+// `idle` is how many of the pool's own processors were idle, if that's known. It returns none if
+// there are too few samples.
+pub fn diagnose(pool: Evidence, capacity: Capacity, idle: Hundredths? = none) -> Diagnosis? {
   claim (result is none) == (pool.samples < 20 or pool.watched == 0)
   claim if result is some(diagnosis) {
     (diagnosis.suggested_size is none) == has_no_safe_size(pool, diagnosis.verdict)
@@ -138,6 +153,12 @@ pub fn diagnose(pool: Evidence, capacity: Capacity) -> Diagnosis? {
       and (size < pool.size or diagnosis.verdict is not :oversized)
   }
 
+  // No growth counts on more than the server left unused, or than the pool's own idle processors.
+  claim if result is some(diagnosis) and diagnosis.suggested_size is some(size) {
+    has_room(pool, size, max(capacity.available - capacity.used, 0))
+      and (if idle is some(processors) { has_room(pool, size, processors) })
+  }
+
   // A second size is never more than the suggestion, nor too few for what the pool did at once.
   claim if result is some(diagnosis) and diagnosis.size_if_spread is some(second) {
     diagnosis.verdict is :uneven
@@ -148,9 +169,10 @@ pub fn diagnose(pool: Evidence, capacity: Capacity) -> Diagnosis? {
   if pool.samples < min_samples or pool.watched == 0 { return none }
 
   verdict = verdict_on(pool)
+  spare = if verdict is :saturated { spare_processors(capacity, idle) } else { none }
   proposed = match verdict {
     :waiting => size_without_queue(pool, capacity)
-    :saturated => grown_size(pool, capacity)
+    :saturated => grown_size(pool, spare_processors(capacity, idle))
     :oversized => needed_size(pool)
     :uneven | :healthy => pool.largest
   }
@@ -163,10 +185,10 @@ pub fn diagnose(pool: Evidence, capacity: Capacity) -> Diagnosis? {
   }
 
   if suggested_size < pool.most_busy and not was_seen_waiting {
-    return Diagnosis { verdict, suggested_size: none }
+    return Diagnosis { verdict, suggested_size: none, spare }
   }
 
   enough = min(needed_size(pool), pool.largest)
   size_if_spread = if verdict is :uneven and enough <= suggested_size { enough } else { none }
-  Diagnosis { verdict, suggested_size, size_if_spread }
+  Diagnosis { verdict, suggested_size, size_if_spread, spare }
 }

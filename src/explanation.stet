@@ -1,6 +1,7 @@
 // Says what a diagnosis rests on, and what to do about it.
 import ./diagnosis { Diagnosis }
 import ./evidence { Evidence }
+import ./processors { decimal }
 
 const max_chart_rows = 8
 const chart_width = 40
@@ -121,6 +122,10 @@ fn chart(pool: Evidence) -> List<Text> {
 pub fn explain(pool: Evidence, found: Diagnosis) -> List<Text> {
   var lines = reasons(pool, found)
   if turnover(pool) is some(line) { lines.push(line) }
+  if found.spare is some(spare) {
+    lines.push("The processors that it may use had {decimal(spare)} to spare.")
+  }
+
   lines.push(suggestion(pool, found))
   lines.push("Samples, by how many threads were busy at once:")
   lines + chart(pool)

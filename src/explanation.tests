@@ -20,12 +20,31 @@ test "a waiting pool" {
 test "a saturated pool" {
   expect words_for(steady(4, 4, running: 400)) == """
     All or nearly all of its threads were busy in 100% of the samples.
+    The processors that it may use had 0.00 to spare.
     Suggested size: 4, since more threads would only queue for a processor.
     """
   expect words_for(steady(4, 4, running: 40, blocked: 360)) == """
     All or nearly all of its threads were busy in 100% of the samples.
     They spent 90% of their busy time in uninterruptible waits, usually for a disk.
+    The processors that it may use had 3.60 to spare.
     Suggested size: 6, up from 4.
+    """
+}
+
+test "a saturated pool that gets no size is still told what was spare" {
+  pool = Evidence {
+    ..steady(2, 2, running: 5),
+    runnable: 200,
+    largest: 6,
+    most_busy: 6,
+    threads_seen: 9,
+  }
+
+  expect words_for(pool) == """
+    All or nearly all of its threads were busy in 100% of the samples.
+    Threads came and went: 9 in all, at most 6 at once, and 2 when it was last seen.
+    The processors that it may use had 3.95 to spare.
+    No size is suggested, since its threads may be queuing unseen. Try a shorter interval.
     """
 }
 

@@ -2,6 +2,8 @@ import cli
 import io
 import sockets { SignalQueue }
 import system
+import ./headroom { Headroom }
+import ./idle
 import ./processors
 import ./procfs { Pid, Sample }
 import ./report
@@ -49,6 +51,7 @@ type Ending = finished | interrupted | process_ended
 
 fn keep_sampling(
   edit watch: Watch,
+  edit headroom: Headroom,
   options: Options,
   first: Sample,
   began: MonotonicTime,
@@ -59,11 +62,13 @@ fn keep_sampling(
     if signals.next(wait: next_pause(options.interval)) is not none { return :interrupted }
 
     now = Clock.monotonic()
+    reading = idle.read()
     sample = procfs.take_sample(options.pid) else return :process_ended
     if sample.process.id != watch.first.id { return :process_ended }  // Another has its ID now.
     interval: Size = (now - previous).micros()
     latest = takeover.marked(sample, latest, interval, watch.ledger)
     watch.record(latest, interval)
+    headroom.record(reading, watch.pools_in(latest))
     previous = now
   }
 
@@ -77,16 +82,23 @@ fn run(options: Options) {
   if process != pid { fail Refusal.only_a_thread(pid, process) }
 
   began = Clock.monotonic()
+  reading = idle.read()
   first = procfs.take_sample(pid) else fail Refusal.no_process(pid)
   available = processors.available(pid, first.threads) else fail Refusal.no_process(pid)
 
   var watch = Watch(first)
+  var headroom = Headroom(pid, reading)
   ending = sockets.receive_signals(
     [:int, :term],
-    signals => keep_sampling(edit watch, options, first, began, signals),
+    signals => keep_sampling(edit watch, edit headroom, options, first, began, signals),
   )
-  if ending is :process_ended { Log.line("poolcheck: the process ended during the checkup") }
-  io.with_stdout(add => add(report.render(watch, available)))
+  if ending is :process_ended {
+    Log.line("poolcheck: the process ended during the checkup")
+  } else {
+    headroom.catch_up()
+  }
+
+  io.with_stdout(add => add(report.render(watch, available, headroom.idle_by_pool())))
 }
 
 fn main() -> u8 {

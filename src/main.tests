@@ -266,18 +266,30 @@ fn write_totals(processors: [Use], workers: [Worker], elapsed: Duration) {
 }
 
 // The totals move in steps, just ahead of the clock, so the server seems to use up to 4% too much.
-fn checkup_of(processors: [Use], workers: [Worker]) -> Text {
+// `amend` may change the files after each step.
+fn checkup_with(
+  processors: [Use],
+  workers: [Worker],
+  amend: fn(Duration),
+  samples: Int = 20,
+) -> Text {
   write_server()
   write_totals(processors, workers, 0s)
+  amend(0s)
   began = Clock.monotonic()
-  checkup = start_command("7 -n 20")
+  checkup = start_command("7 -n {samples}")
   while checkup.stdout().is_empty() and checkup.stderr().is_empty() {
     _ = tasks.sleep(50ms)
     write_totals(processors, workers, Clock.monotonic() - began + 60ms)
+    amend(Clock.monotonic() - began)
   }
 
   expect checkup.wait_for_exit(1s) == 0
   checkup.stdout()
+}
+
+fn checkup_of(processors: [Use], workers: [Worker]) -> Text {
+  checkup_with(processors, workers, _ => {})
 }
 
 // Returns the lines of a saturated pool's section that are about its size.
@@ -331,6 +343,66 @@ test "a pool that needs no processor grows with none to spare" with scenarios {
   with_machine(() => {
     expect advice_for(checkup_of([Use.busy; 4], server_with(4, state: "D")), "w-*")
       == grows("0.00", 6, from: 4)
+  })
+}
+
+test "a pool that's pinned during the checkup has the processors that it ends with" with scenarios {
+  with_machine(() => {
+    output = checkup_with([:busy, :busy, :idle, :idle], server_with(2), elapsed => {
+      if elapsed < 1s { return }
+      for number in 8..=9 {
+        write_file("/proc/7/task/{number}/status", "Cpus_allowed_list:\t0-1\n")
+      }
+    })
+
+    expect advice_for(output, "w-*") == stays(2)
+  })
+}
+
+test "a processor that isn't online isn't spare, even if a pool may use it" with scenarios {
+  with_machine(() => {
+    if each(true, false) { write_file("/sys/devices/system/cpu/online", "0-3\n") }
+    output = checkup_of([:busy, :busy, :busy, :waits_for_disk], server_with(2, allowed: "0-127"))
+    expect advice_for(output, "w-*") == grows("1.00", 3, from: 2)
+  })
+}
+
+// Its threads come after the first sample, and need no processor. Processor 0 is the only idle one
+// that they may use, until the process ends, which takes a second to be sure of.
+test "a pool's processors are found if it comes late, and its server ends early" with scenarios {
+  with_machine(() => {
+    write_server()
+    write_processors([:idle, :busy, :idle, :idle], 0s)
+    checkup = start_command("7 -n 1000")
+    for step in 1..=60 {
+      _ = tasks.sleep(50ms)
+      write_thread(8, "late-1", "D", allowed: "0-1")
+      write_processors([:idle, :busy, :idle, :idle], 55ms * step + 50ms)
+    }
+
+    write_thread(7, "shop", "Z")
+    write_thread(8, "late-1", "Z")
+    write_processors([Use.idle; 4], 5s)
+    expect checkup.wait_for_exit(1m) == 0
+    expect advice_for(checkup.stdout(), "late-*") == grows("1.00", 2, from: 1)
+  })
+}
+
+test "without idle times or a pool's own processors, it has all that the server didn't use"
+    with scenarios {
+  with_machine(() => {
+    (path, text) = each(
+      ("/proc/stat", ""),
+      ("/proc/stat", "cpu0 1 1 1 1 1\ncpu1 1 1 1 1 1\n"),
+      ("/proc/7/task/8/status", "Name:\tw-1\n"),
+    )
+    write_file("/sys/devices/system/cpu/online", "0-3\n")
+    output = checkup_with([Use.busy; 4], server_with(0), elapsed => {
+      if elapsed > 0s { write_thread(8, "w-1", "D") }
+      write_file(path, text)
+    }, samples: 21)
+
+    expect advice_for(output, "w-*") == grows("4.00", 2, from: 1)
   })
 }
 

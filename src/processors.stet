@@ -6,6 +6,8 @@ import ./thread { Thread }
 // Hundredths of a processor or of a thread, since a quota or an average needn't be whole.
 pub type Hundredths = Size
 
+pub fn decimal(amount: Hundredths) -> Text { "{amount / 100}.{(amount % 100).zero_pad(2)}" }
+
 // Reads a list such as "0-3,8".
 pub fn parse_list(text: [u8]) -> Set<Int>? {
   var numbers = Set<Int>()
@@ -43,11 +45,15 @@ fn read_if_present(path: Path) -> List<u8>? {
   io.read(path) catch io.Error { reason: :missing, .. } { return none }
 }
 
+// Returns none if the list is hidden.
+pub fn online() -> Set<Int>? {
+  path: Path = "/sys/devices/system/cpu/online"
+  parse_list(try read_if_present(path)) else fail Problem.malformed("{path}")
+}
+
 // On a virtual machine, an affinity may also list processors that aren't plugged in.
 fn count_online(allowed: Set<Int>) -> Size {
-  path: Path = "/sys/devices/system/cpu/online"
-  text = read_if_present(path) else return allowed.size
-  allowed.intersection(parse_list(text) else fail Problem.malformed("{path}")).size
+  allowed.intersection(online() else return allowed.size).size
 }
 
 type Hierarchy = v1 | v2

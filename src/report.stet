@@ -1,11 +1,13 @@
 // Puts a checkup's findings into words.
 import printf
 import unicode
-import ./diagnosis { Capacity, Diagnosis, has_no_safe_size, min_samples, seems_to_mostly_wait }
+import ./diagnosis {
+  Capacity, Diagnosis, has_no_safe_size, has_room, min_samples, seems_to_mostly_wait,
+}
 import ./evidence { Evidence }
 import ./explanation
 import ./history { busy_in, is_usual_size, latest_size, samples_of }
-import ./processors { Hundredths }
+import ./processors { Hundredths, decimal }
 import ./tally { adds_up }
 import ./watch { Watch }
 
@@ -17,7 +19,7 @@ fn Finding.rank(self) -> Int {
 }
 
 // The spec's rules, from the samples that were recorded to the advice that's printed.
-fn findings_of(watch: Watch, capacity: Capacity) -> List<Finding> {
+fn findings_of(watch: Watch, capacity: Capacity, idle: Map<Text, Hundredths>) -> List<Finding> {
   // Every pool of every sample has a finding, and only one.
   claim every sample in watch.history {
     every pool, _ in sample {
@@ -65,12 +67,22 @@ fn findings_of(watch: Watch, capacity: Capacity) -> List<Finding> {
     }
   }
 
+  // No growth counts on more than the server left unused, or than the pool's own idle processors.
+  claim every finding in result {
+    if finding.diagnosis is some(found) and found.suggested_size is some(size) {
+      has_room(finding.pool, size, max(capacity.available - capacity.used, 0))
+        and (if idle.get(finding.name) is some(own) { has_room(finding.pool, size, own) })
+    }
+  }
+
   watch.evidence_by_pool()
-    .map((name, pool) => Finding { name, pool, diagnosis: diagnosis.diagnose(pool, capacity) })
+    .map((name, pool) => Finding {
+      name,
+      pool,
+      diagnosis: diagnosis.diagnose(pool, capacity, idle.get(name)),
+    })
     .sorted_by(finding => (finding.rank(), finding.name[..]))
 }
-
-fn decimal(amount: Hundredths) -> Text { "{amount / 100}.{(amount % 100).zero_pad(2)}" }
 
 fn average(total: Int, count: Int) -> Text {
   if count == 0 { "-" } else { (F64(total) / F64(count)).to_fixed(2) }
@@ -141,12 +153,13 @@ fn heading(watch: Watch, capacity: Capacity) -> Text {
     + "Processors: {decimal(capacity.used)} used of {decimal(capacity.available)} available\n"
 }
 
-pub fn render(watch: Watch, available: Hundredths) -> Text {
+// `idle` has how many of each pool's own processors were idle, where that's known.
+pub fn render(watch: Watch, available: Hundredths, idle: Map<Text, Hundredths>) -> Text {
   elapsed = watch.progress.elapsed
   used = if elapsed == 0 { 0 } else { watch.process_running() * 100 / elapsed }
   capacity = Capacity { available, used }
 
-  findings = findings_of(watch, capacity)
+  findings = findings_of(watch, capacity, idle)
 
   var text = heading(watch, capacity)
   if unseen_time_warning(watch.process_running(), findings) is some(warning) { text.add(warning) }

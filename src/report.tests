@@ -75,7 +75,7 @@ fn sizes_advised(output: Str, row: Str, pool: Str) -> List<Int> {
 
 test "whatever the threads do, the printed advice keeps the rules" (phases: List<[Habit?; 4]>) {
   (watch, waits) = watch_of(phases)
-  output = render(watch, 6400)
+  output = render(watch, 6400, Map())
   for name in Name.all {
     members = phases
       .map(phase => phase.filter_map(slot => slot).filter(habit => habit.name == name))
@@ -142,7 +142,7 @@ test "a whole report" {
     watch.record(Sample(2s, Stat { ..process, used: 11s }, threads), 100_000)
   }
 
-  expect render(watch, 400) == """
+  expect render(watch, 400, Map()) == """
     shop (process 1): 26 samples in 2.5s
     Processors: 0.80 used of 4.00 available
 
@@ -191,7 +191,7 @@ fn report_on_jobs(usual: Size, burst: Size, asleep: Size = 0, waited: Duration =
     watch.record(Sample(2s, process, threads), 100ms.micros())
   }
 
-  render(watch, 400)
+  render(watch, 400, Map())
 }
 
 test "a pool whose threads end before their waits are reported isn't advised to grow" {
@@ -226,4 +226,37 @@ test "a wait that's reported after a rename stays with the pool that did the wai
   (watch, _) = watch_of([[starved, none, none, none], [working, none, none, none]])
   expect watch.evidence_by_pool()["red"].queued == 600
   expect watch.evidence_by_pool()["green"].queued == 21
+}
+
+// These threads run all of the time, in 20 samples. The first is the main thread, if it's
+// numbered 1.
+fn watch_spinning(names: [Str], first_number: Int) -> Watch {
+  process = Stat {
+    id: ThreadId { number: 1, started: 0s },
+    name: "node".bytes,
+    state: :asleep,
+    used: 0s,
+  }
+
+  var watch = Watch(Sample(1s, process, []))
+  for round in 1..=20 {
+    threads = List.filled_by(names.size, at => Thread {
+      id: ThreadId { number: first_number + at, started: 2s },
+      name: names[at].bytes,
+      state: :runnable,
+      times: Times { running: (100ms * round).micros() },
+    })
+
+    used = 100ms * round * names.size
+    watch.record(Sample(2s, Stat { ..process, used }, threads), 100ms.micros())
+  }
+
+  watch
+}
+
+test "a pool doesn't grow past its quota, however many processors are idle" {
+  watch = watch_spinning(["w-1", "w-2", "w-3", "w-4"], first_number: 2)
+  expect render(watch, 500, Map.of_pairs([("w-*", 1200)])).contains(
+    "\n  The processors that it may use had 1.00 to spare.\n  Suggested size: 5, up from 4.\n"
+  )
 }

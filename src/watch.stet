@@ -123,6 +123,9 @@ fn charge_pools(edit ledger: Ledger, found: Pools, interval: Size) {
   }
 }
 
+// The sample has to be the one that was recorded last.
+pub fn Watch.pools_in(self, sample: Sample) -> Pools { pools.discover(sample.threads, @naming) }
+
 // The whole process's running time in microseconds, including threads that no sample caught.
 pub fn Watch.process_running(self) -> Size { (@most_used - @first.used).micros() }
 

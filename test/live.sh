@@ -9,8 +9,8 @@ fi
 
 cc -O1 -pthread -o workload "$(dirname "$0")/workload.c"
 mkfifo started
-server=
-trap '[ -z "$server" ] || kill -9 "$server"' EXIT
+server= rival=
+trap '[ -z "$server$rival" ] || kill -9 $server $rival' EXIT
 one_processor=$(awk '/^Cpus_allowed_list/ { print $2 + 0 }' /proc/self/status)
 
 start() {
@@ -57,6 +57,20 @@ kill -STOP "$server"
 settle 0
 checkup -n 25
 expect_row idle 300 - "too few samples"
+stop
+
+# The main thread may use every processor, but the pool is pinned to one, which is busy.
+start taskset -c "$one_processor" ./workload spin 1
+rival=$server
+start ./workload disk 2
+for status in $(grep -l '^Name:.disk-' /proc/"$server"/task/*/status); do
+  taskset -pc "$one_processor" "$(basename "$(dirname "$status")")" > /dev/null
+done
+checkup -n 100
+grep -q "^  The processors that it may use had 0.00 to spare.$" report || failed "none to spare"
+expect_row disk 2 3 saturated
+stop
+server=$rival rival=
 stop
 
 # One thread keeps changing pools. A pool's running time is an average over its own part of the

@@ -260,3 +260,22 @@ test "a pool doesn't grow past its quota, however many processors are idle" {
     "\n  The processors that it may use had 1.00 to spare.\n  Suggested size: 5, up from 4.\n"
   )
 }
+
+test "a busy main thread isn't told to become two, though another lone thread is" {
+  watch = watch_spinning(["node", "gzip"], first_number: 1)
+  output = render(watch, 400, Map.of_pairs([("node (main)", 200), ("gzip", 200)]))
+  expect output.contains(
+    "\nnode (main)        1  1.00     1     1.00    0.00          1  saturated\n"
+  )
+  expect output.contains("""
+    node (main): saturated
+      All or nearly all of its threads were busy in 100% of the samples.
+      Suggested size: 1, since a process has only one main thread. Move work off it, or run more processes.
+    """)
+  expect output.contains("""
+    gzip: saturated
+      All or nearly all of its threads were busy in 100% of the samples.
+      The processors that it may use had 2.00 to spare.
+      Suggested size: 2, up from 1.
+    """)
+}

@@ -75,6 +75,15 @@ fn findings_of(watch: Watch, capacity: Capacity, idle: Map<Text, Hundredths>) ->
     }
   }
 
+  // The main thread's size is 1, under whatever names it has had.
+  claim every finding in result {
+    if finding.diagnosis is some(found)
+        and watch.ledger.members_of(finding.name)
+          .any(member => member.number == watch.first.id.number) {
+      found.suggested_size == 1 and (found.size_if_spread else 1) == 1 and found.spare is none
+    }
+  }
+
   watch.evidence_by_pool()
     .map((name, pool) => Finding {
       name,

@@ -228,9 +228,8 @@ test "a wait that's reported after a rename stays with the pool that did the wai
   expect watch.evidence_by_pool()["green"].queued == 21
 }
 
-// These threads run all of the time, in 20 samples. The first is the main thread, if it's
-// numbered 1.
-fn watch_spinning(names: [Str], first_number: Int) -> Watch {
+// The threads run all of the time, and have each list of names for 20 samples. The process is 1.
+fn watch_spinning(phases: [List<Str>], first_number: Int) -> Watch {
   process = Stat {
     id: ThreadId { number: 1, started: 0s },
     name: "node".bytes,
@@ -239,7 +238,8 @@ fn watch_spinning(names: [Str], first_number: Int) -> Watch {
   }
 
   var watch = Watch(Sample(1s, process, []))
-  for round in 1..=20 {
+  for round in 1..=20 * phases.size {
+    names = phases[(round - 1) / 20]
     threads = List.filled_by(names.size, at => Thread {
       id: ThreadId { number: first_number + at, started: 2s },
       name: names[at].bytes,
@@ -255,14 +255,14 @@ fn watch_spinning(names: [Str], first_number: Int) -> Watch {
 }
 
 test "a pool doesn't grow past its quota, however many processors are idle" {
-  watch = watch_spinning(["w-1", "w-2", "w-3", "w-4"], first_number: 2)
+  watch = watch_spinning([["w-1", "w-2", "w-3", "w-4"]], first_number: 2)
   expect render(watch, 500, Map.of_pairs([("w-*", 1200)])).contains(
     "\n  The processors that it may use had 1.00 to spare.\n  Suggested size: 5, up from 4.\n"
   )
 }
 
 test "a busy main thread isn't told to become two, though another lone thread is" {
-  watch = watch_spinning(["node", "gzip"], first_number: 1)
+  watch = watch_spinning([["node", "gzip"]], first_number: 1)
   output = render(watch, 400, Map.of_pairs([("node (main)", 200), ("gzip", 200)]))
   expect output.contains(
     "\nnode (main)        1  1.00     1     1.00    0.00          1  saturated\n"
@@ -278,4 +278,21 @@ test "a busy main thread isn't told to become two, though another lone thread is
       The processors that it may use had 2.00 to spare.
       Suggested size: 2, up from 1.
     """)
+}
+
+table Alias | text: Str {
+  node      | "node"
+  app       | "app"
+  like_node | "node (main)"
+  like_app  | "app (main)"
+}
+
+// Three threads spin, and take new names every 20 samples. The first is the main thread.
+test "whatever threads are named, just the main one is held to 1" (phases: [[Alias; 3]; 2]) {
+  watch = watch_spinning(phases.map(names => names.map(name => name.text)), first_number: 1)
+  for finding in findings_of(watch, Capacity { available: 6400, used: 300 }, Map()) {
+    members = watch.ledger.members_by_pool()[finding.name].map(member => member.number)
+    size = finding.diagnosis?.suggested_size else panic("{finding.name} has no size")
+    expect if members.has(1) { members == [1] and size == 1 } else { size > 1 }
+  }
 }

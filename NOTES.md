@@ -49,6 +49,8 @@ Names
 - A thread that isn't renamed stays in its pool, except when its cut name is first shared.
 - The main thread is a pool of its own. Others that have the name that the process had at the start
   make one pool.
+- If another thread has the name of the main thread's pool, such as `node (main)`, the later of the
+  two pools is called `node (main) (namesake)`. In a tie, the main thread's keeps the name.
 
 Samples and time
 - Each pause is a random 75% to 125% of the interval, which is at least 20ms. A sample reads the

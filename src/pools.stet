@@ -60,6 +60,7 @@ pub type Naming {
   shared: Set<List<u8>> = Set(),  // The names that several threads have had at once.
   patterns: Map<List<u8>, List<Pattern>> = Map(),  // Each pool's first, by its head.
   pool_names: Map<Pattern, Text> = Map(),
+  main_came_first: Map<Text, Bool> = Map(),  // For each pool name that's been wanted.
 }
 
 pub fn Naming.new(process: Stat) -> Naming { Naming { process } }
@@ -91,15 +92,32 @@ pub fn Naming.learn(edit self, threads: [Thread]) {
     @pool_names[own] = readable(first.head + first.tail)
     if first == own { known.push(own) }
   }
+
+  for thread in threads.filter(one => @is_main(one)) { @reserve_name(thread) }
+  for thread in threads { @reserve_name(thread) }
+}
+
+fn Naming.is_main(self, thread: Thread) -> Bool { thread.id.number == @process.id.number }
+
+fn Naming.reserve_name(edit self, thread: Thread) {
+  name = @wanted_name(thread)
+  if not @main_came_first.has(name) { @main_came_first[name] = @is_main(thread) }
 }
 
 // A thread that was never named has the process's name. The main thread has it too, but does
 // another job, and would keep the others from ever being all busy.
-fn Naming.pool_of(self, thread: Thread) -> Text {
-  if thread.id.number == @process.id.number { return "{readable(thread.name)} (main)" }
+fn Naming.wanted_name(self, thread: Thread) -> Text {
+  if @is_main(thread) { return "{readable(thread.name)} (main)" }
   if thread.name.is_empty() { return "(unnamed)" }
   if thread.name == @process.name { return readable(thread.name) }
   @pool_names[pattern(thread.name, @shared.has(thread.name))]
+}
+
+// Any thread can call itself "node (main)", but that doesn't put it in the main thread's pool. No
+// thread's name has room for both endings.
+fn Naming.pool_of(self, thread: Thread) -> Text {
+  name = @wanted_name(thread)
+  if @main_came_first[name] == @is_main(thread) { name } else { "{name} (namesake)" }
 }
 
 // Each pool's members in one sample, by the pool's name.

@@ -86,6 +86,16 @@ test "the main thread is apart from the threads that inherited its name" {
     == "python3 (main)=1, python3=2, (unnamed)=1"
 }
 
+test "and from those that have the name of its pool, which stays with whoever had it first" {
+  both = [named(2, "app (main)"), named(1, "app")]
+  expect summary(both) == "app (main) (namesake)=1, app (main)=1"
+
+  var naming = Naming(process)
+  naming.learn([named(2, "app (main)"), named(1, "python3")])
+  naming.learn(both)
+  expect discover(both, naming).keys() == ["app (main)", "app (main) (namesake)"]
+}
+
 test "a character that the kernel cut in two is dropped" {
   expect pools_of(["обработчик-1", "обработчик-2"]) == "обработ=2"
 }

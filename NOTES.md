@@ -33,6 +33,7 @@
 6. The checkup only reads. It never changes or signals the server.
 7. No growth counts on a processor that was busy, or that the pool may not use, where that can be
    found out.
+8. A main thread is never given a size other than 1.
 
 ## Other rules
 Names
@@ -90,7 +91,8 @@ Diagnoses and sizes
   quota if that's less, as at the start. The cgroup is the main thread's, or another's if that has
   ended.
 - A saturated pool's section gives its spare processors just before the suggestion, even if it gets
-  no size. Pools that share a spare processor each count it, so grow one pool at a time.
+  no size, but a main thread's doesn't. Pools that share a spare processor each count it, so grow
+  one pool at a time.
 - Idle time is averaged from the first sample to the last, to the nearest hundredth of a processor.
   The checkup's own work isn't idle time, nor is time that a hypervisor takes from a busy processor.
   A processor counts only if it was online at both ends.

@@ -41,7 +41,7 @@ of these that fits.
 | Diagnosis | When | Suggested size |
 |-|-|-|
 | waiting for a processor | It's queued for at least a quarter of the time that it wants a processor | Its size less the threads that are queued on average, but no fewer than the processors, and never more than it has |
-| saturated | In half of the samples or more, at least 90% of the threads that it had then were busy | Half as many again, or as many as its spare processors can run |
+| saturated | In half of the samples or more, at least 90% of the threads that it had then were busy | Half as many again, or as many as its spare processors can run. A main thread stays at 1 |
 | unevenly loaded | One thread is busy at least half of the time, and a quarter of them have a quarter of its load or less | Unchanged |
 | oversized | Its peak, and a quarter more, is at most half of its size | Its peak, and a quarter more |
 | healthy | Otherwise | Unchanged |
@@ -83,6 +83,8 @@ Proved:
   added to its median size fit, to the nearest thread, in the processors that the server didn't use,
   and in the idle ones that were found for it. Each is taken to want as much of a processor as the
   present ones did. Finding those processors is only tested.
+- **One main thread.** A pool that the main thread has been in gets no size but 1. That it never has
+  a second thread is checked at run time.
 - **No diagnosis from too few samples.** A pool gets no diagnosis and no size unless it had a thread
   that wasn't stopped in at least 20 samples. With that many it gets a diagnosis, unless the time
   that it was watched for is zero.

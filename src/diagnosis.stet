@@ -18,7 +18,7 @@ pub data Diagnosis {
   verdict: Verdict,
   suggested_size: Threads?,         // It's none if the samples can't settle on a safe one.
   size_if_spread: Threads? = none,  // What an uneven pool needs if any thread can take any job.
-  spare: Hundredths? = none,        // The processors that a saturated pool has to grow onto.
+  spare: Hundredths? = none,        // The processors that a saturated pool could grow onto.
 }
 
 // The processors that the server may use, and how many of them all its threads did use.
@@ -159,6 +159,11 @@ pub fn diagnose(pool: Evidence, capacity: Capacity, idle: Hundredths? = none) ->
       and (if idle is some(processors) { has_room(pool, size, processors) })
   }
 
+  // A process has only one main thread.
+  claim if result is some(diagnosis) and pool.is_main {
+    diagnosis.suggested_size == 1 and diagnosis.spare is none
+  }
+
   // A second size is never more than the suggestion, nor too few for what the pool did at once.
   claim if result is some(diagnosis) and diagnosis.size_if_spread is some(second) {
     diagnosis.verdict is :uneven
@@ -169,10 +174,15 @@ pub fn diagnose(pool: Evidence, capacity: Capacity, idle: Hundredths? = none) ->
   if pool.samples < min_samples or pool.watched == 0 { return none }
 
   verdict = verdict_on(pool)
-  spare = if verdict is :saturated { spare_processors(capacity, idle) } else { none }
+  could_grow = verdict is :saturated and not pool.is_main
+  spare = if could_grow { spare_processors(capacity, idle) } else { none }
   proposed = match verdict {
     :waiting => size_without_queue(pool, capacity)
-    :saturated => grown_size(pool, spare_processors(capacity, idle))
+    :saturated => if spare is some(processors) {
+      grown_size(pool, processors)
+    } else {
+      pool.largest
+    }
     :oversized => needed_size(pool)
     :uneven | :healthy => pool.largest
   }

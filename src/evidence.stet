@@ -10,6 +10,8 @@ pub data Load { thread: Int, percent: Percent }
 // It covers the time from the first sample that the pool was in to the last. Times are in
 // microseconds, and apart from `watched` they're added up over the members.
 pub data Evidence {
+  is_main: Bool,  // It's the process's main thread.
+
   samples: Size,  // Those in which it had members that weren't stopped.
   watched: Size,
 
@@ -28,7 +30,7 @@ pub data Evidence {
   runnable: Size,  // This and `blocked` are estimated from the states that the samples caught.
   blocked: Size,
   loads: List<Load>,  // Busiest first, of the members that were there at least half of the time.
-} where size <= largest and most_busy <= largest
+} where size <= largest and most_busy <= largest and (not is_main or largest == 1)
 
 // Unlike `samples`, this counts those between the first and the last in which it had no members.
 pub fn Evidence.samples_spanned(self) -> Int { @busy_at_once.sum(bar => bar.samples) }

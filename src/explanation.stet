@@ -79,6 +79,11 @@ fn suggestion(pool: Evidence, found: Diagnosis) -> Text {
 
   size = found.suggested_size
     else return "No size is suggested, since its threads may be queuing unseen. Try a shorter interval."
+  if found.verdict is :saturated and pool.is_main {
+    return "Suggested size: {size}, since a process has only one main thread. "
+      + "Move work off it, or run more processes."
+  }
+
   if size > pool.largest { return "Suggested size: {size}, up from {pool.size}." }
   if size < pool.size and size == pool.last_size {
     return "Suggested size: {size}, as it was when last seen."

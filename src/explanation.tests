@@ -48,6 +48,23 @@ test "a saturated pool that gets no size is still told what was spare" {
     """
 }
 
+test "a saturated main thread is told the same, whatever it's busy with" {
+  pool = each(
+    steady(1, 1, running: 100),
+    steady(1, 1, blocked: 100),
+    steady(1, 1, running: 5, queued: 15, blocked: 80),
+    Evidence { ..steady(1, 1, running: 10), runnable: 100 },
+  )
+  words = words_for(Evidence { ..pool, is_main: true })
+  expect words.ends_with("only one main thread. Move work off it, or run more processes.")
+  expect not words.contains("to spare")
+}
+
+test "a main thread that's waiting for a processor is told what any thread would be" {
+  pool = steady(1, 1, running: 50, queued: 50)
+  expect words_for(Evidence { ..pool, is_main: true }) == words_for(pool)
+}
+
 test "an uneven pool" {
   expect words_for(with_loads(steady(4, 1, running: 100), [95, 5, 0, 0])) == """
     Thread 1 was busy 95% of the time, and 3 of 4 had a quarter of that load or less.

@@ -11,6 +11,7 @@ pub fn steady(
   blocked: Size = 0,
 ) -> Evidence {
   Evidence {
+    is_main: false,
     samples: 100,
     watched: 100,
     size,

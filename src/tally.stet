@@ -94,8 +94,9 @@ pub spec fn adds_up(pool: Evidence, members: [Member]) -> Bool {
     and pool.blocked == members.sum(member => member.share.blocked)
 }
 
-pub fn Tally.evidence(self, members: [Member]) -> Evidence {
+pub fn Tally.evidence(self, members: [Member], main_thread: Int) -> Evidence {
   claim adds_up(result, members)
+  claim result.is_main == members.any(member => member.number == main_thread)
   claim result.samples == @occupancy.samples_present() and result.last_size == @last_size
   claim if result.samples > 0 {
     2 * @occupancy.samples_below(result.size)
@@ -112,6 +113,7 @@ pub fn Tally.evidence(self, members: [Member]) -> Evidence {
   busy_at_once = @occupancy.busy_at_once()
 
   Evidence {
+    is_main: members.any(member => member.number == main_thread),
     samples: sizes.sum(bar => bar.samples),
     watched: @watched,
     size: occupancy.median(sizes) else @last_size,

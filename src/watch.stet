@@ -133,6 +133,11 @@ pub fn Watch.evidence_by_pool(self) -> Map<Text, Evidence> {
   // A pool has the shares that threads gave to it, and no others.
   claim every pool, evidence in result { adds_up(evidence, @ledger.members_of(pool)) }
 
+  // The main thread is known by its number, and not by its name.
+  claim every pool, evidence in result {
+    evidence.is_main == @ledger.members_of(pool).any(member => member.number == @first.id.number)
+  }
+
   // Its samples are just those that it was in, and wasn't stopped.
   claim every pool, evidence in result { evidence.samples == samples_of(@history, pool) }
 
@@ -152,6 +157,9 @@ pub fn Watch.evidence_by_pool(self) -> Map<Text, Evidence> {
 
   members = @ledger.members_by_pool()
   var found = Map<Text, Evidence>()
-  for pool, tally in @tallies { found[pool] = tally.evidence(members[pool]) }
+  for pool, tally in @tallies {
+    found[pool] = tally.evidence(members[pool], @first.id.number)
+  }
+
   found
 }

@@ -23,6 +23,7 @@ test "a pool's evidence allows for a member that comes and goes" {
     [worker(2, "w-1", :blocked, 150, 50)],
   ])
   expect watch.evidence_by_pool()["w-*"] == Evidence {
+    is_main: false,
     samples: 3,
     watched: 300,
     size: 1,

@@ -6,28 +6,12 @@
   disk). One that sleeps on a lock or a network reply has the same state as one that waits for
   work, so it counts as idle. A pool that's stuck on a slow database can therefore look oversized,
   and the report says so beside each such diagnosis.
-- **How few samples are too few?** Fewer than 20 of that pool.
-- **What is "mostly waits"?** Its threads spent longer queued for a processor than running on one.
-  A thread that ends takes its last wait with it, so a pool also counts if the samples found it
-  runnable for over twice as long as it was seen to run, with a tenth of a thread unexplained. That
-  also holds back a pool whose threads are too short-lived for their running to be seen.
-- **What is the size of a pool whose threads come and go?** The median over the samples that it's
-  in.
-- **Whose is the number in a lone thread's cut name?** Nothing tells `pool-1-worker-t` from
-  `shard-1-compact`, so it's taken as the member's, in `pool-*-worker-t`. If a second thread gets
-  the same name, both are in `pool-1-worker-t` from then on, and earlier samples stay where they
-  were. So `shard-1-compact` leaves its pool for good if it starts a thread that inherits its name.
-  And a name that's cut at a separator, such as `Thread-1 (read_`, is a pool of its own, since it
-  looks like `pool-10-thread-`. The alternative is an option by which the user names the pools.
-- **Are `nohz_full` processors to be supported?** Their totals are updated once a second, so a
-  thread that runs flat out on one is also counted as queued, and diagnosed as waiting, unless the
-  interval is 2s or more. The alternative is to detect them, and refuse a shorter interval.
 
 ## Rules that must always hold
 1. Every thread in a sample belongs to exactly one pool.
 2. A thread's time is never counted twice, however often it's renamed.
 3. A pool that mostly waits for a processor, or may be queuing unseen, is never advised to grow.
-4. Too few samples produce no diagnosis, and no suggested size.
+4. Fewer than 20 samples of a pool produce no diagnosis, and no suggested size.
 5. Nobody is told to cut a pool below its peak, unless it's diagnosed as waiting, or was charged more
    queued than running time, and never to no threads at all.
 6. The checkup only reads. It never changes or signals the server.
@@ -47,6 +31,12 @@ Names
   can't be told apart.
 - A longer number pushes more of a name out, so `9_dirty_io_sche` and `10_dirty_io_sch` make one
   pool, for numbers of up to seven digits. A name that fits several pools joins the first seen.
+- Nothing tells a lone `pool-1-worker-t` from `shard-1-compact`, so its number is taken as the
+  member's, in `pool-*-worker-t`. If a second thread gets the same name, both are in
+  `pool-1-worker-t` from then on, and earlier samples stay where they were. So `shard-1-compact`
+  leaves its pool for good if it starts a thread that inherits its name.
+- A name that's cut at a separator, such as `Thread-1 (read_`, is a pool of its own, since it looks
+  like `pool-10-thread-`.
 - A thread that isn't renamed stays in its pool, except when its cut name is first shared.
 - The main thread is a pool of its own. Others that have the name that the process had at the start
   make one pool.
@@ -60,10 +50,13 @@ Samples and time
 - A thread that starts during the checkup counts from its start. One that ends loses its time since
   the last sample, and the report says so if that's a tenth of the process's running time or more.
 - A thread that's runnable in two samples and didn't run between them was queued all that time.
+- `nohz_full` processors aren't detected. Their totals are updated once a second, so a thread that
+  runs flat out on one is also counted as queued, unless the interval is 2s or more.
 - A thread that calls exec takes over the main thread's number. That's assumed if the main thread's
   totals fall. It's also assumed if the other threads have all ended, and the main thread's running
   time outruns the clock by over 10ms, or its new time could be what one of them was counted for.
   It then counts from that sample, so a false alarm loses one interval of the main thread's time.
+  An exec between the readings of the two threads in one sample can go unnoticed.
 - Any other total that goes down is taken to stand still until it passes its highest value.
 - A wait that began before the checkup counts only from the first sample, and at most up to the
   sample after it ends.
@@ -75,6 +68,11 @@ Samples and time
 - A thread's ID in place of the process's is refused, and so is a kernel that keeps no queue times.
 
 Diagnoses and sizes
+- A pool's size is its median over the samples that it's in.
+- A pool mostly waits if its threads spent longer queued for a processor than running on one.
+- A thread that ends takes its last wait with it. So a pool may be queuing unseen if the samples
+  found it runnable for over twice as long as it was seen to run, with a tenth of a thread
+  unexplained. That includes a pool whose threads are too short-lived for their running to be seen.
 - A pool isn't diagnosed as waiting if less than a tenth of a thread is queued on average, or if it
   spends longer in uninterruptible waits than wanting a processor. Rule 3 still holds for it.
 - Loads are compared only among the threads that were in the pool for half of its time or more.

@@ -12,11 +12,11 @@
 2. A thread's time is never counted twice, however often it's renamed.
 3. A pool that mostly waits for a processor, or may be queuing unseen, is never advised to grow.
 4. Fewer than 20 samples of a pool produce no diagnosis, and no suggested size.
-5. Nobody is told to cut a pool below its peak, unless it's diagnosed as waiting, or was charged more
-   queued than running time, and never to no threads at all.
+5. Nobody is told to cut a pool below its peak, unless it's diagnosed as waiting, or was charged
+   more queued than running time, and never to no threads at all.
 6. The checkup only reads. It never changes or signals the server.
 7. No growth counts on a processor that was busy, or that the pool may not use, where that can be
-   found out.
+   found out. Growth is rounded to the nearest thread, and threads that use no processor need none.
 8. A main thread is never given a size other than 1.
 
 ## Other rules

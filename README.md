@@ -51,7 +51,8 @@ and those that were idle, on average, of the online ones that any of the pool's 
 that only waits for a disk is idle. **If the idle times or the pool's own processors can't be found
 out, only the first figure is used, so the pool may be told to grow onto processors that it can't
 have.** That happens if /proc/stat is hidden or lacks one of the pool's processors, or if all of its
-threads end before their affinities can be read.
+threads end before their affinities can be read. With none to spare, a saturated pool still gets the
+largest size that it had, and one that uses no processor time still grows.
 
 Threads that end between samples take their waits with them, so a pool of short-lived ones may be
 queuing unseen. It's never told to grow. If holding it to its size would put it below its peak, and
@@ -91,9 +92,9 @@ Proved:
 - **No cut that's too deep.** No suggested size is below 1. Neither size is below the number of the
   pool's threads that any sample found busy, unless it's diagnosed as waiting, or was charged more
   queued time than running time.
-- **A size whenever one is safe.** A diagnosis comes without a size just when the rules on growth and
-  on cuts both apply, and the PEAK in its row is above its median size or its latest. It then has no
-  second size either.
+- **A size whenever one is safe.** A diagnosis comes without a size just when the pool seems to have
+  queued unseen, the rule on cuts applies, and its PEAK is above its median size or its latest. It
+  then has no second size either. That PEAK isn't too high is only tested.
 - **The numbers shown.** A pool's row and its "Suggested size" line have the size that was decided
   on. With no size, they have "-" and "No size is suggested". A pool with no diagnosis has "-" too,
   and no section.

@@ -1,23 +1,27 @@
 # Notes
 
 ## Open questions about the spec
-- **What is a busy thread?** The spec names only state, running time and queued time. Here a thread
-  is busy when it's running, queued for a processor or in an uninterruptible wait (usually for a
-  disk). One that sleeps on a lock or a network reply has the same state as one that waits for
-  work, so it counts as idle. A pool that's stuck on a slow database can therefore look oversized,
-  and the report says so beside each such diagnosis.
+- **Should a pool that queues a good deal get a size to try?** One that's waiting on the network may
+  also be queued for a quarter to a half of the time that it wants a processor, which would
+  otherwise make it "waiting for a processor". Here it gets a size to try if it has processors to
+  spare, since rule 3 only applies above a half.
 
 ## Rules that must always hold
 1. Every thread in a sample belongs to exactly one pool.
 2. A thread's time is never counted twice, however often it's renamed.
 3. A pool that mostly waits for a processor, or may be queuing unseen, is never advised to grow.
 4. Fewer than 20 samples of a pool produce no diagnosis, and no suggested size.
-5. Nobody is told to cut a pool below its peak, unless it's diagnosed as waiting, or was charged
-   more queued than running time, and never to no threads at all.
-6. The checkup only reads. It never changes or signals the server.
+5. Nobody is told to cut a pool below its peak, which includes network waits, unless it's diagnosed
+   as waiting for a processor, or was charged more queued than running time, and never to no threads
+   at all.
+6. The checkup only reads. It never changes or signals the server, never reads its memory or its
+   traffic, and makes no connection.
 7. No growth counts on a processor that was busy, or that the pool may not use, where that can be
    found out. Growth is rounded to the nearest thread, and threads that use no processor need none.
 8. A main thread is never given a size other than 1.
+9. A sample counts a thread as busy in one way at most, and each network wait goes to exactly one
+   other end.
+10. Every rule on sizes holds for a size to try too.
 
 ## Other rules
 Names
@@ -67,20 +71,34 @@ Samples and time
   like that too. After a second of that, the process counts as ended.
 - A thread's ID in place of the process's is refused, and so is a kernel that keeps no queue times.
 
+Network waits
+- Whether a thread is asleep is decided by its state alone. Its call only tells what kind of sleep
+  that is, and one that's awake whenever its call is read counts as idle.
+- `sendfile` and `splice` count if either descriptor is a TCP socket.
+- NETWORK is an average over the samples, as BUSY is. The share of busy time goes by the clock, so
+  a wait in the first sample is in NETWORK and in the list of other ends, but brings no time.
+- A port is listened on if any TCP socket in the server's network listens on it, at any address,
+  over IPv4 or IPv6.
+- A descriptor that has closed before anything is known of it counts, as "unknown", only if the call
+  is one that takes nothing but sockets. So `recv` counts and `read` doesn't.
+- A pool with "-" under NETWORK still has the waits that were seen, in its diagnosis and its list.
+- A lone healthy thread has no section, even if it had network waits.
+
 Diagnoses and sizes
 - A pool's size is its median over the samples that it's in.
 - A pool mostly waits if its threads spent longer queued for a processor than running on one.
 - A thread that ends takes its last wait with it. So a pool may be queuing unseen if the samples
   found it runnable for over twice as long as it was seen to run, with a tenth of a thread
   unexplained. That includes a pool whose threads are too short-lived for their running to be seen.
-- A pool isn't diagnosed as waiting if less than a tenth of a thread is queued on average, or if it
-  spends longer in uninterruptible waits than wanting a processor. Rule 3 still holds for it.
+- A pool isn't diagnosed as waiting for a processor if less than a tenth of a thread is queued on
+  average, or if it spends longer in uninterruptible waits than wanting a processor. Rule 3 still
+  holds for it.
 - Loads are compared only among the threads that were in the pool for half of its time or more.
 - An oversized pool has at least two threads to spare. Its average of running and queued threads
   stands in for its peak if that's higher.
 - Where a pool's size varied, "unchanged" means its largest size, and a saturated pool gets at least
-  that. But one that's waiting, mostly waits or may be queuing unseen is held to the lower of its
-  median and latest sizes.
+  that. But one that's waiting for a processor, mostly waits or may be queuing unseen is held to the
+  lower of its median and latest sizes, and has no size to try.
 - If that's below its peak, and it's held only because it may be queuing unseen, it gets no size and
   no second size. It keeps its diagnosis and its section.
 - An unevenly loaded pool is also told how many threads would do if any could take any job: its peak
@@ -88,9 +106,9 @@ Diagnoses and sizes
 - The available processors are those online that any of its threads may use, or the tightest cgroup
   quota if that's less, as at the start. The cgroup is the main thread's, or another's if that has
   ended.
-- A saturated pool's section gives its spare processors just before the suggestion, even if it gets
-  no size, but a main thread's doesn't. Pools that share a spare processor each count it, so grow
-  one pool at a time.
+- If a pool is saturated or waiting on the network, its section gives its spare processors just
+  before the suggestion, even if it gets no size, but a main thread's doesn't. Pools that share a
+  spare processor each count it, so grow one pool at a time.
 - Idle time is averaged from the first sample to the last, to the nearest hundredth of a processor.
   The checkup's own work isn't idle time, nor is time that a hypervisor takes from a busy processor.
   A processor counts only if it was online at both ends.

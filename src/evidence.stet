@@ -1,5 +1,6 @@
 // What was measured of one pool.
 import ./occupancy { Bar }
+import ./thread { OtherEnd }
 
 pub type Threads = Int where it >= 1
 pub type Percent = Int where 0 <= it <= 100
@@ -24,15 +25,21 @@ pub data Evidence {
   busy_at_once: List<Bar>,
   most_busy: Size,
   full_samples: Size,
+  other_ends: Map<OtherEnd, Int>,  // How many network waits the samples found on each.
 
   running: Size,
   queued: Size,
-  runnable: Size,  // This and `blocked` are estimated from the states that the samples caught.
+  runnable: Size,  // These three are estimated from the states that the samples caught.
   blocked: Size,
+  network: Size,
   loads: List<Load>,  // Busiest first, of the members that were there at least half of the time.
 } where size <= largest and most_busy <= largest and (not is_main or largest == 1)
 
 // Unlike `samples`, this counts those between the first and the last in which it had no members.
 pub fn Evidence.samples_spanned(self) -> Int { @busy_at_once.sum(bar => bar.samples) }
+
+pub fn Evidence.network_waits(self) -> Int { @other_ends.values().sum() }
+
+pub fn Evidence.busy_time(self) -> Int { @running + @queued + @blocked + @network }
 
 pub fn Evidence.mostly_waits(self) -> Bool { @queued > @running }

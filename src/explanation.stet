@@ -23,7 +23,7 @@ fn fullness(pool: Evidence) -> Text {
 }
 
 fn saturated_reasons(pool: Evidence) -> List<Text> {
-  busy = pool.running + pool.queued + pool.blocked
+  busy = pool.busy_time()
   if pool.blocked * 2 <= busy { return [fullness(pool)] }
 
   blocked = percent(pool.blocked, busy)

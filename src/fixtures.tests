@@ -1,5 +1,6 @@
 import ./evidence { Evidence, Load, Threads }
 import ./occupancy { Bar }
+import ./thread { OtherEnd }
 
 // A pool that had the same size and number busy in 100 samples. Its times are in hundredths of a
 // thread.
@@ -9,6 +10,7 @@ pub fn steady(
   running: Size = 0,
   queued: Size = 0,
   blocked: Size = 0,
+  network: Size = 0,
 ) -> Evidence {
   Evidence {
     is_main: false,
@@ -22,10 +24,12 @@ pub fn steady(
     busy_at_once: [Bar { value: busy, samples: 100 }],
     most_busy: busy,
     full_samples: if busy == size { 100 } else { 0 },
+    other_ends: if network > 0 { Map.of_pairs([(OtherEnd.unknown, Int(network))]) } else { Map() },
     running,
     queued,
     runnable: running + queued,
     blocked,
+    network,
     loads: [],
   }
 }

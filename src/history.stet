@@ -38,5 +38,5 @@ pub spec fn latest_size(history: [Pools], pool: Str) -> Int {
 
 pub spec fn busy_in(sample: Pools, pool: Str) -> Int {
   members = sample.get(pool) else return 0
-  members.count(member => member.state is :runnable | :blocked)
+  members.count(member => member.state is :runnable | :blocked | :on_network(_))
 }

@@ -10,9 +10,10 @@ pub data Share {
   running: Size = 0,
   queued: Size = 0,
 
-  // These two are estimated from the states that the samples caught.
+  // These three are estimated from the states that the samples caught.
   runnable: Size = 0,
   blocked: Size = 0,
+  network: Size = 0,
 }
 
 pub type Account {
@@ -75,6 +76,7 @@ pub spec fn is_one_charge(
     and now.watched - was.watched == interval
     and now.runnable - was.runnable == (if is_runnable { interval } else { 0 })
     and now.blocked - was.blocked == (if thread.state is :blocked { interval } else { 0 })
+    and now.network - was.network == (if thread.state is :on_network(_) { interval } else { 0 })
     and after.shares.has(pool)
     and every other: Text {
       other == pool or after.shares.get(other) == before.shares.get(other)
@@ -110,6 +112,7 @@ fn Account.charge(edit self, pool: Str, thread: Thread, interval: Size) {
   share.queued += now.queued - @counted.queued
   if thread.state is :runnable { share.runnable += interval }
   if thread.state is :blocked { share.blocked += interval }
+  if thread.state is :on_network(_) { share.network += interval }
   @counted = now
   @was_runnable = thread.state is :runnable
 }

@@ -60,7 +60,7 @@ test "threads that are dead, or end while they're read, are left out" with scena
     write_thread(8, "worker-1", "R")
     write_thread(9, "worker-2", "Z")
     write_file("/proc/7/task/10/stat", stat_line(10, "worker-3", "R"))
-    expect row(run_command("7 -n 1").stdout, "worker-*") == "1 1.00 1 - - - too few samples"
+    expect row(run_command("7 -n 1").stdout, "worker-*") == "1 1.00 1 - - 0.00 - too few samples"
   })
 }
 
@@ -76,11 +76,11 @@ test "each pool gets a row, with those that need attention first" with scenarios
     expect result.stdout.lines()[1..8].join("\n") == """
       Processors: 0.00 used of 4.00 available
 
-      POOL         THREADS  BUSY  PEAK  RUNNING  QUEUED  SUGGESTED  DIAGNOSIS
-      starved-*          6  6.00     6     0.00    6.00          4  waiting for a processor
-      disk-*             4  4.00     4     0.00    0.00          6  saturated
-      idle-*            10  0.00     0     0.00    0.00          1  oversized
-      shop (main)        1  0.00     0     0.00    0.00          1  healthy
+      POOL         THREADS  BUSY  PEAK  RUNNING  QUEUED  NETWORK  SUGGESTED  DIAGNOSIS
+      starved-*          6  6.00     6     0.00    6.00     0.00          4  waiting for a processor
+      disk-*             4  4.00     4     0.00    0.00     0.00          6  saturated
+      idle-*            10  0.00     0     0.00    0.00     0.00          1  oversized
+      shop (main)        1  0.00     0     0.00    0.00     0.00          1  healthy
       """
   })
 }
@@ -181,7 +181,7 @@ test "a worker that calls exec doesn't bring its past to the main thread" with s
     write_thread(8, "worker-1", "Z")
     write_thread(7, "shop", "S", running: 30s, queued: 9s)
     expect checkup.wait_for_exit(1m) == 0
-    expect row(checkup.stdout(), "shop (main)") == "1 0.00 0 0.00 0.00 - too few samples"
+    expect row(checkup.stdout(), "shop (main)") == "1 0.00 0 0.00 0.00 0.00 - too few samples"
   })
 }
 
@@ -234,7 +234,7 @@ test "a thread in the first sample brings no past, whatever the uptime says" wit
   with_machine(() => {
     write_server()
     write_thread(8, "old", "S", running: 30s, queued: 40s, started: 900_000)
-    expect row(run_command("7 -n 20").stdout, "old") == "1 0.00 0 0.00 0.00 1 healthy"
+    expect row(run_command("7 -n 20").stdout, "old") == "1 0.00 0 0.00 0.00 0.00 1 healthy"
   })
 }
 
@@ -457,8 +457,8 @@ test "too few samples produce no diagnosis" with scenarios {
   with_machine(() => {
     write_server()
     expect row(run_command("7 -n 19").stdout, "shop (main)")
-      == "1 0.00 0 0.00 0.00 - too few samples"
-    expect row(run_command("7 -n 20").stdout, "shop (main)") == "1 0.00 0 0.00 0.00 1 healthy"
+      == "1 0.00 0 0.00 0.00 0.00 - too few samples"
+    expect row(run_command("7 -n 20").stdout, "shop (main)") == "1 0.00 0 0.00 0.00 0.00 1 healthy"
   })
 }
 
@@ -505,7 +505,7 @@ test "threads that are woken only to be killed aren't busy" with scenarios {
     }
 
     expect checkup.wait_for_exit(1m) == 0
-    expect row(checkup.stdout(), "idle-*") == "4 0.00 0 0.00 0.00 1 oversized"
+    expect row(checkup.stdout(), "idle-*") == "4 0.00 0 0.00 0.00 0.00 1 oversized"
     expect checkup.stderr() == "poolcheck: the process ended during the checkup\n"
   })
 }
@@ -517,7 +517,7 @@ test "a signal ends the sampling, and what was seen is reported" with scenarios 
     _ = tasks.sleep(5s)
     checkup.signal(each(:int, :term))
     expect checkup.wait_for_exit(1s) == 0
-    expect row(checkup.stdout(), "shop (main)") == "1 0.00 0 0.00 0.00 1 healthy"
+    expect row(checkup.stdout(), "shop (main)") == "1 0.00 0 0.00 0.00 0.00 1 healthy"
   })
 }
 

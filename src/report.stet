@@ -103,15 +103,15 @@ fn size_range(pool: Evidence) -> Text {
 }
 
 fn Finding.row(self) -> List<Text> {
-  claim result.size == 8 and result[0] == @name
+  claim result.size == 9 and result[0] == @name
   claim match @diagnosis?.suggested_size {
-    some(size) => result[6] == "{size}"
-    none => result[6] == "-"
+    some(size) => result[7] == "{size}"
+    none => result[7] == "-"
   }
 
   claim match @diagnosis {
-    some(found) => result[7] == found.verdict.title
-    none => result[7] == "too few samples"
+    some(found) => result[8] == found.verdict.title
+    none => result[8] == "too few samples"
   }
 
   [
@@ -121,6 +121,7 @@ fn Finding.row(self) -> List<Text> {
     "{@pool.most_busy}",
     average(@pool.running, @pool.watched),
     average(@pool.queued, @pool.watched),
+    average(@pool.network_waits(), @pool.samples_spanned()),
     if @diagnosis?.suggested_size is some(size) { "{size}" } else { "-" },
     if @diagnosis is some(found) { found.verdict.title } else { "too few samples" },
   ]
@@ -128,11 +129,12 @@ fn Finding.row(self) -> List<Text> {
 
 fn overview(findings: [Finding]) -> Text {
   var rows: List<List<Text>> = [
-    ["POOL", "THREADS", "BUSY", "PEAK", "RUNNING", "QUEUED", "SUGGESTED", "DIAGNOSIS"],
+    ["POOL", "THREADS", "BUSY", "PEAK", "RUNNING", "QUEUED", "NETWORK", "SUGGESTED", "DIAGNOSIS"],
   ]
   for finding in findings { rows.push(finding.row()) }
-  unicode.format_table(rows, [:left, :right, :right, :right, :right, :right, :right])
-    + "BUSY, RUNNING and QUEUED are average numbers of threads. PEAK is the most busy at once.\n"
+  unicode.format_table(rows, [:left, :right, :right, :right, :right, :right, :right, :right])
+    + "BUSY, RUNNING, QUEUED and NETWORK are average numbers of threads. "
+    + "PEAK is the most busy at once.\n"
 }
 
 // A server has many lone threads with nothing wrong, and their rows say all that there is to say.

@@ -95,7 +95,9 @@ test "whatever the threads do, the printed advice keeps the rules" (phases: List
       .filter(habits => habits.any(habit => habit.state is not :stopped))
       .map(habits => habits.size)
       .sorted()
-    peak = members.map(habits => habits.count(habit => habit.state is :runnable | :blocked)).max()
+    peak = members
+      .map(habits => habits.count(habit => habit.state is :runnable | :blocked | :on_network(_)))
+      .max()
     runnable = 700 * members.sum(habits => habits.count(habit => habit.state is :runnable))
     seems_queued =
       runnable > 2 * ran and diagnosis.may_queue_unseen(watch.evidence_by_pool()[name.name])
@@ -146,11 +148,11 @@ test "a whole report" {
     shop (process 1): 26 samples in 2.5s
     Processors: 0.80 used of 4.00 available
 
-    POOL         THREADS  BUSY  PEAK  RUNNING  QUEUED  SUGGESTED  DIAGNOSIS
-    shop (main)        1  0.00     0     0.00    0.00          1  healthy
-    w-*          2 (2-3)  0.80     1     0.80    0.10          3  healthy
-    late               1  0.00     0     0.00    0.00          -  too few samples
-    BUSY, RUNNING and QUEUED are average numbers of threads. PEAK is the most busy at once.
+    POOL         THREADS  BUSY  PEAK  RUNNING  QUEUED  NETWORK  SUGGESTED  DIAGNOSIS
+    shop (main)        1  0.00     0     0.00    0.00     0.00          1  healthy
+    w-*          2 (2-3)  0.80     1     0.80    0.10     0.00          3  healthy
+    late               1  0.00     0     0.00    0.00     0.00          -  too few samples
+    BUSY, RUNNING, QUEUED and NETWORK are average numbers of threads. PEAK is the most busy at once.
     A diagnosis takes 20 samples in which the pool exists and isn't stopped.
 
     w-*: healthy
@@ -209,7 +211,9 @@ test "nor is such a pool advised to grow to the size of a burst" {
 
 test "nor is it cut below its peak, so it gets no size" {
   output = report_on_jobs(2, burst: 6)
-  expect output.contains("\njob   2 (2-6)  2.20     6     0.02    0.00          -  saturated\n")
+  expect output.contains(
+    "\njob   2 (2-6)  2.20     6     0.02    0.00     0.00          -  saturated\n"
+  )
   expect output.contains("\njob: saturated\n") and output.contains(no_size)
   expect not output.contains("Suggested size") and not output.contains("A diagnosis takes")
 }
@@ -265,7 +269,7 @@ test "a busy main thread isn't told to become two, though another lone thread is
   watch = watch_spinning([["node", "gzip"]], first_number: 1)
   output = render(watch, 400, Map.of_pairs([("node (main)", 200), ("gzip", 200)]))
   expect output.contains(
-    "\nnode (main)        1  1.00     1     1.00    0.00          1  saturated\n"
+    "\nnode (main)        1  1.00     1     1.00    0.00     0.00          1  saturated\n"
   )
   expect output.contains("""
     node (main): saturated
@@ -295,4 +299,48 @@ test "whatever threads are named, just the main one is held to 1" (phases: [[Ali
     size = finding.diagnosis?.suggested_size else panic("{finding.name} has no size")
     expect if members.has(1) { members == [1] and size == 1 } else { size > 1 }
   }
+}
+
+// A pool db-* in 20 samples, 100ms apart. `state_of` takes the sample and the member, from 0. A
+// runnable member runs for `percent` of the time, and is queued for the rest.
+fn watch_pool(size: Size, state_of: fn(Int, Int) -> State, percent: Int = 100) -> Watch {
+  process = Stat { id: ThreadId { number: 1, started: 0s }, name: [], state: :asleep, used: 0s }
+  var watch = Watch(Sample(1s, process, []))
+  var totals = List.filled(size, Times {})
+  for round in 0..20 {
+    var threads = List<Thread>()
+    for at in 0..size {
+      state = state_of(round, at)
+      if state is :runnable {
+        totals[at].running += 1000 * percent
+        totals[at].queued += 1000 * (100 - percent)
+      }
+
+      id = ThreadId { number: at + 2, started: 2s }
+      threads.push(Thread { id, name: "db-{at + 1}".bytes, state, times: totals[at] })
+    }
+
+    used = 1us * totals.sum(times => times.running)
+    watch.record(Sample(2s, Stat { ..process, used }, threads), 100ms.micros())
+  }
+
+  watch
+}
+
+// Returns the cells of the first row in the table, without the pool's name.
+fn first_row(output: Str) -> Text {
+  (output.cut_text("DIAGNOSIS\ndb-* ").1 else panic("{output}")).lines()[0].words().list().join(" ")
+}
+
+const polling = State.on_network(:unknown)
+
+// Of 20 threads, this many are in network waits in each sample, and they take equal turns.
+fn report_on_turns(waiting: Int) -> Text {
+  watch = watch_pool(20, (round, at) => if (round + at) % 20 < waiting { polling } else { :asleep })
+  render(watch, 400, Map())
+}
+
+test "network waits are in the peak that limits a cut" {
+  expect first_row(report_on_turns(6)) == "20 6.00 6 0.00 0.00 6.00 8 oversized"
+  expect first_row(report_on_turns(9)) == "20 9.00 9 0.00 0.00 9.00 20 healthy"
 }

@@ -4,7 +4,7 @@ import ./history { busy_in, latest_size, samples_below, samples_of }
 import ./ledger { Member }
 import ./occupancy { Headcount, Occupancy }
 import ./pools { Pools }
-import ./thread { Thread }
+import ./thread { OtherEnd, Thread }
 
 // How far a checkup has come. `elapsed` is in microseconds since its first sample.
 pub data Progress { samples: Size = 0, elapsed: Size = 0 }
@@ -12,6 +12,7 @@ pub data Progress { samples: Size = 0, elapsed: Size = 0 }
 pub type Tally {
   pub readonly occupancy: Occupancy = Occupancy(),
   watched: Size = 0,
+  pub readonly other_ends: Map<OtherEnd, Int> = Map(),
   pub readonly last_size: Size = 0,
   last_seen: Progress,
 }
@@ -69,6 +70,9 @@ fn Tally.add_sample(edit self, members: [Thread], interval: Size) {
   busy = members.count(member => member.state.is_busy())
   @occupancy.add(Headcount { members: members.size, busy })
   @watched += interval
+  for member in members {
+    if member.state is :on_network(end) { @other_ends.increment(end) }
+  }
 }
 
 // A member that only passed through had too few jobs to be compared with the others.
@@ -78,8 +82,9 @@ fn loads(members: [Member], watched: Size) -> List<Load> {
     share = member.share
     if share.watched == 0 or share.watched * 2 < watched { continue }
 
-    // The blocked time is an estimate, so it can overlap the time that was measured.
-    percent = min((share.running + share.queued + share.blocked) * 100 / share.watched, 100)
+    // The blocked and network times are estimates, so they can overlap the time that was measured.
+    busy = share.running + share.queued + share.blocked + share.network
+    percent = min(busy * 100 / share.watched, 100)
     found.push(Load { thread: member.number, percent })
   }
 
@@ -92,6 +97,7 @@ pub spec fn adds_up(pool: Evidence, members: [Member]) -> Bool {
     and pool.queued == members.sum(member => member.share.queued)
     and pool.runnable == members.sum(member => member.share.runnable)
     and pool.blocked == members.sum(member => member.share.blocked)
+    and pool.network == members.sum(member => member.share.network)
 }
 
 pub fn Tally.evidence(self, members: [Member], main_thread: Int) -> Evidence {
@@ -124,10 +130,12 @@ pub fn Tally.evidence(self, members: [Member], main_thread: Int) -> Evidence {
     busy_at_once,
     most_busy: busy_at_once.last()?.value else 0,
     full_samples: @occupancy.count(headcount => headcount.is_full()),
+    other_ends: @other_ends,
     running: members.sum(member => member.share.running),
     queued: members.sum(member => member.share.queued),
     runnable: members.sum(member => member.share.runnable),
     blocked: members.sum(member => member.share.blocked),
+    network: members.sum(member => member.share.network),
     loads: loads(members, @watched),
   }
 }

@@ -1,4 +1,5 @@
 // What the kernel says about a thread, and how to read that from the text of its files in /proc.
+import addr { Endpoint }
 
 // Linux gives start times and a process's running time in ticks of USER_HZ, which is 100 whatever
 // rate the kernel's own timer has.
@@ -11,15 +12,20 @@ pub data ThreadId {
   taken_over: Duration? = none,  // When another thread got those two, by exec (takeover.stet).
 }
 
+// What a network wait is for.
+pub type OtherEnd = clients(port: u16) | address(Endpoint) | unknown
+
+// A thread has one state in a sample, so it's busy in one way at most, and waits for one other end.
 pub type State =
   | runnable  // Running, or queued for a processor. The kernel doesn't say which.
   | blocked   // In an uninterruptible wait, usually for a disk.
+  | on_network(OtherEnd)
   | asleep
   | stopped  // By a signal or a debugger.
   | killed   // Its process is ending, or another of its threads has called exec.
   | dead
 
-pub fn State.is_busy(self) -> Bool { self is :runnable | :blocked }
+pub fn State.is_busy(self) -> Bool { self is :runnable | :blocked | :on_network(_) }
 
 // Time on a processor, and time in the queue for one, in microseconds.
 pub data Times { running: Size = 0, queued: Size = 0 }

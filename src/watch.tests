@@ -1,6 +1,6 @@
 import ./evidence { Load }
 import ./occupancy { Bar }
-import ./thread { State, ThreadId, Times }
+import ./thread { OtherEnd, State, ThreadId, Times }
 
 const process = Stat { id: ThreadId { number: 1, started: 0s }, name: [], state: :asleep, used: 0s }
 
@@ -34,10 +34,12 @@ test "a pool's evidence allows for a member that comes and goes" {
     busy_at_once: [Bar { value: 1, samples: 3 }],
     most_busy: 1,
     full_samples: 2,
+    other_ends: Map(),
     running: 155,
     queued: 50,
     runnable: 200,
     blocked: 100,
+    network: 0,
     loads: [Load { thread: 2, percent: 100 }],
   }
 }
@@ -82,6 +84,13 @@ test "a member isn't busy for more than all of the time" {
   expect watch.evidence_by_pool()["a"].loads == [Load { thread: 2, percent: 100 }]
 }
 
+test "a network wait is busy time, in a member's own load too" {
+  waiting = worker(2, "a", :on_network(:unknown), 10)
+  pool = watch_of([[waiting], [worker(2, "a", :asleep, 10)]]).evidence_by_pool()["a"]
+  expect pool.network == 100 and pool.blocked == 0 and pool.runnable == 0
+  expect pool.loads == [Load { thread: 2, percent: 55 }]
+}
+
 test "a process's total that goes down is counted up to its highest, as a thread's is" {
   var watch = Watch(Sample(1s, Stat { ..process, used: 30s }, []))
   watch.record(Sample(2s, Stat { ..process, used: 310ms }, []), 100)
@@ -94,7 +103,14 @@ test "a process's total that goes down is counted up to its highest, as a thread
 
 // What one of three threads did in an interval. It's none if the sample missed the thread.
 type Name = red | green
-data Step { name: Name, is_busy: Bool, ran: u8, waited: u8 }
+data Step { name: Name, activity: Activity, ran: u8, waited: u8 }
+
+table Activity | state: State              | is_busy: Bool {
+  running      | :runnable                 | true
+  polling      | :on_network(:unknown)     | true
+  serving      | :on_network(:clients(80)) | true
+  resting      | :asleep                   | false
+}
 
 test "agrees with a plain model as threads come, go and are renamed" (rounds: List<[Step?; 3]>) {
   var totals = [Times {}; 3], samples = List<List<Thread>>()
@@ -104,7 +120,7 @@ test "agrees with a plain model as threads come, go and are renamed" (rounds: Li
       step = slot else continue
       totals[at].running += Int(step.ran) + 1
       totals[at].queued += step.waited
-      state: State = if step.is_busy { :runnable } else { :asleep }
+      state = step.activity.state
       threads.push(
         worker(at + 2, "{step.name.name}-{at}", state, totals[at].running, totals[at].queued)
       )
@@ -121,7 +137,7 @@ test "agrees with a plain model as threads come, go and are renamed" (rounds: Li
     expect found.has("{name.name}-*") == not present.is_empty()
     pool = found.get("{name.name}-*") else continue
 
-    busy = present.map(steps => steps.count(step => step.is_busy))
+    busy = present.map(steps => steps.count(step => step.activity.is_busy))
     expect pool.samples == present.size
     expect pool.running == present.sum(steps => steps.sum(step => Int(step.ran) + 1))
     expect pool.queued == present.sum(steps => steps.sum(step => Int(step.waited)))
@@ -129,7 +145,13 @@ test "agrees with a plain model as threads come, go and are renamed" (rounds: Li
     expect pool.last_size == present[present.size - 1].size
     expect pool.most_busy == busy.max()
     expect pool.busy_at_once.sum(bar => bar.value * bar.samples) == busy.sum()
-    expect pool.full_samples == present.count(steps => steps.all(step => step.is_busy))
+    expect pool.full_samples == present.count(steps => steps.all(step => step.activity.is_busy))
+
+    polls = present.sum(steps => steps.count(step => step.activity is :polling))
+    served = present.sum(steps => steps.count(step => step.activity is :serving))
+    ends = Map.of_pairs([(OtherEnd.unknown, polls), (OtherEnd.clients(80), served)])
+    expect pool.other_ends == ends.filter((_, waits) => waits > 0)
+    expect pool.network == 100 * (polls + served)
   }
 }
 

@@ -6,6 +6,7 @@ pub const min_samples = 20
 
 // These are in the order in which they're tried.
 pub table Verdict | title: Str {
+  network         | "waiting on the network"
   waiting         | "waiting for a processor"
   saturated       | "saturated"
   uneven          | "unevenly loaded"
@@ -18,7 +19,8 @@ pub data Diagnosis {
   verdict: Verdict,
   suggested_size: Threads?,         // It's none if the samples can't settle on a safe one.
   size_if_spread: Threads? = none,  // What an uneven pool needs if any thread can take any job.
-  spare: Hundredths? = none,        // The processors that a saturated pool could grow onto.
+  size_to_try: Threads? = none,     // For a pool on the network, if the other end can take more.
+  spare: Hundredths? = none,        // The processors that a full pool could grow onto.
 }
 
 // The processors that the server may use, and how many of them all its threads did use.
@@ -32,6 +34,10 @@ fn is_waiting(pool: Evidence) -> Bool {
 }
 
 fn is_saturated(pool: Evidence) -> Bool { pool.full_samples * 2 >= pool.samples_spanned() }
+
+fn is_on_network(pool: Evidence) -> Bool {
+  is_saturated(pool) and pool.network * 2 > pool.busy_time()
+}
 
 // Counts the members that had at most a quarter of the busiest one's load.
 pub fn underused_members(pool: Evidence) -> Size {
@@ -60,6 +66,7 @@ fn is_oversized(pool: Evidence) -> Bool {
 }
 
 fn verdict_on(pool: Evidence) -> Verdict {
+  if is_on_network(pool) { return :network }
   if is_waiting(pool) { return :waiting }
   if is_saturated(pool) { return :saturated }
   if is_uneven(pool) { return :uneven }
@@ -171,28 +178,46 @@ pub fn diagnose(pool: Evidence, capacity: Capacity, idle: Hundredths? = none) ->
       and pool.most_busy <= second <= size
   }
 
+  // A pool is waiting on the network just if it was full in half of the samples, and spent longer
+  // in network waits than on all else. It isn't cut then, unless it seems to mostly wait.
+  claim if result is some(diagnosis) {
+    (diagnosis.verdict is :network)
+      == (2 * pool.full_samples >= pool.samples_spanned()
+        and pool.network > pool.running + pool.queued + pool.blocked)
+  }
+
+  claim if result is some(diagnosis)
+      and diagnosis.verdict is :network
+      and not seems_to_mostly_wait(pool) {
+    diagnosis.suggested_size == pool.largest
+  }
+
+  // A size to try is growth, and keeps every rule on that.
+  claim if result is some(diagnosis) and diagnosis.size_to_try is some(larger) {
+    diagnosis.verdict is :network
+      and larger > pool.largest
+      and not seems_to_mostly_wait(pool)
+      and not pool.is_main
+      and has_room(pool, larger, max(capacity.available - capacity.used, 0))
+      and (if idle is some(processors) { has_room(pool, larger, processors) })
+  }
+
   if pool.samples < min_samples or pool.watched == 0 { return none }
 
   verdict = verdict_on(pool)
-  could_grow = verdict is :saturated and not pool.is_main
+  could_grow = verdict is :saturated | :network and not pool.is_main
   spare = if could_grow { spare_processors(capacity, idle) } else { none }
+  grown = if spare is some(processors) { grown_size(pool, processors) } else { pool.largest }
   proposed = match verdict {
     :waiting => size_without_queue(pool, capacity)
-    :saturated => if spare is some(processors) {
-      grown_size(pool, processors)
-    } else {
-      pool.largest
-    }
+    :saturated => grown
     :oversized => needed_size(pool)
-    :uneven | :healthy => pool.largest
+    :network | :uneven | :healthy => pool.largest
   }
 
   was_seen_waiting = pool.mostly_waits() or verdict is :waiting
-  suggested_size = if was_seen_waiting or may_queue_unseen(pool) {
-    min(proposed, min(pool.size, pool.last_size))
-  } else {
-    proposed
-  }
+  is_held = was_seen_waiting or may_queue_unseen(pool)
+  suggested_size = if is_held { min(proposed, min(pool.size, pool.last_size)) } else { proposed }
 
   if suggested_size < pool.most_busy and not was_seen_waiting {
     return Diagnosis { verdict, suggested_size: none, spare }
@@ -200,5 +225,11 @@ pub fn diagnose(pool: Evidence, capacity: Capacity, idle: Hundredths? = none) ->
 
   enough = min(needed_size(pool), pool.largest)
   size_if_spread = if verdict is :uneven and enough <= suggested_size { enough } else { none }
-  Diagnosis { verdict, suggested_size, size_if_spread, spare }
+  size_to_try = if verdict is :network and not is_held and grown > suggested_size {
+    grown
+  } else {
+    none
+  }
+
+  Diagnosis { verdict, suggested_size, size_if_spread, size_to_try, spare }
 }

@@ -6,7 +6,7 @@ fn advice(pool: Evidence, processors: Size = 4) -> Text {
   diagnosis =
     diagnose(pool, Capacity { available: processors * 100, used: pool.running }) else return "none"
   size = diagnosis.suggested_size else return "{diagnosis.verdict.name} -"
-  "{diagnosis.verdict.name} {size}"
+  "{diagnosis.verdict.name} {size}{diagnosis.size_to_try.map(larger => ", try {larger}") else ""}"
 }
 
 test "it takes 20 samples" {
@@ -134,4 +134,49 @@ test "an uneven pool's second size is at most its largest" {
   pool = with_loads(Evidence { ..steady(4, 4, running: 200), full_samples: 1 }, [95, 95, 5, 5])
   expect diagnose(pool, Capacity { available: 400, used: 200 })
     == Diagnosis { verdict: :uneven, suggested_size: 4, size_if_spread: 4 }
+}
+
+test "a full pool is waiting on the network if that's over half of its busy time" {
+  expect advice(steady(4, 4, running: 200, network: 200)) == "saturated 6"
+  expect advice(steady(4, 4, running: 199, network: 200)) == "network 4, try 6"
+  expect advice(steady(4, 4, running: 90, queued: 10, blocked: 100, network: 200)) == "saturated 6"
+  expect advice(Evidence { ..steady(4, 4, network: 300), full_samples: 50 }) == "network 4, try 6"
+  expect advice(Evidence { ..steady(4, 4, network: 300), full_samples: 49 }) == "healthy 4"
+}
+
+test "that's tried before waiting for a processor, but a pool that mostly waits doesn't grow" {
+  expect advice(steady(10, 10, running: 40, queued: 160, network: 800)) == "network 10"
+  expect advice(steady(10, 10, running: 100, queued: 100, network: 800)) == "network 10, try 15"
+}
+
+test "a size to try is above the largest that the pool had" {
+  expect advice(Evidence { ..steady(4, 4, network: 400), largest: 5 }) == "network 5, try 6"
+  expect advice(Evidence { ..steady(4, 4, network: 400), largest: 6 }) == "network 6"
+}
+
+type Few = Int where 1 <= it <= 12
+
+// Its twin has the same time in uninterruptible waits, which need no processor either.
+test "a pool on the network may try just what it would get as a saturated pool" (
+  sizes: [Few; 3],
+  times: [u8; 3],
+  available: u8,
+  idle: u8?,
+) {
+  twin = Evidence {
+    ..steady(sizes[0], sizes[0], running: times[0], queued: times[1], blocked: 600),
+    largest: max(sizes[0], max(sizes[1], sizes[2])),
+    last_size: sizes[1],
+    most_busy: max(sizes[0], sizes[2]),
+    runnable: times[2],
+  }
+
+  capacity = Capacity { available: Int(available) * 4, used: twin.running }
+  own: Hundredths? = idle.map(amount => amount)
+  saturated = diagnose(twin, capacity, own) else panic("no diagnosis")
+  found = diagnose(Evidence { ..twin, blocked: 0, network: 600 }, capacity, own)
+    else panic("no diagnosis")
+  expect saturated.verdict is :saturated and found.verdict is :network
+  expect (found.size_to_try else found.suggested_size) == saturated.suggested_size
+  expect found.spare == saturated.spare
 }

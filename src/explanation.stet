@@ -61,7 +61,7 @@ fn reasons(pool: Evidence, found: Diagnosis) -> List<Text> {
     :saturated => saturated_reasons(pool)
     :uneven => uneven_reasons(pool, found)
     :oversized => oversized_reasons(pool)
-    :healthy => [fullness(pool)]
+    :network | :healthy => [fullness(pool)]
   }
 }
 
@@ -132,6 +132,10 @@ pub fn explain(pool: Evidence, found: Diagnosis) -> List<Text> {
   }
 
   lines.push(suggestion(pool, found))
+  if found.size_to_try is some(size) {
+    lines.push("If they await replies and the other end can take more, try {size}.")
+  }
+
   lines.push("Samples, by how many threads were busy at once:")
   lines + chart(pool)
 }

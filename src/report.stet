@@ -18,6 +18,11 @@ fn Finding.rank(self) -> Int {
   if @diagnosis is some(found) { Int(found.verdict) } else { diagnosis.Verdict.all.size }
 }
 
+spec fn fits(pool: Evidence, size: Int, capacity: Capacity, idle: Hundredths?) -> Bool {
+  has_room(pool, size, max(capacity.available - capacity.used, 0))
+    and (if idle is some(own) { has_room(pool, size, own) })
+}
+
 // The spec's rules, from the samples that were recorded to the advice that's printed.
 fn findings_of(watch: Watch, capacity: Capacity, idle: Map<Text, Hundredths>) -> List<Finding> {
   // Every pool of every sample has a finding, and only one.
@@ -38,11 +43,12 @@ fn findings_of(watch: Watch, capacity: Capacity, idle: Map<Text, Hundredths>) ->
       == (samples_of(watch.history, finding.name) < 20 or finding.pool.watched == 0)
   }
 
-  // A diagnosis comes with a size unless none is safe, and then it has no second size either.
+  // A diagnosis comes with a size unless none is safe, and then it has no other size either.
   claim every finding in result {
     if finding.diagnosis is some(found) {
       (found.suggested_size is none) == has_no_safe_size(finding.pool, found.verdict)
         and (found.suggested_size is not none or found.size_if_spread is none)
+        and (found.suggested_size is not none or found.size_to_try is none)
     }
   }
 
@@ -51,6 +57,7 @@ fn findings_of(watch: Watch, capacity: Capacity, idle: Map<Text, Hundredths>) ->
     if finding.diagnosis is some(found) and seems_to_mostly_wait(finding.pool) {
       most = max(found.suggested_size else 0, found.size_if_spread else 0)
       is_usual_size(watch.history, finding.name, finding.pool.size)
+        and found.size_to_try is none
         and most <= finding.pool.size
         and most <= latest_size(watch.history, finding.name)
     }
@@ -62,7 +69,7 @@ fn findings_of(watch: Watch, capacity: Capacity, idle: Map<Text, Hundredths>) ->
         and found.suggested_size is some(size)
         and found.verdict is not :waiting
         and finding.pool.queued <= finding.pool.running {
-      least = min(size, found.size_if_spread else size)
+      least = min(size, min(found.size_if_spread else size, found.size_to_try else size))
       every sample in watch.history { busy_in(sample, finding.name) <= least }
     }
   }
@@ -70,8 +77,8 @@ fn findings_of(watch: Watch, capacity: Capacity, idle: Map<Text, Hundredths>) ->
   // No growth counts on more than the server left unused, or than the pool's own idle processors.
   claim every finding in result {
     if finding.diagnosis is some(found) and found.suggested_size is some(size) {
-      has_room(finding.pool, size, max(capacity.available - capacity.used, 0))
-        and (if idle.get(finding.name) is some(own) { has_room(finding.pool, size, own) })
+      fits(finding.pool, size, capacity, idle.get(finding.name))
+        and fits(finding.pool, found.size_to_try else size, capacity, idle.get(finding.name))
     }
   }
 
@@ -80,7 +87,10 @@ fn findings_of(watch: Watch, capacity: Capacity, idle: Map<Text, Hundredths>) ->
     if finding.diagnosis is some(found)
         and watch.ledger.members_of(finding.name)
           .any(member => member.number == watch.first.id.number) {
-      found.suggested_size == 1 and (found.size_if_spread else 1) == 1 and found.spare is none
+      found.suggested_size == 1
+        and (found.size_if_spread else 1) == 1
+        and found.size_to_try is none
+        and found.spare is none
     }
   }
 

@@ -64,10 +64,15 @@ fn sizes_advised(output: Str, row: Str, pool: Str) -> List<Int> {
     sizes.push(first)
   } else {
     expect section.contains(no_size) and not section.contains(" would do")
+    expect not section.contains(", try ")
   }
 
   if section.cut_text(" would do") is (before, some(_)) {
     sizes.push(before.cut_last(' ').1?.to_int() else panic("{section}"))
+  }
+
+  if section.cut_text("can take more, try ").1 is some(after) {
+    sizes.push(after.cut('.').0.to_int() else panic("{section}"))
   }
 
   sizes
@@ -343,4 +348,39 @@ fn report_on_turns(waiting: Int) -> Text {
 test "network waits are in the peak that limits a cut" {
   expect first_row(report_on_turns(6)) == "20 6.00 6 0.00 0.00 6.00 8 oversized"
   expect first_row(report_on_turns(9)) == "20 9.00 9 0.00 0.00 9.00 20 healthy"
+}
+
+fn spinning_first(spinning: Int, at: Int) -> State {
+  if at < spinning { :runnable } else { polling }
+}
+
+test "a pool with two of four on the network is saturated" {
+  output = render(watch_pool(4, (_, at) => spinning_first(2, at)), 400, Map())
+  expect first_row(output) == "4 4.00 4 2.00 0.00 2.00 6 saturated"
+  expect output.contains("had 2.00 to spare.\n  Suggested size: 6, up from 4.\n  Samples, by")
+}
+
+test "with three it's waiting on the network, and may try more if there are processors for them" {
+  watch = watch_pool(4, (_, at) => spinning_first(1, at))
+  output = render(watch, 400, Map.of_pairs([("db-*", 300)]))
+  expect first_row(output) == "4 4.00 4 1.00 0.00 3.00 4 waiting on the network"
+  expect output.contains(
+    "had 3.00 to spare.\n  Suggested size: 4, as it is.\n"
+      + "  If they await replies and the other end can take more, try 6.\n  Samples, by"
+  )
+  expect render(watch, 400, Map.of_pairs([("db-*", 0)]))
+    .contains("had 0.00 to spare.\n  Suggested size: 4, as it is.\n  Samples, by")
+}
+
+// Two are runnable, eight are in network waits and any others sleep on a lock.
+fn report_on_queuing(size: Size) -> Text {
+  watch = watch_pool(size, (_, at) => if at < 10 { spinning_first(2, at) } else { :asleep }, 20)
+  render(watch, 400, Map())
+}
+
+test "a pool on the network has no size to try if it queued for longer than it ran" {
+  output = report_on_queuing(10)
+  expect first_row(output) == "10 10.00 10 0.40 1.60 8.00 10 waiting on the network"
+  expect output.contains("\n  Suggested size: 10, as it is.\n  Samples, by")
+  expect first_row(report_on_queuing(20)) == "20 10.00 10 0.40 1.60 8.00 18 waiting for a processor"
 }

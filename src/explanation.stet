@@ -5,6 +5,7 @@ import ./processors { decimal }
 
 const max_chart_rows = 8
 const chart_width = 40
+const max_other_ends = 3
 
 // It rounds down, so that 100% means all.
 fn percent(part: Int, whole: Int) -> Text { "{part * 100 / whole}%" }
@@ -63,6 +64,18 @@ fn reasons(pool: Evidence, found: Diagnosis) -> List<Text> {
     :oversized => oversized_reasons(pool)
     :network | :healthy => [fullness(pool)]
   }
+}
+
+fn network_lines(pool: Evidence) -> List<Text> {
+  waits = pool.network_waits()
+  if waits == 0 { return [] }
+
+  // A wait in the first sample brings no time, so there may be no busy time at all.
+  share = if pool.network == 0 { "0%" } else { percent(pool.network, pool.busy_time()) }
+  ends = pool.other_ends.map((end, count) => ("{end}", count)).sorted_by(end => (-end.1, end.0[..]))
+  ["They spent {share} of their busy time in network waits, on:"]
+    + ends.first_items(max_other_ends)
+      .map(((end, count)) => "  {percent(count, waits).pad_start(4)}  {end}")
 }
 
 fn turnover(pool: Evidence) -> Text? {
@@ -125,7 +138,7 @@ fn chart(pool: Evidence) -> List<Text> {
 
 // Returns the lines of a pool's section in the report.
 pub fn explain(pool: Evidence, found: Diagnosis) -> List<Text> {
-  var lines = reasons(pool, found)
+  var lines = reasons(pool, found) + network_lines(pool)
   if turnover(pool) is some(line) { lines.push(line) }
   if found.spare is some(spare) {
     lines.push("The processors that it may use had {decimal(spare)} to spare.")

@@ -1,6 +1,8 @@
+import addr
 import ./diagnosis { Capacity }
 import ./fixtures { steady, with_loads }
 import ./occupancy { Bar }
+import ./thread { OtherEnd }
 
 // The lines above the chart, for a pool that has four processors to itself.
 fn words_for(pool: Evidence) -> Text {
@@ -159,4 +161,44 @@ test "the samples in which a pool was away count toward how often it was full" {
 test "the second size is the diagnosis's own, for a pool whose size varied too" {
   pool = Evidence { ..steady(4, 1, running: 100), largest: 9 }
   expect words_for(with_loads(pool, [95, 5, 0, 0])).contains("any job, 2 would do.")
+}
+
+test "a pool that's waiting on the network, and whose threads come and go" {
+  expect words_for(Evidence { ..steady(8, 8, running: 10, network: 790), threads_seen: 9 }) == """
+    All or nearly all of its threads were busy in 100% of the samples.
+    They spent 98% of their busy time in network waits, on:
+      100%  unknown
+    Threads came and went: 9 in all, at most 8 at once, and 8 when it was last seen.
+    The processors that it may use had 3.90 to spare.
+    Suggested size: 8, as it is.
+    If they await replies and the other end can take more, try 12.
+    """
+}
+
+test "network waits are a part of a saturated pool's busy time, and follow its reasons" {
+  expect words_for(steady(4, 4, blocked: 300, network: 100)).lines()[1..4] == [
+    "They spent 75% of their busy time in uninterruptible waits, usually for a disk.",
+    "They spent 25% of their busy time in network waits, on:",
+    "  100%  unknown",
+  ]
+  expect not words_for(steady(4, 4, blocked: 200, network: 200)).contains("uninterruptible")
+}
+
+fn address(text: Str) -> OtherEnd { :address(addr.parse_endpoint(text) else panic("{text}")) }
+
+test "the three most frequent ends are listed, with ties in byte order and shares rounded down" {
+  other_ends = Map.of_pairs([
+    (OtherEnd.unknown, 3),
+    (address("9.0.0.1:80"), 3),
+    (address("10.0.0.1:80"), 3),
+    (OtherEnd.clients(8080), 24),
+  ])
+  expect network_lines(Evidence { ..steady(4, 4, network: 400), other_ends })[1..]
+    == ["   72%  clients of port 8080", "    9%  10.0.0.1:80", "    9%  9.0.0.1:80"]
+}
+
+test "a pool whose only wait was in the first sample has no time to share out" {
+  pool = Evidence { ..steady(4, 1), other_ends: Map.of_pairs([(address("[::1]:6379"), 1)]) }
+  expect network_lines(pool)
+    == ["They spent 0% of their busy time in network waits, on:", "  100%  [::1]:6379"]
 }

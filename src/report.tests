@@ -350,6 +350,14 @@ test "network waits are in the peak that limits a cut" {
   expect first_row(report_on_turns(9)) == "20 9.00 9 0.00 0.00 9.00 20 healthy"
 }
 
+test "an oversized or healthy pool lists its other ends, and has no size to try" {
+  (waiting, size) = each((6, "8, down from 20"), (9, "20, as it is"))
+  expect report_on_turns(waiting).contains(
+    "\n  They spent 100% of their busy time in network waits, on:\n    100%  unknown\n"
+      + "  Suggested size: {size}.\n  Samples, by"
+  )
+}
+
 fn spinning_first(spinning: Int, at: Int) -> State {
   if at < spinning { :runnable } else { polling }
 }
@@ -364,6 +372,7 @@ test "with three it's waiting on the network, and may try more if there are proc
   watch = watch_pool(4, (_, at) => spinning_first(1, at))
   output = render(watch, 400, Map.of_pairs([("db-*", 300)]))
   expect first_row(output) == "4 4.00 4 1.00 0.00 3.00 4 waiting on the network"
+  expect output.contains("They spent 75% of their busy time in network waits")
   expect output.contains(
     "had 3.00 to spare.\n  Suggested size: 4, as it is.\n"
       + "  If they await replies and the other end can take more, try 6.\n  Samples, by"
@@ -381,6 +390,7 @@ fn report_on_queuing(size: Size) -> Text {
 test "a pool on the network has no size to try if it queued for longer than it ran" {
   output = report_on_queuing(10)
   expect first_row(output) == "10 10.00 10 0.40 1.60 8.00 10 waiting on the network"
+  expect output.contains("They spent 80% of their busy time in network waits")
   expect output.contains("\n  Suggested size: 10, as it is.\n  Samples, by")
   expect first_row(report_on_queuing(20)) == "20 10.00 10 0.40 1.60 8.00 18 waiting for a processor"
 }

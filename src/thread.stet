@@ -15,6 +15,16 @@ pub data ThreadId {
 // What a network wait is for.
 pub type OtherEnd = clients(port: u16) | address(Endpoint) | unknown
 
+pub OtherEnd is Shown {
+  fn text(self) -> Text {
+    match self {
+      :clients(port) => "clients of port {port}"
+      :address(endpoint) => "{endpoint}"
+      :unknown => "unknown"
+    }
+  }
+}
+
 // A thread has one state in a sample, so it's busy in one way at most, and waits for one other end.
 pub type State =
   | runnable  // Running, or queued for a processor. The kernel doesn't say which.

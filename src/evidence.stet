@@ -26,6 +26,7 @@ pub data Evidence {
   most_busy: Size,
   full_samples: Size,
   other_ends: Map<OtherEnd, Int>,  // How many network waits the samples found on each.
+  has_unseen_waits: Bool,          // Some of the members that look idle may have been in one too.
 
   running: Size,
   queued: Size,

@@ -53,7 +53,8 @@ fn oversized_reasons(pool: Evidence) -> List<Text> {
     "No more than {pool.most_busy} of its threads were seen busy at once."
   }
 
-  [peak, "Threads that wait on a lock or the network look idle, so rule that out first."]
+  hidden = if pool.has_unseen_waits { "a lock or the network" } else { "a lock" }
+  [peak, "Threads that wait on {hidden} look idle, so rule that out first."]
 }
 
 fn reasons(pool: Evidence, found: Diagnosis) -> List<Text> {

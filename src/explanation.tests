@@ -109,9 +109,11 @@ test "an uneven pool that gets no size gets no second size" {
 test "an oversized pool" {
   expect words_for(steady(300, 4, running: 100)) == """
     No more than 4 of its threads were seen busy at once.
-    Threads that wait on a lock or the network look idle, so rule that out first.
+    Threads that wait on a lock look idle, so rule that out first.
     Suggested size: 5, down from 300.
     """
+  expect words_for(Evidence { ..steady(300, 4, running: 100), has_unseen_waits: true }).lines()[1]
+    == "Threads that wait on a lock or the network look idle, so rule that out first."
 }
 
 test "a healthy pool whose threads come and go" {

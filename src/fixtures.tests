@@ -25,6 +25,7 @@ pub fn steady(
     most_busy: busy,
     full_samples: if busy == size { 100 } else { 0 },
     other_ends: if network > 0 { Map.of_pairs([(OtherEnd.unknown, Int(network))]) } else { Map() },
+    has_unseen_waits: false,
     running,
     queued,
     runnable: running + queued,

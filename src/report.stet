@@ -112,6 +112,10 @@ fn size_range(pool: Evidence) -> Text {
   "{pool.size} ({pool.smallest}-{pool.largest})"
 }
 
+fn network_cell(pool: Evidence) -> Text {
+  if pool.has_unseen_waits { "-" } else { average(pool.network_waits(), pool.samples_spanned()) }
+}
+
 fn Finding.row(self) -> List<Text> {
   claim result.size == 9 and result[0] == @name
   claim match @diagnosis?.suggested_size {
@@ -131,7 +135,7 @@ fn Finding.row(self) -> List<Text> {
     "{@pool.most_busy}",
     average(@pool.running, @pool.watched),
     average(@pool.queued, @pool.watched),
-    average(@pool.network_waits(), @pool.samples_spanned()),
+    network_cell(@pool),
     if @diagnosis?.suggested_size is some(size) { "{size}" } else { "-" },
     if @diagnosis is some(found) { found.verdict.title } else { "too few samples" },
   ]
@@ -184,6 +188,12 @@ pub fn render(watch: Watch, available: Hundredths, idle: Map<Text, Hundredths>) 
 
   var text = heading(watch, capacity)
   if unseen_time_warning(watch.process_running(), findings) is some(warning) { text.add(warning) }
+  if findings.any(finding => finding.pool.has_unseen_waits) {
+    text.add(
+      "Some network waits couldn't be seen, so those threads look idle. Try running as root.\n"
+    )
+  }
+
   text.add("\n{overview(findings)}")
   if findings.any(finding => finding.diagnosis is none) {
     text.add(

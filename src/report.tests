@@ -348,6 +348,16 @@ fn report_on_turns(waiting: Int) -> Text {
 test "network waits are in the peak that limits a cut" {
   expect first_row(report_on_turns(6)) == "20 6.00 6 0.00 0.00 6.00 8 oversized"
   expect first_row(report_on_turns(9)) == "20 9.00 9 0.00 0.00 9.00 20 healthy"
+  expect report_on_turns(6)
+    .contains("Threads that wait on a lock look idle, so rule that out first.")
+}
+
+test "one wait that couldn't be seen is pointed out, and those that were seen still count" {
+  watch = watch_pool(4, (round, at) => if round == 7 and at == 0 { :unseen } else { polling })
+  output = render(watch, 400, Map())
+  expect output.lines()[2..4]
+    == ["Some network waits couldn't be seen, so those threads look idle. Try running as root.", ""]
+  expect first_row(output) == "4 3.95 4 0.00 0.00 - 4 waiting on the network"
 }
 
 test "an oversized or healthy pool lists its other ends, and has no size to try" {

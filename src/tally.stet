@@ -13,6 +13,7 @@ pub type Tally {
   pub readonly occupancy: Occupancy = Occupancy(),
   watched: Size = 0,
   pub readonly other_ends: Map<OtherEnd, Int> = Map(),
+  pub readonly has_unseen_waits: Bool = false,
   pub readonly last_size: Size = 0,
   last_seen: Progress,
 }
@@ -72,6 +73,7 @@ fn Tally.add_sample(edit self, members: [Thread], interval: Size) {
   @watched += interval
   for member in members {
     if member.state is :on_network(end) { @other_ends.increment(end) }
+    if member.state is :unseen { @has_unseen_waits = true }
   }
 }
 
@@ -131,6 +133,7 @@ pub fn Tally.evidence(self, members: [Member], main_thread: Int) -> Evidence {
     most_busy: busy_at_once.last()?.value else 0,
     full_samples: @occupancy.count(headcount => headcount.is_full()),
     other_ends: @other_ends,
+    has_unseen_waits: @has_unseen_waits,
     running: members.sum(member => member.share.running),
     queued: members.sum(member => member.share.queued),
     runnable: members.sum(member => member.share.runnable),

@@ -31,6 +31,7 @@ pub type State =
   | blocked   // In an uninterruptible wait, usually for a disk.
   | on_network(OtherEnd)
   | asleep
+  | unseen   // Asleep, in a call that couldn't be made out.
   | stopped  // By a signal or a debugger.
   | killed   // Its process is ending, or another of its threads has called exec.
   | dead

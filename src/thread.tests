@@ -34,7 +34,7 @@ expect "RDSITtZX".bytes.map(parse_state)
   == [:runnable, :blocked, :asleep, :asleep, :stopped, :stopped, :dead, :dead]
 
 expect [State.runnable, :blocked, :on_network(:unknown)].all(state => state.is_busy())
-expect not [State.asleep, :stopped, :killed, :dead].any(state => state.is_busy())
+expect not [State.asleep, :unseen, :stopped, :killed, :dead].any(state => state.is_busy())
 
 expect parse_schedstat("5000999 2000 3\n") == Times { running: 5000, queued: 2 }
 expect parse_schedstat("18446744073709551615 0 1\n")?.running == 18446744073709551

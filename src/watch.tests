@@ -35,6 +35,7 @@ test "a pool's evidence allows for a member that comes and goes" {
     most_busy: 1,
     full_samples: 2,
     other_ends: Map(),
+    has_unseen_waits: false,
     running: 155,
     queued: 50,
     runnable: 200,
@@ -109,6 +110,7 @@ table Activity | state: State              | is_busy: Bool {
   running      | :runnable                 | true
   polling      | :on_network(:unknown)     | true
   serving      | :on_network(:clients(80)) | true
+  hidden       | :unseen                   | false
   resting      | :asleep                   | false
 }
 
@@ -152,6 +154,8 @@ test "agrees with a plain model as threads come, go and are renamed" (rounds: Li
     ends = Map.of_pairs([(OtherEnd.unknown, polls), (OtherEnd.clients(80), served)])
     expect pool.other_ends == ends.filter((_, waits) => waits > 0)
     expect pool.network == 100 * (polls + served)
+    expect pool.has_unseen_waits
+      == present.any(steps => steps.any(step => step.activity is :hidden))
   }
 }
 

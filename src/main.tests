@@ -1,9 +1,13 @@
 // These tests run the real main on a simulated machine, whose /proc they write.
 import tasks
-import server/scenarios { CommandResult, run_command, start_command, write_file }
+import server/scenarios { CommandResult, main_host, run_command, start_command, write_file }
 
 fn with_machine(scene: fn()) {
-  files: List<(Str, [u8])> = [("/proc/self/schedstat", "9 9 1\n"), ("/proc/uptime", "50.00 7.00\n")]
+  files: List<(Str, [u8])> = [
+    ("/proc/self/schedstat", "9 9 1\n"),
+    ("/proc/uptime", "50.00 7.00\n"),
+    ("/proc/sys/kernel/arch", "x86_64\n"),
+  ]
   scenarios.run(main, autostart: false, files: files, scene)
 }
 
@@ -20,6 +24,14 @@ fn stat_line(
     + "0 0 0 0 0 0 0 0 {signals} 0\n"
 }
 
+// A thread's syscall file, with its first two arguments.
+fn call_line(call: Int, first: Int, second: Int = 0) -> Text {
+  "{call} 0x{first.hex(1)} 0x{second.hex(1)} 0x0 0x0 0x0 0x0 0x7ffeac04f758 0x7f3de0128929\n"
+}
+
+const futex = 202
+const poll = 7
+
 fn write_thread(
   number: Int,
   name: Str,
@@ -31,6 +43,7 @@ fn write_thread(
 ) {
   write_file("/proc/7/task/{number}/stat", stat_line(number, name, state, started))
   write_file("/proc/7/task/{number}/status", "Cpus_allowed_list:\t{allowed}\n")
+  write_file("/proc/7/task/{number}/syscall", call_line(futex, 0x55d0c0))
   write_file(
     "/proc/7/task/{number}/schedstat",
     "{running.micros() * 1000} {queued.micros() * 1000} 1\n",
@@ -109,16 +122,18 @@ test "a name can't send control characters to the terminal" with scenarios {
   })
 }
 
-test "time that no sample caught is pointed out" with scenarios {
+test "time that no sample caught is pointed out, before any unseen waits" with scenarios {
   with_machine(() => {
     write_server()
     checkup = start_command("7")
     _ = tasks.sleep(1s)
     write_thread(7, "shop", "S", running: 1s)
+    write_file("/proc/7/task/7/syscall", "?\n")
     write_file("/proc/7/stat", stat_line(7, "shop", "S", used: 400))
     expect checkup.wait_for_exit(1m) == 0
     expect checkup.stdout().lines()[2]
       == "75% of its running time is in no pool, since threads ended between samples."
+    expect checkup.stdout().lines()[3..5] == [unseen_line, ""]
   })
 }
 
@@ -444,6 +459,49 @@ test "on any machine, a pool grows just as far as its own idle processors allow"
       expect advice.contains("Suggested size: {size},")
       expect advice.starts_with("The processors that it may use had {decimal(spare)} to spare.\n")
     }
+  })
+}
+
+// Returns the lines of a pool's section that are above its chart.
+fn section(output: Str, pool: Str) -> Text {
+  "{pool}: "
+    + (output.cut_text("\n{pool}: ").1 else panic("{output}")).cut_text("\n  Samples, by").0
+}
+
+test "a main thread that polls one descriptor is waiting on the network, and stays at 1"
+    with scenarios {
+  with_machine(() => {
+    write_server()
+    write_thread(7, "srv", "S")
+    write_file("/proc/7/task/7/syscall", call_line(poll, 0x55d0c0, 1))
+    expect section(run_command("7 -n 20").stdout, "srv (main)") == """
+      srv (main): waiting on the network
+        All or nearly all of its threads were busy in 100% of the samples.
+        They spent 100% of their busy time in network waits, on:
+          100%  unknown
+        Suggested size: 1, as it is.
+      """
+  })
+}
+
+const unseen_line =
+  "Some network waits couldn't be seen, so those threads look idle. Try running as root."
+
+test "a pool whose calls can't be seen looks idle, and the report says so" with scenarios {
+  with_machine(() => {
+    write_server()
+    for at in 1..=8 {
+      write_thread(at + 10, "db-{at}", "S")
+      main_host().edit_disk(disk => disk.denied.push("/proc/7/task/{at + 10}/syscall"))
+    }
+
+    result = run_command("7 -n 20")
+    expect result.exit_code == 0 and result.stderr == ""
+    expect result.stdout.lines()[2..4] == [unseen_line, ""]
+    expect row(result.stdout, "db-*") == "8 0.00 0 0.00 0.00 - 1 oversized"
+    expect row(result.stdout, "shop (main)") == "1 0.00 0 0.00 0.00 0.00 1 healthy"
+    expect section(result.stdout, "db-*")
+      .contains("Threads that wait on a lock or the network look idle, so rule that out first.")
   })
 }
 

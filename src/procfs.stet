@@ -1,6 +1,8 @@
 // Takes samples of a process's threads from /proc.
 import io
 import tasks
+import ./calls { Numbering }
+import ./sleeps
 import ./thread { Stat, Thread, ThreadId }
 
 pub type Pid = Int where it >= 1
@@ -84,13 +86,22 @@ fn read_stat(folder: Path) -> Stat? {
   thread.parse_stat(try read_if_alive(folder, "stat")) else fail Problem.malformed("{folder}/stat")
 }
 
-fn read_thread(folder: Path) -> Thread? {
+fn read_thread(folder: Path, numbering: Numbering?) -> Thread? {
+  // The call is read first. Otherwise a thread that woke between the two would be neither runnable
+  // nor in a network wait, and a pool with quick replies would seldom be full.
+  sleep = sleeps.look(folder, numbering)
   stat = try read_stat(folder)
   if stat.state is :dead { return none }
 
+  state = if stat.state is :asleep {
+    (sleep else sleeps.look_again(folder, numbering)).state()
+  } else {
+    stat.state
+  }
+
   times = thread.parse_schedstat(try read_if_alive(folder, "schedstat"))
     else fail Problem.malformed("{folder}/schedstat")
-  Thread { id: stat.id, name: stat.name, state: stat.state, times }
+  Thread { id: stat.id, name: stat.name, state, times }
 }
 
 fn read_uptime() -> Duration {
@@ -114,10 +125,12 @@ const retry_pause = 10ms
 // Returns none if the process has ended. A thread that ends while it's being read is left out.
 pub fn take_sample(pid: Pid) -> Sample? {
   folder: Path = "/proc/{pid}"
+  numbering = sleeps.numbering()
   deadline = Clock.monotonic() + exec_time
   while Clock.monotonic() < deadline {
     uptime = read_uptime()
-    threads = list_threads(folder).filter_map(name => read_thread("{folder}/task/{name}"))
+    threads =
+      list_threads(folder).filter_map(name => read_thread("{folder}/task/{name}", numbering))
 
     // This is read last, so that a process that took over the number meanwhile is noticed.
     process = try read_stat(folder)

@@ -1,7 +1,9 @@
 import sim
 import system { FakeDisk }
+import unix { FakeProcess, Process }
+import ./thread { State }
 
-with Fs, Disk, FileInfo, FileControl = FakeDisk.new()
+with Fs, Disk, FileInfo, FileControl = FakeDisk.new(), Process = FakeProcess.new()
 
 fn put(path: Str, text: Str) { Fs.files[path] = copy text.bytes }
 
@@ -21,14 +23,19 @@ fn fields_at(stage: Stage) -> Text {
     + "0 0 0 0 0 0 0 0 {stage.signals} 0\n"
 }
 
+const on_lock = "202 0x55d0c0 0x80 0x0 0x0 0x0 0x0 0x7ffeac04f758 0x7f3de0128929\n"
+const in_poll = "7 0x55d0c0 0x1 0x0 0x0 0x0 0x0 0x7ffeac04f758 0x7f3de0128929\n"
+
 // Process 7, with threads 7 and 8.
 fn put_server() {
   fields = fields_at(:alive)
   put("/proc/uptime", "50.25 7.00\n")
+  put("/proc/sys/kernel/arch", "x86_64\n")
   put("/proc/7/stat", "7 (shop) {fields}")
   for number in 7..=8 {
     put("/proc/7/task/{number}/stat", "{number} (shop) {fields}")
     put("/proc/7/task/{number}/schedstat", "{number}000 2000 1\n")
+    put("/proc/7/task/{number}/syscall", on_lock)
   }
 }
 
@@ -92,4 +99,71 @@ test "a status file has to give the process's ID" {
 
 test "a kernel with no schedstat file is refused" {
   expect check_kernel() fails Problem.no_queue_times
+}
+
+fn states() -> List<State> {
+  (take_sample(7) else panic("no sample")).threads.map(one => one.state)
+}
+
+test "a thread's call only matters if it's asleep" {
+  put_server()
+  (letter, state) = each(
+    ("S", State.on_network(:unknown)),
+    ("R", State.runnable),
+    ("D", State.blocked),
+    ("T", State.stopped),
+  )
+  put("/proc/7/task/8/stat", "8 (shop) {letter}{fields_at(:alive)[1..]}")
+  put("/proc/7/task/8/syscall", in_poll)
+  expect states() == [:asleep, state]
+}
+
+test "a call that's forbidden, missing or not understood is unseen" {
+  put_server()
+  path = "/proc/7/task/8/syscall"
+  match each("forbidden", "missing", "damaged") {
+    "forbidden" => Fs.denied = [path]
+    "missing" => _ = Fs.files.swap_remove(path)
+    else => put(path, "?\n")
+  }
+
+  expect states() == [:asleep, :unseen]
+}
+
+test "so is every call on an unfamiliar machine, which an older kernel names only by uname" {
+  put_server()
+  put("/proc/sys/kernel/arch", "s390x\n")
+  expect states() == [:unseen, :unseen]
+
+  _ = Fs.files.swap_remove("/proc/sys/kernel/arch")
+  Process.uname.answer_next(:failed(:other))
+  expect states() == [:unseen, :unseen]
+
+  Process.uname.answer_next(:ok("x86_64"))
+  expect states() == [:asleep, :asleep]
+}
+
+// An ending thread's files come to belong to root.
+test "but not that of a thread that wakes or ends while it's read" {
+  put_server()
+  put("/proc/7/task/8/syscall", "running\n")
+  expect states() == [:asleep, :asleep]
+
+  Fs.denied = ["/proc/7/task/8/syscall"]
+  put("/proc/7/task/8/stat", "8 (shop) R{fields_at(:alive)[1..]}")
+  expect states() == [:asleep, :runnable]
+
+  _ = Fs.files.swap_remove("/proc/7/task/8/stat")
+  expect states() == [:asleep]
+}
+
+test "a thread that falls asleep while it's read has its call read again" {
+  put_server()
+  put("/proc/7/task/8/syscall", in_poll)
+  Fs.read.answer_next(:ok("running\n".bytes))
+  expect read_thread("/proc/7/task/8", :x86_64)?.state == :on_network(:unknown)
+
+  Fs.denied = ["/proc/7/task/8/syscall"]
+  Fs.read.answer_next(:ok("running\n".bytes))
+  expect read_thread("/proc/7/task/8", :x86_64)?.state == :asleep
 }

@@ -1,3 +1,4 @@
+import addr
 import ./evidence { Evidence, Load, Threads }
 import ./occupancy { Bar }
 import ./thread { OtherEnd }
@@ -37,4 +38,23 @@ pub fn steady(
 
 pub fn with_loads(pool: Evidence, percents: [Int]) -> Evidence {
   Evidence { ..pool, loads: percents.map(percent => Load { thread: 1, percent }) }
+}
+
+fn kernel_form(text: Str) -> Text {
+  endpoint = addr.parse_endpoint(text) else panic("{text}")
+  bytes = endpoint.address.bytes()
+  words = List.filled_by(bytes.size / 4, at => (bytes.le32(at * 4) else panic("{text}")).hex(8))
+  "{words.join("")}:{endpoint.port.hex(4)}".upper_ascii()
+}
+
+// Writes net/tcp or net/tcp6. Each socket has an inode, its own end and the other, whose port is 0
+// for a listener.
+pub fn tcp_table(sockets: [(Int, Str, Str)]) -> Text {
+  var text = "  sl  local_address rem_address   st tx_queue rx_queue tr tm->when retrnsmt\n"
+  for at, (inode, own, other) in sockets {
+    state = if other.ends_with(":0") { "0A" } else { "01" }
+    text.add("   {at}: {kernel_form(own)} {kernel_form(other)} {state} 0:0 0:0 0 0 0 {inode} 1\n")
+  }
+
+  text
 }

@@ -58,3 +58,8 @@ pub fn tcp_table(sockets: [(Int, Str, Str)]) -> Text {
 
   text
 }
+
+// Writes a descriptor's fdinfo file. These flags are a socket's.
+pub fn fdinfo(inode: Int, flags: Str = "02000002") -> Text {
+  "pos:\t0\nflags:\t{flags}\nmnt_id:\t14\nino:\t{inode}\n"
+}

@@ -59,7 +59,26 @@ pub fn tcp_table(sockets: [(Int, Str, Str)]) -> Text {
   text
 }
 
+// Writes a thread's syscall file, with its call's first three arguments.
+pub fn call_line(call: X86Call, first: Int, second: Int = 0, third: Int = 0) -> Text {
+  arguments = [first, second, third].map(argument => "0x{argument.hex(1)}").join(" ")
+  "{call.number} {arguments} 0x0 0x0 0x0 0x7ffeac04f758 0x7f3de0128929\n"
+}
+
 // Writes a descriptor's fdinfo file. These flags are a socket's.
 pub fn fdinfo(inode: Int, flags: Str = "02000002") -> Text {
   "pos:\t0\nflags:\t{flags}\nmnt_id:\t14\nino:\t{inode}\n"
+}
+
+pub table X86Call | number: Int {
+  read            | 0
+  poll            | 7
+  select          | 23
+  connect         | 42
+  accept          | 43
+  sendto          | 44
+  recvfrom        | 45
+  futex           | 202
+  epoll_wait      | 232
+  splice          | 275
 }

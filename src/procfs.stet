@@ -2,7 +2,7 @@
 import io
 import tasks
 import ./calls { Numbering }
-import ./sleeps
+import ./sleeps { Sleep }
 import ./thread { Stat, Thread, ThreadId }
 
 pub type Pid = Int where it >= 1
@@ -86,22 +86,18 @@ fn read_stat(folder: Path) -> Stat? {
   thread.parse_stat(try read_if_alive(folder, "stat")) else fail Problem.malformed("{folder}/stat")
 }
 
-fn read_thread(folder: Path, numbering: Numbering?) -> Thread? {
+// A thread has a sleep if its stat file says that it's asleep.
+fn read_thread(folder: Path, numbering: Numbering?) -> (Thread, Sleep?)? {
   // The call is read first. Otherwise a thread that woke between the two would be neither runnable
   // nor in a network wait, and a pool with quick replies would seldom be full.
-  sleep = sleeps.look(folder, numbering)
+  seen = sleeps.look(folder, numbering)
   stat = try read_stat(folder)
   if stat.state is :dead { return none }
 
-  state = if stat.state is :asleep {
-    (sleep else sleeps.look_again(folder, numbering)).state()
-  } else {
-    stat.state
-  }
-
+  sleep = if stat.state is :asleep { seen else sleeps.look_again(folder, numbering) } else { none }
   times = thread.parse_schedstat(try read_if_alive(folder, "schedstat"))
     else fail Problem.malformed("{folder}/schedstat")
-  Thread { id: stat.id, name: stat.name, state, times }
+  (Thread { id: stat.id, name: stat.name, state: stat.state, times }, sleep)
 }
 
 fn read_uptime() -> Duration {
@@ -118,6 +114,12 @@ fn list_threads(process: Path) -> List<Text> {
   }
 }
 
+fn read_threads(process: Path, numbering: Numbering?) -> List<Thread> {
+  found = list_threads(process).filter_map(name => read_thread("{process}/task/{name}", numbering))
+  tcp = sleeps.read_connections(found.filter_map(((_, sleep)) => sleep))
+  found.map(((thread, sleep)) => Thread { ..thread, state: sleep?.state(tcp) else thread.state })
+}
+
 // An exec looks just like the end of a process until it's over, which takes less than this.
 const exec_time = 1s
 const retry_pause = 10ms
@@ -129,8 +131,7 @@ pub fn take_sample(pid: Pid) -> Sample? {
   deadline = Clock.monotonic() + exec_time
   while Clock.monotonic() < deadline {
     uptime = read_uptime()
-    threads =
-      list_threads(folder).filter_map(name => read_thread("{folder}/task/{name}", numbering))
+    threads = read_threads(folder, numbering)
 
     // This is read last, so that a process that took over the number meanwhile is noticed.
     process = try read_stat(folder)

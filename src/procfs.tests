@@ -161,9 +161,9 @@ test "a thread that falls asleep while it's read has its call read again" {
   put_server()
   put("/proc/7/task/8/syscall", in_poll)
   Fs.read.answer_next(:ok("running\n".bytes))
-  expect read_thread("/proc/7/task/8", :x86_64)?.state == :on_network(:unknown)
+  expect read_thread("/proc/7/task/8", :x86_64) is some((_, some(:on_unknown)))
 
   Fs.denied = ["/proc/7/task/8/syscall"]
   Fs.read.answer_next(:ok("running\n".bytes))
-  expect read_thread("/proc/7/task/8", :x86_64)?.state == :asleep
+  expect read_thread("/proc/7/task/8", :x86_64) is some((_, some(:idle)))
 }

@@ -16,7 +16,7 @@ one_processor=$(awk '/^Cpus_allowed_list/ { print $2 + 0 }' /proc/self/status)
 start() {
   "$@" > started &
   server=$!
-  read -r _ < started
+  read -r port < started
 }
 
 # Waits until no more than this many threads are runnable, as the rest are when they've just started.
@@ -40,6 +40,9 @@ failed() {
 
 # Takes a pool's stem, its size, its suggested size and its diagnosis.
 expect_row() { grep -Eq "^$1-\* +$2 .* $3  $4\$" report || failed "$*"; }
+
+# Takes a pool's stem, and the first line in its list of other ends.
+expect_end() { grep -A3 "^$1-\*: " report | grep -Fqx "    $2" || failed "$*"; }
 
 start taskset -c "$one_processor" ./workload idle 300 disk 4 shard 8 spin 6
 settle 6
@@ -94,10 +97,40 @@ stop
 start ./workload spawner 40
 checkup -n 100
 grep -q "^job-\* " report || failed "a row for job-*"
+! grep -q "couldn't be seen" report || failed "no unseen waits"
 stop
 
-start ./workload idle 3000
+# A stop makes a poll carry on under another call's number.
+start ./workload db 8 handler 2 sender 2 poller 5 bystander 10
+for _ in before after; do
+  settle 0
+  checkup -n 40
+  expect_row db "8 +8.00 +8 +0.00 +0.00 +8.00" 8 "waiting on the network"
+  expect_end db "100%  127.0.0.1:$port"
+  expect_end handler "100%  clients of port $port"
+  expect_end sender "100%  127.0.0.1:$port"
+  expect_end poll-one "100%  unknown"
+  expect_row poll-two "4 +0.00 +0 +0.00 +0.00 +0.00" 1 oversized
+  expect_row bystander "10 +0.00 +0 +0.00 +0.00 +0.00" 1 oversized
+  kill -STOP "$server"
+  until grep -q ') T ' /proc/"$server"/stat; do sleep 0.1; done
+  kill -CONT "$server"
+done
+stop
+
+# Root has to give up its right to trace any process.
+start ./workload secretive 8
+settle 0
+limited=
+[ "$(id -u)" != 0 ] || limited="setpriv --inh-caps -sys_ptrace --bounding-set -sys_ptrace"
+$limited "$PROGRAM" "$server" -i 20ms -n 20 > report
+expect_row secretive "8 +0.00 +0 +0.00 +0.00 +-" 1 oversized
+grep -q "^Some network waits couldn't be seen" report || failed "the line on unseen waits"
+stop
+
+start ./workload idle 3000 db 400
 settle 0
 checkup -n 20
+expect_row db 400 400 "waiting on the network"
 expect_row idle 3000 1 oversized
 stop

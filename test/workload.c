@@ -1,13 +1,18 @@
 // A stand-in for a server. Each pair of arguments, such as "idle 300", starts that many threads of
-// one kind. It prints a line when they've started, and ends by itself after a minute.
+// one kind. When they've started it prints the port that it listens on, on the loopback address. It
+// ends by itself after a minute.
 #define _GNU_SOURCE
+#include <netinet/in.h>
+#include <poll.h>
 #include <pthread.h>
 #include <sched.h>
 #include <semaphore.h>
 #include <stdio.h>
 #include <stdlib.h>
 #include <string.h>
+#include <sys/epoll.h>
 #include <sys/prctl.h>
+#include <sys/socket.h>
 #include <time.h>
 #include <unistd.h>
 
@@ -89,9 +94,90 @@ static void *spawner(void *number) {
   }
 }
 
+static struct sockaddr_in service;
+static int listener;
+
+static int checked(int result) {
+  if (result < 0) {
+    perror("workload");
+    exit(1);
+  }
+  return result;
+}
+
+static int listen_anywhere(struct sockaddr_in *address) {
+  *address = (struct sockaddr_in){AF_INET, 0, {htonl(INADDR_LOOPBACK)}};
+  int fd = checked(socket(AF_INET, SOCK_STREAM, 0));
+  checked(bind(fd, (void *)address, sizeof *address));
+  checked(getsockname(fd, (void *)address, &(socklen_t){sizeof *address}));
+  checked(listen(fd, 4096));
+  return fd;
+}
+
+// Returns one end of a new connection to the service. The other stays open, and says nothing.
+static int connection(int wants_accepted_end) {
+  int client = checked(socket(AF_INET, SOCK_STREAM, 0));
+  checked(connect(client, (void *)&service, sizeof service));
+  int accepted = checked(accept(listener, NULL, NULL));
+  return wants_accepted_end ? accepted : client;
+}
+
+static void *read_forever(const char *stem, void *number, int fd) {
+  begin(stem, number);
+  for (char byte;;) checked(read(fd, &byte, 1));
+}
+
+static void *db(void *number) { return read_forever("db", number, connection(0)); }
+
+static void *handler(void *number) { return read_forever("handler", number, connection(1)); }
+
+static void *sender(void *number) {
+  static char block[1 << 20];
+  int fd = connection(0);
+  begin("sender", number);
+  for (;;) send(fd, block, sizeof block, 0);
+}
+
+// The first polls one descriptor, and the others two.
+static void *poller(void *number) {
+  struct pollfd fds[] = {{connection(0), POLLIN}, {connection(0), POLLIN}};
+  begin(number == 0 ? "poll-one" : "poll-two", number);
+  for (;;) poll(fds, number == 0 ? 1 : 2, 60000);
+}
+
+// Each sleeps in a way that isn't a network wait.
+static void *bystander(void *number) {
+  int pair[2];
+  struct sockaddr_in own;
+  switch ((long)number % 5) {
+  case 0:
+    return read_forever("bystander", number, checked(socket(AF_INET, SOCK_DGRAM, 0)));
+  case 1:
+    checked(socketpair(AF_UNIX, SOCK_STREAM, 0, pair));
+    return read_forever("bystander", number, pair[0]);
+  case 2:
+    checked(pipe(pair));
+    return read_forever("bystander", number, pair[0]);
+  case 3:
+    begin("bystander", number);
+    for (int fd = listen_anywhere(&own);;) accept(fd, NULL, NULL);
+  default:
+    begin("bystander", number);
+    for (int fd = checked(epoll_create1(0));;) epoll_wait(fd, &(struct epoll_event){0}, 1, -1);
+  }
+}
+
+// Only a process that may trace any other can see this one's calls.
+static void *secretive(void *number) {
+  prctl(PR_SET_DUMPABLE, 0);
+  return read_forever("secretive", number, connection(0));
+}
+
 static const struct { const char *name; void *(*run)(void *); } kinds[] = {
   {"idle", idle}, {"disk", disk}, {"shard", shard},
   {"spin", spin}, {"renamed", renamed}, {"spawner", spawner}, {"usurper", usurper},
+  {"db", db}, {"handler", handler}, {"sender", sender}, {"poller", poller},
+  {"bystander", bystander}, {"secretive", secretive},
 };
 
 int main(int argc, char **argv) {
@@ -101,6 +187,8 @@ int main(int argc, char **argv) {
   pthread_attr_init(&attributes);
   pthread_attr_setstacksize(&attributes, 256 << 10);
   alarm(60);
+  prctl(PR_SET_PTRACER, PR_SET_PTRACER_ANY);  // Or Yama may hide its calls from the checkup.
+  listener = listen_anywhere(&service);
 
   for (int at = 2; at < argc; at += 2) {
     for (size_t kind = 0; kind < sizeof kinds / sizeof *kinds; kind++) {
@@ -113,7 +201,7 @@ int main(int argc, char **argv) {
   }
 
   while (total-- > 0) sem_wait(&named);
-  puts("started");
+  printf("%d\n", ntohs(service.sin_port));
   fflush(stdout);
   for (;;) pause();
 }

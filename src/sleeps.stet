@@ -25,8 +25,16 @@ fn machine() -> Text? {
 // Returns none if this kernel's calls aren't understood.
 pub fn numbering() -> Numbering? { calls.numbering_of(try machine()) }
 
+// A UDP socket that lasts for one request would close before it was looked up, and so count. The
+// kernel function that the thread sleeps in gives it away sooner, where that can be read.
+fn awaits_datagram(folder: Path) -> Bool {
+  function = io.read("{folder}/wchan") catch _ { return false }
+  function == "__skb_wait_for_more_packets".bytes
+}
+
 fn sleep_on(folder: Path, descriptor: u32, take if_closed: Sleep) -> Sleep {
   match descriptors.read(folder, descriptor) {
+    :socket(_) if awaits_datagram(folder) => :idle
     :socket(inode) => :on_socket(Socket { thread: folder, descriptor, inode })
     :other => :idle
     :closed => if_closed

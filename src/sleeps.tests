@@ -49,6 +49,20 @@ test "a socket that isn't in the tables is idle, unless it has closed meanwhile"
   expect looked_up([sleep]) == "on_network(unknown)"
 }
 
+test "a wait for a datagram is idle, even if its socket closes before the tables are read" {
+  put_thread(8, :recvfrom)
+  put("/proc/7/task/8/net/tcp", tcp_table([]))
+  (function, state) = each(
+    ("__skb_wait_for_more_packets", "asleep"),
+    ("wait_woken", "on_network(unknown)"),
+    ("0", "on_network(unknown)"),
+  )
+  put("/proc/7/task/8/wchan", function)
+  sleep = sleep_of(8)
+  remove("/proc/7/task/8/fdinfo/3")
+  expect looked_up([sleep]) == state
+}
+
 test "a descriptor that has already closed counts only if its call needs a socket" {
   (call, state) = each((X86Call.recvfrom, "on_network(unknown)"), (X86Call.read, "asleep"))
   put_thread(8, call)
@@ -81,5 +95,17 @@ test "the tables are read once for all the threads, and not at all if none is on
 
   for number in 9..=18 { put_thread(number, :read) }
   _ = looked_up(List.filled_by(10, at => sleep_of(at + 9)))
-  expect Fs.read.calls.size == 1 + 10 * 2 + 2
+  expect Fs.read.calls.size == 1 + 10 * 3 + 2
+}
+
+// The server's memory, and its descriptors in fd/, are in /proc too.
+test "nothing is read but what the kernel says about the call and the socket" {
+  put_thread(8, each(X86Call.all))
+  put("/proc/7/task/8/net/tcp", tcp_table([]))
+  _ = looked_up([sleep_of(8)])
+  allowed = ["syscall", "wchan", "fdinfo/3", "fdinfo/0", "net/tcp", "net/tcp6"]
+  for call in Fs.read.calls {
+    expect call.args.at is :path(path)
+      and allowed.any(name => path.display() == "/proc/7/task/8/{name}")
+  }
 }

@@ -182,7 +182,7 @@ pub fn diagnose(pool: Evidence, capacity: Capacity, idle: Hundredths? = none) ->
   // in network waits than on all else. It isn't cut then, unless it seems to mostly wait.
   claim if result is some(diagnosis) {
     (diagnosis.verdict is :network)
-      == (2 * pool.full_samples >= pool.samples_spanned()
+      == (2 * pool.full_samples >= pool.busy_at_once.sum(bar => bar.samples)
         and pool.network > pool.running + pool.queued + pool.blocked)
   }
 

@@ -1,7 +1,7 @@
 // What the samples showed of a pool, for claims to compare its evidence with. A history has the
 // pools of each sample, oldest first. The program doesn't keep one.
 import ./pools { Pools }
-import ./thread { Thread }
+import ./thread { OtherEnd, Thread }
 
 pub spec fn is_active(members: [Thread]) -> Bool {
   any member in members { member.state is not :stopped }
@@ -39,4 +39,18 @@ pub spec fn latest_size(history: [Pools], pool: Str) -> Int {
 pub spec fn busy_in(sample: Pools, pool: Str) -> Int {
   members = sample.get(pool) else return 0
   members.count(member => member.state is :runnable | :blocked | :on_network(_))
+}
+
+spec fn members_in(sample: Pools, pool: Str) -> [Thread] {
+  if sample.get(pool) is some(members) { members } else { [] }
+}
+
+// Counts the network waits that the samples found in the pool.
+pub spec fn network_waits(history: [Pools], pool: Str) -> Int {
+  history.sum(sample => members_in(sample, pool).count(member => member.state is :on_network(_)))
+}
+
+// Counts those of them that were on this end.
+pub spec fn waits_on(history: [Pools], pool: Str, end: OtherEnd) -> Int {
+  history.sum(sample => members_in(sample, pool).count(member => member.state == :on_network(end)))
 }

@@ -83,6 +83,8 @@ pub spec fn is_one_charge(
     }
 }
 
+spec fn estimated(share: Share) -> Int { share.runnable + share.blocked + share.network }
+
 // Gives `pool` the time that the thread has spent since it was last seen, `interval` ago.
 fn Account.charge(edit self, pool: Str, thread: Thread, interval: Size) {
   claim @opening == old @opening or old @in_old_wait
@@ -90,6 +92,9 @@ fn Account.charge(edit self, pool: Str, thread: Thread, interval: Size) {
   claim @counted.queued >= thread.times.queued
   claim @counted.queued <= max(old @counted.queued + interval, thread.times.queued)
   claim is_one_charge(old self, self, pool, thread, interval)
+
+  // The sample counts it as busy in one way at most.
+  claim estimated(@share(pool)) <= estimated((old self).share(pool)) + interval
   claim every other: Text {
     other == pool or @shares.get(other) == (old @shares).get(other)
   }

@@ -12,6 +12,7 @@ import ./watch { Watch }
 
 claim never uses files except [files.read]
 claim never uses programs
+claim never uses network
 
 type Samples = Int where it >= 1
 

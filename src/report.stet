@@ -8,7 +8,7 @@ import ./evidence { Evidence }
 import ./explanation
 import ./history { busy_in, is_usual_size, latest_size, samples_of }
 import ./processors { Hundredths, decimal }
-import ./tally { adds_up }
+import ./tally { adds_up, lists_each_wait }
 import ./watch { Watch }
 
 data Finding { name: Text, pool: Evidence, diagnosis: Diagnosis? }
@@ -36,6 +36,11 @@ fn findings_of(watch: Watch, capacity: Capacity, idle: Map<Text, Hundredths>) ->
 
   // Its times are just those of its members, while they were in it.
   claim every finding in result { adds_up(finding.pool, watch.ledger.members_of(finding.name)) }
+
+  // Each network wait that a sample found in it goes to just its own other end.
+  claim every finding in result {
+    lists_each_wait(finding.pool.other_ends, watch.history, finding.name)
+  }
 
   // It has a diagnosis only if it was in 20 samples, and always then, unless no time passed.
   claim every finding in result {

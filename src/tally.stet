@@ -1,6 +1,10 @@
 // Keeps each pool's headcounts, and turns them and its members' shares into evidence.
+part proofs/tallies
+
 import ./evidence { Evidence, Load }
-import ./history { busy_in, latest_size, samples_below, samples_of }
+import ./history {
+  busy_in, is_active, latest_size, samples_below, samples_of, network_waits, waits_on,
+}
 import ./ledger { Member }
 import ./occupancy { Headcount, Occupancy }
 import ./pools { Pools }
@@ -25,10 +29,17 @@ pub spec fn agrees(tally: Tally?, history: [Pools], pool: Str) -> Bool {
     and (every limit: Int {
       kept.occupancy.samples_below(limit) == samples_below(history, pool, limit)
     })
+    and lists_each_wait(kept.other_ends, history, pool)
     and kept.last_size == latest_size(history, pool)
     and every sample in history {
       busy_in(sample, pool) == 0 or kept.occupancy.has_reached(busy_in(sample, pool))
     }
+}
+
+// Says that each of the pool's network waits is counted once, under its own other end.
+pub spec fn lists_each_wait(other_ends: Map<OtherEnd, Int>, history: [Pools], pool: Str) -> Bool {
+  other_ends.values().sum() == network_waits(history, pool)
+    and every end: OtherEnd { (other_ends.get(end) else 0) == waits_on(history, pool, end) }
 }
 
 // A stopped pool would look idle, but it says nothing about how much work there is.
@@ -48,17 +59,37 @@ pub fn tally_pools(
     tallies.has(pool) == ((old tallies).has(pool) or found.has(pool))
   }
 
+  prove every pool: Text {
+    found.has(pool) or agrees(tallies.get(pool), history + [found], pool)
+  } by {
+    absence_changes_nothing(tallies.get(pool), history, found, pool)
+  }
+
   for pool, members in found {
     invariant every name: Text {
       agrees(tallies.get(name), if _rest.has(name) { history } else { history + [found] }, name)
     }
 
+    invariant every name: Text {
+      tallies.has(name) == ((old tallies).has(name) or (found.has(name) and not _rest.has(name)))
+    }
+
+    proof starts_empty(tallies.get(pool), history, pool, before)
     edit tally = tallies.get_or_insert(pool, Tally { last_seen: before })
-    tally.add_absence(before)
-    if not is_stopped(members) { tally.add_sample(members, interval) }
-    tally.last_size = members.size
-    tally.last_seen = after
+    spec was = tally
+    tally.record(members, before, after, interval)
+    proof stays_right(was, tally, history, found, pool)
   }
+}
+
+fn Tally.record(edit self, members: [Thread], before: Progress, after: Progress, interval: Size) {
+  claim has_added(old self, self, members)
+
+  @add_absence(before)
+  if not is_stopped(members) { @add_sample(members, interval) }
+  count_waits(edit @other_ends, members)
+  @last_size = members.size
+  @last_seen = after
 }
 
 // A pool that went away and came back was idle meanwhile.
@@ -71,9 +102,14 @@ fn Tally.add_sample(edit self, members: [Thread], interval: Size) {
   busy = members.count(member => member.state.is_busy())
   @occupancy.add(Headcount { members: members.size, busy })
   @watched += interval
+  if members.any(member => member.state is :unseen) { @has_unseen_waits = true }
+}
+
+fn count_waits(edit other_ends: Map<OtherEnd, Int>, members: [Thread]) {
+  claim has_added_waits(old other_ends, other_ends, members)
+
   for member in members {
-    if member.state is :on_network(end) { @other_ends.increment(end) }
-    if member.state is :unseen { @has_unseen_waits = true }
+    if member.state is :on_network(end) { other_ends.get_or_insert(end, 0) += 1 }
   }
 }
 
@@ -104,6 +140,7 @@ pub spec fn adds_up(pool: Evidence, members: [Member]) -> Bool {
 
 pub fn Tally.evidence(self, members: [Member], main_thread: Int) -> Evidence {
   claim adds_up(result, members)
+  claim identical(result.other_ends, @other_ends)
   claim result.is_main == members.any(member => member.number == main_thread)
   claim result.samples == @occupancy.samples_present() and result.last_size == @last_size
   claim if result.samples > 0 {

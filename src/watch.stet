@@ -4,7 +4,7 @@ import ./history { busy_in, is_active, is_usual_size, latest_size, samples_of }
 import ./ledger { Ledger }
 import ./pools { Naming, Pools }
 import ./procfs { Sample }
-import ./tally { Progress, Tally, adds_up, agrees, is_stopped, tally_pools }
+import ./tally { Progress, Tally, adds_up, agrees, is_stopped, lists_each_wait, tally_pools }
 import ./thread { Stat, Thread, ThreadId }
 
 pub type Watch {
@@ -151,6 +151,8 @@ pub fn Watch.evidence_by_pool(self) -> Map<Text, Evidence> {
   claim every pool, evidence in result {
     every sample in @history { busy_in(sample, pool) <= evidence.most_busy }
   }
+
+  claim every pool, evidence in result { lists_each_wait(evidence.other_ends, @history, pool) }
 
   // Every pool that was given a share is there.
   claim every pool: Text { result.has(pool) == @ledger.has_pool(pool) }

@@ -73,7 +73,7 @@ Samples and time
 
 Network waits
 - Whether a thread is asleep is decided by its state alone. Its call only tells what kind of sleep
-  that is, and one that's awake whenever its call is read counts as idle.
+  that is. If it's awake both times that its call is read, and asleep between them, it's idle.
 - `sendfile` and `splice` count if either descriptor is a TCP socket.
 - NETWORK is an average over the samples, as BUSY is. The share of busy time goes by the clock, so
   a wait in the first sample is in NETWORK and in the list of other ends, but brings no time.

@@ -1,8 +1,8 @@
 # Thread Pool Checkup
 
 Groups a Linux server's threads into pools by their names, samples them for a while, and says which
-pools are saturated, oversized, unevenly loaded or waiting for a processor. Each pool gets a
-diagnosis, the evidence for it and a suggested size.
+pools are saturated, oversized, unevenly loaded, waiting for a processor or waiting on the network.
+Each pool gets a diagnosis, the evidence for it and a suggested size.
 
     stet release -o out/poolcheck     # builds it
     out/poolcheck PID                 # 100 samples, about 100ms apart
@@ -15,13 +15,24 @@ healthy thread:
     workload (process 7787): 100 samples in 14.0s
     Processors: 3.92 used of 4.00 available
 
-    POOL             THREADS   BUSY  PEAK  RUNNING  QUEUED  SUGGESTED  DIAGNOSIS
-    spin-*                16  16.00    16     3.93   12.11          4  waiting for a processor
-    disk-*                 4   4.00     4     0.00    0.00          6  saturated
-    shard-*                8   1.00     1     0.00    0.00          8  unevenly loaded
-    idle-*               300   0.00     0     0.00    0.00          1  oversized
-    workload (main)        1   0.00     0     0.00    0.00          1  healthy
-    BUSY, RUNNING and QUEUED are average numbers of threads. PEAK is the most busy at once.
+    POOL             THREADS   BUSY  PEAK  RUNNING  QUEUED  NETWORK  SUGGESTED  DIAGNOSIS
+    db-*                   8   8.00     8     0.00    0.00     8.00          8  waiting on the network
+    spin-*                16  16.00    16     3.93   12.11     0.00          4  waiting for a processor
+    disk-*                 4   4.00     4     0.00    0.00     0.00          6  saturated
+    shard-*                8   1.00     1     0.00    0.00     0.00          8  unevenly loaded
+    idle-*               300   0.00     0     0.00    0.00     0.00          1  oversized
+    workload (main)        1   0.00     0     0.00    0.00     0.00          1  healthy
+    BUSY, RUNNING, QUEUED and NETWORK are average numbers of threads. PEAK is the most busy at once.
+
+    db-*: waiting on the network
+      All or nearly all of its threads were busy in 100% of the samples.
+      They spent 100% of their busy time in network waits, on:
+        100%  127.0.0.1:5432
+      The processors that it may use had 0.00 to spare.
+      Suggested size: 8, as it is.
+      If they await replies and the other end can take more, try 12.
+      Samples, by how many threads were busy at once:
+              8 busy  ########################################   100
 
     spin-*: waiting for a processor
       Its threads were queued for 75% of the time that they wanted a processor.
@@ -31,15 +42,20 @@ healthy thread:
              16 busy  ########################################   100
 
 It exits with 0 after a report, 1 if the process can't be sampled, and 2 for a wrong command line.
-A sample of 300 threads takes about 10ms of processor time, and one of 10,000 about 240ms.
+
+A sample of 300 threads takes about 12ms of processor time, and one of 10,000 about 300ms. If each
+of them waits on a TCP connection, that's about 27ms and 600ms. While any thread does, each sample
+reads the kernel's whole TCP tables, which takes about 6ms, and more if the server's network has
+thousands of sockets, even other programs'.
 
 ## Diagnoses
-A thread is busy if it's running, queued for a processor or in an uninterruptible wait. **One that
-sleeps on a lock or a network reply looks idle.** A pool needs 20 samples, and then gets the first
-of these that fits.
+A thread is busy if it's running, queued for a processor, in an uninterruptible wait or in a network
+wait. **One that sleeps on a lock looks idle.** A pool needs 20 samples, and then gets the first of
+these that fits.
 
 | Diagnosis | When | Suggested size |
 |-|-|-|
+| waiting on the network | It's full often enough to be saturated, and spent over half of its busy time in network waits | Unchanged. If it would get more as a saturated pool, that's given as a size to try |
 | waiting for a processor | It's queued for at least a quarter of the time that it wants a processor | Its size less the threads that are queued on average, but no fewer than the processors, and never more than it has |
 | saturated | In half of the samples or more, at least 90% of the threads that it had then were busy | Half as many again, or as many as its spare processors can run. A main thread stays at 1 |
 | unevenly loaded | One thread is busy at least half of the time, and a quarter of them have a quarter of its load or less | Unchanged |
@@ -60,6 +76,29 @@ it wasn't seen to wait, it has "-" for a size. Try a shorter interval then.
 
 NOTES.md has the finer rules, and those for names.
 
+## Network waits
+A thread is in one if a sample finds it asleep in a call that receives from, sends to or connects a
+TCP socket, over IPv4 or IPv6, or that polls exactly one descriptor. A pool's section lists up to
+three other ends, those that it waited on most. Each is an address, the clients of a port that's
+listened on in the server's network, or "unknown".
+
+- **Every other sleep is idle,** including accept, epoll, select, io_uring, a poll of several
+  descriptors, UDP, Unix sockets, pipes and locks.
+- **A thread that listens on a connection can't be told from one that awaits a reply,** so both
+  count. A pool that only holds idle connections open can be waiting on the network.
+- A poll of one descriptor counts whatever that is, even a pipe or a listening socket, and its end
+  is "unknown".
+- So is that of a socket that closed before it was looked up, at the end of the sample. That's usual
+  for connections that last a few milliseconds. Unix and UDP sockets are normally ruled out sooner,
+  but another kind that closes so soon can count.
+- A sample looks sockets up in one network namespace, that of a thread that's waiting on one. A wait
+  on a socket that was made in another looks idle, with no warning.
+
+Seeing waits takes the right to trace the server, which often means running as root, though nothing
+is traced. Calls are understood for 64-bit programs on x86, Arm and RISC-V, and sockets from Linux
+5.14 on. Otherwise the checkup still succeeds, and those threads count as idle. Their pools have "-"
+under NETWORK, and the heading says so.
+
 ## What's proved and what's tested
 The proofs begin with the samples, as they were read, and end with each pool's diagnosis and sizes.
 
@@ -76,35 +115,43 @@ Proved:
   no total goes down, a wait is reported once it has ended and not before it has happened, a thread
   that stays runnable without running is queued all that time, and none waits longer than the
   interval between two of its samples.
+- **Each network wait counted once.** A sample counts a thread as busy in one way at most. A pool's
+  count for each other end is just the number of waits that the samples found on it, and those
+  counts add up to all of its waits. Ranking and printing them is only tested.
+- **When a pool is waiting on the network.** It gets that diagnosis just if it was full in half of
+  the samples, and its network time is more than its other busy time. It then keeps its largest
+  size, unless the next rule holds it back. No other pool gets a size to try.
 - **No growth for a pool that mostly waits.** If its threads were charged more queued time than
   running time, or seem to have queued unseen (NOTES.md says when), no size that it's given is above
   its median size over the samples, or its size in the last sample that it was in. That includes an
-  unevenly loaded pool's second size.
-- **No growth without room.** If a pool is told to have more threads than it has ever had, the ones
-  added to its median size fit, to the nearest thread, in the processors that the server didn't use,
-  and in the idle ones that were found for it. Each is taken to want as much of a processor as the
-  present ones did. Finding those processors is only tested.
+  unevenly loaded pool's second size. Such a pool never gets a size to try.
+- **No growth without room.** If a pool is told to have or to try more threads than it has ever had,
+  the ones added to its median size fit, to the nearest thread, in the processors that the server
+  didn't use, and in the idle ones that were found for it. Each is taken to want as much of a
+  processor as the present ones did. Finding those processors is only tested.
 - **One main thread.** A pool that the main thread has been in gets no size but 1. That it never has
   a second thread is checked at run time.
 - **No diagnosis from too few samples.** A pool gets no diagnosis and no size unless it had a thread
   that wasn't stopped in at least 20 samples. With that many it gets a diagnosis, unless the time
   that it was watched for is zero.
-- **No cut that's too deep.** No suggested size is below 1. Neither size is below the number of the
-  pool's threads that any sample found busy, unless it's diagnosed as waiting, or was charged more
-  queued time than running time.
+- **No cut that's too deep.** No suggested size is below 1. None of a pool's sizes is below the
+  number of its threads that any sample found busy, network waits included, unless it's diagnosed as
+  waiting for a processor, or was charged more queued time than running time.
 - **A size whenever one is safe.** A diagnosis comes without a size just when the pool seems to have
   queued unseen, the rule on cuts applies, and its PEAK is above its median size or its latest. It
-  then has no second size either. That PEAK isn't too high is only tested.
+  then has no other size either. That PEAK isn't too high is only tested.
 - **The numbers shown.** A pool's row and its "Suggested size" line have the size that was decided
   on. With no size, they have "-" and "No size is suggested". A pool with no diagnosis has "-" too,
   and no section.
 
-The compiler checks that it changes no file, and starts or signals no program. It can read only
-/proc, the list of online processors and /sys/fs/cgroup, which is also checked at run time. So are
-overflows and the ranges of numbers, such as that a second size is at least 1.
+The compiler checks that it changes no file, starts or signals no program, and makes no connection.
+It can read only /proc, the list of online processors and /sys/fs/cgroup, which is also checked at
+run time. So are overflows and the ranges of numbers, such as that a second size is at least 1.
 
 Only tested:
 - Reading /proc, timing the samples, and telling when the process has ended.
+- Which sleeps are network waits, their other ends, and noticing when they can't be seen.
+- That finding them reads none of the server's memory or traffic, which /proc could also reach.
 - Telling one thread from another. The proofs take a thread's identity as given. A thread that calls
   exec gets the main thread's, and noticing that is only tested. An exec that falls between the
   readings of the two threads in one sample can go unnoticed, and its past is then counted again.
@@ -112,9 +159,9 @@ Only tested:
 - How long a pool was watched, its smallest and largest sizes, how often it was full, and its
   members' loads.
 - Each pool's own processors, how many of them were idle, and the figure that's shown as spare.
-- Which diagnosis fits, and the exact sizes.
-- The rest of the report's wording, including the line with the second size, and putting its rows
-  and sections together.
+- Which of the other diagnoses fits, and the exact sizes, including when there is one to try.
+- The rest of the report's wording, including the NETWORK column and the lines with a second size or
+  a size to try, and putting its rows and sections together.
 
 test/live.sh tries the built program on real threads. Processor quotas are tested only on simulated
-cgroup files.
+cgroup files, and the calls of Arm and RISC-V only against the numbers in the kernel's headers.

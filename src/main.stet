@@ -20,8 +20,9 @@ type Samples = Int where it >= 1
 // pause, that thread would seem to be stuck in the queue.
 type Interval = Duration where it >= 20ms, "must be at least 20ms"
 
-// Groups a server's threads into pools, and says which are saturated, oversized, unevenly loaded or
-// waiting for a processor. Ctrl-C ends the sampling early and prints the report.
+// Groups a server's threads into pools, and says which are saturated, oversized, unevenly loaded,
+// waiting for a processor or waiting on the network. Ctrl-C ends the sampling early and prints the
+// report.
 data Options {
   pid: Pid,                    // the server's process ID
   samples: Samples = 100,      // how many samples to take

@@ -1,10 +1,14 @@
 # Notes
 
 ## Open questions about the spec
-- **Should a pool that queues a good deal get a size to try?** One that's waiting on the network may
-  also be queued for a quarter to a half of the time that it wants a processor, which would
-  otherwise make it "waiting for a processor". Here it gets a size to try if it has processors to
-  spare, since rule 3 only applies above a half.
+- **Should the main thread join a pattern's pool?** The ticket makes no exception for it, but it
+  would then be given that pool's size, against rule 8. So it stays in its own pool. That's so even
+  if it's the only thread that matches, since another could match in any later sample.
+- **Which pool gets a thread that matches several patterns?** Rule 1 allows only one. Here it's the
+  first that was given.
+- **Should the report mention a pattern that matched, but got no thread?** That happens if earlier
+  patterns took them all, or only the main thread matched. Here it has no row, and no line in the
+  heading either, since "No thread's name matched" would be untrue.
 
 ## Rules that must always hold
 1. Every thread in a sample belongs to exactly one pool.
@@ -22,9 +26,20 @@
 9. A sample counts a thread as busy in one way at most, and each network wait goes to exactly one
    other end.
 10. Every rule on sizes holds for a size to try too.
+11. A pattern's pool never has a thread whose name, in that sample, doesn't match it.
+12. Without `--pool`, patterns make no difference to the report.
 
 ## Other rules
-Names
+Patterns
+- A pattern is compared byte by byte, so it needn't be UTF-8. It may begin with a dash. One that's
+  given twice counts once, in its first place.
+- A pattern that no thread matched in any sample gets a line in the heading, right after the line on
+  processors and before any warning, in the order given.
+- A thread that no pattern takes is in the pool that it would be in without `--pool`. If that pool's
+  name is one of the patterns, it gets " (not the pattern)" added, until it isn't. So with
+  `--pool '*_dirty_io_sche'`, `10_dirty_io_sch` can be in `*_dirty_io_sche (not the pattern)`.
+
+Names, where no pattern takes the thread
 - The last number in a name is the member's own, so `worker-1` and `worker-2` make `worker-*`, and
   `pool-1-thread-*` is apart from `pool-2-thread-*`. Threads with no number are grouped by name.
 - Digits inside a word, as in `G1 Service` and `log4j`, aren't a member's number.
@@ -101,6 +116,8 @@ Diagnoses and sizes
   lower of its median and latest sizes, and has no size to try.
 - If that's below its peak, and it's held only because it may be queuing unseen, it gets no size and
   no second size. It keeps its diagnosis and its section.
+- A pool that's waiting on the network doesn't lose its size to try by being queued for a quarter to
+  a half of the time that it wants a processor.
 - An unevenly loaded pool is also told how many threads would do if any could take any job: its peak
   and a quarter more, up to its largest size. That's left out if it's more than the suggested size.
 - The available processors are those online that any of its threads may use, or the tightest cgroup

@@ -20,13 +20,13 @@ fn is_in_word(name: [u8], start: Int, end: Int) -> Bool {
 
 // A name with a * in place of the member's own number, if it has one. A longer number pushes more
 // of the rest out, as in "9_dirty_io_sche" and "10_dirty_io_sch".
-data Pattern {
+data Shape {
   head: List<u8>,  // The part that every member has room for.
   tail: List<u8> = [],
   may_be_cut: Bool = false,
 }
 
-fn Pattern.fits(self, other: Pattern) -> Bool {
+fn Shape.fits(self, other: Shape) -> Bool {
   @head == other.head
     and (@tail == other.tail
       or (@may_be_cut and other.tail.starts_with(@tail))
@@ -34,21 +34,21 @@ fn Pattern.fits(self, other: Pattern) -> Bool {
 }
 
 // `is_shared` says that several threads have had exactly this name.
-fn pattern(name: [u8], is_shared: Bool) -> Pattern {
-  end = (name.find_last_where(byte => byte.is_digit()) else return Pattern { head: name }) + 1
+fn shape_of(name: [u8], is_shared: Bool) -> Shape {
+  end = (name.find_last_where(byte => byte.is_digit()) else return Shape { head: name }) + 1
   var start = end
   while start > 0 and name[start - 1].is_digit() { start -= 1 }
-  if end == name.size { return Pattern { head: concat([name[..start], "*"]) } }
+  if end == name.size { return Shape { head: concat([name[..start], "*"]) } }
 
   // In "http-nio-8080-e" and "pool-10-thread-", the member's number was cut off, and the one that's
   // left belongs to the pool.
   is_port = connector_kinds.any(kind => name[..start].ends_with(kind))
   may_be_cut = name.size >= max_name_bytes
   lost_its_number = may_be_cut and (is_shared or is_port or separators.has(name[name.size - 1]))
-  if lost_its_number or is_in_word(name, start, end) { return Pattern { head: name } }
+  if lost_its_number or is_in_word(name, start, end) { return Shape { head: name } }
 
   kept = name[end..].first_items(max(max_name_bytes - start - max_digits, 0))
-  Pattern { head: concat([name[..start], "*", kept]), tail: name[end + kept.size..], may_be_cut }
+  Shape { head: concat([name[..start], "*", kept]), tail: name[end + kept.size..], may_be_cut }
 }
 
 fn readable(name: [u8]) -> Text { name.trim_partial_char().utf8_lossy() }
@@ -56,10 +56,10 @@ fn readable(name: [u8]) -> Text { name.trim_partial_char().utf8_lossy() }
 // What a checkup knows about names. It lasts from one sample to the next, so that a pool keeps its
 // name when it shrinks to one thread, or when the process is renamed.
 pub type Naming {
-  process: Stat,  // As it was in the first sample.
-  shared: Set<List<u8>> = Set(),  // The names that several threads have had at once.
-  patterns: Map<List<u8>, List<Pattern>> = Map(),  // Each pool's first, by its head.
-  pool_names: Map<Pattern, Text> = Map(),
+  process: Stat,                               // As it was in the first sample.
+  shared: Set<List<u8>> = Set(),               // The names that several threads have had at once.
+  shapes: Map<List<u8>, List<Shape>> = Map(),  // Each pool's first, by its head.
+  pool_names: Map<Shape, Text> = Map(),
   main_came_first: Map<Text, Bool> = Map(),  // For each pool name that's been wanted.
 }
 
@@ -83,11 +83,11 @@ pub fn Naming.learn(edit self, threads: [Thread]) {
   }
 
   // The longest go first, since a short one could fit two pools and so join them.
-  found = threads.map(thread => pattern(thread.name, @shared.has(thread.name)))
+  found = threads.map(thread => shape_of(thread.name, @shared.has(thread.name)))
   for own in found.sorted_by(one => -one.tail.size) {
     if @pool_names.has(own) { continue }
 
-    edit known = @patterns.get_or_insert(own.head, [])
+    edit known = @shapes.get_or_insert(own.head, [])
     first = known.first_where(one => one.fits(own)) else own
     @pool_names[own] = readable(first.head + first.tail)
     if first == own { known.push(own) }
@@ -110,7 +110,7 @@ fn Naming.wanted_name(self, thread: Thread) -> Text {
   if @is_main(thread) { return "{readable(thread.name)} (main)" }
   if thread.name.is_empty() { return "(unnamed)" }
   if thread.name == @process.name { return readable(thread.name) }
-  @pool_names[pattern(thread.name, @shared.has(thread.name))]
+  @pool_names[shape_of(thread.name, @shared.has(thread.name))]
 }
 
 // Any thread can call itself "node (main)", but that doesn't put it in the main thread's pool. No

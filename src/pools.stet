@@ -1,4 +1,5 @@
-// Discovers pools from the names of the threads in a sample.
+// Discovers pools from the names of the threads in a sample, and from the user's patterns.
+import ./patterns { Pattern, matches }
 import ./thread { Stat, Thread }
 
 // The kernel keeps only this many bytes of a thread's name.
@@ -56,6 +57,7 @@ fn readable(name: [u8]) -> Text { name.trim_partial_char().utf8_lossy() }
 // What a checkup knows about names. It lasts from one sample to the next, so that a pool keeps its
 // name when it shrinks to one thread, or when the process is renamed.
 pub type Naming {
+  pub readonly patterns: List<Pattern>,
   process: Stat,                               // As it was in the first sample.
   shared: Set<List<u8>> = Set(),               // The names that several threads have had at once.
   shapes: Map<List<u8>, List<Shape>> = Map(),  // Each pool's first, by its head.
@@ -63,7 +65,9 @@ pub type Naming {
   main_came_first: Map<Text, Bool> = Map(),  // For each pool name that's been wanted.
 }
 
-pub fn Naming.new(process: Stat) -> Naming { Naming { process } }
+pub fn Naming.new(process: Stat, patterns: [Pattern] = []) -> Naming {
+  Naming { patterns, process }
+}
 
 pub fn Naming.learn(edit self, threads: [Thread]) {
   // A name becomes shared just if two of these threads have it.
@@ -115,9 +119,25 @@ fn Naming.wanted_name(self, thread: Thread) -> Text {
 
 // Any thread can call itself "node (main)", but that doesn't put it in the main thread's pool. No
 // thread's name has room for both endings.
-fn Naming.pool_of(self, thread: Thread) -> Text {
+fn Naming.pool_without_patterns(self, thread: Thread) -> Text {
   name = @wanted_name(thread)
   if @main_came_first[name] == @is_main(thread) { name } else { "{name} (namesake)" }
+}
+
+// The main thread has none, since it would be given the size of the pattern's pool.
+fn Naming.pattern_for(self, thread: Thread) -> Pattern? {
+  if @is_main(thread) { return none }
+  @patterns.first_where(pattern => matches(pattern, thread.name))
+}
+
+fn Naming.pool_of(self, thread: Thread) -> Text {
+  if @pattern_for(thread) is some(pattern) { return pattern }
+
+  // "10_dirty_io_sch" can be in a pool called "*_dirty_io_sche", but doesn't match that pattern.
+  // The ending is too long for a thread's name, so it can't make two pools into one.
+  var name = @pool_without_patterns(thread)
+  while @patterns.has(name) { name.add(" (not the pattern)") }
+  name
 }
 
 // Each pool's members in one sample, by the pool's name.

@@ -13,18 +13,18 @@ fn named(number: Int, name: [u8]) -> Thread {
   Thread { id, name: name.first_items(15), state: :asleep, times: Times {} }
 }
 
-fn discover_afresh(threads: [Thread]) -> Map<Text, List<Thread>> {
-  var naming = Naming(process)
+fn discover_afresh(threads: [Thread], patterns: [Pattern] = []) -> Map<Text, List<Thread>> {
+  var naming = Naming(process, patterns)
   naming.learn(threads)
   discover(threads, naming)
 }
 
-fn summary(threads: [Thread]) -> Text {
-  discover_afresh(threads).map((name, members) => "{name}={members.size}").join(", ")
+fn summary(threads: [Thread], patterns: [Pattern] = []) -> Text {
+  discover_afresh(threads, patterns).map((name, members) => "{name}={members.size}").join(", ")
 }
 
-fn pools_of(names: [Str]) -> Text {
-  summary(List.filled_by(names.size, at => named(at + 2, names[at])))
+fn pools_of(names: [Str], patterns: [Pattern] = []) -> Text {
+  summary(List.filled_by(names.size, at => named(at + 2, names[at])), patterns)
 }
 
 test "members are told apart by the number at the end" {
@@ -140,4 +140,71 @@ test "members are together whatever their numbers, and apart wherever their name
     distinct = right.filter(thread => thread.name.ends_with("b"))
     expect discover(left + distinct, naming).values() == [left, distinct]
   }
+}
+
+test "the threads that match a pattern make one pool, even if they have the process's name or none" {
+  expect pools_of(["w1-io", "t-1", "w2-io", "t-2"], ["w*-io"]) == "w*-io=2, t-*=2"
+  expect pools_of(["python3", "", "t-1"], ["*"]) == "*=3"
+}
+
+test "a thread that matches several patterns goes to the first" {
+  expect pools_of(["w1-io", "w2-io", "w3-net"], ["*-io", "w*"]) == "*-io=2, w*=1"
+  expect pools_of(["w1-io", "w2-io", "w3-net"], ["w*", "*-io"]) == "w*=3"
+}
+
+test "no pattern takes the main thread" {
+  pattern: Pattern = each("*", "py*", "python3")
+  expect summary([named(1, "python3"), named(2, "python3")], [pattern])
+    == "python3 (main)=1, {pattern}=1"
+}
+
+test "a pool that has a pattern's name is kept apart from the pattern's" {
+  expect pools_of(["9_dirty_io_scheduler", "10_dirty_io_scheduler"], ["*_dirty_io_sche"])
+    == "*_dirty_io_sche=1, *_dirty_io_sche (not the pattern)=1"
+  expect pools_of(["", "(unnamed)"], ["(unnamed)", "(unnamed) (not the pattern)"])
+    == "(unnamed) (not the pattern) (not the pattern)=1, (unnamed)=1"
+  expect summary([named(1, "app"), named(2, "app (main)")], ["app (main)"])
+    == "app (main) (not the pattern)=1, app (main)=1"
+}
+
+// The names overlap, and some are those of other threads' pools.
+const awkward_names: List<Text> = [
+  "", "(unnamed)", "app", "app (main)", "python3", "w-1", "w-2", "w-*", "9_dirty_io_scheduler",
+  "10_dirty_io_scheduler", "partition-1-rd", "partition-1-rw", "partition-100-rd", "обработчик",
+]
+
+const awkward_patterns: List<Text> = [
+  "(unnamed)",
+  "app*",
+  "app (main)",
+  "app (main) (namesake)",
+  "app (main) (not the pattern)",
+  "w-*",
+  "*1*",
+  "9*",
+  "*_dirty_io_sche",
+  "*-rd",
+  "partition-*-rd",
+  "обработ",
+]
+
+test "a pattern's pool has just its own threads, and the others are together as without it" (
+  name_picks: [u8; 8],
+  pattern_picks: [u8; 3],
+) {
+  threads =
+    List.filled_by(8, at => named(at + 1, awkward_names[Int(name_picks[at]) % awkward_names.size]))
+  given = pattern_picks.map(pick => awkward_patterns[Int(pick) % awkward_patterns.size])
+  found = discover_afresh(threads, given)
+
+  var left = copy threads
+  for pattern in Set.of(given) {
+    taken = left.filter(thread => thread.id.number != 1 and matches(pattern, thread.name))
+    expect (found.get(pattern) else []) == taken
+    left.retain(thread => not taken.has(thread))
+  }
+
+  usual = discover_afresh(threads).values().map(members => members.filter(one => left.has(one)))
+  expect Set.of(found.filter((name, _) => not given.has(name)).values())
+    == Set.of(usual.filter(members => not members.is_empty()))
 }

@@ -27,10 +27,15 @@ data Options {
   pid: Pid,                    // the server's process ID
   samples: Samples = 100,      // how many samples to take
   interval: Interval = 100ms,  // the average pause between samples
-}
+
+  // make one pool of the threads whose whole names match, such as 'w*-io'.
+  // A * stands for any run of bytes, and Linux keeps only 15 of a name.
+  // The first pattern that matches takes a thread, unless it's the main one
+  patterns: List<cli.AnyText>,
+} where patterns.all(pattern => not pattern.text().is_empty()), "--pool can't be empty"
 
 Options is cli.Cli {
-  pid as "PID", samples as "-n --samples", interval as "-i --interval"
+  pid as "PID", samples as "-n --samples", interval as "-i --interval", patterns as "--pool PATTERN"
 }
 
 type Refusal = no_process(Pid) | only_a_thread(number: Pid, process: Int)
@@ -88,7 +93,7 @@ fn run(options: Options) {
   first = procfs.take_sample(pid) else fail Refusal.no_process(pid)
   available = processors.available(pid, first.threads) else fail Refusal.no_process(pid)
 
-  var watch = Watch(first)
+  var watch = Watch(first, options.patterns.map(pattern => pattern.text()))
   var headroom = Headroom(pid, reading)
   ending = sockets.receive_signals(
     [:int, :term],

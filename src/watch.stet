@@ -2,6 +2,7 @@
 import ./evidence { Evidence }
 import ./history { busy_in, is_active, is_usual_size, latest_size, samples_of }
 import ./ledger { Ledger }
+import ./patterns { Pattern }
 import ./pools { Naming, Pools }
 import ./procfs { Sample }
 import ./tally { Progress, Tally, adds_up, agrees, is_stopped, lists_each_wait, tally_pools }
@@ -21,7 +22,7 @@ pub type Watch {
   claim every pool: Text { agrees(@tallies.get(pool), @history, pool) }
   claim every pool: Text { @tallies.has(pool) == @ledger.has_pool(pool) }
 
-pub fn Watch.new(first: Sample) -> Watch {
+pub fn Watch.new(first: Sample, given: [Pattern] = []) -> Watch {
   claim identical(result.history, [pools.discover(first.threads, result.naming)])
 
   // Whatever the clocks say, none of the time that's in the first sample is the checkup's.
@@ -41,7 +42,7 @@ pub fn Watch.new(first: Sample) -> Watch {
   var watch = Watch {
     first: first.process,
     most_used: first.process.used,
-    naming: Naming(first.process),
+    naming: Naming(first.process, given),
     ledger: Ledger(max(first.uptime, newest)),
   }
 

@@ -754,6 +754,41 @@ test "a pattern joins names that were cut in different places" with scenarios {
   })
 }
 
+fn no_match(pattern: Str) -> Text {
+  "No thread's name matched \"{pattern}\". Linux keeps only 15 bytes of a name."
+}
+
+test "a pattern that matches nothing has a line in the heading, and no other effect"
+    with scenarios {
+  with_machine(() => {
+    write_srv(replication_readers())
+    result = run_command("7 -n 20 --pool 'replication-*-reader' --pool 'gc*'")
+    expect result.exit_code == 0 and result.stderr == ""
+    expect sizes(result.stdout)
+      == "replication-*-r=9, replication-10-=1, replication-11-=1, replication-12-=1, srv (main)=1"
+    expect result.stdout.lines()[2..4] == [no_match("replication-*-reader"), no_match("gc*")]
+    expect result.stdout.lines()[4..] == run_command("7 -n 20").stdout.lines()[2..]
+  })
+}
+
+test "it has just one line, before any warning, and can't send control characters" with scenarios {
+  with_machine(() => {
+    write_srv(["io-1"])
+    write_file("/proc/7/task/7/syscall", "?\n")
+    output = run_command("7 -n 2 --pool 'io-?' --pool '\u{1b}[2J\n' --pool 'io-?'").stdout
+    expect output.lines()[2..6]
+      == [no_match("io-?"), no_match("\u{fffd}[2J\u{fffd}"), unseen_line, ""]
+  })
+}
+
+test "a pattern whose threads are all in other pools has no row, and no line" with scenarios {
+  with_machine(() => {
+    write_srv(["io-1", "io-2"])
+    output = run_command("7 -n 20 --pool 'io*' --pool '*-1' --pool srv").stdout
+    expect sizes(output) == "io*=2, srv (main)=1" and output.lines()[2] == ""
+  })
+}
+
 test "patterns' pools are sorted among the others" with scenarios {
   with_machine(() => {
     write_srv(["worker-a", "worker-b", "worker-c", "worker-d", "timer-1", "timer-2"])

@@ -175,12 +175,18 @@ fn unseen_time_warning(total: Size, findings: [Finding]) -> Text? {
   "{unseen * 100 / total}% of its running time is in no pool, since threads ended between samples.\n"
 }
 
+fn unmatched_line(pattern: Str) -> Text {
+  "No thread's name matched \"{printf.replace_control_chars(pattern)}\". "
+    + "Linux keeps only 15 bytes of a name.\n"
+}
+
 fn heading(watch: Watch, capacity: Capacity) -> Text {
   name = printf.replace_control_chars(watch.first.name.utf8_lossy())
   samples = watch.progress.samples.with_noun("sample", "samples")
   seconds = (F64(watch.progress.elapsed) / 1e6).to_fixed(1)
   "{name} (process {watch.first.id.number}): {samples} in {seconds}s\n"
     + "Processors: {decimal(capacity.used)} used of {decimal(capacity.available)} available\n"
+    + watch.unmatched.map(pattern => unmatched_line(pattern)).join("")
 }
 
 // `idle` has how many of each pool's own processors were idle, where that's known.

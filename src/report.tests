@@ -1,4 +1,5 @@
 import ./fixtures { steady }
+import ./patterns { Pattern }
 import ./procfs { Sample }
 import ./thread { Stat, State, Thread, ThreadId, Times }
 
@@ -403,4 +404,49 @@ test "a pool on the network has no size to try if it queued for longer than it r
   expect output.contains("They spent 80% of their busy time in network waits")
   expect output.contains("\n  Suggested size: 10, as it is.\n  Samples, by")
   expect first_row(report_on_queuing(20)) == "20 10.00 10 0.40 1.60 8.00 18 waiting for a processor"
+}
+
+// Reports on 40 samples of srv, whose threads sleep. `names_in` takes the sample, from 1, and
+// returns the names of all but the main thread.
+fn report_with(pattern: Pattern, names_in: fn(Int) -> List<Text>) -> Text {
+  id = ThreadId { number: 1, started: 0s }
+  process = Stat { id, name: "srv".bytes, state: :asleep, used: 0s }
+  samples = List.filled_by(40, round => {
+    names: List<Text> = ["srv"] + names_in(round + 1)
+    Sample(1s, process, List.filled_by(names.size, at => Thread {
+      id: ThreadId { ..id, number: at + 1 },
+      name: names[at].bytes,
+      state: :asleep,
+      times: Times {},
+    }))
+  })
+
+  var watch = Watch(samples[0], [pattern])
+  for sample in samples[1..] { watch.record(sample, 100ms.micros()) }
+  render(watch, 400, Map())
+}
+
+fn cells_of(output: Str, pool: Str) -> Text {
+  (output.cut_text("\n{pool}  ").1 else panic("{output}")).lines()[0].words().list().join(" ")
+}
+
+test "a thread is in a pattern's pool just while its name matches" {
+  spare_in = each(1, 31)
+  output = report_with("w*-io", sample => [
+    "w1-io",
+    "w2-io",
+    "w3-io",
+    if spare_in <= sample < spare_in + 10 { "spare" } else { "w4-io" },
+  ])
+  expect cells_of(output, "w*-io") == "4 (3-4) 0.00 0 0.00 0.00 0.00 1 oversized"
+  expect cells_of(output, "spare") == "1 0.00 0 0.00 0.00 0.00 - too few samples"
+}
+
+test "a pattern that's matched in only some samples has a row, and no line in the heading" {
+  (first, last) = each((31, 40), (1, 1), (15, 16))
+  output =
+    report_with("job-*", sample => if first <= sample <= last { ["job-a", "job-b"] } else { [] })
+  expect cells_of(output, "job-*").starts_with("2 ")
+  expect cells_of(output, "job-*").ends_with(" - too few samples")
+  expect output.lines()[2] == ""
 }

@@ -2,7 +2,7 @@
 import ./evidence { Evidence }
 import ./history { busy_in, is_active, is_usual_size, latest_size, samples_of }
 import ./ledger { Ledger }
-import ./patterns { Pattern }
+import ./patterns { Pattern, matches }
 import ./pools { Naming, Pools }
 import ./procfs { Sample }
 import ./tally { Progress, Tally, adds_up, agrees, is_stopped, lists_each_wait, tally_pools }
@@ -13,6 +13,7 @@ pub type Watch {
   most_used: Duration,  // The process's highest total of running time.
   pub readonly progress: Progress = Progress {},
   naming: Naming,
+  pub readonly unmatched: Set<Pattern>,  // Those that no thread has matched, in the order given.
   pub readonly ledger: Ledger,
   tallies: Map<Text, Tally> = Map(),
   pub readonly history: ProofOnly<List<Pools>> = proof_only([]),  // The pools in each sample.
@@ -43,6 +44,7 @@ pub fn Watch.new(first: Sample, given: [Pattern] = []) -> Watch {
     first: first.process,
     most_used: first.process.used,
     naming: Naming(first.process, given),
+    unmatched: Set.of(given),
     ledger: Ledger(max(first.uptime, newest)),
   }
 
@@ -70,6 +72,9 @@ pub fn Watch.record(edit self, sample: Sample, interval: Size) {
   @most_used = max(@most_used, sample.process.used)
   @naming.learn(sample.threads)
   found = pools.discover(sample.threads, @naming)
+
+  // A match counts even if the thread is in another pool.
+  @unmatched.retain(pattern => not sample.threads.any(thread => matches(pattern, thread.name)))
 
   before = @progress
   @progress = Progress { samples: before.samples + 1, elapsed: before.elapsed + interval }

@@ -133,4 +133,12 @@ settle 0
 checkup -n 20
 expect_row db 400 400 "waiting on the network"
 expect_row idle 3000 1 oversized
+
+# The main thread matches the last pattern too. The second isn't UTF-8.
+checkup -n 20 --pool 'i*-1*' --pool "$(printf 'gc\377*')" --pool 'd*-*' --pool '*'
+expect_row 'd\*' 400 400 "waiting on the network"
+grep -Eq '^i\*-1\* +1111 ' report || failed "a row for i*-1*"
+grep -Eq '^\* +1889 ' report || failed "the other idle threads in *"
+grep -Eq '^workload \(main\) +1 ' report || failed "the main thread by itself"
+sed -n 3p report | grep -Fq "No thread's name matched \"gc�*\"." || failed "the line on gc"
 stop

@@ -1,5 +1,6 @@
 // What the samples showed of a pool, for claims to compare its evidence with. A history has the
 // pools of each sample, oldest first. The program doesn't keep one.
+import ./patterns { matches }
 import ./pools { Pools }
 import ./thread { OtherEnd, Thread }
 
@@ -53,4 +54,11 @@ pub spec fn network_waits(history: [Pools], pool: Str) -> Int {
 // Counts those of them that were on this end.
 pub spec fn waits_on(history: [Pools], pool: Str, end: OtherEnd) -> Int {
   history.sum(sample => members_in(sample, pool).count(member => member.state == :on_network(end)))
+}
+
+// Says that some thread's name matched the pattern in some sample, whichever pool it was in.
+pub spec fn was_matched(history: [Pools], pattern: Str) -> Bool {
+  any sample in history {
+    any _, members in sample { members.any(member => matches(pattern, member.name)) }
+  }
 }

@@ -58,7 +58,7 @@ fn readable(name: [u8]) -> Text { name.trim_partial_char().utf8_lossy() }
 // name when it shrinks to one thread, or when the process is renamed.
 pub type Naming {
   pub readonly patterns: List<Pattern>,
-  process: Stat,                               // As it was in the first sample.
+  pub readonly process: Stat,                  // As it was in the first sample.
   shared: Set<List<u8>> = Set(),               // The names that several threads have had at once.
   shapes: Map<List<u8>, List<Shape>> = Map(),  // Each pool's first, by its head.
   pool_names: Map<Shape, Text> = Map(),
@@ -71,7 +71,7 @@ pub fn Naming.new(process: Stat, patterns: [Pattern] = []) -> Naming {
 
 pub fn Naming.learn(edit self, threads: [Thread]) {
   // A name becomes shared just if two of these threads have it.
-  claim @process == old @process
+  claim @process == old @process and @patterns == old @patterns
   claim every name: List<u8> {
     @shared.has(name)
       == ((old @shared).has(name) or threads.count(thread => thread.name == name) >= 2)
@@ -130,7 +130,19 @@ fn Naming.pattern_for(self, thread: Thread) -> Pattern? {
   @patterns.first_where(pattern => matches(pattern, thread.name))
 }
 
+// Says that this is the right pool for the thread, as far as the patterns go.
+pub spec fn suits(pool: Str, thread: Thread, given: [Pattern], main_thread: Int) -> Bool {
+  if thread.id.number == main_thread or not given.any(pattern => matches(pattern, thread.name)) {
+    not given.has(pool)
+  } else {
+    given.first_where(pattern => matches(pattern, thread.name)) == pool
+  }
+}
+
 fn Naming.pool_of(self, thread: Thread) -> Text {
+  claim suits(result, thread, @patterns, @process.id.number)
+  claim if @patterns.is_empty() { result == @pool_without_patterns(thread) }
+
   if @pattern_for(thread) is some(pattern) { return pattern }
 
   // "10_dirty_io_sch" can be in a pool called "*_dirty_io_sche", but doesn't match that pattern.
@@ -155,6 +167,12 @@ pub spec fn are_disjoint(pools: Pools) -> Bool {
     }
 }
 
+pub spec fn follow_patterns(pools: Pools, given: [Pattern], main_thread: Int) -> Bool {
+  every pool, members in pools {
+    every member in members { suits(pool, member, given, main_thread) }
+  }
+}
+
 // The naming has to have learned these threads.
 pub fn discover(threads: [Thread], naming: Naming) -> Pools {
   // Every thread is in a pool, and in no second one.
@@ -177,7 +195,17 @@ pub fn discover(threads: [Thread], naming: Naming) -> Pools {
   claim every _, members in result { members.size > 0 }
   claim if threads.all_distinct(thread => thread.id) { are_disjoint(result) }
 
-  found = threads.group_by(thread => naming.pool_of(thread))
-  proof sum_by_groups(threads, thread => naming.pool_of(thread), found, _ => 1)
+  // A pattern's pool has just the threads that it's the first to match, and not the main one.
+  claim follow_patterns(result, naming.patterns, naming.process.id.number)
+
+  var found = Pools()
+  for at, thread in threads {
+    invariant every pool, members in found {
+      every member in members { pool == naming.pool_of(member) and threads[..at].has(member) }
+    }
+
+    found.get_or_insert(naming.pool_of(thread), []).push(thread)
+  }
+
   found
 }

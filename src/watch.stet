@@ -1,6 +1,6 @@
 // Adds up samples as they're taken, so that a long checkup doesn't have to keep them.
 import ./evidence { Evidence }
-import ./history { busy_in, is_active, is_usual_size, latest_size, samples_of }
+import ./history { busy_in, is_active, is_usual_size, latest_size, samples_of, was_matched }
 import ./ledger { Ledger }
 import ./patterns { Pattern, matches }
 import ./pools { Naming, Pools }
@@ -22,8 +22,26 @@ pub type Watch {
   claim every sample in @history { pools.are_disjoint(sample) }
   claim every pool: Text { agrees(@tallies.get(pool), @history, pool) }
   claim every pool: Text { @tallies.has(pool) == @ledger.has_pool(pool) }
+  claim @naming.process == @first
+  claim every sample in @history {
+    pools.follow_patterns(sample, @naming.patterns, @first.id.number)
+  }
+
+  // A pattern's pool never has a thread whose name, in that sample, doesn't match it.
+  claim every sample in @history {
+    every pool, members in sample {
+      not @naming.patterns.has(pool) or members.all(member => matches(pool, member.name))
+    }
+  }
+
+  // A pattern is unmatched just if no thread of any sample matched it.
+  claim every pattern: Pattern {
+    @unmatched.has(pattern)
+      == (@naming.patterns.has(pattern) and not was_matched(@history, pattern))
+  }
 
 pub fn Watch.new(first: Sample, given: [Pattern] = []) -> Watch {
+  claim result.naming.patterns == given and result.first == first.process
   claim identical(result.history, [pools.discover(first.threads, result.naming)])
 
   // Whatever the clocks say, none of the time that's in the first sample is the checkup's.
@@ -55,6 +73,7 @@ pub fn Watch.new(first: Sample, given: [Pattern] = []) -> Watch {
 // Adds a sample that was taken `interval` microseconds after the one before.
 pub fn Watch.record(edit self, sample: Sample, interval: Size) {
   claim @ledger.began == (old @ledger).began
+  claim @naming.patterns == (old @naming).patterns and @first == old @first
   claim identical(@history, old @history + [pools.discover(sample.threads, @naming)])
 
   // Each thread of the sample is charged once, to the pool that it's in. No other thread is.

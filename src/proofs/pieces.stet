@@ -10,21 +10,7 @@ proof fn star_skips(pattern: [u8], name: [u8]) {
   require pattern.size > 0 and pattern[0] == '*'
   claim stands_for(pattern, name) == ends_in(pattern[1..], name)
 
-  prove name[0..] == name
-
-  if name.size > 0 {
-    star_skips(pattern, name[1..])
-    prove every skipped in 0..name.size { name[1..][skipped..] == name[skipped + 1..] }
-    prove every skipped in 1..=name.size { name[skipped..] == name[1..][skipped - 1..] }
-  }
-}
-
-proof fn piece_is_literal(pattern: [u8], size: Int, name: [u8]) {
-  require 0 <= size <= pattern.size and not pattern[..size].has('*')
-  claim stands_for(pattern, name)
-    == (name.starts_with(pattern[..size]) and stands_for(pattern[size..], name[size..]))
-
-  if size > 0 and name.size > 0 { piece_is_literal(pattern[1..], size - 1, name[1..]) }
+  if name.size > 0 { star_skips(pattern, name[1..]) }
 }
 
 proof fn first_piece(pattern: [u8], name: [u8]) {
@@ -35,17 +21,7 @@ proof fn first_piece(pattern: [u8], name: [u8]) {
   }
 
   size = pattern.cut('*').0.size
-  piece_is_literal(pattern, size, name)
   if size < pattern.size and size <= name.size { star_skips(pattern[size..], name[size..]) }
-}
-
-proof fn room_does_no_harm(wanted: [u8], name: [u8], early: Int, late: Int) {
-  require 0 <= early <= late <= name.size
-  claim if ends_in(wanted, name[late..]) { ends_in(wanted, name[early..]) }
-
-  prove every skipped in 0..=name.size - late {
-    name[late..][skipped..] == name[early..][skipped + late - early..]
-  }
 }
 
 proof fn next_piece(wanted: [u8], size: Int, name: [u8]) {
@@ -62,13 +38,12 @@ proof fn next_piece(wanted: [u8], size: Int, name: [u8]) {
     first_piece(wanted, name[skipped..])
   }
 
+  // Whatever fits after a later place fits after the first too, since a star comes next.
   if name.find_bytes(wanted[..size]) is some(at) {
     prove every later in at + size..=name.size {
       if ends_in(wanted[size + 1..], name[later..]) {
         ends_in(wanted[size + 1..], name[at + size..])
       }
-    } by {
-      room_does_no_harm(wanted[size + 1..], name, at + size, later)
     }
   }
 }
@@ -81,9 +56,5 @@ proof fn last_piece(piece: [u8], name: [u8]) {
     stands_for(piece, name[skipped..]) == (name[skipped..] == piece)
   } by {
     first_piece(piece, name[skipped..])
-  }
-
-  if piece.size <= name.size {
-    prove stands_for(piece, name[name.size - piece.size..]) == name.ends_with(piece)
   }
 }

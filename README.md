@@ -7,6 +7,7 @@ Each pool gets a diagnosis, the evidence for it and a suggested size.
     stet release -o out/poolcheck     # builds it
     out/poolcheck PID                 # 100 samples, about 100ms apart
     out/poolcheck PID -n 600 -i 1s    # ten minutes. Ctrl-C stops early and still reports
+    out/poolcheck PID --pool 'w*-io'  # w1-io, w2-io and so on are one pool
 
 Run it while the server is under the load that you care about, and with `-i 2s` if it's on
 `nohz_full` processors. It prints a table, and then a section for each pool that isn't a lone
@@ -47,6 +48,27 @@ A sample of 300 threads takes about 12ms of processor time, and one of 10,000 ab
 of them waits on a TCP connection, that's about 27ms and 600ms. While any thread does, each sample
 reads the kernel's whole TCP tables, which takes about 6ms, and more if the server's network has
 thousands of sockets, even other programs'.
+
+## Naming a pool
+Pools are found from the numbers in threads' names, which leaves `w1-io`, `db1conn` or `worker-a`
+alone. With `--pool PATTERN`, the threads whose names match make one pool, which has the pattern for
+its name and is judged like any other. Give it once for each pool, in quotes for the shell's sake:
+
+    out/poolcheck PID --pool 'db*conn' --pool 'worker-*'
+
+- `*` stands for any run of bytes, even none. Every other character stands for itself, and case
+  matters. An empty pattern is a wrong command line.
+- **The pattern has to match the whole name as Linux keeps it, which is at most 15 bytes.** So
+  `replication-10-reader` matches `replication-*`, but not `replication-*-reader`. If no thread
+  matches a pattern in any sample, it has no row, and the heading says so.
+- Each sample goes by the name that a thread has then.
+- A thread that matches several patterns goes to the first, so give the narrowest first. The main
+  thread always stays in its own pool. A pattern that's left with no thread for those reasons has no
+  row, and no line in the heading.
+- Other threads are grouped as usual. If their pool would have a pattern's name, "(not the pattern)"
+  is added to it.
+
+Ten patterns add up to about a tenth to the cost of a sample.
 
 ## Diagnoses
 A thread is busy if it's running, queued for a processor, in an uninterruptible wait or in a network
@@ -105,6 +127,11 @@ The proofs begin with the samples, as they were read, and end with each pool's d
 Proved:
 - **One pool for each thread.** A sample has no thread twice, and grouping puts each of its threads
   in exactly one pool. Every pool of every sample gets one finding in the report.
+- **Just the right threads in a pattern's pool.** A name matches a pattern just if the rule on `*`
+  says so. In each sample, every thread but the main one is in the pool of the first pattern that it
+  matches. The main thread, and any that matches none, is in no pool that has a pattern's name. With
+  no patterns, a thread's pool is the one that's found from its name. A pattern is recorded as
+  unmatched just if no thread matched it in any sample.
 - **No time counted twice.** Recording a sample charges each of its threads once, to the pool that
   it's in, and charges no other thread. A pool's running and queued times are the sums of just what
   was charged to it. However a thread is renamed, its pools together get just the running time that
@@ -155,7 +182,9 @@ Only tested:
 - Telling one thread from another. The proofs take a thread's identity as given. A thread that calls
   exec gets the main thread's, and noticing that is only tested. An exec that falls between the
   readings of the two threads in one sample can go unnoticed, and its past is then counted again.
-- Which names make one pool, and that a pool keeps its name as its size changes.
+- Which names make one pool where no pattern takes them, that patterns don't regroup those threads,
+  and that a pool keeps its name as its size changes.
+- Reading patterns from the command line, and printing the lines for those that were unmatched.
 - How long a pool was watched, its smallest and largest sizes, how often it was full, and its
   members' loads.
 - Each pool's own processors, how many of them were idle, and the figure that's shown as spare.

@@ -123,19 +123,25 @@ under NETWORK, and the heading says so.
 
 ## What's proved and what's tested
 The proofs begin with the samples, as they were read, and end with each pool's diagnosis and sizes.
+Some figures that the rules use are only tested: how long a pool was watched, its largest size, how
+often it was full, and how many processors were spare.
+
+Two terms are used below. A pool was *seen to wait* if it's diagnosed as waiting for a processor, or
+its threads were queued for longer than they ran, however short both times were. It *may be queuing
+unseen* if the samples found it wanting a processor for much longer than the kernel's totals show
+(NOTES.md says when).
 
 Proved:
-- **One pool for each thread.** A sample has no thread twice, and grouping puts each of its threads
-  in exactly one pool. Every pool of every sample gets one finding in the report.
-- **Just the right threads in a pattern's pool.** A name matches a pattern just if the rule on `*`
-  says so. In each sample, every thread but the main one is in the pool of the first pattern that it
-  matches. The main thread, and any that matches none, is in no pool that has a pattern's name. With
-  no patterns, a thread's pool is the one that's found from its name. A pattern is recorded as
-  unmatched just if no thread matched it in any sample.
-- **No time counted twice.** Recording a sample charges each of its threads once, to the pool that
-  it's in, and charges no other thread. A pool's running and queued times are the sums of just what
-  was charged to it. However a thread is renamed, its pools together get just the running time that
-  the kernel's total for it grew by, up to its highest value. The first sample brings no time.
+- **One pool for each thread.** A sample has no thread twice, and each of its threads is in exactly
+  one pool. Every pool of every sample is judged once.
+- **Just the right threads in a pattern's pool.** Names are matched by the rule on `*` above. In
+  each sample, a pattern's pool has just the threads that it's the first to match, apart from the
+  main one. With no patterns, a thread's pool is the one that's found from its name. A pattern is
+  recorded as unmatched just if no thread matched it in any sample.
+- **No time counted twice.** Each sample gives a thread's new time to the pool that it's in, and to
+  no other. A pool's running and queued times are the sums of what it was given. However a thread is
+  renamed, its pools together get just the running time that the kernel's total for it grew by. The
+  first sample brings no time.
 - **Nor a wait that the kernel reports late.** However a thread is renamed, its pools together get
   all of its reported waiting since it was first counted, and no more than really happened. At most
   one interval's worth of that is from before the checkup. This takes some things of Linux on trust:
@@ -145,31 +151,30 @@ Proved:
 - **Each network wait counted once.** A sample counts a thread as busy in one way at most. A pool's
   count for each other end is just the number of waits that the samples found on it, and those
   counts add up to all of its waits. Ranking and printing them is only tested.
-- **When a pool is waiting on the network.** It gets that diagnosis just if it was full in half of
-  the samples, and its network time is more than its other busy time. It then keeps its largest
-  size, unless the next rule holds it back. No other pool gets a size to try.
-- **No growth for a pool that mostly waits.** If its threads were charged more queued time than
-  running time, or seem to have queued unseen (NOTES.md says when), no size that it's given is above
-  its median size over the samples, or its size in the last sample that it was in. That includes an
-  unevenly loaded pool's second size. Such a pool never gets a size to try.
-- **No growth without room.** If a pool is told to have or to try more threads than it has ever had,
-  the ones added to its median size fit, to the nearest thread, in the processors that the server
-  didn't use, and in the idle ones that were found for it. Each is taken to want as much of a
-  processor as the present ones did. Finding those processors is only tested.
+- **When a pool is waiting on the network.** It gets that diagnosis just if it was full in at least
+  half of the samples, and spent over half of its busy time in network waits. It then keeps its
+  largest size, unless the next rule holds it back. No other pool gets a size to try.
+- **No growth for a pool that mostly waits.** If it was seen to wait, or may be queuing unseen, no
+  size that it's given is above its median size or its latest, and it gets no size to try. For a
+  pool whose size varied, that can be a deep cut.
+- **No growth without room, on average.** If a pool is told to have or to try more than its largest
+  size, the threads added to its median size fit in its spare processors, to the nearest thread.
+  Each is taken to want as much of a processor as the present ones did. **Spare processors are
+  averaged over the whole checkup, so they may not have been free while the pool was busy.**
 - **One main thread.** A pool that the main thread has been in gets no size but 1. That it never has
   a second thread is checked at run time.
 - **No diagnosis from too few samples.** A pool gets no diagnosis and no size unless it had a thread
-  that wasn't stopped in at least 20 samples. With that many it gets a diagnosis, unless the time
-  that it was watched for is zero.
-- **No cut that's too deep.** No suggested size is below 1. None of a pool's sizes is below the
-  number of its threads that any sample found busy, network waits included, unless it's diagnosed as
-  waiting for a processor, or was charged more queued time than running time.
-- **A size whenever one is safe.** A diagnosis comes without a size just when the pool seems to have
-  queued unseen, the rule on cuts applies, and its PEAK is above its median size or its latest. It
-  then has no other size either. That PEAK isn't too high is only tested.
-- **The numbers shown.** A pool's row and its "Suggested size" line have the size that was decided
-  on. With no size, they have "-" and "No size is suggested". A pool with no diagnosis has "-" too,
-  and no section.
+  that wasn't stopped in at least 20 samples. With that many it gets a diagnosis, unless it was
+  watched for no time at all.
+- **No cut below the peak, unless the pool was seen to wait.** Any other pool's sizes are at least
+  the number of its threads that any sample found busy, network waits included. No suggested size is
+  below 1.
+- **When there's no size.** A diagnosis comes without a size just if the pool may be queuing unseen,
+  wasn't seen to wait, and has a PEAK above its median size or its latest. It then has no other size
+  either. That PEAK isn't too high is only tested.
+- **The size shown.** A pool's row and its "Suggested size" line have the size that was decided on.
+  With no size, they have "-" and "No size is suggested". A pool with no diagnosis has "-" too, and
+  no section.
 
 The compiler checks that it changes no file, starts or signals no program, and makes no connection.
 It can read only /proc, the list of online processors and /sys/fs/cgroup, which is also checked at
@@ -185,12 +190,11 @@ Only tested:
 - Which names make one pool where no pattern takes them, that patterns don't regroup those threads,
   and that a pool keeps its name as its size changes.
 - Reading patterns from the command line, and printing the lines for those that were unmatched.
-- How long a pool was watched, its smallest and largest sizes, how often it was full, and its
-  members' loads.
-- Each pool's own processors, how many of them were idle, and the figure that's shown as spare.
-- Which of the other diagnoses fits, and the exact sizes, including when there is one to try.
-- The rest of the report's wording, including the NETWORK column and the lines with a second size or
-  a size to try, and putting its rows and sections together.
+- A pool's smallest size, and its members' loads.
+- Which of the other diagnoses fits, including "waiting for a processor", and the exact sizes,
+  including when there is one to try.
+- The rest of the report: the table's other figures, the words after a size, such as "as it is", the
+  lines with a second size or a size to try, and putting its rows and sections together.
 
 test/live.sh tries the built program on real threads. Processor quotas are tested only on simulated
 cgroup files, and the calls of Arm and RISC-V only against the numbers in the kernel's headers.

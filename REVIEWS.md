@@ -56,3 +56,68 @@ These follow README.md and NOTES.md, but could hurt someone who takes the advice
   on Unix sockets are oversized and told 1, with a warning only about locks.
 - **Should the report mention a pattern that got no thread?** `--pool '*' --pool 'w*'` says nothing
   of `w*`. This is an open question in NOTES.md too.
+
+## 2027-01-06, at 1eafc35
+A second look, at what the review above didn't try, with the built program on the same kind of
+machine. Its three bugs are still open, and the ones below are new.
+
+Nothing was wrong with waits in `connect`, `send`, `sendfile`, `splice` or `readv`, or on a
+half-closed connection. Sleeps on netlink, a terminal, inotify and an eventfd stayed idle. Nor did I
+find a fault with replies after 0.1ms, starved or yielding threads, a checkup without the right to
+trace, a server under strace, 230,000 threads that came and went, an exec every few milliseconds, a
+kernel thread, the checkup's own ID, or odd values of `-n` and `-i`. Quotas, other namespaces, a
+hidden /proc/stat, `nohz_full` and other kinds of processor are still untried.
+
+### Bugs
+1. **A pool of short-lived threads is told to grow past its spare processors.**
+   - Input: three threads `job-N` each spin for about 120ms, then start a successor and end. Run a
+     default checkup. It's the same with lives of 110ms or 130ms, or of 1.2s with `-i 1s`.
+   - Right: no more than 4, which the same threads get if they never end. Each uses a whole
+     processor, and one is spare (rule 7). Or 3, since README.md says that a pool of short-lived
+     threads that may be queuing unseen is never told to grow.
+   - Seen: "2.99 used of 4.00", BUSY 3.00, RUNNING 1.64, "0.98 to spare" and "Suggested size: 5, up
+     from 3." The heading says that 45% of the time is in no pool, but not that the size is affected.
+     Five such threads do queue. Lives of 60ms get 3, and of 200ms get 4.
+2. **A pool is split in two if a longer number pushes all the rest of the name out.**
+   - Input: `async-worker[1]` to `async-worker[16]`, so Linux keeps `async-worker[10` and so on. The
+     first nine wait on TCP connections, and the others are idle. `pool-worker (1)` to
+     `pool-worker (12)` are split too.
+   - Right: one pool of 16 that's unevenly loaded, as with `worker[1]` to `worker[16]`. NOTES.md
+     says that names make one pool when a longer number pushes more of them out.
+   - Seen: `async-worker[*]` has 9 threads, is waiting on the network and is told "try 14".
+     `async-worker[*` has 7, is oversized and is told 1. `--pool 'async-worker*'` gets it right.
+3. **If the checkup is suspended for a while, one sample can decide the diagnosis.**
+   - Input: one thread spins for 70ms and awaits a TCP reply for 30ms, over and over. Stop a default
+     checkup after 2s (I sent SIGSTOP, to stand for Ctrl-Z), and let it go on 30s later. The server
+     runs throughout.
+   - Right: saturated, with about 30% of its busy time in network waits, as a checkup that ran
+     beside it found. NOTES.md does say that the share goes by the clock, but the thread's load never
+     changed, and it can't run for 70% of the time and wait for 54%.
+   - Seen: 4 of 12 checkups said "waiting on the network" and 53% or 54%, beside RUNNING 0.70 and
+     NETWORK of about 0.3. The other 8 said 5% to 11%. None warned of the gap.
+4. **Different names that aren't UTF-8 can be put in one pool.**
+   - Input: with names in Windows-1251, `чтение-1` and `чтение-2` spin, and `запись-1` to `запись-6`
+     sleep. Nothing is cut, since each name has 8 bytes.
+   - Right: two pools, as with the same names in UTF-8. One is saturated and gets 3, and the other
+     is oversized and gets 1. The names differ in more than their numbers.
+   - Seen: one pool of 8, named by six replacement characters and `-*`, which is unevenly loaded
+     and gets "8, as it is".
+5. **Network waits are missed in a 64-bit program whose stacks have low addresses.**
+   - Input: a C program built with `gcc -static` for x86-64. Each of eight threads `db-N` calls
+     `recv` on a TCP connection from a coroutine (`makecontext`), on a stack of 64 KB that the main
+     thread got from `malloc`. The checkup runs as root.
+   - Right: waiting on the network, with 8, as without `-static` or without the coroutines.
+     README.md says that calls are understood for 64-bit programs.
+   - Seen: oversized, and "Suggested size: 1, down from 8." It does warn that some waits couldn't be
+     seen, but says "Try running as root."
+
+### For the owner to decide
+- **Should a pool whose threads are replaced still be found uneven?** Of eight threads, one does all
+  the work. If they last, the pool is unevenly loaded and keeps 8. If each is replaced every 3s by
+  one of the same name, it's oversized and told 2, since no thread is there for half of the time.
+- **Should README.md say that a starved server starves the checkup too?** Against 1,000 spinning
+  threads, 20 samples took 173s, though they used only 1s of processor time, and nothing is printed
+  meanwhile. The size drifts too: 32 such threads were told 4, 300 were told 6, and 1,000 were told 10.
+- **Should threads that end during a sample count toward the size?** A steady pool of 300 showed as
+  "294 (280-300)" if each lived for 100ms, and as "270 (211-294)" if for 30ms. One of 2,000 that
+  lived for 500ms was told "1942, as it is".

@@ -116,9 +116,13 @@ static int listen_anywhere(struct sockaddr_in *address) {
 
 // Returns one end of a new connection to the service. The other stays open, and says nothing.
 static int connection(int wants_accepted_end) {
+  // Threads take turns, or a handler could accept a sender's connection, and never fall asleep.
+  static pthread_mutex_t turn = PTHREAD_MUTEX_INITIALIZER;
   int client = checked(socket(AF_INET, SOCK_STREAM, 0));
+  pthread_mutex_lock(&turn);
   checked(connect(client, (void *)&service, sizeof service));
   int accepted = checked(accept(listener, NULL, NULL));
+  pthread_mutex_unlock(&turn);
   return wants_accepted_end ? accepted : client;
 }
 

@@ -154,6 +154,29 @@ test "a size to try is above the largest that the pool had" {
   expect advice(Evidence { ..steady(4, 4, network: 400), largest: 6 }) == "network 6"
 }
 
+test "a pool that hardly wants a processor has a size to try, though it queued more than it ran" {
+  pool = steady(64, 64, running: 2, queued: 8, network: 6390)
+  expect advice(Evidence { ..pool, runnable: each(10, 23) }) == "network 64, try 96"
+}
+
+test "that takes under a tenth of its busy time, by the totals and by the states" {
+  expect advice(steady(10, 10, running: 30, queued: 60, network: 910)) == "network 10, try 15"
+  expect advice(steady(10, 10, running: 40, queued: 60, network: 900)) == "network 10"
+  expect advice(Evidence { ..steady(10, 10, running: 40, queued: 60, network: 900), runnable: 0 })
+    == "network 10"
+
+  unexplained = steady(10, 10, running: 5, network: 900)
+  expect advice(Evidence { ..unexplained, runnable: 99 }) == "network 10, try 15"
+  expect advice(Evidence { ..unexplained, runnable: 100 }) == "network 10"
+  expect advice(Evidence { ..unexplained, runnable: 200, network: 800 }) == "network 10"
+}
+
+test "such a pool keeps its peak even if it's diagnosed as waiting for a processor" {
+  pool = Evidence { ..steady(16, 10, running: 10, queued: 60, network: 930), largest: 64 }
+  expect advice(pool) == "waiting 15"
+  expect advice(Evidence { ..pool, most_busy: 50, last_size: each(2, 16, 64) }) == "waiting 50"
+}
+
 type Few = Int where 1 <= it <= 12
 
 // Its twin has the same time in uninterruptible waits, which need no processor either.

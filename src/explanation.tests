@@ -204,3 +204,26 @@ test "a pool whose only wait was in the first sample has no time to share out" {
   expect network_lines(pool)
     == ["They spent 0% of their busy time in network waits, on:", "  100%  [::1]:6379"]
 }
+
+// It had `usual` threads in 60 samples, and then `latest` in 40. All of them were always busy.
+fn joined_late(
+  usual: Size,
+  latest: Size,
+  running: Size,
+  queued: Size,
+  network: Size = 0,
+) -> Evidence {
+  Evidence {
+    ..steady(usual, usual, running: running, queued: queued, network: network),
+    largest: latest,
+    last_size: latest,
+    threads_seen: latest,
+    busy_at_once: [Bar { value: usual, samples: 60 }, Bar { value: latest, samples: 40 }],
+    most_busy: latest,
+  }
+}
+
+test "a pool that hardly wants a processor keeps the threads that joined it late" {
+  expect words_for(joined_late(16, 64, running: 1, queued: 4, network: 3515))
+    .ends_with("\nSuggested size: 64, the most that it had.")
+}

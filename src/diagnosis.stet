@@ -104,6 +104,14 @@ fn grown_size(pool: Evidence, spare: Hundredths) -> Threads {
   max(pool.largest, pool.size + min(wanted, affordable))
 }
 
+// It wanted a processor for under a tenth of its busy time, both by the kernel's totals and by the
+// states in the samples.
+pub spec fn has_little_demand(pool: Evidence) -> Bool {
+  elsewhere = pool.blocked + pool.network
+  10 * (pool.running + pool.queued) < pool.running + pool.queued + elsewhere
+    and 10 * pool.runnable < pool.runnable + elsewhere
+}
+
 // Its threads were charged more waiting than running. Or the samples found them runnable for over
 // twice as long as they ran, and what was charged leaves a tenth of a thread of that unexplained.
 pub spec fn seems_to_mostly_wait(pool: Evidence) -> Bool {
@@ -151,6 +159,11 @@ pub fn diagnose(pool: Evidence, capacity: Capacity, idle: Hundredths? = none) ->
       and pool.queued <= pool.running
       and diagnosis.verdict is not :waiting {
     size >= pool.most_busy
+  }
+
+  // So does a pool that hardly wants a processor, whatever its diagnosis.
+  claim if result is some(diagnosis) and has_little_demand(pool) {
+    diagnosis.suggested_size is some(size) and size >= pool.most_busy
   }
 
   // Only a saturated pool is advised to outgrow what it has been, and an oversized one shrinks.

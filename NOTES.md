@@ -1,6 +1,9 @@
 # Notes
 
 ## Open questions about the spec
+- **Can a pool that hardly wants a processor still be "waiting for a processor"?** That happens if it
+  isn't full, is mostly in network waits, and has a real queue too. The rule on such pools is only
+  about sizes, so here it keeps that diagnosis, and gets at least its peak.
 - **Should the main thread join a pattern's pool?** The ticket makes no exception for it, but it
   would then be given that pool's size, against rule 8. So it stays in its own pool. That's so even
   if it's the only thread that matches, since another could match in any later sample.
@@ -16,8 +19,8 @@
 3. A pool that mostly waits for a processor, or may be queuing unseen, is never advised to grow.
 4. Fewer than 20 samples of a pool produce no diagnosis, and no suggested size.
 5. Nobody is told to cut a pool below its peak, which includes network waits, unless it's diagnosed
-   as waiting for a processor, or was charged more queued than running time, and never to no threads
-   at all.
+   as waiting for a processor or mostly waits. One that hardly wants a processor is never cut below
+   its peak, and no pool is cut to no threads at all.
 6. The checkup only reads. It never changes or signals the server, never reads its memory or its
    traffic, and makes no connection.
 7. No growth counts on a processor that was busy, or that the pool may not use, where that can be
@@ -101,6 +104,10 @@ Network waits
 
 Diagnoses and sizes
 - A pool's size is its median over the samples that it's in.
+- A pool hardly wants a processor if it wanted one for under a tenth of its busy time, both by the
+  kernel's totals and by the states in the samples. Each of those is compared with itself plus the
+  pool's uninterruptible and network waits. Such a pool neither mostly waits nor may be queuing
+  unseen, whatever the next two lines say.
 - A pool mostly waits if its threads spent longer queued for a processor than running on one.
 - A thread that ends takes its last wait with it. So a pool may be queuing unseen if the samples
   found it runnable for over twice as long as it was seen to run, with a tenth of a thread
@@ -115,7 +122,8 @@ Diagnoses and sizes
   that. But one that's waiting for a processor, mostly waits or may be queuing unseen is held to the
   lower of its median and latest sizes, and has no size to try.
 - If that's below its peak, and it's held only because it may be queuing unseen, it gets no size and
-  no second size. It keeps its diagnosis and its section.
+  no second size. It keeps its diagnosis and its section. If it hardly wants a processor, it gets
+  its peak.
 - A pool that's waiting on the network doesn't lose its size to try by being queued for a quarter to
   a half of the time that it wants a processor.
 - An unevenly loaded pool is also told how many threads would do if any could take any job: its peak

@@ -78,7 +78,7 @@ these that fits.
 | Diagnosis | When | Suggested size |
 |-|-|-|
 | waiting on the network | It's full often enough to be saturated, and spent over half of its busy time in network waits | Unchanged. If it would get more as a saturated pool, that's given as a size to try |
-| waiting for a processor | It's queued for at least a quarter of the time that it wants a processor | Its size less the threads that are queued on average, but no fewer than the processors, and never more than it has |
+| waiting for a processor | It's queued for at least a quarter of the time that it wants a processor | Its size less the threads that are queued on average, but no fewer than the processors, and no more than it has |
 | saturated | In half of the samples or more, at least 90% of the threads that it had then were busy | Half as many again, or as many as its spare processors can run. A main thread stays at 1 |
 | unevenly loaded | One thread is busy at least half of the time, and a quarter of them have a quarter of its load or less | Unchanged |
 | oversized | Its peak, and a quarter more, is at most half of its size | Its peak, and a quarter more |
@@ -91,6 +91,11 @@ out, only the first figure is used, so the pool may be told to grow onto process
 have.** That happens if /proc/stat is hidden or lacks one of the pool's processors, or if all of its
 threads end before their affinities can be read. With none to spare, a saturated pool still gets the
 largest size that it had, and one that uses no processor time still grows.
+
+A pool that's queued for longer than it runs mostly waits, and is never told to grow. But a pool
+*hardly wants a processor* if it wanted one for under a tenth of its busy time, both by the kernel's
+totals and by the states in the samples. Then it neither mostly waits nor may be queuing unseen, and
+it gets at least its peak, whatever its diagnosis.
 
 Threads that end between samples take their waits with them, so a pool of short-lived ones may be
 queuing unseen. It's never told to grow. If holding it to its size would put it below its peak, and
@@ -127,9 +132,9 @@ Some figures that the rules use are only tested: how long a pool was watched, it
 often it was full, and how many processors were spare.
 
 Two terms are used below. A pool was *seen to wait* if it's diagnosed as waiting for a processor, or
-its threads were queued for longer than they ran, however short both times were. It *may be queuing
+its threads were queued for longer than they ran. It *may be queuing
 unseen* if the samples found it wanting a processor for much longer than the kernel's totals show
-(NOTES.md says when).
+(NOTES.md says when). Neither is ever said of a pool that hardly wants a processor.
 
 Proved:
 - **One pool for each thread.** A sample has no thread twice, and each of its threads is in exactly
@@ -168,7 +173,7 @@ Proved:
   watched for no time at all.
 - **No cut below the peak, unless the pool was seen to wait.** Any other pool's sizes are at least
   the number of its threads that any sample found busy, network waits included. No suggested size is
-  below 1.
+  below 1. So a pool that hardly wants a processor always gets a size, and keeps its peak.
 - **When there's no size.** A diagnosis comes without a size just if the pool may be queuing unseen,
   wasn't seen to wait, and has a PEAK above its median size or its latest. It then has no other size
   either. That PEAK isn't too high is only tested.

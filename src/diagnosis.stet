@@ -87,7 +87,9 @@ fn size_without_queue(pool: Evidence, capacity: Capacity) -> Threads {
 // were seen to be runnable for much longer than the kernel's totals explain.
 pub fn may_queue_unseen(pool: Evidence) -> Bool {
   unexplained = pool.runnable - pool.running - pool.queued
-  pool.runnable > pool.running * 2 and unexplained * 10 >= pool.watched
+  pool.runnable > pool.running * 2
+    and unexplained * 10 >= pool.watched
+    and not pool.hardly_wants_a_processor()
 }
 
 fn spare_processors(capacity: Capacity, idle: Hundredths?) -> Hundredths {
@@ -114,18 +116,23 @@ pub spec fn has_little_demand(pool: Evidence) -> Bool {
 
 // Its threads were charged more waiting than running. Or the samples found them runnable for over
 // twice as long as they ran, and what was charged leaves a tenth of a thread of that unexplained.
+// Neither counts if it has little demand.
 pub spec fn seems_to_mostly_wait(pool: Evidence) -> Bool {
-  pool.queued > pool.running
-    or (pool.runnable > 2 * pool.running
-      and 10 * (pool.runnable - pool.running - pool.queued) >= pool.watched)
+  not has_little_demand(pool)
+    and (pool.queued > pool.running
+      or (pool.runnable > 2 * pool.running
+        and 10 * (pool.runnable - pool.running - pool.queued) >= pool.watched))
+}
+
+pub spec fn was_seen_to_wait(pool: Evidence, verdict: Verdict) -> Bool {
+  not has_little_demand(pool) and (pool.queued > pool.running or verdict is :waiting)
 }
 
 // It only seems to mostly wait, and had more busy at once than its usual size or its latest. So any
 // size would either grow a pool that may be waiting, or choke one that may not be.
 pub spec fn has_no_safe_size(pool: Evidence, verdict: Verdict) -> Bool {
   seems_to_mostly_wait(pool)
-    and pool.queued <= pool.running
-    and verdict is not :waiting
+    and not was_seen_to_wait(pool, verdict)
     and (pool.most_busy > pool.size or pool.most_busy > pool.last_size)
 }
 
@@ -149,8 +156,15 @@ pub fn diagnose(pool: Evidence, capacity: Capacity, idle: Hundredths? = none) ->
   // A pool that mostly waits isn't advised to grow, from its usual size or from its latest.
   claim if result is some(diagnosis)
       and diagnosis.suggested_size is some(size)
-      and (seems_to_mostly_wait(pool) or diagnosis.verdict is :waiting) {
+      and (seems_to_mostly_wait(pool) or was_seen_to_wait(pool, diagnosis.verdict)) {
     size <= pool.size and size <= pool.last_size
+  }
+
+  // Nor is any other that's waiting for a processor, unless it takes that to keep its peak.
+  claim if result is some(diagnosis)
+      and diagnosis.suggested_size is some(size)
+      and diagnosis.verdict is :waiting {
+    size <= max(min(pool.size, pool.last_size), pool.most_busy)
   }
 
   // Unless it was seen to wait, it keeps enough threads for all that it was seen to do at once.
@@ -230,7 +244,14 @@ pub fn diagnose(pool: Evidence, capacity: Capacity, idle: Hundredths? = none) ->
 
   was_seen_waiting = pool.mostly_waits() or verdict is :waiting
   is_held = was_seen_waiting or may_queue_unseen(pool)
-  suggested_size = if is_held { min(proposed, min(pool.size, pool.last_size)) } else { proposed }
+  allowed = if is_held { min(proposed, min(pool.size, pool.last_size)) } else { proposed }
+
+  // A pool can be waiting for a processor, and yet need its threads for the network.
+  suggested_size = if pool.hardly_wants_a_processor() {
+    max(allowed, pool.most_busy)
+  } else {
+    allowed
+  }
 
   if suggested_size < pool.most_busy and not was_seen_waiting {
     return Diagnosis { verdict, suggested_size: none, spare }

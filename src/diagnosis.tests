@@ -49,7 +49,7 @@ test "a waiting pool loses its queue, down to a thread for each processor" {
 }
 
 test "a pool that mostly waits doesn't grow under any other diagnosis" {
-  expect advice(steady(16, 16, running: 30, queued: 40, blocked: 1530)) == "saturated 16"
+  expect advice(steady(16, 16, running: 70, queued: 90, blocked: 1440)) == "saturated 16"
   expect advice(Evidence { ..steady(3, 1, running: 1, queued: 2), largest: 9 }) == "healthy 3"
   expect advice(Evidence { ..steady(16, 16, running: 400, queued: 1200), last_size: 2 })
     == "waiting 2"
@@ -171,7 +171,11 @@ test "that takes under a tenth of its busy time, by the totals and by the states
   expect advice(Evidence { ..unexplained, runnable: 200, network: 800 }) == "network 10"
 }
 
-test "such a pool keeps its peak even if it's diagnosed as waiting for a processor" {
+test "time on the disk is busy time too" {
+  expect advice(steady(16, 16, running: 30, queued: 40, blocked: 1530)) == "saturated 24"
+}
+
+test "a pool that hardly wants a processor keeps its peak even if it's diagnosed as waiting for a processor" {
   pool = Evidence { ..steady(16, 10, running: 10, queued: 60, network: 930), largest: 64 }
   expect advice(pool) == "waiting 15"
   expect advice(Evidence { ..pool, most_busy: 50, last_size: each(2, 16, 64) }) == "waiting 50"

@@ -77,7 +77,7 @@ test "an uneven pool" {
 
 test "an uneven pool that mostly waits isn't given a larger second size" {
   pool = Evidence {
-    ..steady(5, 4, running: 4, queued: 11, blocked: 300),
+    ..steady(5, 4, running: 14, queued: 21, blocked: 280),
     largest: 9,
     last_size: 7,
     threads_seen: 9,
@@ -149,7 +149,7 @@ test "a pool that mostly waits and has already shrunk isn't told to shrink" {
 }
 
 test "a saturated pool that mostly waits is told why it isn't to grow" {
-  pool = steady(16, 16, running: 30, queued: 40, blocked: 1530)
+  pool = steady(16, 16, running: 70, queued: 90, blocked: 1440)
   expect words_for(pool)
     .ends_with("Suggested size: 16, since more threads would only queue for a processor.")
 }

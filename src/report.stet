@@ -3,6 +3,7 @@ import printf
 import unicode
 import ./diagnosis {
   Capacity, Diagnosis, has_no_safe_size, has_room, min_samples, seems_to_mostly_wait,
+  was_seen_to_wait,
 }
 import ./evidence { Evidence }
 import ./explanation
@@ -72,8 +73,7 @@ fn findings_of(watch: Watch, capacity: Capacity, idle: Map<Text, Hundredths>) ->
   claim every finding in result {
     if finding.diagnosis is some(found)
         and found.suggested_size is some(size)
-        and found.verdict is not :waiting
-        and finding.pool.queued <= finding.pool.running {
+        and not was_seen_to_wait(finding.pool, found.verdict) {
       least = min(size, min(found.size_if_spread else size, found.size_to_try else size))
       every sample in watch.history { busy_in(sample, finding.name) <= least }
     }

@@ -105,15 +105,21 @@ test "whatever the threads do, the printed advice keeps the rules" (phases: List
       .map(habits => habits.count(habit => habit.state is :runnable | :blocked | :on_network(_)))
       .max()
     runnable = 700 * members.sum(habits => habits.count(habit => habit.state is :runnable))
-    seems_queued =
-      runnable > 2 * ran and diagnosis.may_queue_unseen(watch.evidence_by_pool()[name.name])
+    busy = 700 * members.sum(habits => habits.count(habit => habit.state.is_busy()))
+    wanted = ran + waits[name]
+    hardly_wants = wanted * 10 < wanted + busy - runnable and runnable * 10 < busy
+    mostly_waits = waits[name] > ran and not hardly_wants
+    seems_queued = not hardly_wants
+      and runnable > 2 * ran
+      and diagnosis.may_queue_unseen(watch.evidence_by_pool()[name.name])
     ceiling = min(members[members.size - 1].size, sizes[(sizes.size - 1) / 2])
-    was_seen_waiting = waits[name] > ran or row.ends_with("waiting for a processor")
+    was_seen_waiting =
+      mostly_waits or (row.ends_with("waiting for a processor") and not hardly_wants)
 
     advised = sizes_advised(output, row, name.name)
     expect advised.is_empty() == (seems_queued and not was_seen_waiting and ceiling < (peak else 0))
     for size in advised {
-      if waits[name] > ran or seems_queued { expect 1 <= size <= ceiling }
+      if mostly_waits or seems_queued { expect 1 <= size <= ceiling }
       if not was_seen_waiting { expect size >= max(peak else 0, 1) }
     }
   }

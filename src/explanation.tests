@@ -227,3 +227,16 @@ test "a pool that hardly wants a processor keeps the threads that joined it late
   expect words_for(joined_late(16, 64, running: 1, queued: 4, network: 3515))
     .ends_with("\nSuggested size: 64, the most that it had.")
 }
+
+test "a pool that's held to its usual size is told that it has more now" {
+  expect words_for(joined_late(4, 12, running: 400, queued: 320))
+    .ends_with("\nSuggested size: 4, down from 12 when it was last seen.")
+}
+
+// A sample in which a pool is stopped gives its latest size, but doesn't count toward its largest.
+test "no size is worded as growth if the pool had more when it was stopped" {
+  expect words_for(Evidence { ..steady(4, 4, blocked: 400), last_size: 12 })
+    .ends_with("\nSuggested size: 6, down from 12 when it was last seen.")
+  expect words_for(Evidence { ..steady(4, 4, network: 400), last_size: 12 })
+    .ends_with("\nSuggested size: 4, down from 12 when it was last seen.")
+}

@@ -223,6 +223,7 @@ pub fn diagnose(pool: Evidence, capacity: Capacity, idle: Hundredths? = none) ->
   claim if result is some(diagnosis) and diagnosis.size_to_try is some(larger) {
     diagnosis.verdict is :network
       and larger > pool.largest
+      and larger >= pool.last_size
       and not seems_to_mostly_wait(pool)
       and not pool.is_main
       and has_room(pool, larger, max(capacity.available - capacity.used, 0))

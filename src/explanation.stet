@@ -91,6 +91,11 @@ fn suggestion(pool: Evidence, found: Diagnosis) -> Text {
     none => result.starts_with("No size is suggested,")
   }
 
+  // A size below the pool's latest is always worded as a cut.
+  claim if found.suggested_size is some(size) and size < pool.last_size {
+    result.starts_with("Suggested size: {size}, down from ")
+  }
+
   size = found.suggested_size
     else return "No size is suggested, since its threads may be queuing unseen. Try a shorter interval."
   if found.verdict is :saturated and pool.is_main {

@@ -31,6 +31,7 @@
 10. Every rule on sizes holds for a size to try too.
 11. A pattern's pool never has a thread whose name, in that sample, doesn't match it.
 12. Without `--pool`, patterns make no difference to the report.
+13. A size below the pool's latest is always worded as a cut.
 
 ## Other rules
 Patterns
@@ -124,6 +125,9 @@ Diagnoses and sizes
 - If that's below its peak, and it's held only because it may be queuing unseen, it gets no size and
   no second size. It keeps its diagnosis and its section. If it hardly wants a processor, it gets
   its peak.
+- A size that's at least a pool's median, but below its latest size, is "down from 12 when it was
+  last seen". The latest size can be from a sample in which it was stopped, and so above its
+  largest. A size to try that's below it is left out.
 - A pool that's waiting on the network doesn't lose its size to try by being queued for a quarter to
   a half of the time that it wants a processor.
 - An unevenly loaded pool is also told how many threads would do if any could take any job: its peak

@@ -180,6 +180,8 @@ Proved:
 - **The size shown.** A pool's row and its "Suggested size" line have the size that was decided on.
   With no size, they have "-" and "No size is suggested". A pool with no diagnosis has "-" too, and
   no section.
+- **A cut is called a cut.** If that size is below the pool's latest, its line goes on with "down
+  from". A size to try is never below the latest.
 
 The compiler checks that it changes no file, starts or signals no program, and makes no connection.
 It can read only /proc, the list of online processors and /sys/fs/cgroup, which is also checked at
@@ -198,8 +200,8 @@ Only tested:
 - A pool's smallest size, and its members' loads.
 - Which of the other diagnoses fits, including "waiting for a processor", and the exact sizes,
   including when there is one to try.
-- The rest of the report: the table's other figures, the words after a size, such as "as it is", the
-  lines with a second size or a size to try, and putting its rows and sections together.
+- The rest of the report: the table's other figures, the other words after a size, such as "as it
+  is", the lines with a second size or a size to try, and putting its rows and sections together.
 
 test/live.sh tries the built program on real threads. Processor quotas are tested only on simulated
 cgroup files, and the calls of Arm and RISC-V only against the numbers in the kernel's headers.

@@ -260,11 +260,7 @@ pub fn diagnose(pool: Evidence, capacity: Capacity, idle: Hundredths? = none) ->
 
   enough = min(needed_size(pool), pool.largest)
   size_if_spread = if verdict is :uneven and enough <= suggested_size { enough } else { none }
-  size_to_try = if verdict is :network and not is_held and grown > suggested_size {
-    grown
-  } else {
-    none
-  }
-
+  is_growth = grown > suggested_size and grown >= pool.last_size
+  size_to_try = if verdict is :network and not is_held and is_growth { grown } else { none }
   Diagnosis { verdict, suggested_size, size_if_spread, size_to_try, spare }
 }

@@ -98,6 +98,10 @@ fn suggestion(pool: Evidence, found: Diagnosis) -> Text {
 
   size = found.suggested_size
     else return "No size is suggested, since its threads may be queuing unseen. Try a shorter interval."
+  if pool.size <= size < pool.last_size {
+    return "Suggested size: {size}, down from {pool.last_size} when it was last seen."
+  }
+
   if found.verdict is :saturated and pool.is_main {
     return "Suggested size: {size}, since a process has only one main thread. "
       + "Move work off it, or run more processes."

@@ -88,7 +88,7 @@ test "an uneven pool that mostly waits isn't given a larger second size" {
     Thread 1 was busy 95% of the time, and 2 of 5 had a quarter of that load or less.
     Spread the work before resizing.
     Threads came and went: 9 in all, at most 9 at once, and 7 when it was last seen.
-    Suggested size: 5, as it is.
+    Suggested size: 5, down from 7 when it was last seen.
     """
 }
 

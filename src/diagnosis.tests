@@ -125,6 +125,13 @@ test "queued time counts toward what a pool wants of the processors" {
   expect advice(steady(20, 0, running: 350, queued: 60)) == "oversized 7"
 }
 
+test "so do the states in the samples, if they show more" {
+  capacity = Capacity { available: 400, used: 305 }
+  pool = steady(3, 3, running: 171, queued: 1)
+  expect diagnose(Evidence { ..pool, runnable: 300 }, capacity, 95)?.suggested_size == 4
+  expect diagnose(Evidence { ..pool, runnable: 100 }, capacity, 45)?.suggested_size == 4
+}
+
 test "uneven comes after saturated, and before oversized" {
   expect advice(with_loads(steady(4, 4, running: 200), [100, 20, 20, 20])) == "saturated 6"
   expect advice(with_loads(steady(8, 1, running: 50), [50, 0, 0, 0, 0, 0, 0, 0])) == "uneven 8"

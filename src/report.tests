@@ -456,3 +456,33 @@ test "a pattern that's matched in only some samples has a row, and no line in th
   expect cells_of(output, "job-*").ends_with(" - too few samples")
   expect output.lines()[2] == ""
 }
+
+// Three threads spin, and each is replaced by one of the same name at the end of its life. Other
+// programs leave them 0.95 of a processor to spare.
+fn report_on_relay(life: Duration) -> Text {
+  process = Stat { id: ThreadId { number: 1, started: 0s }, name: [], state: :asleep, used: 0s }
+  var watch = Watch(Sample(1s, process, []))
+  for round in 1..=100 {
+    threads = List.filled_by(3, at => {
+      spun = (100ms * round + 7ms * at).micros()
+      Thread {
+        id: ThreadId { number: 2 + at + 3 * (spun / life.micros()), started: 2s },
+        name: "job-{at + 1}".bytes,
+        state: :runnable,
+        times: Times { running: spun % life.micros() },
+      }
+    })
+
+    watch.record(Sample(2s, Stat { ..process, used: 300ms * round }, threads), 100ms.micros())
+  }
+
+  render(watch, 400, Map.of_pairs([("job-*", 95)]))
+}
+
+test "short-lived threads each want a whole processor, though the totals miss much of that" {
+  output = report_on_relay(120ms)
+  expect cells_of(output, "job-*") == "3 3.00 3 1.70 0.00 0.00 4 saturated"
+  expect output.contains("had 0.95 to spare.\n  Suggested size: 4, up from 3.\n")
+  expect report_on_relay(60ms)
+    .contains("Suggested size: 3, since its threads may be queuing unseen.")
+}

@@ -136,13 +136,19 @@ pub spec fn has_no_safe_size(pool: Evidence, verdict: Verdict) -> Bool {
     and (pool.most_busy > pool.size or pool.most_busy > pool.last_size)
 }
 
-// The pool has had this size already, or these hundredths of a processor could run the threads that
-// it adds, to the nearest thread.
+// These hundredths of a processor could run the threads that are added, to the nearest thread, if
+// the present ones wanted a processor for this long.
+spec fn could_run(pool: Evidence, size: Int, processors: Int, wanted: Int) -> Bool {
+  pool.watched > 0
+    and (2 * (size - pool.size) - 1) * (wanted * 100 / pool.watched) <= 2 * processors * pool.size
+}
+
+// The pool has had this size already, or there's room for it, both by the kernel's totals and by
+// the states in the samples.
 pub spec fn has_room(pool: Evidence, size: Int, processors: Int) -> Bool {
   size <= pool.largest
-    or (pool.watched > 0
-      and (2 * (size - pool.size) - 1) * ((pool.running + pool.queued) * 100 / pool.watched)
-        <= 2 * processors * pool.size)
+    or (could_run(pool, size, processors, pool.running + pool.queued)
+      and could_run(pool, size, processors, pool.runnable))
 }
 
 // `idle` is how many of the pool's own processors were idle, if that's known. It returns none if

@@ -164,7 +164,8 @@ Proved:
   pool whose size varied, that can be a deep cut.
 - **No growth without room, on average.** If a pool is told to have or to try more than its largest
   size, the threads added to its median size fit in its spare processors, to the nearest thread.
-  Each is taken to want as much of a processor as the present ones did. **Spare processors are
+  Each is taken to want as much of a processor as the present ones did by the kernel's totals, or by
+  the states in the samples if that's more. **Spare processors are
   averaged over the whole checkup, so they may not have been free while the pool was busy.**
 - **One main thread.** A pool that the main thread has been in gets no size but 1. That it never has
   a second thread is checked at run time.

@@ -101,7 +101,7 @@ fn spare_processors(capacity: Capacity, idle: Hundredths?) -> Hundredths {
 // new thread is taken to want as much of a processor as the present ones do.
 fn grown_size(pool: Evidence, spare: Hundredths) -> Threads {
   wanted = pool.size.ceil_div(2)
-  demand = (pool.running + pool.queued) * 100 / pool.watched
+  demand = pool.demand() * 100 / pool.watched
   affordable = if demand == 0 { wanted } else { nearest(spare * pool.size, demand) }
   max(pool.largest, pool.size + min(wanted, affordable))
 }

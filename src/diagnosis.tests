@@ -77,6 +77,33 @@ test "the short waits of an idle pool don't matter" {
   expect advice(steady(50, 1, running: 2, queued: 10)) == "waiting 50"
 }
 
+// The pool has a peak of 6, and is queued for far longer than it runs.
+fn verdict_when(size: Size, queued: Size, idle: Hundredths?, available: Size = 400) -> Verdict? {
+  diagnose(
+    steady(size, 6, running: 2, queued: queued),
+    Capacity { available, used: 2 },
+    idle,
+  )?.verdict
+}
+
+test "nor do those of a large one, though they add up to a tenth of a thread" {
+  expect diagnose(steady(300, 6, running: 2, queued: 19), Capacity { available: 400, used: 2 }, 390)
+    == Diagnosis { verdict: :oversized, suggested_size: 8 }
+}
+
+test "its queue has to be under a hundredth of its size, and a tenth of its spare processors" {
+  expect verdict_when(20, 19, idle: 191) == :oversized
+  expect verdict_when(each(16, 19), 19, idle: 390) == :waiting
+  expect verdict_when(300, 19, idle: each(150, 190)) == :waiting
+  expect verdict_when(300, 19, idle: 390, available: 192) == :waiting
+  expect verdict_when(300, 19, idle: none) == :waiting
+}
+
+test "threads that are pinned to one processor are waiting for it, however idle the others are" {
+  pool = steady(4, 4, running: 100, queued: 300)
+  expect diagnose(pool, Capacity { available: 400, used: 100 }, 0)?.verdict == :waiting
+}
+
 test "an oversized pool keeps its peak and a quarter more" {
   expect advice(steady(300, 8, running: 200)) == "oversized 10"
   expect advice(steady(20, 8, running: 200)) == "oversized 10"

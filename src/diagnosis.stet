@@ -225,6 +225,13 @@ pub fn diagnose(pool: Evidence, capacity: Capacity, idle: Hundredths? = none) ->
     diagnosis.suggested_size == pool.largest
   }
 
+  // No pool is told that it needs more processors for a queue that's tiny both beside its size and
+  // beside the processors that it's known to have had to spare.
+  claim if result is some(diagnosis) and diagnosis.verdict is :waiting and idle is some(own) {
+    100 * pool.queued >= pool.size * pool.watched
+      or 1000 * pool.queued >= min(capacity.available - capacity.used, own) * pool.watched
+  }
+
   // A size to try is growth, and keeps every rule on that.
   claim if result is some(diagnosis) and diagnosis.size_to_try is some(larger) {
     diagnosis.verdict is :network

@@ -114,8 +114,9 @@ Diagnoses and sizes
   found it runnable for over twice as long as it was seen to run, with a tenth of a thread
   unexplained. That includes a pool whose threads are too short-lived for their running to be seen.
 - A pool isn't diagnosed as waiting for a processor if less than a tenth of a thread is queued on
-  average, or if it spends longer in uninterruptible waits than wanting a processor. Rule 3 still
-  holds for it.
+  average, or if it spends longer in uninterruptible waits than wanting a processor. Nor is it if
+  that queue is both under a hundredth of its size and under a tenth of its spare processors, unless
+  its own idle processors can't be found out. Rule 3 still holds for it.
 - Loads are compared only among the threads that were in the pool for half of its time or more.
 - An oversized pool has at least two threads to spare. Its average of running and queued threads
   stands in for its peak if that's higher.

@@ -78,13 +78,13 @@ these that fits.
 | Diagnosis | When | Suggested size |
 |-|-|-|
 | waiting on the network | It's full often enough to be saturated, and spent over half of its busy time in network waits | Unchanged. If it would get more as a saturated pool, that's given as a size to try |
-| waiting for a processor | It's queued for at least a quarter of the time that it wants a processor | Its size less the threads that are queued on average, but no fewer than the processors, and no more than it has |
+| waiting for a processor | It's queued for at least a quarter of the time that it wants a processor, unless its queue is tiny beside both its size and its spare processors | Its size less the threads that are queued on average, but no fewer than the processors, and no more than it has |
 | saturated | In half of the samples or more, at least 90% of the threads that it had then were busy | Half as many again, or as many as its spare processors can run. A main thread stays at 1 |
 | unevenly loaded | One thread is busy at least half of the time, and a quarter of them have a quarter of its load or less | Unchanged |
 | oversized | Its peak, and a quarter more, is at most half of its size | Its peak, and a quarter more |
 | healthy | Otherwise | Unchanged |
 
-A saturated pool's spare processors are the lesser of those that the server could use and didn't,
+A pool's spare processors are the lesser of those that the server could use and didn't,
 and those that were idle, on average, of the online ones that any of the pool's threads may use. One
 that only waits for a disk is idle. **If the idle times or the pool's own processors can't be found
 out, only the first figure is used, so the pool may be told to grow onto processors that it can't
@@ -159,6 +159,9 @@ Proved:
 - **When a pool is waiting on the network.** It gets that diagnosis just if it was full in at least
   half of the samples, and spent over half of its busy time in network waits. It then keeps its
   largest size, unless the next rule holds it back. No other pool gets a size to try.
+- **No call for more processors from a tiny queue.** A pool isn't diagnosed as waiting for a
+  processor if its own idle processors are known, and its average queue is both under a hundredth of
+  its size and under a tenth of its spare processors.
 - **No growth for a pool that mostly waits.** If it was seen to wait, or may be queuing unseen, no
   size that it's given is above its median size or its latest, and it gets no size to try. For a
   pool whose size varied, that can be a deep cut.
@@ -199,8 +202,8 @@ Only tested:
   and that a pool keeps its name as its size changes.
 - Reading patterns from the command line, and printing the lines for those that were unmatched.
 - A pool's smallest size, and its members' loads.
-- Which of the other diagnoses fits, including "waiting for a processor", and the exact sizes,
-  including when there is one to try.
+- Which of the other diagnoses fits, including when a pool is "waiting for a processor", and the
+  exact sizes, including when there is one to try.
 - The rest of the report: the table's other figures, the other words after a size, such as "as it
   is", the lines with a second size or a size to try, and putting its rows and sections together.
 

@@ -33,6 +33,12 @@ fn is_waiting(pool: Evidence) -> Bool {
   pool.queued * 4 >= wanted and pool.queued * 10 >= pool.watched and pool.blocked <= wanted
 }
 
+// In a large pool those short waits do add up to that, even while most processors are idle. The
+// queue is then under a hundredth of its size, and under a tenth of its spare processors.
+fn has_negligible_queue(pool: Evidence, spare: Hundredths) -> Bool {
+  pool.queued * 100 < pool.size * pool.watched and pool.queued * 1000 < spare * pool.watched
+}
+
 fn is_saturated(pool: Evidence) -> Bool { pool.full_samples * 2 >= pool.samples_spanned() }
 
 fn is_on_network(pool: Evidence) -> Bool {
@@ -65,9 +71,12 @@ fn is_oversized(pool: Evidence) -> Bool {
   needed * 2 <= pool.size and pool.size - needed >= 2
 }
 
-fn verdict_on(pool: Evidence) -> Verdict {
+fn verdict_on(pool: Evidence, capacity: Capacity, idle: Hundredths?) -> Verdict {
   if is_on_network(pool) { return :network }
-  if is_waiting(pool) { return :waiting }
+
+  // Without the idle times, other programs may be using all that the server didn't.
+  is_excused = idle is not none and has_negligible_queue(pool, spare_processors(capacity, idle))
+  if is_waiting(pool) and not is_excused { return :waiting }
   if is_saturated(pool) { return :saturated }
   if is_uneven(pool) { return :uneven }
   if is_oversized(pool) { return :oversized }
@@ -245,7 +254,7 @@ pub fn diagnose(pool: Evidence, capacity: Capacity, idle: Hundredths? = none) ->
 
   if pool.samples < min_samples or pool.watched == 0 { return none }
 
-  verdict = verdict_on(pool)
+  verdict = verdict_on(pool, capacity, idle)
   could_grow = verdict is :saturated | :network and not pool.is_main
   spare = if could_grow { spare_processors(capacity, idle) } else { none }
   grown = if spare is some(processors) { grown_size(pool, processors) } else { pool.largest }

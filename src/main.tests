@@ -456,6 +456,85 @@ test "on any machine, a pool grows just as far as its own idle processors allow"
   })
 }
 
+table Doing | state: Str {
+  away      | "Z"
+  spinning  | "R"
+  stopped   | "T"
+}
+
+// How many of four processors the whole server uses, and how many are idle.
+type UpToFour = Int where 0 <= it <= 4
+data Usage { used: UpToFour, idle: UpToFour }
+
+// One part of a checkup, and what the pool batch-* does in it.
+data Phase { doing: Doing, lasts: Duration, usage: Usage }
+
+fn write_ticks(used: Int, idle: [Int]) {
+  write_file("/proc/7/stat", stat_line(7, "shop", "S", used: used))
+  write_file("/proc/stat", List.filled_by(idle.size, at => "cpu{at} 5 5 5 {idle[at]} 5\n").join(""))
+}
+
+// The totals move every 10ms, and the checkup is ended after the last phase.
+fn checkup_through(size: Size, phases: [Phase]) -> Text {
+  write_server()
+  var spun = 0s, used = 3000, idle = [900; 4]
+  write_ticks(used, idle)
+  checkup = start_command("7 -n 1000")
+  for phase in phases {
+    for step in 0..phase.lasts.ms() / 10 {
+      if phase.doing is :spinning { spun += 10ms }
+      if step % 5 == 0 {
+        for at in 1..=size { write_thread(at + 7, "batch-{at}", phase.doing.state, spun) }
+      }
+
+      _ = tasks.sleep(10ms)
+      used += phase.usage.used
+      for number in 0..phase.usage.idle { idle[number] += 1 }
+      write_ticks(used, idle)
+    }
+  }
+
+  checkup.signal(:int)
+  expect checkup.wait_for_exit(1s) == 0
+  checkup.stdout()
+}
+
+// The pool is the only work on the machine.
+fn alone(doing: Doing, lasts: Duration, size: UpToFour) -> Phase {
+  used = if doing is :spinning { size } else { 0 }
+  Phase { doing, lasts, usage: Usage { used, idle: 4 - used } }
+}
+
+fn hundredths_after(output: Str, words: Str) -> Int {
+  output.cut_text(words).1?.cut(' ').0.replace(".", "").to_int() else panic("{output}")
+}
+
+// In phases of a second or more, the totals' steps make an average wrong by a hundredth at most,
+// for each of the four processors.
+fn has_to_spare(output: Str, processors: Int) -> Bool {
+  (hundredths_after(output, "may use had ") - processors * 100).abs() <= 4
+}
+
+test "a pool that fills every processor doesn't grow onto the time when it wasn't at work"
+    with scenarios {
+  with_machine(() => {
+    (work, before, after) = (alone(:spinning, 4s, 4), alone(:away, 6s, 4), alone(:stopped, 6s, 4))
+    output = checkup_through(4, each([before, work], [work, before], [work, after]))
+    expect row(output, "batch-*").ends_with(" 4 saturated") and has_to_spare(output, 0)
+    expect 155 <= hundredths_after(output, "Processors: ") <= 165
+  })
+}
+
+test "a pool that comes late has what was spare from then on, within any quota" with scenarios {
+  with_machine(() => {
+    (quota, spare, size) = each(("max", 2, 3), ("2000", 0, 2))
+    write_file("/proc/7/task/7/cgroup", "0::/shop\n")
+    write_file("/sys/fs/cgroup/shop/cpu.max", "{quota} 1000\n")
+    output = checkup_through(2, [alone(:away, 6s, 2), alone(:spinning, 4s, 2)])
+    expect row(output, "batch-*").ends_with(" {size} saturated") and has_to_spare(output, spare)
+  })
+}
+
 // Returns the lines of a pool's section that are above its chart.
 fn section(output: Str, pool: Str) -> Text {
   "{pool}: "

@@ -535,6 +535,25 @@ test "a pool that comes late has what was spare from then on, within any quota" 
   })
 }
 
+// The pool spins twice, and may do anything before, between and afterward. If it's away between
+// them, it's judged on that time too.
+test "whatever happens while a pool isn't judged, it has just what was spare while it was" (
+  while_judged: Usage,
+  rests: [(Doing, Usage); 3],
+) with scenarios {
+  work = Phase { doing: :spinning, lasts: 1.5s, usage: while_judged }
+  others = List.filled_by(3, at => {
+    (doing, usage) = rests[at]
+    is_judged = doing is :spinning or (doing is :away and at == 1)
+    Phase { doing, lasts: 1s, usage: if is_judged { while_judged } else { usage } }
+  })
+
+  with_machine(() => {
+    output = checkup_through(2, [others[0], work, others[1], work, others[2]])
+    expect has_to_spare(output, min(4 - while_judged.used, while_judged.idle))
+  })
+}
+
 // Returns the lines of a pool's section that are above its chart.
 fn section(output: Str, pool: Str) -> Text {
   "{pool}: "

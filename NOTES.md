@@ -24,7 +24,8 @@
 6. The checkup only reads. It never changes or signals the server, never reads its memory or its
    traffic, and makes no connection.
 7. No growth counts on a processor that was busy, or that the pool may not use, where that can be
-   found out. Growth is rounded to the nearest thread, and threads that use no processor need none.
+   found out, nor on time from before the pool was there, after it had gone, or while it was
+   stopped. Growth is rounded to the nearest thread, and threads that use no processor need none.
 8. A main thread is never given a size other than 1.
 9. A sample counts a thread as busy in one way at most, and each network wait goes to exactly one
    other end.
@@ -139,9 +140,13 @@ Diagnoses and sizes
 - If a pool is saturated or waiting on the network, its section gives its spare processors just
   before the suggestion, even if it gets no size, but a main thread's doesn't. Pools that share a
   spare processor each count it, so grow one pool at a time.
-- Idle time is averaged from the first sample to the last, to the nearest hundredth of a processor.
-  The checkup's own work isn't idle time, nor is time that a hypervisor takes from a busy processor.
-  A processor counts only if it was online at both ends.
+- Both figures behind a pool's spare processors are averaged over the intervals that begin and end
+  with a sample that it's judged on. So they leave out the interval before its first sample, and
+  those on both sides of one in which it's stopped. If that leaves none, it has none to spare, and
+  its idle processors can't be found out. A stop that no sample catches goes unnoticed.
+- Idle time is to the nearest hundredth of a processor. The checkup's own work isn't idle time, nor
+  is time that a hypervisor takes from a busy processor. A processor counts only if it was online at
+  the start of the checkup, and at both ends of a run of those intervals.
 - A pool's own processors are those of every thread that it has had since the second sample. Each
   thread's are read when it's first seen in the pool, and again at the end if it's still there. One
   that ends before it can be read adds none.

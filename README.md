@@ -92,6 +92,11 @@ have.** That happens if /proc/stat is hidden or lacks one of the pool's processo
 threads end before their affinities can be read. With none to spare, a saturated pool still gets the
 largest size that it had, and one that uses no processor time still grows.
 
+Both figures cover just the time that the pool is judged on: from the first sample that it's in to
+the last, apart from those in which it's stopped. The heading covers the whole checkup. **Spare
+processors are still an average, so a pool that works in bursts may be told to grow onto the time
+between them.**
+
 A pool that's queued for longer than it runs mostly waits, and is never told to grow. But a pool
 *hardly wants a processor* if it wanted one for under a tenth of its busy time, both by the kernel's
 totals and by the states in the samples. Then it neither mostly waits nor may be queuing unseen, and
@@ -168,8 +173,8 @@ Proved:
 - **No growth without room, on average.** If a pool is told to have or to try more than its largest
   size, the threads added to its median size fit in its spare processors, to the nearest thread.
   Each is taken to want as much of a processor as the present ones did by the kernel's totals, or by
-  the states in the samples if that's more. **Spare processors are
-  averaged over the whole checkup, so they may not have been free while the pool was busy.**
+  the states in the samples if that's more. Spare processors are an average, so they may not have
+  been free while the pool was busy.
 - **One main thread.** A pool that the main thread has been in gets no size but 1. That it never has
   a second thread is checked at run time.
 - **No diagnosis from too few samples.** A pool gets no diagnosis and no size unless it had a thread

@@ -1,14 +1,14 @@
-// Finds how many of each pool's own processors were idle during a checkup.
+// Finds how many of each pool's own processors were idle while it was judged.
 import ./affinity { Affinities }
 import ./idle { Reading }
 import ./pools { Pools }
 import ./processors { Hundredths }
 import ./procfs { Pid }
+import ./spans { Spans, Stretch }
 
 pub type Headroom {
   online: Set<Int>?,  // As at the start.
   first: Reading?,
-  latest: Reading? = none,
   affinities: Affinities,
   latest_pools: Pools = Map(),
 }
@@ -19,10 +19,7 @@ pub fn Headroom.new(pid: Pid, reading: Reading?) -> Headroom {
   Headroom { online: processors.online(), first: reading, affinities: Affinities(pid) }
 }
 
-// Each sample brings its own reading, since the processors that a server frees by ending weren't
-// there to be had.
-pub fn Headroom.record(edit self, take reading: Reading?, take pools: Pools) {
-  @latest = reading
+pub fn Headroom.record(edit self, take pools: Pools) {
   @affinities.read_newcomers(pools)
   @latest_pools = pools
 }
@@ -30,17 +27,26 @@ pub fn Headroom.record(edit self, take reading: Reading?, take pools: Pools) {
 // A thread may have been pinned since it was first seen. Its process must still be running.
 pub fn Headroom.catch_up(edit self) { @affinities.read_all(@latest_pools) }
 
+fn idle_during(stretches: [Stretch], own: Set<Int>) -> Hundredths? {
+  var periods = List<(Reading, Reading)>()
+  for stretch in stretches {
+    periods.push((try stretch.first.idle, try stretch.last.idle))
+  }
+
+  idle.average(periods, own)
+}
+
 // Leaves out the pools for which it can't be found out.
-pub fn Headroom.idle_by_pool(self) -> Map<Text, Hundredths> {
+pub fn Headroom.idle_by_pool(self, spans: Spans) -> Map<Text, Hundredths> {
   var found = Map<Text, Hundredths>()
-  first = @first else return found
-  last = @latest else return found
+  listed = Set.of((@first else return found).totals.keys())
 
   // /proc/stat lists just those that are online too, but a container's may renumber them.
-  online = @online else Set.of(first.totals.keys())
+  online = @online else listed
   for pool in @affinities.pools() {
     own = @affinities.processors_of(pool).intersection(online)
-    if idle.average(first, last, own) is some(average) { found[pool] = average }
+    if not listed.has_all(own) { continue }
+    if idle_during(spans.stretches_of(pool), own) is some(average) { found[pool] = average }
   }
 
   found

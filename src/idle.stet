@@ -27,18 +27,23 @@ pub fn read() -> Reading? {
   Reading { at: Clock.monotonic(), totals: try parse_totals(text) }
 }
 
-// Returns how many of these processors were idle on average, or none if the readings don't say.
-pub fn average(first: Reading, last: Reading, processors: Set<Int>) -> Hundredths? {
-  elapsed = (last.at - first.at).micros()
+// Returns microseconds, or none if the processor was offline at either reading.
+fn idle_between(first: Reading, last: Reading, number: Int) -> Int? {
+  ((try last.totals.get(number)) - (try first.totals.get(number))).micros()
+}
+
+// Returns how many of these processors were idle on average, between the readings of each pair.
+// It's none if there are no processors, or no time passed.
+pub fn average(periods: [(Reading, Reading)], processors: Set<Int>) -> Hundredths? {
+  elapsed = periods.sum(((first, last)) => (last.at - first.at).micros())
   if elapsed <= 0 or processors.is_empty() { return none }
 
   var idle = 0
   for number in processors {
-    before = try first.totals.get(number)
-    after = last.totals.get(number) else continue  // It has gone offline.
+    total = periods.filter_map(((first, last)) => idle_between(first, last, number)).sum()
 
     // The totals are in whole ticks, so one can outrun the clock. And iowait can go down.
-    idle += (after - before).micros().clamp(0, elapsed)
+    idle += total.clamp(0, elapsed)
   }
 
   (idle * 100 + elapsed / 2) / elapsed

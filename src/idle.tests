@@ -41,8 +41,7 @@ fn average_of(numbers: [Int], elapsed: Duration = 10s) -> Hundredths? {
     (6, 2h),
   ])
   average(
-    Reading { at, totals: before },
-    Reading { at: at + elapsed, totals: after },
+    [(Reading { at, totals: before }, Reading { at: at + elapsed, totals: after })],
     Set.of(numbers),
   )
 }
@@ -51,11 +50,21 @@ test "only the given processors count, each for between none and all of the time
   expect average_of([0]) == 0
   expect average_of([0, 1, 2]) == 133
   expect average_of([each(2, 3)]) == 100
-  expect average_of([2, each(4, 5)]) == 100
+  expect average_of([2, each(4, 5, 6, 7)]) == 100
 }
 
-test "there's no average without processors, their totals or any time" {
+test "the time between periods doesn't count, and a longer one counts for more" {
+  began = Clock.monotonic()
+  readings = [(0s, 0s), (1s, 1s), (9s, 9s), (12s, 9s)].map(((at, total)) => Reading {
+    at: began + at,
+    totals: Map.of_pairs([(0, total)]),
+  })
+
+  expect average([(readings[0], readings[1]), (readings[2], readings[3])], Set.of([0])) == 25
+}
+
+test "there's no average without processors or any time" {
   expect average_of([]) is none
-  expect average_of([2, each(6, 7)]) is none
+  expect average([], Set.of([0])) is none
   expect average_of([2], elapsed: 0s) is none
 }

@@ -74,8 +74,8 @@ fn keep_sampling(
     if sample.process.id != watch.first.id { return :process_ended }  // Another has its ID now.
     interval: Size = (now - previous).micros()
     latest = takeover.marked(sample, latest, interval, watch.ledger)
-    watch.record(latest, interval)
-    headroom.record(reading, watch.pools_in(latest))
+    watch.record(latest, interval, reading)
+    headroom.record(watch.pools_in(latest))
     previous = now
   }
 
@@ -93,7 +93,7 @@ fn run(options: Options) {
   first = procfs.take_sample(pid) else fail Refusal.no_process(pid)
   available = processors.available(pid, first.threads) else fail Refusal.no_process(pid)
 
-  var watch = Watch(first, options.patterns.map(pattern => pattern.text()))
+  var watch = Watch(first, options.patterns.map(pattern => pattern.text()), reading)
   var headroom = Headroom(pid, reading)
   ending = sockets.receive_signals(
     [:int, :term],
@@ -105,7 +105,7 @@ fn run(options: Options) {
     headroom.catch_up()
   }
 
-  io.with_stdout(add => add(report.render(watch, available, headroom.idle_by_pool())))
+  io.with_stdout(add => add(report.render(watch, available, headroom.idle_by_pool(watch.spans))))
 }
 
 fn main() -> u8 {

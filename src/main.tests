@@ -397,6 +397,17 @@ test "a pool's processors are found if it comes late, and its server ends early"
   })
 }
 
+test "a processor that went offline before a pool came isn't spare" with scenarios {
+  with_machine(() => {
+    output = checkup_with([Use.idle; 4], server_with(0), elapsed => {
+      if elapsed > 0s { write_processors([:busy, :idle], elapsed + 60ms) }
+      if elapsed > 500ms { write_thread(8, "w-1", "D") }
+    }, samples: 30)
+
+    expect has_to_spare(output, 1)
+  })
+}
+
 test "without idle times or a pool's own processors, it has all that the server didn't use"
     with scenarios {
   with_machine(() => {

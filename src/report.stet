@@ -24,8 +24,13 @@ spec fn fits(pool: Evidence, size: Int, capacity: Capacity, idle: Hundredths?) -
     and (if idle is some(own) { has_room(pool, size, own) })
 }
 
+// If a pool was stopped too often for the server's use to be measured, none is known to be spare.
+fn capacity_for(watch: Watch, pool: Str, available: Hundredths) -> Capacity {
+  Capacity { available, used: watch.spans.used_during(pool) else available }
+}
+
 // The spec's rules, from the samples that were recorded to the advice that's printed.
-fn findings_of(watch: Watch, capacity: Capacity, idle: Map<Text, Hundredths>) -> List<Finding> {
+fn findings_of(watch: Watch, available: Hundredths, idle: Map<Text, Hundredths>) -> List<Finding> {
   // Every pool of every sample has a finding, and only one.
   claim every sample in watch.history {
     every pool, _ in sample {
@@ -82,6 +87,7 @@ fn findings_of(watch: Watch, capacity: Capacity, idle: Map<Text, Hundredths>) ->
   // No growth counts on more than the server left unused, or than the pool's own idle processors.
   claim every finding in result {
     if finding.diagnosis is some(found) and found.suggested_size is some(size) {
+      capacity = capacity_for(watch, finding.name, available)
       fits(finding.pool, size, capacity, idle.get(finding.name))
         and fits(finding.pool, found.size_to_try else size, capacity, idle.get(finding.name))
     }
@@ -103,7 +109,7 @@ fn findings_of(watch: Watch, capacity: Capacity, idle: Map<Text, Hundredths>) ->
     .map((name, pool) => Finding {
       name,
       pool,
-      diagnosis: diagnosis.diagnose(pool, capacity, idle.get(name)),
+      diagnosis: diagnosis.diagnose(pool, capacity_for(watch, name, available), idle.get(name)),
     })
     .sorted_by(finding => (finding.rank(), finding.name[..]))
 }
@@ -193,11 +199,9 @@ fn heading(watch: Watch, capacity: Capacity) -> Text {
 pub fn render(watch: Watch, available: Hundredths, idle: Map<Text, Hundredths>) -> Text {
   elapsed = watch.progress.elapsed
   used = if elapsed == 0 { 0 } else { watch.process_running() * 100 / elapsed }
-  capacity = Capacity { available, used }
+  findings = findings_of(watch, available, idle)
 
-  findings = findings_of(watch, capacity, idle)
-
-  var text = heading(watch, capacity)
+  var text = heading(watch, Capacity { available, used })
   if unseen_time_warning(watch.process_running(), findings) is some(warning) { text.add(warning) }
   if findings.any(finding => finding.pool.has_unseen_waits) {
     text.add(

@@ -306,7 +306,7 @@ table Alias | text: Str {
 // Three threads spin, and take new names every 20 samples. The first is the main thread.
 test "whatever threads are named, just the main one is held to 1" (phases: [[Alias; 3]; 2]) {
   watch = watch_spinning(phases.map(names => names.map(name => name.text)), first_number: 1)
-  for finding in findings_of(watch, Capacity { available: 6400, used: 300 }, Map()) {
+  for finding in findings_of(watch, 6400, Map()) {
     members = watch.ledger.members_by_pool()[finding.name].map(member => member.number)
     size = finding.diagnosis?.suggested_size else panic("{finding.name} has no size")
     expect if members.has(1) { members == [1] and size == 1 } else { size > 1 }
@@ -485,4 +485,21 @@ test "short-lived threads each want a whole processor, though the totals miss mu
   expect output.contains("had 0.95 to spare.\n  Suggested size: 4, up from 3.\n")
   expect report_on_relay(60ms)
     .contains("Suggested size: 3, since its threads may be queuing unseen.")
+}
+
+test "a pool that's stopped in every other sample has nothing that's known to be spare" {
+  process = Stat { id: ThreadId { number: 1, started: 0s }, name: [], state: :asleep, used: 0s }
+  var watch = Watch(Sample(1s, process, []))
+  for round in 1..=40 {
+    thread = Thread {
+      id: ThreadId { number: 2, started: 2s },
+      name: "w-1".bytes,
+      state: if round % 2 == 0 { :runnable } else { :stopped },
+      times: Times { running: (50ms * round).micros() },
+    }
+
+    watch.record(Sample(2s, Stat { ..process, used: 50ms * round }, [thread]), 100ms.micros())
+  }
+
+  expect render(watch, 400, Map()).contains("had 0.00 to spare.\n  Suggested size: 1, since")
 }

@@ -1,10 +1,12 @@
 // Adds up samples as they're taken, so that a long checkup doesn't have to keep them.
 import ./evidence { Evidence }
 import ./history { busy_in, is_active, is_usual_size, latest_size, samples_of, was_matched }
+import ./idle { Reading }
 import ./ledger { Ledger }
 import ./patterns { Pattern, matches }
 import ./pools { Naming, Pools }
 import ./procfs { Sample }
+import ./spans { Mark, Spans }
 import ./tally { Progress, Tally, adds_up, agrees, is_stopped, lists_each_wait, tally_pools }
 import ./thread { Stat, Thread, ThreadId }
 
@@ -16,6 +18,7 @@ pub type Watch {
   pub readonly unmatched: Set<Pattern>,  // Those that no thread has matched, in the order given.
   pub readonly ledger: Ledger,
   tallies: Map<Text, Tally> = Map(),
+  pub readonly spans: Spans = Spans(),
   pub readonly history: ProofOnly<List<Pools>> = proof_only([]),  // The pools in each sample.
 }
   claim @history.size == @progress.samples
@@ -40,7 +43,7 @@ pub type Watch {
       == (@naming.patterns.has(pattern) and not was_matched(@history, pattern))
   }
 
-pub fn Watch.new(first: Sample, given: [Pattern] = []) -> Watch {
+pub fn Watch.new(first: Sample, given: [Pattern] = [], take idle: Reading? = none) -> Watch {
   claim result.naming.patterns == given and result.first == first.process
   claim identical(result.history, [pools.discover(first.threads, result.naming)])
 
@@ -66,12 +69,13 @@ pub fn Watch.new(first: Sample, given: [Pattern] = []) -> Watch {
     ledger: Ledger(max(first.uptime, newest)),
   }
 
-  watch.record(first, 0)
+  watch.record(first, 0, idle)
   watch
 }
 
-// Adds a sample that was taken `interval` microseconds after the one before.
-pub fn Watch.record(edit self, sample: Sample, interval: Size) {
+// Adds a sample that was taken `interval` microseconds after the one before. `idle` was read just
+// before it.
+pub fn Watch.record(edit self, sample: Sample, interval: Size, take idle: Reading? = none) {
   claim @ledger.began == (old @ledger).began
   claim @naming.patterns == (old @naming).patterns and @first == old @first
   claim identical(@history, old @history + [pools.discover(sample.threads, @naming)])
@@ -89,6 +93,7 @@ pub fn Watch.record(edit self, sample: Sample, interval: Size) {
   }
 
   @most_used = max(@most_used, sample.process.used)
+  running = @process_running()
   @naming.learn(sample.threads)
   found = pools.discover(sample.threads, @naming)
 
@@ -97,6 +102,7 @@ pub fn Watch.record(edit self, sample: Sample, interval: Size) {
 
   before = @progress
   @progress = Progress { samples: before.samples + 1, elapsed: before.elapsed + interval }
+  @spans.record(found, Mark { progress: @progress, running, idle })
   charge_pools(edit @ledger, found, interval)
   tally_pools(edit @tallies, found, before, @progress, interval, @history)
   @history = proof_only(@history + [found])

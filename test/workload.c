@@ -72,6 +72,19 @@ static void *renamed(void *number) {
   }
 }
 
+// Puts five new letters in its name every 20ms, as a server might a job's tag.
+static void *tagged(void *number) {
+  unsigned seed = (unsigned long)number * 2654435761u;
+  for (int is_first = 1;; is_first = 0) {
+    char tag[6] = "", name[64];
+    for (int at = 0; at < 5; at++) tag[at] = 'a' + rand_r(&seed) % 26;
+    snprintf(name, sizeof name, "worker-%ld:%s", (long)number, tag);
+    prctl(PR_SET_NAME, name);
+    if (is_first) sem_post(&named);
+    usleep(20000);
+  }
+}
+
 // Runs for a second or two, and then replaces the process.
 static void *usurper(void *number) {
   begin("usurper", number);
@@ -181,7 +194,7 @@ static const struct { const char *name; void *(*run)(void *); } kinds[] = {
   {"idle", idle}, {"disk", disk}, {"shard", shard},
   {"spin", spin}, {"renamed", renamed}, {"spawner", spawner}, {"usurper", usurper},
   {"db", db}, {"handler", handler}, {"sender", sender}, {"poller", poller},
-  {"bystander", bystander}, {"secretive", secretive},
+  {"bystander", bystander}, {"secretive", secretive}, {"tagged", tagged},
 };
 
 int main(int argc, char **argv) {

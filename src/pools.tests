@@ -142,6 +142,31 @@ test "members are together whatever their numbers, and apart wherever their name
   }
 }
 
+type Letter = a | b
+
+// The stem and the number leave room for one to three letters, so a name may be cut or not.
+data Suffixed { digits: Digits, letters: [Letter?; 3] }
+type Digits = Int where 1 <= it <= 3
+
+fn Suffixed.name(self) -> Text {
+  rest = @letters.filter_map(letter => letter?.name).join("")
+  "replicate-{"1".repeat(@digits)}.{rest}"
+}
+
+test "a name joins the first pool that it fits, as a plain search finds it" (
+  names: List<Suffixed>,
+) {
+  var naming = Naming(process), firsts = List<Shape>()
+  for name in names {
+    thread = named(2, name.name())
+    own = shape_of(thread.name, false)
+    if not firsts.any(first => first.fits(own)) { firsts.push(own) }
+    first = firsts.first_where(one => one.fits(own)) else panic("it fits itself")
+    naming.learn([thread])
+    expect discover([thread], naming).keys() == [readable(first.head + first.tail)]
+  }
+}
+
 test "the threads that match a pattern make one pool, even if they have the process's name or none" {
   expect pools_of(["w1-io", "t-1", "w2-io", "t-2"], ["w*-io"]) == "w*-io=2, t-*=2"
   expect pools_of(["python3", "", "t-1"], ["*"]) == "*=3"

@@ -1,3 +1,4 @@
+import random
 import ./fixtures { steady }
 import ./patterns { Pattern }
 import ./procfs { Sample }
@@ -502,4 +503,26 @@ test "a pool that's stopped in every other sample has nothing that's known to be
   }
 
   expect render(watch, 400, Map()).contains("had 0.00 to spare.\n  Suggested size: 1, since")
+}
+
+// Each name has a new tag of five letters, which may be cut short, and may come before its number.
+// The test runs out of time if the work for a name grows with the number of earlier names or pools.
+test "a checkup keeps up with threads that take a new name in every sample" {
+  (before, after) = each(("worker-1:", ""), ("worker-100:", ""), ("", "-1"))
+  given = each(List<Pattern>(), ["*"])
+  process = Stat { id: ThreadId { number: 1, started: 0s }, name: [], state: :asleep, used: 0s }
+  var watch = Watch(Sample(1s, process, []), given), rng = random.new(1)
+  for _ in 0..200 {
+    threads = List.filled_by(300, at => Thread {
+      id: ThreadId { number: at + 2, started: 2s },
+      name: concat([before, List.filled_by(5, _ => 'a' + u8(rng.below(26))), after])
+        .first_items(15),
+      state: :asleep,
+      times: Times {},
+    })
+
+    watch.record(Sample(2s, process, threads), 100ms.micros())
+  }
+
+  expect render(watch, 400, Map()).starts_with(" (process 1): 201 samples in 20.0s\n")
 }

@@ -47,7 +47,8 @@ It exits with 0 after a report, 1 if the process can't be sampled, and 2 for a w
 A sample of 300 threads takes about 12ms of processor time, and one of 10,000 about 300ms. If each
 of them waits on a TCP connection, that's about 27ms and 600ms. While any thread does, each sample
 reads the kernel's whole TCP tables, which takes about 6ms, and more if the server's network has
-thousands of sockets, even other programs'.
+thousands of sockets, even other programs'. Each name that hasn't been seen before is remembered,
+which takes about 0.4 KB, or 2 KB if it makes a new pool.
 
 ## Naming a pool
 Pools are found from the numbers in threads' names, which leaves `w1-io`, `db1conn` or `worker-a`
@@ -212,5 +213,7 @@ Only tested:
 - The rest of the report: the table's other figures, the other words after a size, such as "as it
   is", the lines with a second size or a size to try, and putting its rows and sections together.
 
-test/live.sh tries the built program on real threads. Processor quotas are tested only on simulated
-cgroup files, and the calls of Arm and RISC-V only against the numbers in the kernel's headers.
+test/live.sh tries the built program on real threads. slow/renames.sh, which is run by hand, checks
+that its cost stays in step with the samples while threads keep taking new names. Processor quotas
+are tested only on simulated cgroup files, and the calls of Arm and RISC-V only against the numbers
+in the kernel's headers.

@@ -1,4 +1,5 @@
 // Discovers pools from the names of the threads in a sample, and from the user's patterns.
+import sorted { SortedMap }
 import ./patterns { Pattern, matches }
 import ./thread { Stat, Thread }
 
@@ -34,6 +35,21 @@ fn Shape.fits(self, other: Shape) -> Bool {
       or (other.may_be_cut and @tail.starts_with(other.tail)))
 }
 
+// The shape that a pool is named after, and how many pools with that head were seen before it.
+data Founder { shape: Shape, order: Size }
+
+// The pools whose shapes have one head, by their tails.
+type Founders = SortedMap<List<u8>, Founder>
+
+// A server may make a new tail for every job, so this looks only at those that begin with this one,
+// or that it begins with. Tails are short, so each founder is looked at for only a few shorter
+// ones.
+fn first_fit(known: Founders, own: Shape) -> Shape? {
+  var related = sorted.with_byte_prefix(known.iter(), own.tail).map((_, founder) => founder)
+  for size in 0..own.tail.size { related.push(known.get(copy own.tail[..size]) else continue) }
+  related.filter(founder => founder.shape.fits(own)).min_by(founder => founder.order)?.shape
+}
+
 // `is_shared` says that several threads have had exactly this name.
 fn shape_of(name: [u8], is_shared: Bool) -> Shape {
   end = (name.find_last_where(byte => byte.is_digit()) else return Shape { head: name }) + 1
@@ -58,9 +74,9 @@ fn readable(name: [u8]) -> Text { name.trim_partial_char().utf8_lossy() }
 // name when it shrinks to one thread, or when the process is renamed.
 pub type Naming {
   pub readonly patterns: List<Pattern>,
-  pub readonly process: Stat,                  // As it was in the first sample.
-  shared: Set<List<u8>> = Set(),               // The names that several threads have had at once.
-  shapes: Map<List<u8>, List<Shape>> = Map(),  // Each pool's first, by its head.
+  pub readonly process: Stat,                 // As it was in the first sample.
+  shared: Set<List<u8>> = Set(),              // The names that several threads have had at once.
+  founders: Map<List<u8>, Founders> = Map(),  // By their heads.
   pool_names: Map<Shape, Text> = Map(),
   main_came_first: Map<Text, Bool> = Map(),  // For each pool name that's been wanted.
 }
@@ -91,10 +107,12 @@ pub fn Naming.learn(edit self, threads: [Thread]) {
   for own in found.sorted_by(one => -one.tail.size) {
     if @pool_names.has(own) { continue }
 
-    edit known = @shapes.get_or_insert(own.head, [])
-    first = known.first_where(one => one.fits(own)) else own
+    edit known = @founders.get_or_insert(own.head, SortedMap())
+    first = first_fit(known, own) else own
     @pool_names[own] = readable(first.head + first.tail)
-    if first == own { known.push(own) }
+    if first == own {
+      _ = known.put(own.tail, Founder { shape: own, order: known.size })
+    }
   }
 
   for thread in threads.filter(one => @is_main(one)) { @reserve_name(thread) }

@@ -144,9 +144,9 @@ test "members are together whatever their numbers, and apart wherever their name
 
 type Letter = a | b
 
-// The stem and the number leave room for one to three letters, so a name may be cut or not.
+// The stem and the number leave room for up to three letters, so a name may be cut or not.
 data Suffixed { digits: Digits, letters: [Letter?; 3] }
-type Digits = Int where 1 <= it <= 3
+type Digits = Int where 1 <= it <= 4
 
 fn Suffixed.name(self) -> Text {
   rest = @letters.filter_map(letter => letter?.name).join("")

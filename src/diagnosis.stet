@@ -109,6 +109,9 @@ fn spare_processors(capacity: Capacity, idle: Hundredths?) -> Hundredths {
 // Adds half as many threads again, or as many as the spare processors can run if that's fewer. Each
 // new thread is taken to want as much of a processor as the present ones do.
 fn grown_size(pool: Evidence, spare: Hundredths) -> Threads {
+  require pool.watched > 0
+  claim every processors: Int { processors < spare or has_room(pool, result, processors) }
+
   wanted = pool.size.ceil_div(2)
   demand = pool.demand() * 100 / pool.watched
   affordable = if demand == 0 { wanted } else { nearest(spare * pool.size, demand) }

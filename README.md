@@ -176,6 +176,9 @@ Proved:
   Each is taken to want as much of a processor as the present ones did by the kernel's totals, or by
   the states in the samples if that's more. Spare processors are an average, so they may not have
   been free while the pool was busy.
+- **No spare time from outside a pool's own.** The runs of samples over which its spare processors
+  are measured begin once it's there, end by the last sample that it's in, and have none in which
+  it's stopped. That they leave out no more, and the averages over them, are only tested.
 - **One main thread.** A pool that the main thread has been in gets no size but 1. That it never has
   a second thread is checked at run time.
 - **No diagnosis from too few samples.** A pool gets no diagnosis and no size unless it had a thread

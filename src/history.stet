@@ -8,6 +8,10 @@ pub spec fn is_active(members: [Thread]) -> Bool {
   any member in members { member.state is not :stopped }
 }
 
+pub spec fn is_stopped_in(sample: Pools, pool: Str) -> Bool {
+  sample.get(pool) is some(members) and not is_active(members)
+}
+
 // Counts the samples in which the pool had a member that wasn't stopped.
 pub spec fn samples_of(history: [Pools], pool: Str) -> Int {
   history.count(sample => sample.get(pool) is some(members) and is_active(members))

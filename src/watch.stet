@@ -25,6 +25,7 @@ pub type Watch {
   claim every sample in @history { pools.are_disjoint(sample) }
   claim every pool: Text { agrees(@tallies.get(pool), @history, pool) }
   claim every pool: Text { @tallies.has(pool) == @ledger.has_pool(pool) }
+  claim identical(@spans.history, @history)
   claim @naming.process == @first
   claim every sample in @history {
     pools.follow_patterns(sample, @naming.patterns, @first.id.number)

@@ -65,10 +65,6 @@ pub fn Spans.record(edit self, found: Pools, take mark: Mark) {
 
   // A pool that has gone is judged from here on, if it ever comes back.
   for pool in replace(edit @stopped, []) {
-    invariant every name, span in @by_pool {
-      is_sound(span, if found.has(name) { @history } else { @history + [found] }, name)
-    }
-
     if not found.has(pool) { @by_pool[pool].current = Stretch { first: now, last: now } }
   }
 

@@ -6,6 +6,7 @@ spec fn ends_in(wanted: [u8], name: [u8]) -> Bool {
   any skipped in 0..=name.size { stands_for(wanted, name[skipped..]) }
 }
 
+// The prover can do without this, but it's why a pattern can be matched a piece at a time.
 proof fn star_skips(pattern: [u8], name: [u8]) {
   require pattern.size > 0 and pattern[0] == '*'
   claim stands_for(pattern, name) == ends_in(pattern[1..], name)

@@ -4,14 +4,9 @@
 - **Can a pool that hardly wants a processor still be "waiting for a processor"?** That happens if it
   isn't full, is mostly in network waits, and has a real queue too. The rule on such pools is only
   about sizes, so here it keeps that diagnosis, and gets at least its peak.
-- **Should the main thread join a pattern's pool?** The ticket makes no exception for it, but it
-  would then be given that pool's size, against rule 8. So it stays in its own pool. That's so even
-  if it's the only thread that matches, since another could match in any later sample.
-- **Which pool gets a thread that matches several patterns?** Rule 1 allows only one. Here it's the
-  first that was given.
-- **Should the report mention a pattern that matched, but got no thread?** That happens if earlier
-  patterns took them all, or only the main thread matched. Here it has no row, and no line in the
-  heading either, since "No thread's name matched" would be untrue.
+- **What's a pool's busy time "by the states in the samples"?** Here it's the time that they found
+  it runnable, in uninterruptible waits or in network waits. So each measure of whether it hardly
+  wants a processor is a share of its own whole.
 
 ## Rules that must always hold
 1. Every thread in a sample belongs to exactly one pool.
@@ -107,9 +102,8 @@ Network waits
 Diagnoses and sizes
 - A pool's size is its median over the samples that it's in.
 - A pool hardly wants a processor if it wanted one for under a tenth of its busy time, both by the
-  kernel's totals and by the states in the samples. Each of those is compared with itself plus the
-  pool's uninterruptible and network waits. Such a pool neither mostly waits nor may be queuing
-  unseen, whatever the next two lines say.
+  kernel's totals and by the states in the samples. Such a pool neither mostly waits nor may be
+  queuing unseen, whatever the next two rules say.
 - A pool mostly waits if its threads spent longer queued for a processor than running on one.
 - A thread that ends takes its last wait with it. So a pool may be queuing unseen if the samples
   found it runnable for over twice as long as it was seen to run, with a tenth of a thread

@@ -85,13 +85,13 @@ these that fits.
 | oversized | Its peak, and a quarter more, is at most half of its size | Its peak, and a quarter more |
 | healthy | Otherwise | Unchanged |
 
-A pool's spare processors are the lesser of those that the server could use and didn't,
-and those that were idle, on average, of the online ones that any of the pool's threads may use. One
-that only waits for a disk is idle. **If the idle times or the pool's own processors can't be found
-out, only the first figure is used, so the pool may be told to grow onto processors that it can't
-have.** That happens if /proc/stat is hidden or lacks one of the pool's processors, or if all of its
-threads end before their affinities can be read. With none to spare, a saturated pool still gets the
-largest size that it had, and one that uses no processor time still grows.
+A pool's spare processors are the lesser of those that the server could use and didn't, and those
+that were idle, on average, of the online ones that any of the pool's threads may use. One that only
+waits for a disk is idle. **If the idle times or the pool's own processors can't be found out, only
+the first figure is used, so the pool may be told to grow onto processors that it can't have.** That
+happens if /proc/stat is hidden or lacks one of the pool's processors, or if all of its threads end
+before their affinities can be read. With none to spare, a saturated pool still gets the largest
+size that it had, and one that uses no processor time still grows.
 
 Both figures cover just the time that the pool is judged on: from the first sample that it's in to
 the last, apart from those in which it's stopped. The heading covers the whole checkup. **Spare
@@ -138,9 +138,9 @@ Some figures that the rules use are only tested: how long a pool was watched, it
 often it was full, and how many processors were spare.
 
 Two terms are used below. A pool was *seen to wait* if it's diagnosed as waiting for a processor, or
-its threads were queued for longer than they ran. It *may be queuing
-unseen* if the samples found it wanting a processor for much longer than the kernel's totals show
-(NOTES.md says when). Neither is ever said of a pool that hardly wants a processor.
+its threads were queued for longer than they ran. It *may be queuing unseen* if the samples found it
+wanting a processor for much longer than the kernel's totals show (NOTES.md says when). Neither is
+ever said of a pool that hardly wants a processor.
 
 Proved:
 - **One pool for each thread.** A sample has no thread twice, and each of its threads is in exactly
@@ -165,12 +165,12 @@ Proved:
 - **When a pool is waiting on the network.** It gets that diagnosis just if it was full in at least
   half of the samples, and spent over half of its busy time in network waits. It then keeps its
   largest size, unless the next rule holds it back. No other pool gets a size to try.
-- **No call for more processors from a tiny queue.** A pool isn't diagnosed as waiting for a
-  processor if its own idle processors are known, and its average queue is both under a hundredth of
-  its size and under a tenth of its spare processors.
 - **No growth for a pool that mostly waits.** If it was seen to wait, or may be queuing unseen, no
   size that it's given is above its median size or its latest, and it gets no size to try. For a
   pool whose size varied, that can be a deep cut.
+- **No call for more processors from a tiny queue.** A pool isn't diagnosed as waiting for a
+  processor if its own idle processors are known, and its average queue is both under a hundredth of
+  its size and under a tenth of its spare processors.
 - **No growth without room, on average.** If a pool is told to have or to try more than its largest
   size, the threads added to its median size fit in its spare processors, to the nearest thread.
   Each is taken to want as much of a processor as the present ones did by the kernel's totals, or by
@@ -186,7 +186,7 @@ Proved:
   watched for no time at all.
 - **No cut below the peak, unless the pool was seen to wait.** Any other pool's sizes are at least
   the number of its threads that any sample found busy, network waits included. No suggested size is
-  below 1. So a pool that hardly wants a processor always gets a size, and keeps its peak.
+  below 1. A pool that hardly wants a processor gets a size with any diagnosis, and keeps its peak.
 - **When there's no size.** A diagnosis comes without a size just if the pool may be queuing unseen,
   wasn't seen to wait, and has a PEAK above its median size or its latest. It then has no other size
   either. That PEAK isn't too high is only tested.

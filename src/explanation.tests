@@ -2,6 +2,7 @@ import addr
 import ./diagnosis { Capacity }
 import ./fixtures { steady, with_loads }
 import ./occupancy { Bar }
+import ./processors { Hundredths }
 import ./thread { OtherEnd }
 
 // The lines above the chart, for a pool that has four processors to itself.
@@ -239,4 +240,52 @@ test "no size is worded as growth if the pool had more when it was stopped" {
     .ends_with("\nSuggested size: 6, down from 12 when it was last seen.")
   expect words_for(Evidence { ..steady(4, 4, network: 400), last_size: 12 })
     .ends_with("\nSuggested size: 4, down from 12 when it was last seen.")
+}
+
+// The diagnosis and the line with the size, on four processors. Other programs leave `idle` of
+// them.
+fn outcome(pool: Evidence, idle: Hundredths? = 0) -> Text {
+  found = diagnosis.diagnose(pool, Capacity { available: 400, used: pool.running }, idle)
+    else panic("no diagnosis")
+  "{found.verdict.title}. {suggestion(pool, found)}"
+}
+
+test "a pool that hardly wants a processor is healthy on a busy machine, as on an idle one" {
+  pool = Evidence {
+    ..steady(64, 38, running: 4, queued: 12, network: 5477),
+    largest: 200,
+    last_size: each(64, 200),
+    threads_seen: 200,
+    most_busy: 142,
+  }
+
+  expect outcome(pool, each(0, 90, 396, none))
+    == "healthy. Suggested size: 200, the most that it had."
+}
+
+test "such a pool can be oversized" {
+  expect outcome(steady(200, 16, running: 4, queued: 12, network: 1584))
+    == "oversized. Suggested size: 20, down from 200."
+}
+
+test "such a pool can be unevenly loaded" {
+  pool =
+    with_loads(steady(8, 2, running: 3, queued: 12, network: 185), [100, 100, 0, 0, 0, 0, 0, 0])
+  expect outcome(pool) == "unevenly loaded. Suggested size: 8, as it is."
+  expect words_for(pool).contains("if any thread can take any job, 3 would do.")
+}
+
+test "a pool can be waiting for a processor once it wants one for a tenth of its busy time" {
+  expect outcome(steady(20, 10, running: 30, queued: 60, network: 910))
+    == "healthy. Suggested size: 20, as it is."
+
+  by_totals = steady(20, 10, running: 40, queued: 60, network: 900)
+  by_states = Evidence { ..steady(20, 10, running: 30, queued: 60, network: 800), runnable: 200 }
+  expect outcome(each(by_totals, by_states))
+    == "waiting for a processor. Suggested size: 19, down from 20."
+}
+
+test "so can an almost idle pool, if a processor is all that it wants" {
+  expect outcome(steady(300, 6, running: 2, queued: 19), 150)
+    == "waiting for a processor. Suggested size: 300, as it is."
 }

@@ -413,6 +413,34 @@ test "a pool on the network has no size to try if it queued for longer than it r
   expect first_row(report_on_queuing(20)) == "20 10.00 10 0.40 1.60 8.00 18 waiting for a processor"
 }
 
+// A pool of 64 has 200 threads from sample `joins` until sample `leaves`, of 100. Three in five are
+// in network waits, by turns. The first is queued for 12ms of each interval, and runs for 4ms.
+fn report_on_burst(joins: Int, leaves: Int) -> Text {
+  process = Stat { id: ThreadId { number: 1, started: 0s }, name: [], state: :asleep, used: 0s }
+  var watch = Watch(Sample(1s, process, []))
+  for round in 1..=100 {
+    times = Times { running: (4ms * round).micros(), queued: (12ms * round).micros() }
+    threads = List.filled_by(if joins <= round < leaves { 200 } else { 64 }, at => Thread {
+      id: ThreadId { number: at + 2, started: 2s },
+      name: "db-{at + 1}".bytes,
+      state: if (round + at) % 5 < 3 { polling } else { :asleep },
+      times: if at == 0 { times } else { Times {} },
+    })
+
+    watch.record(Sample(2s, Stat { ..process, used: 4ms * round }, threads), 100ms.micros())
+  }
+
+  render(watch, 400, Map.of_pairs([("db-*", 0)]))
+}
+
+test "a pool that's mostly on the network keeps the most that it had, with no processor to spare" {
+  (joins, leaves, busy) = each((41, 61, "54.72"), (61, 101, "71.04"))
+  output = report_on_burst(joins, leaves)
+  expect first_row(output) == "64 (64-200) {busy} 120 0.04 0.12 {busy} 200 healthy"
+  expect output.contains("\n  Suggested size: 200, the most that it had.\n")
+  expect not output.contains("more processors")
+}
+
 // Reports on 40 samples of srv, whose threads sleep. `names_in` takes the sample, from 1, and
 // returns the names of all but the main thread.
 fn report_with(pattern: Pattern, names_in: fn(Int) -> List<Text>) -> Text {

@@ -237,6 +237,11 @@ pub fn diagnose(pool: Evidence, capacity: Capacity, idle: Hundredths? = none) ->
     diagnosis.suggested_size == pool.largest
   }
 
+  // Only a pool that wanted a processor for a tenth of its busy time is told that it needs more.
+  claim if result is some(diagnosis) and diagnosis.verdict is :waiting {
+    not has_little_demand(pool)
+  }
+
   // No pool is told that it needs more processors for a queue that's tiny both beside its size and
   // beside the processors that it's known to have had to spare.
   claim if result is some(diagnosis) and diagnosis.verdict is :waiting and idle is some(own) {
@@ -288,4 +293,16 @@ pub fn diagnose(pool: Evidence, capacity: Capacity, idle: Hundredths? = none) ->
   is_growth = grown > suggested_size and grown >= pool.last_size
   size_to_try = if verdict is :network and not is_held and is_growth { grown } else { none }
   Diagnosis { verdict, suggested_size, size_if_spread, size_to_try, spare }
+}
+
+// A pool that hardly wants a processor gets just the advice that it would if it had never queued,
+// and had run for that time instead.
+pub proof fn little_demand_makes_the_queue_irrelevant(
+  pool: Evidence,
+  capacity: Capacity,
+  idle: Hundredths?,
+) {
+  require has_little_demand(pool) and Size.of(pool.running + pool.queued) is not none
+  claim diagnose(pool, capacity, idle)
+    == diagnose(Evidence { ..pool, running: pool.running + pool.queued, queued: 0 }, capacity, idle)
 }

@@ -96,6 +96,9 @@ fn suggestion(pool: Evidence, found: Diagnosis) -> Text {
     result.starts_with("Suggested size: {size}, down from ")
   }
 
+  // Only its largest size is called the most that it had.
+  claim if result.ends_with("the most that it had.") { found.suggested_size == pool.largest }
+
   size = found.suggested_size
     else return "No size is suggested, since its threads may be queuing unseen. Try a shorter interval."
   if pool.size <= size < pool.last_size {

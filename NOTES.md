@@ -1,12 +1,7 @@
 # Notes
 
 ## Open questions about the spec
-- **Can a pool that hardly wants a processor still be "waiting for a processor"?** That happens if it
-  isn't full, is mostly in network waits, and has a real queue too. The rule on such pools is only
-  about sizes, so here it keeps that diagnosis, and gets at least its peak.
-- **What's a pool's busy time "by the states in the samples"?** Here it's the time that they found
-  it runnable, in uninterruptible waits or in network waits. So each measure of whether it hardly
-  wants a processor is a share of its own whole.
+None.
 
 ## Rules that must always hold
 1. Every thread in a sample belongs to exactly one pool.
@@ -14,8 +9,7 @@
 3. A pool that mostly waits for a processor, or may be queuing unseen, is never advised to grow.
 4. Fewer than 20 samples of a pool produce no diagnosis, and no suggested size.
 5. Nobody is told to cut a pool below its peak, which includes network waits, unless it's diagnosed
-   as waiting for a processor or mostly waits. One that hardly wants a processor is never cut below
-   its peak, and no pool is cut to no threads at all.
+   as waiting for a processor or mostly waits. No pool is cut to no threads at all.
 6. The checkup only reads. It never changes or signals the server, never reads its memory or its
    traffic, and makes no connection.
 7. No growth counts on a processor that was busy, or that the pool may not use, where that can be
@@ -28,6 +22,9 @@
 11. A pattern's pool never has a thread whose name, in that sample, doesn't match it.
 12. Without `--pool`, patterns make no difference to the report.
 13. A size below the pool's latest is always worded as a cut.
+14. A pool that hardly wants a processor is never told that it needs more processors, and is never
+    cut below its peak.
+15. "The most that it had" is said only of a pool's largest size.
 
 ## Other rules
 Patterns
@@ -102,8 +99,11 @@ Network waits
 Diagnoses and sizes
 - A pool's size is its median over the samples that it's in.
 - A pool hardly wants a processor if it wanted one for under a tenth of its busy time, both by the
-  kernel's totals and by the states in the samples. Such a pool neither mostly waits nor may be
-  queuing unseen, whatever the next two rules say.
+  kernel's totals and by the states in the samples. Each measure is a share of its own whole: the
+  time that it found the pool wanting a processor, and that in uninterruptible or network waits.
+- Such a pool isn't waiting for a processor, however few are spare, and even if its own idle
+  processors can't be found out. It gets the next diagnosis that fits, with the usual sizes and
+  words. It neither mostly waits nor may be queuing unseen, whatever the next two rules say.
 - A pool mostly waits if its threads spent longer queued for a processor than running on one.
 - A thread that ends takes its last wait with it. So a pool may be queuing unseen if the samples
   found it runnable for over twice as long as it was seen to run, with a tenth of a thread
@@ -119,8 +119,7 @@ Diagnoses and sizes
   that. But one that's waiting for a processor, mostly waits or may be queuing unseen is held to the
   lower of its median and latest sizes, and has no size to try.
 - If that's below its peak, and it's held only because it may be queuing unseen, it gets no size and
-  no second size. It keeps its diagnosis and its section. If it hardly wants a processor, it gets
-  its peak.
+  no second size. It keeps its diagnosis and its section.
 - A size that's at least a pool's median, but below its latest size, is "down from 12 when it was
   last seen". The latest size can be from a sample in which it was stopped, and so above its
   largest. A size to try that's below it is left out.

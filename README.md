@@ -79,7 +79,7 @@ these that fits.
 | Diagnosis | When | Suggested size |
 |-|-|-|
 | waiting on the network | It's full often enough to be saturated, and spent over half of its busy time in network waits | Unchanged. If it would get more as a saturated pool, that's given as a size to try |
-| waiting for a processor | It's queued for at least a quarter of the time that it wants a processor, unless its queue is tiny beside both its size and its spare processors | Its size less the threads that are queued on average, but no fewer than the processors, and no more than it has |
+| waiting for a processor | It's queued for at least a quarter of the time that it wants a processor, unless it hardly wants one (see below), or its queue is tiny beside both its size and its spare processors | Its size less the threads that are queued on average, but no fewer than the processors, and no more than it has |
 | saturated | In half of the samples or more, at least 90% of the threads that it had then were busy | Half as many again, or as many as its spare processors can run. A main thread stays at 1 |
 | unevenly loaded | One thread is busy at least half of the time, and a quarter of them have a quarter of its load or less | Unchanged |
 | oversized | Its peak, and a quarter more, is at most half of its size | Its peak, and a quarter more |
@@ -100,8 +100,9 @@ between them.**
 
 A pool that's queued for longer than it runs mostly waits, and is never told to grow. But a pool
 *hardly wants a processor* if it wanted one for under a tenth of its busy time, both by the kernel's
-totals and by the states in the samples. Then it neither mostly waits nor may be queuing unseen, and
-it gets at least its peak, whatever its diagnosis.
+totals and by the states in the samples. Then it's never waiting for a processor, however few are
+spare, and gets the next diagnosis that fits. It neither mostly waits nor may be queuing unseen, and
+it gets at least its peak.
 
 Threads that end between samples take their waits with them, so a pool of short-lived ones may be
 queuing unseen. It's never told to grow. If holding it to its size would put it below its peak, and
@@ -171,6 +172,9 @@ Proved:
 - **No call for more processors from a tiny queue.** A pool isn't diagnosed as waiting for a
   processor if its own idle processors are known, and its average queue is both under a hundredth of
   its size and under a tenth of its spare processors.
+- **Nor for a pool that hardly wants a processor.** It's never diagnosed as waiting for one. It gets
+  just the diagnosis and the sizes that it would if it had been running whenever it was queued, with
+  the same processors to spare.
 - **No growth without room, on average.** If a pool is told to have or to try more than its largest
   size, the threads added to its median size fit in its spare processors, to the nearest thread.
   Each is taken to want as much of a processor as the present ones did by the kernel's totals, or by
@@ -195,6 +199,8 @@ Proved:
   no section.
 - **A cut is called a cut.** If that size is below the pool's latest, its line goes on with "down
   from". A size to try is never below the latest.
+- **The most is the most.** That line goes on with "the most that it had" only if the size is the
+  pool's largest.
 
 The compiler checks that it changes no file, starts or signals no program, and makes no connection.
 It can read only /proc, the list of online processors and /sys/fs/cgroup, which is also checked at
@@ -214,7 +220,8 @@ Only tested:
 - Which of the other diagnoses fits, including when a pool is "waiting for a processor", and the
   exact sizes, including when there is one to try.
 - The rest of the report: the table's other figures, the other words after a size, such as "as it
-  is", the lines with a second size or a size to try, and putting its rows and sections together.
+  is", the reasons given for each diagnosis, the lines with a second size or a size to try, and
+  putting its rows and sections together.
 
 test/live.sh tries the built program on real threads. slow/renames.sh, which is run by hand, checks
 that its cost stays in step with the samples while threads keep taking new names. Processor quotas

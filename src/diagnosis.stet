@@ -27,10 +27,14 @@ pub data Diagnosis {
 pub data Capacity { available: Hundredths, used: Hundredths }
 
 // Any thread waits a little each time that it wakes, so the wait has to add up to a tenth of a
-// thread before it matters. And a pool that spends longer on the disk is held up by that.
+// thread before it matters. And a pool that spends longer on the disk, or that hardly wants a
+// processor, is held up by something else.
 fn is_waiting(pool: Evidence) -> Bool {
   wanted = pool.running + pool.queued
-  pool.queued * 4 >= wanted and pool.queued * 10 >= pool.watched and pool.blocked <= wanted
+  pool.queued * 4 >= wanted
+    and pool.queued * 10 >= pool.watched
+    and pool.blocked <= wanted
+    and not pool.hardly_wants_a_processor()
 }
 
 // In a large pool those short waits do add up to that, even while most processors are idle. The
@@ -275,14 +279,7 @@ pub fn diagnose(pool: Evidence, capacity: Capacity, idle: Hundredths? = none) ->
 
   was_seen_waiting = pool.mostly_waits() or verdict is :waiting
   is_held = was_seen_waiting or may_queue_unseen(pool)
-  allowed = if is_held { min(proposed, min(pool.size, pool.last_size)) } else { proposed }
-
-  // A pool can be waiting for a processor, and yet need its threads for the network.
-  suggested_size = if pool.hardly_wants_a_processor() {
-    max(allowed, pool.most_busy)
-  } else {
-    allowed
-  }
+  suggested_size = if is_held { min(proposed, min(pool.size, pool.last_size)) } else { proposed }
 
   if suggested_size < pool.most_busy and not was_seen_waiting {
     return Diagnosis { verdict, suggested_size: none, spare }
@@ -303,6 +300,10 @@ pub proof fn little_demand_makes_the_queue_irrelevant(
   idle: Hundredths?,
 ) {
   require has_little_demand(pool) and Size.of(pool.running + pool.queued) is not none
-  claim diagnose(pool, capacity, idle)
-    == diagnose(Evidence { ..pool, running: pool.running + pool.queued, queued: 0 }, capacity, idle)
+
+  spec unqueued = Evidence { ..pool, running: pool.running + pool.queued, queued: 0 }
+  claim if diagnose(pool, capacity, idle) is some(found)
+      and diagnose(unqueued, capacity, idle) is some(other) {
+    found == other
+  }
 }

@@ -209,10 +209,10 @@ test "time on the disk is busy time too" {
   expect advice(steady(16, 16, running: 30, queued: 40, blocked: 1530)) == "saturated 24"
 }
 
-test "a pool that hardly wants a processor keeps its peak even if it's diagnosed as waiting for a processor" {
+test "a pool that hardly wants a processor keeps its largest size, though it has a real queue" {
   pool = Evidence { ..steady(16, 10, running: 10, queued: 60, network: 930), largest: 64 }
-  expect advice(pool) == "waiting 15"
-  expect advice(Evidence { ..pool, most_busy: 50, last_size: each(2, 16, 64) }) == "waiting 50"
+  expect advice(pool) == "healthy 64"
+  expect advice(Evidence { ..pool, most_busy: 50, last_size: each(2, 16, 64) }) == "healthy 64"
 }
 
 type Few = Int where 1 <= it <= 12

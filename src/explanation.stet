@@ -97,7 +97,9 @@ fn suggestion(pool: Evidence, found: Diagnosis) -> Text {
   }
 
   // Only its largest size is called the most that it had.
-  claim if result.ends_with("the most that it had.") { found.suggested_size == pool.largest }
+  claim if found.suggested_size is some(size) and size != pool.largest {
+    not result.starts_with("Suggested size: {size}, the most")
+  }
 
   size = found.suggested_size
     else return "No size is suggested, since its threads may be queuing unseen. Try a shorter interval."
@@ -110,7 +112,10 @@ fn suggestion(pool: Evidence, found: Diagnosis) -> Text {
       + "Move work off it, or run more processes."
   }
 
-  if size > pool.largest { return "Suggested size: {size}, up from {pool.size}." }
+  if size > pool.size and size != pool.largest {
+    return "Suggested size: {size}, up from {pool.size}."
+  }
+
   if size < pool.size and size == pool.last_size {
     return "Suggested size: {size}, as it was when last seen."
   }

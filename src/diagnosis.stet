@@ -141,7 +141,7 @@ pub spec fn seems_to_mostly_wait(pool: Evidence) -> Bool {
 }
 
 pub spec fn was_seen_to_wait(pool: Evidence, verdict: Verdict) -> Bool {
-  not has_little_demand(pool) and (pool.queued > pool.running or verdict is :waiting)
+  verdict is :waiting or (pool.queued > pool.running and not has_little_demand(pool))
 }
 
 // It only seems to mostly wait, and had more busy at once than its usual size or its latest. So any
@@ -180,13 +180,6 @@ pub fn diagnose(pool: Evidence, capacity: Capacity, idle: Hundredths? = none) ->
       and diagnosis.suggested_size is some(size)
       and (seems_to_mostly_wait(pool) or was_seen_to_wait(pool, diagnosis.verdict)) {
     size <= pool.size and size <= pool.last_size
-  }
-
-  // Nor is any other that's waiting for a processor, unless it takes that to keep its peak.
-  claim if result is some(diagnosis)
-      and diagnosis.suggested_size is some(size)
-      and diagnosis.verdict is :waiting {
-    size <= max(min(pool.size, pool.last_size), pool.most_busy)
   }
 
   // Unless it was seen to wait, it keeps enough threads for all that it was seen to do at once.

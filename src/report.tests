@@ -114,13 +114,22 @@ test "whatever the threads do, the printed advice keeps the rules" (phases: List
       and runnable > 2 * ran
       and diagnosis.may_queue_unseen(watch.evidence_by_pool()[name.name])
     ceiling = min(members[members.size - 1].size, sizes[(sizes.size - 1) / 2])
-    was_seen_waiting =
-      mostly_waits or (row.ends_with("waiting for a processor") and not hardly_wants)
+    is_waiting = row.ends_with("waiting for a processor")
+    was_seen_waiting = mostly_waits or is_waiting
+
+    section = (output.cut_text("\n{name.name}: ").1 else "").cut_text("\n\n").0
+    if hardly_wants {
+      expect not is_waiting and not section.contains("more processors")
+    }
+
+    if section.contains("the most that it had") {
+      expect section.contains("Suggested size: {sizes[sizes.size - 1]},")
+    }
 
     advised = sizes_advised(output, row, name.name)
     expect advised.is_empty() == (seems_queued and not was_seen_waiting and ceiling < (peak else 0))
     for size in advised {
-      if mostly_waits or seems_queued { expect 1 <= size <= ceiling }
+      if was_seen_waiting or seems_queued { expect 1 <= size <= ceiling }
       if not was_seen_waiting { expect size >= max(peak else 0, 1) }
     }
   }

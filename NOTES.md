@@ -1,40 +1,37 @@
 # Notes
 
-## Open questions about the spec
-None.
-
 ## Rules that must always hold
-1. Every thread in a sample belongs to exactly one pool.
-2. A thread's time is never counted twice, however often it's renamed.
+Every rule on sizes holds for a size to try too.
+
+1. Every thread in a sample belongs to exactly one pool. That's never the pool of a pattern that its
+   name, in that sample, doesn't match.
+2. Nothing is counted twice. A thread's time counts once, however often it's renamed. A sample
+   counts it as busy in one way at most, and each network wait goes to exactly one other end.
 3. A pool that mostly waits for a processor, or may be queuing unseen, is never advised to grow.
 4. Fewer than 20 samples of a pool produce no diagnosis, and no suggested size.
 5. Nobody is told to cut a pool below its peak, which includes network waits, unless it's diagnosed
-   as waiting for a processor or mostly waits. No pool is cut to no threads at all.
+   as waiting for a processor or mostly waits. A pool that hardly wants a processor is neither, and
+   is never told that it needs more processors. No pool is cut to no threads at all.
 6. The checkup only reads. It never changes or signals the server, never reads its memory or its
    traffic, and makes no connection.
 7. No growth counts on a processor that was busy, or that the pool may not use, where that can be
    found out, nor on time from before the pool was there, after it had gone, or while it was
    stopped. Growth is rounded to the nearest thread, and threads that use no processor need none.
 8. A main thread is never given a size other than 1.
-9. A sample counts a thread as busy in one way at most, and each network wait goes to exactly one
-   other end.
-10. Every rule on sizes holds for a size to try too.
-11. A pattern's pool never has a thread whose name, in that sample, doesn't match it.
-12. Without `--pool`, patterns make no difference to the report.
-13. A size below the pool's latest is always worded as a cut.
-14. A pool that hardly wants a processor is never told that it needs more processors, and is never
-    cut below its peak.
-15. "The most that it had" is said only of a pool's largest size.
+9. A size below the pool's latest is always worded as a cut, and "the most that it had" is said only
+   of its largest size.
 
 ## Other rules
+These are the ones that neither SPEC.md nor README.md gives.
+
 Patterns
 - A pattern is compared byte by byte, so it needn't be UTF-8. It may begin with a dash. One that's
   given twice counts once, in its first place.
-- A pattern that no thread matched in any sample gets a line in the heading, right after the line on
-  processors and before any warning, in the order given.
-- A thread that no pattern takes is in the pool that it would be in without `--pool`. If that pool's
-  name is one of the patterns, it gets " (not the pattern)" added, until it isn't. So with
-  `--pool '*_dirty_io_sche'`, `10_dirty_io_sch` can be in `*_dirty_io_sche (not the pattern)`.
+- The lines for unmatched patterns come right after the heading's line on processors and before any
+  warning, in the order given.
+- " (not the pattern)" is added to a pool's name until that's none of the patterns. It's needed
+  since, with `--pool '*_dirty_io_sche'`, `10_dirty_io_sch` can be in a pool of that name and not
+  match it.
 
 Names, where no pattern takes the thread
 - The last number in a name is the member's own, so `worker-1` and `worker-2` make `worker-*`, and
@@ -54,8 +51,8 @@ Names, where no pattern takes the thread
 - A name that's cut at a separator, such as `Thread-1 (read_`, is a pool of its own, since it looks
   like `pool-10-thread-`.
 - A thread that isn't renamed stays in its pool, except when its cut name is first shared.
-- The main thread is a pool of its own. Others that have the name that the process had at the start
-  make one pool.
+- Apart from the main thread, those that have the name that the process had at the start make one
+  pool.
 - If another thread has the name of the main thread's pool, such as `node (main)`, the later of the
   two pools is called `node (main) (namesake)`. In a tie, the main thread's keeps the name.
 
@@ -72,12 +69,11 @@ Samples and time
   totals fall. It's also assumed if the other threads have all ended, and the main thread's running
   time outruns the clock by over 10ms, or its new time could be what one of them was counted for.
   It then counts from that sample, so a false alarm loses one interval of the main thread's time.
-  An exec between the readings of the two threads in one sample can go unnoticed.
 - Any other total that goes down is taken to stand still until it passes its highest value.
 - A wait that began before the checkup counts only from the first sample, and at most up to the
   sample after it ends.
-- A pool is judged from the first sample that it's in to the last, and is idle in any between in
-  which it has no threads. Samples in which all its threads are stopped don't count.
+- A pool that goes and comes back is idle in the samples between. It's stopped in a sample only if
+  all of its threads are.
 - Dead threads are in no sample. If the process ends, the report covers what was seen.
 - A sample that finds no thread, or one that's being killed, is taken again, since an exec looks
   like that too. After a second of that, the process counts as ended.
@@ -98,31 +94,25 @@ Network waits
 
 Diagnoses and sizes
 - A pool's size is its median over the samples that it's in.
-- A pool hardly wants a processor if it wanted one for under a tenth of its busy time, both by the
-  kernel's totals and by the states in the samples. Each measure is a share of its own whole: the
-  time that it found the pool wanting a processor, and that in uninterruptible or network waits.
-- Such a pool isn't waiting for a processor, however few are spare, and even if its own idle
-  processors can't be found out. It gets the next diagnosis that fits, with the usual sizes and
-  words. It neither mostly waits nor may be queuing unseen, whatever the next two rules say.
-- A pool mostly waits if its threads spent longer queued for a processor than running on one.
-- A thread that ends takes its last wait with it. So a pool may be queuing unseen if the samples
-  found it runnable for over twice as long as it was seen to run, with a tenth of a thread
-  unexplained. That includes a pool whose threads are too short-lived for their running to be seen.
+- Each of the two measures of whether a pool hardly wants a processor is a share of its own whole:
+  the time that it found the pool wanting a processor, and that in uninterruptible or network waits.
+  It makes no difference whether the pool's own idle processors can be found out.
+- Unless it hardly wants a processor, a pool may be queuing unseen if the samples found it runnable
+  for over twice as long as it was seen to run, with a tenth of a thread unexplained. That includes
+  a pool whose threads are too short-lived for their running to be seen.
 - A pool isn't diagnosed as waiting for a processor if less than a tenth of a thread is queued on
-  average, or if it spends longer in uninterruptible waits than wanting a processor. Nor is it if
-  that queue is both under a hundredth of its size and under a tenth of its spare processors, unless
-  its own idle processors can't be found out. Rule 3 still holds for it.
+  average, or if it spends longer in uninterruptible waits than wanting a processor. Rule 3 still
+  holds for it, as it does for one whose queue is tiny.
 - Loads are compared only among the threads that were in the pool for half of its time or more.
 - An oversized pool has at least two threads to spare. Its average of running and queued threads
   stands in for its peak if that's higher.
 - Where a pool's size varied, "unchanged" means its largest size, and a saturated pool gets at least
   that. But one that's waiting for a processor, mostly waits or may be queuing unseen is held to the
   lower of its median and latest sizes, and has no size to try.
-- If that's below its peak, and it's held only because it may be queuing unseen, it gets no size and
-  no second size. It keeps its diagnosis and its section.
+- A pool that gets no size keeps its section.
 - A size that's at least a pool's median, but below its latest size, is "down from 12 when it was
   last seen". The latest size can be from a sample in which it was stopped, and so above its
-  largest. A size to try that's below it is left out.
+  largest.
 - A pool that's waiting on the network doesn't lose its size to try by being queued for a quarter to
   a half of the time that it wants a processor.
 - An unevenly loaded pool is also told how many threads would do if any could take any job: its peak

@@ -289,3 +289,56 @@ test "so can an almost idle pool, if a processor is all that it wants" {
   expect outcome(steady(300, 6, running: 2, queued: 19), 150)
     == "waiting for a processor. Suggested size: 300, as it is."
 }
+
+test "a saturated pool with none to spare is told that its largest size is the most that it had" {
+  pool = Evidence {
+    ..steady(4, 4, running: 100, blocked: 400),
+    largest: 9,
+    threads_seen: 9,
+    busy_at_once: [Bar { value: 4, samples: 80 }, Bar { value: 9, samples: 20 }],
+    most_busy: 9,
+  }
+
+  expect outcome(pool, 0) == "saturated. Suggested size: 9, the most that it had."
+}
+
+test "a saturated pool that mostly waits, and may be queuing unseen too, is told of the second" {
+  pool = Evidence { ..steady(16, 16, running: 70, queued: 90, blocked: 1300), runnable: 300 }
+  expect outcome(pool, 300)
+    == "saturated. Suggested size: 16, since its threads may be queuing unseen. Try a shorter interval."
+}
+
+test "a pool on the network that may be queuing unseen is left as it is, with no size to try" {
+  (running, idle, larger) = each((50, 300, none), (200, 200, some(12)))
+  pool = Evidence { ..steady(8, 8, running: running, network: 600), runnable: 200 }
+  expect outcome(pool, idle) == "waiting on the network. Suggested size: 8, as it is."
+  expect diagnosis.diagnose(pool, Capacity { available: 400, used: running }, idle)?.size_to_try
+    == larger
+}
+
+test "a pool that mostly waits is held, even if its queue is too tiny to need more processors" {
+  pool = Evidence {
+    ..steady(300, 130, running: 60, queued: 70),
+    largest: 400,
+    last_size: 400,
+    threads_seen: 400,
+    busy_at_once: [Bar { value: 0, samples: 99 }, Bar { value: 130, samples: 1 }],
+  }
+
+  found = diagnosis.diagnose(pool, Capacity { available: 1600, used: 60 }, 1500)
+    else panic("no diagnosis")
+  expect found.verdict is :healthy
+  expect suggestion(pool, found) == "Suggested size: 300, down from 400 when it was last seen."
+}
+
+test "an oversized pool that has shrunk is cut from its usual size, unless it's already there" {
+  (latest, words) = each((5, "as it was when last seen"), (3, "down from 20"))
+  pool = Evidence {
+    ..steady(20, 4, running: 80),
+    smallest: latest,
+    last_size: latest,
+    busy_at_once: [Bar { value: 0, samples: 80 }, Bar { value: 4, samples: 20 }],
+  }
+
+  expect outcome(pool, 320) == "oversized. Suggested size: 5, {words}."
+}

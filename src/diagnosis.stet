@@ -1,6 +1,9 @@
 // The rules that turn a pool's evidence into a diagnosis and a suggested size.
 import ./evidence { Evidence, Threads }
 import ./processors { Hundredths }
+import ./waiting {
+  hardly_wants_a_processor_spec, is_held_spec, may_be_queuing_unseen_spec, was_seen_to_wait_spec,
+}
 
 pub const min_samples = 20
 
@@ -25,23 +28,6 @@ pub data Diagnosis {
 
 // The processors that the server may use, and how many of them all its threads did use.
 pub data Capacity { available: Hundredths, used: Hundredths }
-
-// Any thread waits a little each time that it wakes, so the wait has to add up to a tenth of a
-// thread before it matters. And a pool that spends longer on the disk, or that hardly wants a
-// processor, is held up by something else.
-fn is_waiting(pool: Evidence) -> Bool {
-  wanted = pool.running + pool.queued
-  pool.queued * 4 >= wanted
-    and pool.queued * 10 >= pool.watched
-    and pool.blocked <= wanted
-    and not pool.hardly_wants_a_processor()
-}
-
-// In a large pool those short waits do add up to that, even while most processors are idle. The
-// queue is then under a hundredth of its size, and under a tenth of its spare processors.
-fn has_negligible_queue(pool: Evidence, spare: Hundredths) -> Bool {
-  pool.queued * 100 < pool.size * pool.watched and pool.queued * 1000 < spare * pool.watched
-}
 
 fn is_saturated(pool: Evidence) -> Bool { pool.full_samples * 2 >= pool.samples_spanned() }
 
@@ -79,8 +65,8 @@ fn verdict_on(pool: Evidence, capacity: Capacity, idle: Hundredths?) -> Verdict 
   if is_on_network(pool) { return :network }
 
   // Without the idle times, other programs may be using all that the server didn't.
-  is_excused = idle is not none and has_negligible_queue(pool, spare_processors(capacity, idle))
-  if is_waiting(pool) and not is_excused { return :waiting }
+  is_excused = idle is not none and waiting.has_tiny_queue(pool, spare_processors(capacity, idle))
+  if waiting.is_waiting_for_a_processor(pool) and not is_excused { return :waiting }
   if is_saturated(pool) { return :saturated }
   if is_uneven(pool) { return :uneven }
   if is_oversized(pool) { return :oversized }
@@ -94,15 +80,6 @@ fn nearest(dividend: Int, divisor: Int) -> Int { (dividend + divisor / 2) / divi
 fn size_without_queue(pool: Evidence, capacity: Capacity) -> Threads {
   floor = max(capacity.available.ceil_div(100), 1)
   min(pool.size, max(pool.size - nearest(pool.queued, pool.watched), floor))
-}
-
-// A thread that ends takes its last wait with it. So a pool may have mostly waited if its threads
-// were seen to be runnable for much longer than the kernel's totals explain.
-pub fn may_queue_unseen(pool: Evidence) -> Bool {
-  unexplained = pool.runnable - pool.running - pool.queued
-  pool.runnable > pool.running * 2
-    and unexplained * 10 >= pool.watched
-    and not pool.hardly_wants_a_processor()
 }
 
 fn spare_processors(capacity: Capacity, idle: Hundredths?) -> Hundredths {
@@ -122,33 +99,12 @@ fn grown_size(pool: Evidence, spare: Hundredths) -> Threads {
   max(pool.largest, pool.size + min(wanted, affordable))
 }
 
-// It wanted a processor for under a tenth of its busy time, both by the kernel's totals and by the
-// states in the samples.
-pub spec fn has_little_demand(pool: Evidence) -> Bool {
-  elsewhere = pool.blocked + pool.network
-  10 * (pool.running + pool.queued) < pool.running + pool.queued + elsewhere
-    and 10 * pool.runnable < pool.runnable + elsewhere
-}
-
-// Its threads were charged more waiting than running. Or the samples found them runnable for over
-// twice as long as they ran, and what was charged leaves a tenth of a thread of that unexplained.
-// Neither counts if it has little demand.
-pub spec fn seems_to_mostly_wait(pool: Evidence) -> Bool {
-  not has_little_demand(pool)
-    and (pool.queued > pool.running
-      or (pool.runnable > 2 * pool.running
-        and 10 * (pool.runnable - pool.running - pool.queued) >= pool.watched))
-}
-
-pub spec fn was_seen_to_wait(pool: Evidence, verdict: Verdict) -> Bool {
-  verdict is :waiting or (pool.queued > pool.running and not has_little_demand(pool))
-}
-
-// It only seems to mostly wait, and had more busy at once than its usual size or its latest. So any
-// size would either grow a pool that may be waiting, or choke one that may not be.
+// It's held only because it may be queuing unseen, and had more busy at once than its usual size or
+// its latest. So any size would either grow a pool that may be waiting, or choke one that may not
+// be.
 pub spec fn has_no_safe_size(pool: Evidence, verdict: Verdict) -> Bool {
-  seems_to_mostly_wait(pool)
-    and not was_seen_to_wait(pool, verdict)
+  may_be_queuing_unseen_spec(pool)
+    and not was_seen_to_wait_spec(pool, verdict)
     and (pool.most_busy > pool.size or pool.most_busy > pool.last_size)
 }
 
@@ -178,7 +134,7 @@ pub fn diagnose(pool: Evidence, capacity: Capacity, idle: Hundredths? = none) ->
   // A pool that mostly waits isn't advised to grow, from its usual size or from its latest.
   claim if result is some(diagnosis)
       and diagnosis.suggested_size is some(size)
-      and (seems_to_mostly_wait(pool) or was_seen_to_wait(pool, diagnosis.verdict)) {
+      and is_held_spec(pool, diagnosis.verdict) {
     size <= pool.size and size <= pool.last_size
   }
 
@@ -191,7 +147,7 @@ pub fn diagnose(pool: Evidence, capacity: Capacity, idle: Hundredths? = none) ->
   }
 
   // So does a pool that hardly wants a processor, whatever its diagnosis.
-  claim if result is some(diagnosis) and has_little_demand(pool) {
+  claim if result is some(diagnosis) and hardly_wants_a_processor_spec(pool) {
     diagnosis.suggested_size is some(size) and size >= pool.most_busy
   }
 
@@ -221,7 +177,7 @@ pub fn diagnose(pool: Evidence, capacity: Capacity, idle: Hundredths? = none) ->
   }
 
   // A pool is waiting on the network just if it was full in half of the samples, and spent longer
-  // in network waits than on all else. It isn't cut then, unless it seems to mostly wait.
+  // in network waits than on all else. It isn't cut then, unless it's held.
   claim if result is some(diagnosis) {
     (diagnosis.verdict is :network)
       == (2 * pool.full_samples >= pool.busy_at_once.sum(bar => bar.samples)
@@ -230,13 +186,13 @@ pub fn diagnose(pool: Evidence, capacity: Capacity, idle: Hundredths? = none) ->
 
   claim if result is some(diagnosis)
       and diagnosis.verdict is :network
-      and not seems_to_mostly_wait(pool) {
+      and not is_held_spec(pool, diagnosis.verdict) {
     diagnosis.suggested_size == pool.largest
   }
 
   // Only a pool that wanted a processor for a tenth of its busy time is told that it needs more.
   claim if result is some(diagnosis) and diagnosis.verdict is :waiting {
-    not has_little_demand(pool)
+    not hardly_wants_a_processor_spec(pool)
   }
 
   // No pool is told that it needs more processors for a queue that's tiny both beside its size and
@@ -251,7 +207,7 @@ pub fn diagnose(pool: Evidence, capacity: Capacity, idle: Hundredths? = none) ->
     diagnosis.verdict is :network
       and larger > pool.largest
       and larger >= pool.last_size
-      and not seems_to_mostly_wait(pool)
+      and not is_held_spec(pool, diagnosis.verdict)
       and not pool.is_main
       and has_room(pool, larger, max(capacity.available - capacity.used, 0))
       and (if idle is some(processors) { has_room(pool, larger, processors) })
@@ -270,8 +226,8 @@ pub fn diagnose(pool: Evidence, capacity: Capacity, idle: Hundredths? = none) ->
     :network | :uneven | :healthy => pool.largest
   }
 
-  was_seen_waiting = pool.mostly_waits() or verdict is :waiting
-  is_held = was_seen_waiting or may_queue_unseen(pool)
+  was_seen_waiting = waiting.was_seen_to_wait(pool, verdict)
+  is_held = waiting.is_held(pool, verdict)
   suggested_size = if is_held { min(proposed, min(pool.size, pool.last_size)) } else { proposed }
 
   if suggested_size < pool.most_busy and not was_seen_waiting {
@@ -292,7 +248,7 @@ pub proof fn little_demand_makes_the_queue_irrelevant(
   capacity: Capacity,
   idle: Hundredths?,
 ) {
-  require has_little_demand(pool) and Size.of(pool.running + pool.queued) is not none
+  require hardly_wants_a_processor_spec(pool) and Size.of(pool.running + pool.queued) is not none
 
   spec unqueued = Evidence { ..pool, running: pool.running + pool.queued, queued: 0 }
   claim if diagnose(pool, capacity, idle) is some(found)

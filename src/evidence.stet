@@ -46,12 +46,3 @@ pub fn Evidence.busy_time(self) -> Int { @running + @queued + @blocked + @networ
 // The kernel's totals miss the last moments of a thread that ends, and the samples miss short jobs.
 // So this is the more that either found of the time that its members wanted a processor.
 pub fn Evidence.demand(self) -> Int { max(@running + @queued, @runnable) }
-
-// That was under a tenth of its busy time, so more processors would make little difference to it.
-pub fn Evidence.hardly_wants_a_processor(self) -> Bool {
-  @demand() * 10 < @demand() + @blocked + @network
-}
-
-pub fn Evidence.mostly_waits(self) -> Bool {
-  @queued > @running and not @hardly_wants_a_processor()
-}

@@ -2,6 +2,7 @@
 import ./diagnosis { Diagnosis }
 import ./evidence { Evidence }
 import ./processors { decimal }
+import ./waiting
 
 const max_chart_rows = 8
 const chart_width = 40
@@ -121,11 +122,11 @@ fn suggestion(pool: Evidence, found: Diagnosis) -> Text {
   }
 
   if size < pool.size { return "Suggested size: {size}, down from {pool.size}." }
-  if found.verdict is :saturated and diagnosis.may_queue_unseen(pool) {
+  if found.verdict is :saturated and waiting.may_be_queuing_unseen(pool) {
     return "Suggested size: {size}, since its threads may be queuing unseen. Try a shorter interval."
   }
 
-  if found.verdict is :saturated and (pool.mostly_waits() or size == pool.size) {
+  if found.verdict is :saturated and (waiting.mostly_waits(pool) or size == pool.size) {
     return "Suggested size: {size}, since more threads would only queue for a processor."
   }
 

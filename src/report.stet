@@ -1,15 +1,13 @@
 // Puts a checkup's findings into words.
 import printf
 import unicode
-import ./diagnosis {
-  Capacity, Diagnosis, has_no_safe_size, has_room, min_samples, seems_to_mostly_wait,
-  was_seen_to_wait,
-}
+import ./diagnosis { Capacity, Diagnosis, has_no_safe_size, has_room, min_samples }
 import ./evidence { Evidence }
 import ./explanation
 import ./history { busy_in, is_usual_size, latest_size, samples_of }
 import ./processors { Hundredths, decimal }
 import ./tally { adds_up, lists_each_wait }
+import ./waiting { is_held_spec, was_seen_to_wait_spec }
 import ./watch { Watch }
 
 data Finding { name: Text, pool: Evidence, diagnosis: Diagnosis? }
@@ -63,9 +61,9 @@ fn findings_of(watch: Watch, available: Hundredths, idle: Map<Text, Hundredths>)
     }
   }
 
-  // If it mostly waited, no size that it's given is above its usual size or its latest.
+  // If it's held, no size that it's given is above its usual size or its latest.
   claim every finding in result {
-    if finding.diagnosis is some(found) and seems_to_mostly_wait(finding.pool) {
+    if finding.diagnosis is some(found) and is_held_spec(finding.pool, found.verdict) {
       most = max(found.suggested_size else 0, found.size_if_spread else 0)
       is_usual_size(watch.history, finding.name, finding.pool.size)
         and found.size_to_try is none
@@ -78,7 +76,7 @@ fn findings_of(watch: Watch, available: Hundredths, idle: Map<Text, Hundredths>)
   claim every finding in result {
     if finding.diagnosis is some(found)
         and found.suggested_size is some(size)
-        and not was_seen_to_wait(finding.pool, found.verdict) {
+        and not was_seen_to_wait_spec(finding.pool, found.verdict) {
       least = min(size, min(found.size_if_spread else size, found.size_to_try else size))
       every sample in watch.history { busy_in(sample, finding.name) <= least }
     }

@@ -112,7 +112,7 @@ test "whatever the threads do, the printed advice keeps the rules" (phases: List
     mostly_waits = waits[name] > ran and not hardly_wants
     seems_queued = not hardly_wants
       and runnable > 2 * ran
-      and diagnosis.may_queue_unseen(watch.evidence_by_pool()[name.name])
+      and waiting.may_be_queuing_unseen(watch.evidence_by_pool()[name.name])
     ceiling = min(members[members.size - 1].size, sizes[(sizes.size - 1) / 2])
     is_waiting = row.ends_with("waiting for a processor")
     was_seen_waiting = mostly_waits or is_waiting

@@ -99,6 +99,53 @@ fn grown_size(pool: Evidence, spare: Hundredths) -> Threads {
   max(pool.largest, pool.size + min(wanted, affordable))
 }
 
+// Only a full pool has any use for more threads, and a process has only one main thread.
+fn could_grow(pool: Evidence, verdict: Verdict) -> Bool {
+  verdict is :saturated | :network and not pool.is_main
+}
+
+// The size that goes with the verdict, before a pool is held.
+fn proposed_size(
+  pool: Evidence,
+  verdict: Verdict,
+  capacity: Capacity,
+  spare: Hundredths,
+) -> Threads {
+  match verdict {
+    :waiting => size_without_queue(pool, capacity)
+    :saturated if could_grow(pool, verdict) => grown_size(pool, spare)
+    :oversized => needed_size(pool)
+    :network | :saturated | :uneven | :healthy => pool.largest
+  }
+}
+
+// A pool that's held gets no more than its usual size or its latest. If that's below its peak, it
+// gets no size at all, unless it was seen to wait.
+fn suggested_size(pool: Evidence, verdict: Verdict, proposed: Threads) -> Threads? {
+  if not waiting.is_held(pool, verdict) { return proposed }
+
+  held = min(proposed, min(pool.size, pool.last_size))
+  if held >= pool.most_busy or waiting.was_seen_to_wait(pool, verdict) { held } else { none }
+}
+
+// It's left out if it's more than the suggested size, since the pool may have been held.
+fn size_if_spread(pool: Evidence, verdict: Verdict, suggested: Threads?) -> Threads? {
+  if verdict is not :uneven { return none }
+
+  enough = min(needed_size(pool), pool.largest)
+  if enough <= (try suggested) { enough } else { none }
+}
+
+// What a pool on the network would get if it were saturated, so long as that's growth.
+fn size_to_try(pool: Evidence, verdict: Verdict, spare: Hundredths) -> Threads? {
+  if verdict is not :network or not could_grow(pool, verdict) or waiting.is_held(pool, verdict) {
+    return none
+  }
+
+  grown = grown_size(pool, spare)
+  if grown > pool.largest and grown >= pool.last_size { grown } else { none }
+}
+
 // It's held only because it may be queuing unseen, and had more busy at once than its usual size or
 // its latest. So any size would either grow a pool that may be waiting, or choke one that may not
 // be.
@@ -216,29 +263,15 @@ pub fn diagnose(pool: Evidence, capacity: Capacity, idle: Hundredths? = none) ->
   if pool.samples < min_samples or pool.watched == 0 { return none }
 
   verdict = verdict_on(pool, capacity, idle)
-  could_grow = verdict is :saturated | :network and not pool.is_main
-  spare = if could_grow { spare_processors(capacity, idle) } else { none }
-  grown = if spare is some(processors) { grown_size(pool, processors) } else { pool.largest }
-  proposed = match verdict {
-    :waiting => size_without_queue(pool, capacity)
-    :saturated => grown
-    :oversized => needed_size(pool)
-    :network | :uneven | :healthy => pool.largest
+  spare = spare_processors(capacity, idle)
+  size = suggested_size(pool, verdict, proposed_size(pool, verdict, capacity, spare))
+  Diagnosis {
+    verdict,
+    suggested_size: size,
+    size_if_spread: size_if_spread(pool, verdict, size),
+    size_to_try: size_to_try(pool, verdict, spare),
+    spare: if could_grow(pool, verdict) { spare } else { none },
   }
-
-  was_seen_waiting = waiting.was_seen_to_wait(pool, verdict)
-  is_held = waiting.is_held(pool, verdict)
-  suggested_size = if is_held { min(proposed, min(pool.size, pool.last_size)) } else { proposed }
-
-  if suggested_size < pool.most_busy and not was_seen_waiting {
-    return Diagnosis { verdict, suggested_size: none, spare }
-  }
-
-  enough = min(needed_size(pool), pool.largest)
-  size_if_spread = if verdict is :uneven and enough <= suggested_size { enough } else { none }
-  is_growth = grown > suggested_size and grown >= pool.last_size
-  size_to_try = if verdict is :network and not is_held and is_growth { grown } else { none }
-  Diagnosis { verdict, suggested_size, size_if_spread, size_to_try, spare }
 }
 
 // A pool that hardly wants a processor gets just the advice that it would if it had never queued,

@@ -164,77 +164,30 @@ spec fn could_run(pool: Evidence, size: Int, processors: Int, wanted: Int) -> Bo
 
 // The pool has had this size already, or there's room for it, both by the kernel's totals and by
 // the states in the samples.
-pub spec fn has_room(pool: Evidence, size: Int, processors: Int) -> Bool {
+spec fn has_room(pool: Evidence, size: Int, processors: Int) -> Bool {
   size <= pool.largest
     or (could_run(pool, size, processors, pool.running + pool.queued)
       and could_run(pool, size, processors, pool.runnable))
 }
 
+// The size counts on no more than the server left unused, or than the pool's own idle processors.
+pub spec fn fits(pool: Evidence, size: Int, capacity: Capacity, idle: Hundredths?) -> Bool {
+  has_room(pool, size, max(capacity.available - capacity.used, 0))
+    and (if idle is some(own) { has_room(pool, size, own) })
+}
+
 // `idle` is how many of the pool's own processors were idle, if that's known. It returns none if
-// there are too few samples.
+// there are too few samples. The claims go from the verdict to the suggested size, and then to the
+// other sizes.
 pub fn diagnose(pool: Evidence, capacity: Capacity, idle: Hundredths? = none) -> Diagnosis? {
   claim (result is none) == (pool.samples < 20 or pool.watched == 0)
-  claim if result is some(diagnosis) {
-    (diagnosis.suggested_size is none) == has_no_safe_size(pool, diagnosis.verdict)
-  }
 
-  // A pool that mostly waits isn't advised to grow, from its usual size or from its latest.
-  claim if result is some(diagnosis)
-      and diagnosis.suggested_size is some(size)
-      and is_held_spec(pool, diagnosis.verdict) {
-    size <= pool.size and size <= pool.last_size
-  }
-
-  // Unless it was seen to wait, it keeps enough threads for all that it was seen to do at once.
-  claim if result is some(diagnosis)
-      and diagnosis.suggested_size is some(size)
-      and pool.queued <= pool.running
-      and diagnosis.verdict is not :waiting {
-    size >= pool.most_busy
-  }
-
-  // So does a pool that hardly wants a processor, whatever its diagnosis.
-  claim if result is some(diagnosis) and hardly_wants_a_processor_spec(pool) {
-    diagnosis.suggested_size is some(size) and size >= pool.most_busy
-  }
-
-  // Only a saturated pool is advised to outgrow what it has been, and an oversized one shrinks.
-  claim if result is some(diagnosis) and diagnosis.suggested_size is some(size) {
-    size >= 1
-      and (size <= pool.largest or diagnosis.verdict is :saturated)
-      and (size < pool.size or diagnosis.verdict is not :oversized)
-  }
-
-  // No growth counts on more than the server left unused, or than the pool's own idle processors.
-  claim if result is some(diagnosis) and diagnosis.suggested_size is some(size) {
-    has_room(pool, size, max(capacity.available - capacity.used, 0))
-      and (if idle is some(processors) { has_room(pool, size, processors) })
-  }
-
-  // A process has only one main thread.
-  claim if result is some(diagnosis) and pool.is_main {
-    diagnosis.suggested_size == 1 and diagnosis.spare is none
-  }
-
-  // A second size is never more than the suggestion, nor too few for what the pool did at once.
-  claim if result is some(diagnosis) and diagnosis.size_if_spread is some(second) {
-    diagnosis.verdict is :uneven
-      and diagnosis.suggested_size is some(size)
-      and pool.most_busy <= second <= size
-  }
-
-  // A pool is waiting on the network just if it was full in half of the samples, and spent longer
-  // in network waits than on all else. It isn't cut then, unless it's held.
+  // The verdict: a pool is waiting on the network just if it was full in half of the samples, and
+  // spent longer in network waits than on all else.
   claim if result is some(diagnosis) {
     (diagnosis.verdict is :network)
       == (2 * pool.full_samples >= pool.busy_at_once.sum(bar => bar.samples)
         and pool.network > pool.running + pool.queued + pool.blocked)
-  }
-
-  claim if result is some(diagnosis)
-      and diagnosis.verdict is :network
-      and not is_held_spec(pool, diagnosis.verdict) {
-    diagnosis.suggested_size == pool.largest
   }
 
   // Only a pool that wanted a processor for a tenth of its busy time is told that it needs more.
@@ -249,6 +202,57 @@ pub fn diagnose(pool: Evidence, capacity: Capacity, idle: Hundredths? = none) ->
       or 1000 * pool.queued >= min(capacity.available - capacity.used, own) * pool.watched
   }
 
+  // The suggested size: there is one unless none is safe.
+  claim if result is some(diagnosis) {
+    (diagnosis.suggested_size is none) == has_no_safe_size(pool, diagnosis.verdict)
+  }
+
+  // Unless it was seen to wait, a pool keeps enough threads for all that it was seen to do at once.
+  claim if result is some(diagnosis)
+      and diagnosis.suggested_size is some(size)
+      and not was_seen_to_wait_spec(pool, diagnosis.verdict) {
+    size >= pool.most_busy
+  }
+
+  // A pool that's held isn't advised to grow, from its usual size or from its latest.
+  claim if result is some(diagnosis)
+      and diagnosis.suggested_size is some(size)
+      and is_held_spec(pool, diagnosis.verdict) {
+    size <= pool.size and size <= pool.last_size
+  }
+
+  // No growth counts on more than the spare processors.
+  claim if result is some(diagnosis) and diagnosis.suggested_size is some(size) {
+    fits(pool, size, capacity, idle)
+  }
+
+  // Only a saturated pool is advised to outgrow what it has been, and an oversized one shrinks.
+  claim if result is some(diagnosis) and diagnosis.suggested_size is some(size) {
+    size >= 1
+      and (size <= pool.largest or diagnosis.verdict is :saturated)
+      and (size < pool.size or diagnosis.verdict is not :oversized)
+  }
+
+  // A pool that's waiting on the network isn't cut, unless it's held.
+  claim if result is some(diagnosis)
+      and diagnosis.verdict is :network
+      and not is_held_spec(pool, diagnosis.verdict) {
+    diagnosis.suggested_size == pool.largest
+  }
+
+  // A process has only one main thread.
+  claim if result is some(diagnosis) and pool.is_main {
+    diagnosis.suggested_size == 1 and diagnosis.spare is none
+  }
+
+  // The other sizes: an uneven pool's second size is never more than the suggestion, nor too few
+  // for what the pool did at once.
+  claim if result is some(diagnosis) and diagnosis.size_if_spread is some(second) {
+    diagnosis.verdict is :uneven
+      and diagnosis.suggested_size is some(size)
+      and pool.most_busy <= second <= size
+  }
+
   // A size to try is growth, and keeps every rule on that.
   claim if result is some(diagnosis) and diagnosis.size_to_try is some(larger) {
     diagnosis.verdict is :network
@@ -256,8 +260,7 @@ pub fn diagnose(pool: Evidence, capacity: Capacity, idle: Hundredths? = none) ->
       and larger >= pool.last_size
       and not is_held_spec(pool, diagnosis.verdict)
       and not pool.is_main
-      and has_room(pool, larger, max(capacity.available - capacity.used, 0))
-      and (if idle is some(processors) { has_room(pool, larger, processors) })
+      and fits(pool, larger, capacity, idle)
   }
 
   if pool.samples < min_samples or pool.watched == 0 { return none }
@@ -276,7 +279,7 @@ pub fn diagnose(pool: Evidence, capacity: Capacity, idle: Hundredths? = none) ->
 
 // A pool that hardly wants a processor gets just the advice that it would if it had never queued,
 // and had run for that time instead.
-pub proof fn little_demand_makes_the_queue_irrelevant(
+pub proof fn queue_is_irrelevant_if_it_hardly_wants_a_processor(
   pool: Evidence,
   capacity: Capacity,
   idle: Hundredths?,

@@ -1,7 +1,7 @@
 // Puts a checkup's findings into words.
 import printf
 import unicode
-import ./diagnosis { Capacity, Diagnosis, has_no_safe_size, has_room, min_samples }
+import ./diagnosis { Capacity, Diagnosis, fits, has_no_safe_size, min_samples }
 import ./evidence { Evidence }
 import ./explanation
 import ./history { busy_in, is_usual_size, latest_size, samples_of }
@@ -15,11 +15,6 @@ data Finding { name: Text, pool: Evidence, diagnosis: Diagnosis? }
 // Those that need attention come first, and those with no diagnosis last.
 fn Finding.rank(self) -> Int {
   if @diagnosis is some(found) { Int(found.verdict) } else { diagnosis.Verdict.all.size }
-}
-
-spec fn fits(pool: Evidence, size: Int, capacity: Capacity, idle: Hundredths?) -> Bool {
-  has_room(pool, size, max(capacity.available - capacity.used, 0))
-    and (if idle is some(own) { has_room(pool, size, own) })
 }
 
 // If a pool was stopped too often for the server's use to be measured, none is known to be spare.

@@ -17,6 +17,9 @@ pub table Verdict | title: Str {
   healthy         | "healthy"
 }
 
+// Why a saturated pool gets no more than its usual size.
+pub type Obstacle = one_main_thread | unseen_queue | no_processor
+
 // Every size that the report advises is here, so that the claims on `diagnose` cover it.
 pub data Diagnosis {
   verdict: Verdict,
@@ -24,6 +27,7 @@ pub data Diagnosis {
   size_if_spread: Threads? = none,  // What an uneven pool needs if any thread can take any job.
   size_to_try: Threads? = none,     // For a pool on the network, if the other end can take more.
   spare: Hundredths? = none,        // The processors that a full pool could grow onto.
+  obstacle: Obstacle? = none,       // For a saturated pool whose suggested size is its usual one.
 }
 
 // The processors that the server may use, and how many of them all its threads did use.
@@ -144,6 +148,14 @@ fn size_to_try(pool: Evidence, verdict: Verdict, spare: Hundredths) -> Threads? 
 
   grown = grown_size(pool, spare)
   if grown > pool.largest and grown >= pool.last_size { grown } else { none }
+}
+
+// Several may apply. Nothing would help a main thread, so that comes first. An unseen queue comes
+// before one that was seen, since a shorter interval may change the figures.
+fn obstacle_for(pool: Evidence) -> Obstacle {
+  if pool.is_main { return :one_main_thread }
+  if waiting.may_be_queuing_unseen(pool) { return :unseen_queue }
+  :no_processor  // It mostly waits, or too few are spare.
 }
 
 // It's held only because it may be queuing unseen, and had more busy at once than its usual size or
@@ -274,6 +286,7 @@ pub fn diagnose(pool: Evidence, capacity: Capacity, idle: Hundredths? = none) ->
     size_if_spread: size_if_spread(pool, verdict, size),
     size_to_try: size_to_try(pool, verdict, spare),
     spare: if could_grow(pool, verdict) { spare } else { none },
+    obstacle: if verdict is :saturated and size == pool.size { obstacle_for(pool) } else { none },
   }
 }
 

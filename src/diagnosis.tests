@@ -25,13 +25,15 @@ test "a saturated pool grows as far as the processors allow" {
 
 test "the server's other pools use processors too" {
   diagnosis = diagnose(steady(2, 2, running: 200), Capacity { available: 400, used: 405 })
-  expect diagnosis == Diagnosis { verdict: :saturated, suggested_size: 2, spare: 0 }
+  expect diagnosis
+    == Diagnosis { verdict: :saturated, suggested_size: 2, spare: 0, obstacle: :no_processor }
 }
 
 test "a pool has the lesser of its own idle processors and those that the server didn't use" {
   (idle, spare, size) = each((0, 0, 8), (49, 49, 8), (50, 50, 9), (299, 299, 11), (900, 300, 11))
+  obstacle = if size == 8 { Obstacle.no_processor } else { none }
   expect diagnose(steady(8, 8, running: 800), Capacity { available: 1100, used: 800 }, idle)
-    == Diagnosis { verdict: :saturated, suggested_size: size, spare }
+    == Diagnosis { verdict: :saturated, suggested_size: size, spare, obstacle }
 }
 
 test "a pool is saturated if it's full half of the time" {

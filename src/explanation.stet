@@ -1,8 +1,7 @@
 // Says what a diagnosis rests on, and what to do about it.
-import ./diagnosis { Diagnosis }
+import ./diagnosis { Diagnosis, Obstacle }
 import ./evidence { Evidence }
 import ./processors { decimal }
-import ./waiting
 
 const max_chart_rows = 8
 const chart_width = 40
@@ -86,6 +85,35 @@ fn turnover(pool: Evidence) -> Text? {
     + "and {pool.last_size} when it was last seen."
 }
 
+type Side = below | at | above
+
+fn side(size: Int, of: Int) -> Side {
+  if size < of { :below } else if size == of { :at } else { :above }
+}
+
+type Change = already_cut | cut_from_usual | cut_from_latest | unchanged | to_largest | growth
+
+// Places a size beside the pool's usual size and its latest. No two rows overlap, so their order
+// doesn't matter. A pool whose size varied keeps its largest, which is above its usual size but
+// isn't growth.
+table change(beside_usual: Side, beside_latest: Side, is_largest: Bool) -> Change {
+  :below        | :at              | _     => :already_cut
+  :below        | :below or :above | _     => :cut_from_usual
+  :at or :above | :below           | _     => :cut_from_latest
+  :at           | :at or :above    | _     => :unchanged
+  :above        | :at or :above    | true  => :to_largest
+  :above        | :at or :above    | false => :growth
+}
+
+const queuing_unseen = "since its threads may be queuing unseen. Try a shorter interval."
+
+table why_unchanged(obstacle: Obstacle?) -> Str {
+  some(:one_main_thread) => "since a process has only one main thread. Move work off it, or run more processes."
+  some(:unseen_queue)    => queuing_unseen
+  some(:no_processor)    => "since more threads would only queue for a processor."
+  none                   => "as it is."
+}
+
 fn suggestion(pool: Evidence, found: Diagnosis) -> Text {
   claim match found.suggested_size {
     some(size) => result.starts_with("Suggested size: {size},")
@@ -102,39 +130,21 @@ fn suggestion(pool: Evidence, found: Diagnosis) -> Text {
     not result.starts_with("Suggested size: {size}, the most")
   }
 
-  size = found.suggested_size
-    else return "No size is suggested, since its threads may be queuing unseen. Try a shorter interval."
-  if pool.size <= size < pool.last_size {
-    return "Suggested size: {size}, down from {pool.last_size} when it was last seen."
+  size = found.suggested_size else return "No size is suggested, {queuing_unseen}"
+  words: Text = match change(
+    side(size, pool.size),
+    side(size, pool.last_size),
+    size == pool.largest,
+  ) {
+    :already_cut => "as it was when last seen."
+    :cut_from_usual => "down from {pool.size}."
+    :cut_from_latest => "down from {pool.last_size} when it was last seen."
+    :unchanged => why_unchanged(found.obstacle)
+    :to_largest => "the most that it had."
+    :growth => "up from {pool.size}."
   }
 
-  if found.verdict is :saturated and pool.is_main {
-    return "Suggested size: {size}, since a process has only one main thread. "
-      + "Move work off it, or run more processes."
-  }
-
-  if size > pool.size and size != pool.largest {
-    return "Suggested size: {size}, up from {pool.size}."
-  }
-
-  if size < pool.size and size == pool.last_size {
-    return "Suggested size: {size}, as it was when last seen."
-  }
-
-  if size < pool.size { return "Suggested size: {size}, down from {pool.size}." }
-  if found.verdict is :saturated and waiting.may_be_queuing_unseen(pool) {
-    return "Suggested size: {size}, since its threads may be queuing unseen. Try a shorter interval."
-  }
-
-  if found.verdict is :saturated and (waiting.mostly_waits(pool) or size == pool.size) {
-    return "Suggested size: {size}, since more threads would only queue for a processor."
-  }
-
-  if size > pool.size {
-    "Suggested size: {size}, the most that it had."
-  } else {
-    "Suggested size: {size}, as it is."
-  }
+  "Suggested size: {size}, {words}"
 }
 
 // Draws the distribution of the number that were busy at once, in rows of equal ranges.

@@ -26,7 +26,7 @@ spec fn mostly_waits_spec(pool: Evidence) -> Bool {
   not hardly_wants_a_processor_spec(pool) and pool.queued > pool.running
 }
 
-pub fn mostly_waits(pool: Evidence) -> Bool {
+fn mostly_waits(pool: Evidence) -> Bool {
   claim result == mostly_waits_spec(pool)
 
   pool.queued > pool.running and not hardly_wants_a_processor(pool)

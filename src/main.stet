@@ -2,11 +2,11 @@ import cli
 import io
 import sockets { SignalQueue }
 import system
-import ./headroom { Headroom }
-import ./idle
 import ./processors
 import ./procfs { Pid, Sample }
 import ./report
+import ./spare/idle_times
+import ./spare/own_processors { OwnProcessors }
 import ./takeover
 import ./watch { Watch }
 
@@ -58,7 +58,7 @@ type Ending = finished | interrupted | process_ended
 
 fn keep_sampling(
   edit watch: Watch,
-  edit headroom: Headroom,
+  edit own_processors: OwnProcessors,
   options: Options,
   first: Sample,
   began: MonotonicTime,
@@ -69,13 +69,13 @@ fn keep_sampling(
     if signals.next(wait: next_pause(options.interval)) is not none { return :interrupted }
 
     now = Clock.monotonic()
-    reading = idle.read()
+    reading = idle_times.read()
     sample = procfs.take_sample(options.pid) else return :process_ended
     if sample.process.id != watch.first.id { return :process_ended }  // Another has its ID now.
     interval: Size = (now - previous).micros()
     latest = takeover.marked(sample, latest, interval, watch.ledger)
     watch.record(latest, interval, reading)
-    headroom.record(watch.pools_in(latest))
+    own_processors.record(watch.pools_in(latest))
     previous = now
   }
 
@@ -89,23 +89,25 @@ fn run(options: Options) {
   if process != pid { fail Refusal.only_a_thread(pid, process) }
 
   began = Clock.monotonic()
-  reading = idle.read()
+  reading = idle_times.read()
   first = procfs.take_sample(pid) else fail Refusal.no_process(pid)
   available = processors.available(pid, first.threads) else fail Refusal.no_process(pid)
 
   var watch = Watch(first, options.patterns.map(pattern => pattern.text()), reading)
-  var headroom = Headroom(pid, reading)
+  var own_processors = OwnProcessors(pid, reading)
   ending = sockets.receive_signals(
     [:int, :term],
-    signals => keep_sampling(edit watch, edit headroom, options, first, began, signals),
+    signals => keep_sampling(edit watch, edit own_processors, options, first, began, signals),
   )
   if ending is :process_ended {
     Log.line("poolcheck: the process ended during the checkup")
   } else {
-    headroom.catch_up()
+    own_processors.catch_up()
   }
 
-  io.with_stdout(add => add(report.render(watch, available, headroom.idle_by_pool(watch.spans))))
+  io.with_stdout(
+    add => add(report.render(watch, available, own_processors.idle_by_pool(watch.spans)))
+  )
 }
 
 fn main() -> u8 {

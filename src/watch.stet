@@ -1,12 +1,12 @@
 // Adds up samples as they're taken, so that a long checkup doesn't have to keep them.
 import ./evidence { Evidence }
 import ./history { busy_in, is_active, is_usual_size, latest_size, samples_of, was_matched }
-import ./idle { Reading }
 import ./ledger { Ledger }
 import ./patterns { Pattern, matches }
 import ./pools { Naming, Pools }
 import ./procfs { Sample }
-import ./spans { Mark, Spans }
+import ./spare/idle_times { Reading }
+import ./spare/spans { Mark, Spans }
 import ./tally { Progress, Tally, adds_up, agrees, is_stopped, lists_each_wait, tally_pools }
 import ./thread { Stat, Thread, ThreadId }
 
@@ -44,7 +44,7 @@ pub type Watch {
       == (@naming.patterns.has(pattern) and not was_matched(@history, pattern))
   }
 
-pub fn Watch.new(first: Sample, given: [Pattern] = [], take idle: Reading? = none) -> Watch {
+pub fn Watch.new(first: Sample, given: [Pattern] = [], take reading: Reading? = none) -> Watch {
   claim result.naming.patterns == given and result.first == first.process
   claim identical(result.history, [pools.discover(first.threads, result.naming)])
 
@@ -70,13 +70,13 @@ pub fn Watch.new(first: Sample, given: [Pattern] = [], take idle: Reading? = non
     ledger: Ledger(max(first.uptime, newest)),
   }
 
-  watch.record(first, 0, idle)
+  watch.record(first, 0, reading)
   watch
 }
 
-// Adds a sample that was taken `interval` microseconds after the one before. `idle` was read just
-// before it.
-pub fn Watch.record(edit self, sample: Sample, interval: Size, take idle: Reading? = none) {
+// Adds a sample that was taken `interval` microseconds after the one before. The idle times were
+// read just before it.
+pub fn Watch.record(edit self, sample: Sample, interval: Size, take reading: Reading? = none) {
   claim @ledger.began == (old @ledger).began
   claim @naming.patterns == (old @naming).patterns and @first == old @first
   claim identical(@history, old @history + [pools.discover(sample.threads, @naming)])
@@ -103,7 +103,7 @@ pub fn Watch.record(edit self, sample: Sample, interval: Size, take idle: Readin
 
   before = @progress
   @progress = Progress { samples: before.samples + 1, elapsed: before.elapsed + interval }
-  @spans.record(found, Mark { progress: @progress, running, idle })
+  @spans.record(found, Mark { progress: @progress, running, reading })
   charge_pools(edit @ledger, found, interval)
   tally_pools(edit @tallies, found, before, @progress, interval, @history)
   @history = proof_only(@history + [found])

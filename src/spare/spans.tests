@@ -1,4 +1,4 @@
-import ./thread { State, Thread, ThreadId, Times }
+import ../thread { State, Thread, ThreadId, Times }
 
 type Presence = away | active | stopped
 
@@ -19,7 +19,7 @@ fn spans_of(rounds: [([Presence; 2], u8)]) -> Spans {
 
     running += ran
     progress = Progress { samples: at + 1, elapsed: 100 * at }
-    spans.record(found, Mark { progress, running, idle: none })
+    spans.record(found, Mark { progress, running, reading: none })
   }
 
   spans

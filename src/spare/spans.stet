@@ -3,14 +3,14 @@
 // which it's stopped. It came, went, stopped or resumed at some unknown time in those left out.
 part proofs/stretches
 
-import ./history { is_stopped_in }
-import ./idle { Reading }
-import ./pools { Pools }
-import ./processors { Hundredths }
-import ./tally { Progress, is_stopped }
+import ../history { is_stopped_in }
+import ../pools { Pools }
+import ../processors { Hundredths }
+import ../tally { Progress, is_stopped }
+import ./idle_times { Reading }
 
 // The totals at one sample. `running` is the whole process's, in microseconds since the first.
-pub data Mark { progress: Progress, running: Size, idle: Reading? }
+pub data Mark { progress: Progress, running: Size, reading: Reading? }
 
 // A run of samples that a pool is judged on.
 pub data Stretch { first: Frozen<Mark>, last: Frozen<Mark> }

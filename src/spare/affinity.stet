@@ -1,8 +1,8 @@
 // Finds the processors that each pool's threads may use.
-import ./pools { Pools }
-import ./processors
-import ./procfs { Pid }
-import ./thread { ThreadId }
+import ../pools { Pools }
+import ../processors
+import ../procfs { Pid }
+import ../thread { ThreadId }
 
 // A thread's list of processors is kept under each pool that it has been in, since one that's
 // renamed may be pinned again too. It's kept as text, such as "0-127", which is far smaller.

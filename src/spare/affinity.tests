@@ -1,5 +1,5 @@
 import system { FakeDisk }
-import ./thread { Thread, Times }
+import ../thread { Thread, Times }
 
 with Fs, Disk, FileInfo, FileControl = FakeDisk.new()
 

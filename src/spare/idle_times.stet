@@ -1,7 +1,7 @@
 // Measures how many processors were idle, whoever else was using the machine.
 import io
-import ./processors { Hundredths }
-import ./thread { tick }
+import ../processors { Hundredths }
+import ../thread { tick }
 
 // How long each online processor had been idle, by its number.
 pub data Reading { at: MonotonicTime, totals: Map<Int, Duration> }

@@ -1,12 +1,12 @@
 // Finds how many of each pool's own processors were idle while it was judged.
+import ../pools { Pools }
+import ../processors { Hundredths }
+import ../procfs { Pid }
 import ./affinity { Affinities }
-import ./idle { Reading }
-import ./pools { Pools }
-import ./processors { Hundredths }
-import ./procfs { Pid }
+import ./idle_times { Reading }
 import ./spans { Spans, Stretch }
 
-pub type Headroom {
+pub type OwnProcessors {
   online: Set<Int>?,  // As at the start.
   first: Reading?,
   affinities: Affinities,
@@ -15,29 +15,29 @@ pub type Headroom {
 
 // Takes a reading from just before the first sample. Affinities are left to the second, since a
 // longer first interval would let more of a wait from before the checkup count.
-pub fn Headroom.new(pid: Pid, reading: Reading?) -> Headroom {
-  Headroom { online: processors.online(), first: reading, affinities: Affinities(pid) }
+pub fn OwnProcessors.new(pid: Pid, reading: Reading?) -> OwnProcessors {
+  OwnProcessors { online: processors.online(), first: reading, affinities: Affinities(pid) }
 }
 
-pub fn Headroom.record(edit self, take pools: Pools) {
+pub fn OwnProcessors.record(edit self, take pools: Pools) {
   @affinities.read_newcomers(pools)
   @latest_pools = pools
 }
 
 // A thread may have been pinned since it was first seen. Its process must still be running.
-pub fn Headroom.catch_up(edit self) { @affinities.read_all(@latest_pools) }
+pub fn OwnProcessors.catch_up(edit self) { @affinities.read_all(@latest_pools) }
 
 fn idle_during(stretches: [Stretch], own: Set<Int>) -> Hundredths? {
   var periods = List<(Reading, Reading)>()
   for stretch in stretches {
-    periods.push((try stretch.first.idle, try stretch.last.idle))
+    periods.push((try stretch.first.reading, try stretch.last.reading))
   }
 
-  idle.average(periods, own)
+  idle_times.average(periods, own)
 }
 
 // Leaves out the pools for which it can't be found out.
-pub fn Headroom.idle_by_pool(self, spans: Spans) -> Map<Text, Hundredths> {
+pub fn OwnProcessors.idle_by_pool(self, spans: Spans) -> Map<Text, Hundredths> {
   var found = Map<Text, Hundredths>()
   listed = Set.of((@first else return found).totals.keys())
 

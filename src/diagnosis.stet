@@ -1,6 +1,7 @@
 // The rules that turn a pool's evidence into a diagnosis and a suggested size.
 import ./evidence { Evidence, Threads }
 import ./processors { Hundredths }
+import ./spare/capacity { Capacity }
 import ./waiting {
   hardly_wants_a_processor_spec, is_held_spec, may_be_queuing_unseen_spec, was_seen_to_wait_spec,
 }
@@ -29,9 +30,6 @@ pub data Diagnosis {
   spare: Hundredths? = none,        // The processors that a full pool could grow onto.
   obstacle: Obstacle? = none,       // For a saturated pool whose suggested size is its usual one.
 }
-
-// The processors that the server may use, and how many of them all its threads did use.
-pub data Capacity { available: Hundredths, used: Hundredths }
 
 fn is_saturated(pool: Evidence) -> Bool { pool.full_samples * 2 >= pool.samples_spanned() }
 
@@ -65,12 +63,9 @@ fn is_oversized(pool: Evidence) -> Bool {
   needed * 2 <= pool.size and pool.size - needed >= 2
 }
 
-fn verdict_on(pool: Evidence, capacity: Capacity, idle: Hundredths?) -> Verdict {
+fn verdict_on(pool: Evidence, capacity: Capacity) -> Verdict {
   if is_on_network(pool) { return :network }
-
-  // Without the idle times, other programs may be using all that the server didn't.
-  is_excused = idle is not none and waiting.has_tiny_queue(pool, spare_processors(capacity, idle))
-  if waiting.is_waiting_for_a_processor(pool) and not is_excused { return :waiting }
+  if waiting.is_waiting_for_a_processor(pool, capacity) { return :waiting }
   if is_saturated(pool) { return :saturated }
   if is_uneven(pool) { return :uneven }
   if is_oversized(pool) { return :oversized }
@@ -84,11 +79,6 @@ fn nearest(dividend: Int, divisor: Int) -> Int { (dividend + divisor / 2) / divi
 fn size_without_queue(pool: Evidence, capacity: Capacity) -> Threads {
   floor = max(capacity.available.ceil_div(100), 1)
   min(pool.size, max(pool.size - nearest(pool.queued, pool.watched), floor))
-}
-
-fn spare_processors(capacity: Capacity, idle: Hundredths?) -> Hundredths {
-  unused = max(capacity.available - capacity.used, 0)
-  min(unused, idle else unused)
 }
 
 // Adds half as many threads again, or as many as the spare processors can run if that's fewer. Each
@@ -109,15 +99,10 @@ fn could_grow(pool: Evidence, verdict: Verdict) -> Bool {
 }
 
 // The size that goes with the verdict, before a pool is held.
-fn proposed_size(
-  pool: Evidence,
-  verdict: Verdict,
-  capacity: Capacity,
-  spare: Hundredths,
-) -> Threads {
+fn proposed_size(pool: Evidence, verdict: Verdict, capacity: Capacity) -> Threads {
   match verdict {
     :waiting => size_without_queue(pool, capacity)
-    :saturated if could_grow(pool, verdict) => grown_size(pool, spare)
+    :saturated if could_grow(pool, verdict) => grown_size(pool, capacity.spare())
     :oversized => needed_size(pool)
     :network | :saturated | :uneven | :healthy => pool.largest
   }
@@ -141,12 +126,12 @@ fn size_if_spread(pool: Evidence, verdict: Verdict, suggested: Threads?) -> Thre
 }
 
 // What a pool on the network would get if it were saturated, so long as that's growth.
-fn size_to_try(pool: Evidence, verdict: Verdict, spare: Hundredths) -> Threads? {
+fn size_to_try(pool: Evidence, verdict: Verdict, capacity: Capacity) -> Threads? {
   if verdict is not :network or not could_grow(pool, verdict) or waiting.is_held(pool, verdict) {
     return none
   }
 
-  grown = grown_size(pool, spare)
+  grown = grown_size(pool, capacity.spare())
   if grown > pool.largest and grown >= pool.last_size { grown } else { none }
 }
 
@@ -183,15 +168,14 @@ spec fn has_room(pool: Evidence, size: Int, processors: Int) -> Bool {
 }
 
 // The size counts on no more than the server left unused, or than the pool's own idle processors.
-pub spec fn fits(pool: Evidence, size: Int, capacity: Capacity, idle: Hundredths?) -> Bool {
+pub spec fn fits(pool: Evidence, size: Int, capacity: Capacity) -> Bool {
   has_room(pool, size, max(capacity.available - capacity.used, 0))
-    and (if idle is some(own) { has_room(pool, size, own) })
+    and (if capacity.idle is some(own) { has_room(pool, size, own) })
 }
 
-// `idle` is how many of the pool's own processors were idle, if that's known. It returns none if
-// there are too few samples. The claims go from the verdict to the suggested size, and then to the
-// other sizes.
-pub fn diagnose(pool: Evidence, capacity: Capacity, idle: Hundredths? = none) -> Diagnosis? {
+// Returns none if there are too few samples. The claims go from the verdict to the suggested size,
+// and then to the other sizes.
+pub fn diagnose(pool: Evidence, capacity: Capacity) -> Diagnosis? {
   claim (result is none) == (pool.samples < 20 or pool.watched == 0)
 
   // The verdict: a pool is waiting on the network just if it was full in half of the samples, and
@@ -209,7 +193,9 @@ pub fn diagnose(pool: Evidence, capacity: Capacity, idle: Hundredths? = none) ->
 
   // No pool is told that it needs more processors for a queue that's tiny both beside its size and
   // beside the processors that it's known to have had to spare.
-  claim if result is some(diagnosis) and diagnosis.verdict is :waiting and idle is some(own) {
+  claim if result is some(diagnosis)
+      and diagnosis.verdict is :waiting
+      and capacity.idle is some(own) {
     100 * pool.queued >= pool.size * pool.watched
       or 1000 * pool.queued >= min(capacity.available - capacity.used, own) * pool.watched
   }
@@ -235,7 +221,7 @@ pub fn diagnose(pool: Evidence, capacity: Capacity, idle: Hundredths? = none) ->
 
   // No growth counts on more than the spare processors.
   claim if result is some(diagnosis) and diagnosis.suggested_size is some(size) {
-    fits(pool, size, capacity, idle)
+    fits(pool, size, capacity)
   }
 
   // Only a saturated pool is advised to outgrow what it has been, and an oversized one shrinks.
@@ -272,20 +258,19 @@ pub fn diagnose(pool: Evidence, capacity: Capacity, idle: Hundredths? = none) ->
       and larger >= pool.last_size
       and not is_held_spec(pool, diagnosis.verdict)
       and not pool.is_main
-      and fits(pool, larger, capacity, idle)
+      and fits(pool, larger, capacity)
   }
 
   if pool.samples < min_samples or pool.watched == 0 { return none }
 
-  verdict = verdict_on(pool, capacity, idle)
-  spare = spare_processors(capacity, idle)
-  size = suggested_size(pool, verdict, proposed_size(pool, verdict, capacity, spare))
+  verdict = verdict_on(pool, capacity)
+  size = suggested_size(pool, verdict, proposed_size(pool, verdict, capacity))
   Diagnosis {
     verdict,
     suggested_size: size,
     size_if_spread: size_if_spread(pool, verdict, size),
-    size_to_try: size_to_try(pool, verdict, spare),
-    spare: if could_grow(pool, verdict) { spare } else { none },
+    size_to_try: size_to_try(pool, verdict, capacity),
+    spare: if could_grow(pool, verdict) { capacity.spare() } else { none },
     obstacle: if verdict is :saturated and size == pool.size { obstacle_for(pool) } else { none },
   }
 }
@@ -295,13 +280,11 @@ pub fn diagnose(pool: Evidence, capacity: Capacity, idle: Hundredths? = none) ->
 pub proof fn queue_is_irrelevant_if_it_hardly_wants_a_processor(
   pool: Evidence,
   capacity: Capacity,
-  idle: Hundredths?,
 ) {
   require hardly_wants_a_processor_spec(pool) and Size.of(pool.running + pool.queued) is not none
 
   spec unqueued = Evidence { ..pool, running: pool.running + pool.queued, queued: 0 }
-  claim if diagnose(pool, capacity, idle) is some(found)
-      and diagnose(unqueued, capacity, idle) is some(other) {
+  claim if diagnose(pool, capacity) is some(found) and diagnose(unqueued, capacity) is some(other) {
     found == other
   }
 }

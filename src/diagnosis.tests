@@ -32,7 +32,7 @@ test "the server's other pools use processors too" {
 test "a pool has the lesser of its own idle processors and those that the server didn't use" {
   (idle, spare, size) = each((0, 0, 8), (49, 49, 8), (50, 50, 9), (299, 299, 11), (900, 300, 11))
   obstacle = if size == 8 { Obstacle.no_processor } else { none }
-  expect diagnose(steady(8, 8, running: 800), Capacity { available: 1100, used: 800 }, idle)
+  expect diagnose(steady(8, 8, running: 800), Capacity { available: 1100, used: 800, idle })
     == Diagnosis { verdict: :saturated, suggested_size: size, spare, obstacle }
 }
 
@@ -81,16 +81,19 @@ test "the short waits of an idle pool don't matter" {
 
 // The pool has a peak of 6, and is queued for far longer than it runs.
 fn verdict_when(size: Size, queued: Size, idle: Hundredths?, available: Size = 400) -> Verdict? {
-  diagnose(
-    steady(size, 6, running: 2, queued: queued),
-    Capacity { available, used: 2 },
+  diagnose(steady(size, 6, running: 2, queued: queued), Capacity {
+    available,
+    used: 2,
     idle,
-  )?.verdict
+  })?.verdict
 }
 
 test "nor do those of a large one, though they add up to a tenth of a thread" {
-  expect diagnose(steady(300, 6, running: 2, queued: 19), Capacity { available: 400, used: 2 }, 390)
-    == Diagnosis { verdict: :oversized, suggested_size: 8 }
+  expect diagnose(steady(300, 6, running: 2, queued: 19), Capacity {
+    available: 400,
+    used: 2,
+    idle: 390,
+  }) == Diagnosis { verdict: :oversized, suggested_size: 8 }
 }
 
 test "its queue has to be under a hundredth of its size, and a tenth of its spare processors" {
@@ -103,7 +106,7 @@ test "its queue has to be under a hundredth of its size, and a tenth of its spar
 
 test "threads that are pinned to one processor are waiting for it, however idle the others are" {
   pool = steady(4, 4, running: 100, queued: 300)
-  expect diagnose(pool, Capacity { available: 400, used: 100 }, 0)?.verdict == :waiting
+  expect diagnose(pool, Capacity { available: 400, used: 100, idle: 0 })?.verdict == :waiting
 }
 
 test "an oversized pool keeps its peak and a quarter more" {
@@ -157,8 +160,14 @@ test "queued time counts toward what a pool wants of the processors" {
 test "so do the states in the samples, if they show more" {
   capacity = Capacity { available: 400, used: 305 }
   pool = steady(3, 3, running: 171, queued: 1)
-  expect diagnose(Evidence { ..pool, runnable: 300 }, capacity, 95)?.suggested_size == 4
-  expect diagnose(Evidence { ..pool, runnable: 100 }, capacity, 45)?.suggested_size == 4
+  expect diagnose(
+    Evidence { ..pool, runnable: 300 },
+    Capacity { ..capacity, idle: 95 },
+  )?.suggested_size == 4
+  expect diagnose(
+    Evidence { ..pool, runnable: 100 },
+    Capacity { ..capacity, idle: 45 },
+  )?.suggested_size == 4
 }
 
 test "uneven comes after saturated, and before oversized" {
@@ -234,11 +243,11 @@ test "a pool on the network may try just what it would get as a saturated pool" 
     runnable: times[2],
   }
 
-  capacity = Capacity { available: Int(available) * 4, used: twin.running }
   own: Hundredths? = idle.map(amount => amount)
-  saturated = diagnose(twin, capacity, own) else panic("no diagnosis")
-  found = diagnose(Evidence { ..twin, blocked: 0, network: 600 }, capacity, own)
-    else panic("no diagnosis")
+  capacity = Capacity { available: Int(available) * 4, used: twin.running, idle: own }
+  saturated = diagnose(twin, capacity) else panic("no diagnosis")
+  found =
+    diagnose(Evidence { ..twin, blocked: 0, network: 600 }, capacity) else panic("no diagnosis")
   expect saturated.verdict is :saturated and found.verdict is :network
   expect (found.size_to_try else found.suggested_size) == saturated.suggested_size
   expect found.spare == saturated.spare

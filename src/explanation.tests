@@ -1,8 +1,8 @@
 import addr
-import ./diagnosis { Capacity }
 import ./fixtures { steady, with_loads }
 import ./occupancy { Bar }
 import ./processors { Hundredths }
+import ./spare/capacity { Capacity }
 import ./thread { OtherEnd }
 
 // The lines above the chart, for a pool that has four processors to itself.
@@ -245,7 +245,7 @@ test "no size is worded as growth if the pool had more when it was stopped" {
 // The diagnosis and the line with the size, on four processors. Other programs leave `idle` of
 // them.
 fn outcome(pool: Evidence, idle: Hundredths? = 0) -> Text {
-  found = diagnosis.diagnose(pool, Capacity { available: 400, used: pool.running }, idle)
+  found = diagnosis.diagnose(pool, Capacity { available: 400, used: pool.running, idle })
     else panic("no diagnosis")
   "{found.verdict.title}. {suggestion(pool, found)}"
 }
@@ -312,7 +312,7 @@ test "a pool on the network that may be queuing unseen is left as it is, with no
   (running, idle, larger) = each((50, 300, none), (200, 200, some(12)))
   pool = Evidence { ..steady(8, 8, running: running, network: 600), runnable: 200 }
   expect outcome(pool, idle) == "waiting on the network. Suggested size: 8, as it is."
-  expect diagnosis.diagnose(pool, Capacity { available: 400, used: running }, idle)?.size_to_try
+  expect diagnosis.diagnose(pool, Capacity { available: 400, used: running, idle })?.size_to_try
     == larger
 }
 
@@ -325,7 +325,7 @@ test "a pool that mostly waits is held, even if its queue is too tiny to need mo
     busy_at_once: [Bar { value: 0, samples: 99 }, Bar { value: 130, samples: 1 }],
   }
 
-  found = diagnosis.diagnose(pool, Capacity { available: 1600, used: 60 }, 1500)
+  found = diagnosis.diagnose(pool, Capacity { available: 1600, used: 60, idle: 1500 })
     else panic("no diagnosis")
   expect found.verdict is :healthy
   expect suggestion(pool, found) == "Suggested size: 300, down from 400 when it was last seen."

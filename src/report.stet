@@ -1,11 +1,12 @@
 // Puts a checkup's findings into words.
 import printf
 import unicode
-import ./diagnosis { Capacity, Diagnosis, fits, has_no_safe_size, min_samples }
+import ./diagnosis { Diagnosis, fits, has_no_safe_size, min_samples }
 import ./evidence { Evidence }
 import ./explanation
 import ./history { busy_in, is_usual_size, latest_size, samples_of }
 import ./processors { Hundredths, decimal }
+import ./spare/capacity { capacity_for }
 import ./tally { adds_up, lists_each_wait }
 import ./waiting { is_held_spec, was_seen_to_wait_spec }
 import ./watch { Watch }
@@ -15,11 +16,6 @@ data Finding { name: Text, pool: Evidence, diagnosis: Diagnosis? }
 // Those that need attention come first, and those with no diagnosis last.
 fn Finding.rank(self) -> Int {
   if @diagnosis is some(found) { Int(found.verdict) } else { diagnosis.Verdict.all.size }
-}
-
-// If a pool was stopped too often for the server's use to be measured, none is known to be spare.
-fn capacity_for(watch: Watch, pool: Str, available: Hundredths) -> Capacity {
-  Capacity { available, used: watch.spans.used_during(pool) else available }
 }
 
 // The spec's rules, from the samples that were recorded to the advice that's printed.
@@ -80,9 +76,9 @@ fn findings_of(watch: Watch, available: Hundredths, idle: Map<Text, Hundredths>)
   // No growth counts on more than the server left unused, or than the pool's own idle processors.
   claim every finding in result {
     if finding.diagnosis is some(found) and found.suggested_size is some(size) {
-      capacity = capacity_for(watch, finding.name, available)
-      fits(finding.pool, size, capacity, idle.get(finding.name))
-        and fits(finding.pool, found.size_to_try else size, capacity, idle.get(finding.name))
+      capacity = capacity_for(finding.name, watch.spans, available, idle)
+      fits(finding.pool, size, capacity)
+        and fits(finding.pool, found.size_to_try else size, capacity)
     }
   }
 
@@ -102,7 +98,7 @@ fn findings_of(watch: Watch, available: Hundredths, idle: Map<Text, Hundredths>)
     .map((name, pool) => Finding {
       name,
       pool,
-      diagnosis: diagnosis.diagnose(pool, capacity_for(watch, name, available), idle.get(name)),
+      diagnosis: diagnosis.diagnose(pool, capacity_for(name, watch.spans, available, idle)),
     })
     .sorted_by(finding => (finding.rank(), finding.name[..]))
 }
@@ -179,22 +175,23 @@ fn unmatched_line(pattern: Str) -> Text {
     + "Linux keeps only 15 bytes of a name.\n"
 }
 
-fn heading(watch: Watch, capacity: Capacity) -> Text {
+// Its processors used cover the whole checkup, unlike those behind a pool's spare processors.
+fn heading(watch: Watch, available: Hundredths) -> Text {
+  elapsed = watch.progress.elapsed
+  used = if elapsed == 0 { 0 } else { watch.process_running() * 100 / elapsed }
   name = printf.replace_control_chars(watch.first.name.utf8_lossy())
   samples = watch.progress.samples.with_noun("sample", "samples")
-  seconds = (F64(watch.progress.elapsed) / 1e6).to_fixed(1)
+  seconds = (F64(elapsed) / 1e6).to_fixed(1)
   "{name} (process {watch.first.id.number}): {samples} in {seconds}s\n"
-    + "Processors: {decimal(capacity.used)} used of {decimal(capacity.available)} available\n"
+    + "Processors: {decimal(used)} used of {decimal(available)} available\n"
     + watch.unmatched.map(pattern => unmatched_line(pattern)).join("")
 }
 
 // `idle` has how many of each pool's own processors were idle, where that's known.
 pub fn render(watch: Watch, available: Hundredths, idle: Map<Text, Hundredths>) -> Text {
-  elapsed = watch.progress.elapsed
-  used = if elapsed == 0 { 0 } else { watch.process_running() * 100 / elapsed }
   findings = findings_of(watch, available, idle)
 
-  var text = heading(watch, Capacity { available, used })
+  var text = heading(watch, available)
   if unseen_time_warning(watch.process_running(), findings) is some(warning) { text.add(warning) }
   if findings.any(finding => finding.pool.has_unseen_waits) {
     text.add(

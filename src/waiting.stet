@@ -5,7 +5,7 @@
 // both.
 import ./diagnosis { Verdict }
 import ./evidence { Evidence }
-import ./processors { Hundredths }
+import ./spare/capacity { Capacity }
 
 // It wanted a processor for under a tenth of its busy time, both by the kernel's totals and by the
 // states in the samples. So more processors would make little difference to it.
@@ -73,17 +73,22 @@ pub fn is_held(pool: Evidence, verdict: Verdict) -> Bool {
 
 // In a large pool, short waits add up to a tenth of a thread even while most processors are idle.
 // The queue is then under a hundredth of its size, and under a tenth of its spare processors.
-pub fn has_tiny_queue(pool: Evidence, spare: Hundredths) -> Bool {
-  pool.queued * 100 < pool.size * pool.watched and pool.queued * 1000 < spare * pool.watched
+fn has_tiny_queue(pool: Evidence, capacity: Capacity) -> Bool {
+  // Without the idle times, other programs may be using all that the server didn't.
+  if capacity.idle is none { return false }
+
+  pool.queued * 100 < pool.size * pool.watched
+    and pool.queued * 1000 < capacity.spare() * pool.watched
 }
 
 // Any thread waits a little each time that it wakes, so the wait has to add up to a tenth of a
 // thread before it matters. And a pool that spends longer on the disk, or that hardly wants a
 // processor, is held up by something else.
-pub fn is_waiting_for_a_processor(pool: Evidence) -> Bool {
+pub fn is_waiting_for_a_processor(pool: Evidence, capacity: Capacity) -> Bool {
   wanted = pool.running + pool.queued
   pool.queued * 4 >= wanted
     and pool.queued * 10 >= pool.watched
     and pool.blocked <= wanted
     and not hardly_wants_a_processor(pool)
+    and not has_tiny_queue(pool, capacity)
 }

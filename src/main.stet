@@ -74,8 +74,8 @@ fn keep_sampling(
     if sample.process.id != watch.first.id { return :process_ended }  // Another has its ID now.
     interval: Size = (now - previous).micros()
     latest = takeover.marked(sample, latest, interval, watch.ledger)
-    watch.record(latest, interval, reading)
-    own_processors.record(watch.pools_in(latest))
+    pools = watch.record(latest, interval, reading)
+    own_processors.record(pools)
     previous = now
   }
 

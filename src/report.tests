@@ -43,7 +43,7 @@ fn watch_of(phases: [[Habit?; 4]]) -> (Watch, Map<Name, Int>) {
         })
       }
 
-      watch.record(Sample(2s, process, threads), 100)
+      _ = watch.record(Sample(2s, process, threads), 100)
     }
   }
 
@@ -163,7 +163,7 @@ test "a whole report" {
       threads.push(Thread { id, name: "late".bytes, state: :asleep, times: Times {} })
     }
 
-    watch.record(Sample(2s, Stat { ..process, used: 11s }, threads), 100_000)
+    _ = watch.record(Sample(2s, Stat { ..process, used: 11s }, threads), 100_000)
   }
 
   expect render(watch, 400, Map()) == """
@@ -212,7 +212,7 @@ fn report_on_jobs(usual: Size, burst: Size, asleep: Size = 0, waited: Duration =
       times: Times { running: 1ms.micros(), queued: waited.micros() },
     })
 
-    watch.record(Sample(2s, process, threads), 100ms.micros())
+    _ = watch.record(Sample(2s, process, threads), 100ms.micros())
   }
 
   render(watch, 400, Map())
@@ -274,7 +274,7 @@ fn watch_spinning(phases: [List<Str>], first_number: Int) -> Watch {
     })
 
     used = 100ms * round * names.size
-    watch.record(Sample(2s, Stat { ..process, used }, threads), 100ms.micros())
+    _ = watch.record(Sample(2s, Stat { ..process, used }, threads), 100ms.micros())
   }
 
   watch
@@ -343,7 +343,7 @@ fn watch_pool(size: Size, state_of: fn(Int, Int) -> State, percent: Int = 100) -
     }
 
     used = 1us * totals.sum(times => times.running)
-    watch.record(Sample(2s, Stat { ..process, used }, threads), 100ms.micros())
+    _ = watch.record(Sample(2s, Stat { ..process, used }, threads), 100ms.micros())
   }
 
   watch
@@ -436,7 +436,7 @@ fn report_on_burst(joins: Int, leaves: Int) -> Text {
       times: if at == 0 { times } else { Times {} },
     })
 
-    watch.record(Sample(2s, Stat { ..process, used: 4ms * round }, threads), 100ms.micros())
+    _ = watch.record(Sample(2s, Stat { ..process, used: 4ms * round }, threads), 100ms.micros())
   }
 
   render(watch, 400, Map.of_pairs([("db-*", 0)]))
@@ -466,7 +466,7 @@ fn report_with(pattern: Pattern, names_in: fn(Int) -> List<Text>) -> Text {
   })
 
   var watch = Watch(samples[0], [pattern])
-  for sample in samples[1..] { watch.record(sample, 100ms.micros()) }
+  for sample in samples[1..] { _ = watch.record(sample, 100ms.micros()) }
   render(watch, 400, Map())
 }
 
@@ -511,7 +511,7 @@ fn report_on_relay(life: Duration) -> Text {
       }
     })
 
-    watch.record(Sample(2s, Stat { ..process, used: 300ms * round }, threads), 100ms.micros())
+    _ = watch.record(Sample(2s, Stat { ..process, used: 300ms * round }, threads), 100ms.micros())
   }
 
   render(watch, 400, Map.of_pairs([("job-*", 95)]))
@@ -536,7 +536,7 @@ test "a pool that's stopped in every other sample has nothing that's known to be
       times: Times { running: (50ms * round).micros() },
     }
 
-    watch.record(Sample(2s, Stat { ..process, used: 50ms * round }, [thread]), 100ms.micros())
+    _ = watch.record(Sample(2s, Stat { ..process, used: 50ms * round }, [thread]), 100ms.micros())
   }
 
   expect render(watch, 400, Map()).contains("had 0.00 to spare.\n  Suggested size: 1, since")
@@ -558,7 +558,7 @@ test "a checkup keeps up with threads that take a new name in every sample" {
       times: Times {},
     })
 
-    watch.record(Sample(2s, process, threads), 100ms.micros())
+    _ = watch.record(Sample(2s, process, threads), 100ms.micros())
   }
 
   expect render(watch, 400, Map()).starts_with(" (process 1): 201 samples in 20.0s\n")

@@ -57,7 +57,7 @@ fn charged(samples: [List<Thread>]) -> Times {
   var watch = Watch(latest)
   for at in 1..samples.size {
     latest = marked(Sample(1s + 1ms * at, process, samples[at]), latest, 1000, watch.ledger)
-    watch.record(latest, 1000)
+    _ = watch.record(latest, 1000)
   }
 
   pools = watch.evidence_by_pool().values()

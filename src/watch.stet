@@ -70,16 +70,22 @@ pub fn Watch.new(first: Sample, given: [Pattern] = [], take reading: Reading? = 
     ledger: Ledger(max(first.uptime, newest)),
   }
 
-  watch.record(first, 0, reading)
+  _ = watch.record(first, 0, reading)
   watch
 }
 
-// Adds a sample that was taken `interval` microseconds after the one before. The idle times were
-// read just before it.
-pub fn Watch.record(edit self, sample: Sample, interval: Size, take reading: Reading? = none) {
+// Adds a sample that was taken `interval` microseconds after the one before, and returns its pools.
+// The idle times were read just before it.
+pub fn Watch.record(
+  edit self,
+  sample: Sample,
+  interval: Size,
+  take reading: Reading? = none,
+) -> Pools {
   claim @ledger.began == (old @ledger).began
   claim @naming.patterns == (old @naming).patterns and @first == old @first
   claim identical(@history, old @history + [pools.discover(sample.threads, @naming)])
+  claim identical(result, pools.discover(sample.threads, @naming))
 
   // Each thread of the sample is charged once, to the pool that it's in. No other thread is.
   claim every pool, members in pools.discover(sample.threads, @naming) {
@@ -107,6 +113,7 @@ pub fn Watch.record(edit self, sample: Sample, interval: Size, take reading: Rea
   charge_pools(edit @ledger, found, interval)
   tally_pools(edit @tallies, found, before, @progress, interval, @history)
   @history = proof_only(@history + [found])
+  found
 }
 
 spec fn time_watched(members: [Thread], interval: Size) -> Size {
@@ -154,9 +161,6 @@ fn charge_pools(edit ledger: Ledger, found: Pools, interval: Size) {
     ledger.charge_all(pool, members, if is_stopped(members) { 0 } else { interval })
   }
 }
-
-// The sample has to be the one that was recorded last.
-pub fn Watch.pools_in(self, sample: Sample) -> Pools { pools.discover(sample.threads, @naming) }
 
 // The whole process's running time in microseconds, including threads that no sample caught.
 pub fn Watch.process_running(self) -> Size { (@most_used - @first.used).micros() }

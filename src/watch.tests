@@ -12,7 +12,7 @@ fn worker(number: Int, name: Str, state: State, running: Size = 0, queued: Size 
 
 fn watch_of(samples: [List<Thread>]) -> Watch {
   var watch = Watch(Sample(1s, process, []))
-  for threads in samples { watch.record(Sample(2s, process, threads), 100) }
+  for threads in samples { _ = watch.record(Sample(2s, process, threads), 100) }
   watch
 }
 
@@ -94,11 +94,11 @@ test "a network wait is busy time, in a member's own load too" {
 
 test "a process's total that goes down is counted up to its highest, as a thread's is" {
   var watch = Watch(Sample(1s, Stat { ..process, used: 30s }, []))
-  watch.record(Sample(2s, Stat { ..process, used: 310ms }, []), 100)
+  _ = watch.record(Sample(2s, Stat { ..process, used: 310ms }, []), 100)
   expect watch.process_running() == 0
 
-  watch.record(Sample(2s, Stat { ..process, used: 31s }, []), 100)
-  watch.record(Sample(2s, Stat { ..process, used: 310ms }, []), 100)
+  _ = watch.record(Sample(2s, Stat { ..process, used: 31s }, []), 100)
+  _ = watch.record(Sample(2s, Stat { ..process, used: 310ms }, []), 100)
   expect watch.process_running() == 1_000_000
 }
 
@@ -202,6 +202,6 @@ test "threads that inherited the process's name stay in their pool when it's ren
   threads = [worker(2, "python3", :asleep)]
   python = Stat { ..process, name: "python3".bytes }
   var watch = Watch(Sample(1s, python, threads))
-  watch.record(Sample(2s, Stat { ..process, name: "shop".bytes }, threads), 100)
+  _ = watch.record(Sample(2s, Stat { ..process, name: "shop".bytes }, threads), 100)
   expect watch.evidence_by_pool().keys() == ["python3"]
 }

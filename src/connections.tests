@@ -1,4 +1,4 @@
-import ./fixtures { tcp_table }
+import ./fixtures/kernel { tcp_table }
 
 // These are as a kernel wrote them, without the ends of the lines.
 const real_tcp = """

@@ -1,5 +1,5 @@
 import system { FakeDisk }
-import ./fixtures { fdinfo }
+import ./fixtures/kernel { fdinfo }
 
 with Fs, Disk, FileInfo, FileControl = FakeDisk.new()
 

@@ -1,4 +1,4 @@
-import ./fixtures { steady, with_loads }
+import ./fixtures/figures { steady, with_loads }
 import ./occupancy { Bar }
 
 // The pool is the only work on these processors.

@@ -1,5 +1,5 @@
 import addr
-import ./fixtures { steady, with_loads }
+import ./fixtures/figures { steady, with_loads }
 import ./occupancy { Bar }
 import ./processors { Hundredths }
 import ./spare/capacity { Capacity }

@@ -1,7 +1,7 @@
 // These tests run the real main on a simulated machine, whose /proc they write.
 import tasks
 import server/scenarios { CommandResult, main_host, run_command, start_command, write_file }
-import ./fixtures { X86Call, call_line, fdinfo, tcp_table }
+import ./fixtures/kernel { X86Call, call_line, fdinfo, stat_line, tcp_table }
 
 fn with_machine(scene: fn()) {
   files: List<(Str, [u8])> = [
@@ -10,19 +10,6 @@ fn with_machine(scene: fn()) {
     ("/proc/sys/kernel/arch", "x86_64\n"),
   ]
   scenarios.run(main, autostart: false, files: files, scene)
-}
-
-fn stat_line(
-  number: Int,
-  name: Str,
-  state: Str,
-  started: Int = 100,
-  used: Int = 0,
-  flags: Int = 0,
-  signals: Int = 0,
-) -> Text {
-  "{number} ({name}) {state} 1 1 1 0 -1 {flags} 0 0 0 0 {used} 0 0 0 20 0 1 0 {started} "
-    + "0 0 0 0 0 0 0 0 {signals} 0\n"
 }
 
 fn write_thread(

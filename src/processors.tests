@@ -1,9 +1,8 @@
 import system { FakeDisk }
+import ./fixtures/kernel { put }
 import ./thread { ThreadId, Times }
 
 with Fs, Disk, FileInfo, FileControl = FakeDisk.new()
-
-fn put(path: Str, text: Str) { Fs.files[path] = copy text.bytes }
 
 // Process 7 has a thread for each of these affinities.
 fn available_with(affinities: [Str]) -> Hundredths? {

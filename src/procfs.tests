@@ -1,11 +1,10 @@
 import sim
 import system { FakeDisk }
 import unix { FakeProcess, Process }
+import ./fixtures/kernel { put, stat_line }
 import ./thread { State }
 
 with Fs, Disk, FileInfo, FileControl = FakeDisk.new(), Process = FakeProcess.new()
-
-fn put(path: Str, text: Str) { Fs.files[path] = copy text.bytes }
 
 // What a thread's stat file shows as it's killed, or once it has ended by itself. A living thread
 // may have any flag but PF_SIGNALED, and any pending signal but SIGKILL.
@@ -18,9 +17,9 @@ table Stage | state: Str | flags: Int  | signals: Int {
   finished  | "Z"        | 0x40_004c   | 0
 }
 
-fn fields_at(stage: Stage) -> Text {
-  "{stage.state} 1 1 1 0 -1 {stage.flags} 0 0 0 0 0 0 0 0 20 0 1 0 100 "
-    + "0 0 0 0 0 0 0 0 {stage.signals} 0\n"
+// `state` stands in for the stage's own.
+fn Stage.stat(self, number: Int, state: Str? = none) -> Text {
+  stat_line(number, "shop", state else @state, flags: @flags, signals: @signals)
 }
 
 const on_lock = "202 0x55d0c0 0x80 0x0 0x0 0x0 0x0 0x7ffeac04f758 0x7f3de0128929\n"
@@ -28,12 +27,11 @@ const in_poll = "7 0x55d0c0 0x1 0x0 0x0 0x0 0x0 0x7ffeac04f758 0x7f3de0128929\n"
 
 // Process 7, with threads 7 and 8.
 fn put_server() {
-  fields = fields_at(:alive)
   put("/proc/uptime", "50.25 7.00\n")
   put("/proc/sys/kernel/arch", "x86_64\n")
-  put("/proc/7/stat", "7 (shop) {fields}")
+  put("/proc/7/stat", Stage.alive.stat(7))
   for number in 7..=8 {
-    put("/proc/7/task/{number}/stat", "{number} (shop) {fields}")
+    put("/proc/7/task/{number}/stat", Stage.alive.stat(number))
     put("/proc/7/task/{number}/schedstat", "{number}000 2000 1\n")
     put("/proc/7/task/{number}/syscall", on_lock)
   }
@@ -50,9 +48,9 @@ test "a sample is of a working process, and one that's still there is given time
   sim.set_max_delay(0ms)
   put_server()
   (leader, worker, process) = (each(Stage.all), each(Stage.all), each(Stage.all))
-  put("/proc/7/task/7/stat", "7 (shop) {fields_at(leader)}")
-  put("/proc/7/task/8/stat", "8 (shop) {fields_at(worker)}")
-  put("/proc/7/stat", "7 (shop) {fields_at(process)}")
+  put("/proc/7/task/7/stat", leader.stat(7))
+  put("/proc/7/task/8/stat", worker.stat(8))
+  put("/proc/7/stat", process.stat(7))
 
   began = Clock.monotonic()
   sample = take_sample(7)
@@ -113,7 +111,7 @@ test "a thread's call only matters if it's asleep" {
     ("D", State.blocked),
     ("T", State.stopped),
   )
-  put("/proc/7/task/8/stat", "8 (shop) {letter}{fields_at(:alive)[1..]}")
+  put("/proc/7/task/8/stat", Stage.alive.stat(8, letter))
   put("/proc/7/task/8/syscall", in_poll)
   expect states() == [:asleep, state]
 }
@@ -150,7 +148,7 @@ test "but not that of a thread that wakes or ends while it's read" {
   expect states() == [:asleep, :asleep]
 
   Fs.denied = ["/proc/7/task/8/syscall"]
-  put("/proc/7/task/8/stat", "8 (shop) R{fields_at(:alive)[1..]}")
+  put("/proc/7/task/8/stat", Stage.alive.stat(8, "R"))
   expect states() == [:asleep, :runnable]
 
   _ = Fs.files.swap_remove("/proc/7/task/8/stat")

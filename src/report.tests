@@ -1,5 +1,5 @@
 import random
-import ./fixtures { steady }
+import ./fixtures/figures { steady }
 import ./patterns { Pattern }
 import ./procfs { Sample }
 import ./thread { Stat, State, Thread, ThreadId, Times }

@@ -1,10 +1,8 @@
 import system { FakeDisk }
 import unix { FakeProcess }
-import ./fixtures { X86Call, call_line, fdinfo, tcp_table }
+import ./fixtures/kernel { X86Call, call_line, fdinfo, put, tcp_table }
 
 with Fs, Disk, FileInfo, FileControl = FakeDisk.new(), Process = FakeProcess.new()
-
-fn put(path: Str, text: Str) { Fs.files[path] = copy text.bytes }
 
 fn remove(path: Str) { _ = Fs.files.swap_remove(path) }
 

@@ -1,10 +1,11 @@
 import system { FakeDisk }
+import ../fixtures/kernel { put }
 import ../thread { Thread, Times }
 
 with Fs, Disk, FileInfo, FileControl = FakeDisk.new()
 
 fn pin(number: Int, list: Str) {
-  Fs.files["/proc/7/task/{number}/status"] = copy "Name:\tw\nCpus_allowed_list:\t{list}\n".bytes
+  put("/proc/7/task/{number}/status", "Name:\tw\nCpus_allowed_list:\t{list}\n")
 }
 
 fn pools_of(a: [Int], b: [Int] = []) -> Pools {
@@ -56,7 +57,7 @@ test "a thread whose list can't be found out adds no processors" {
   pin(8, "0")
   pin(9, "1-x")
   pin(10, "2")
-  Fs.files["/proc/7/task/11/status"] = []
+  put("/proc/7/task/11/status", "")
   Fs.read.answer_next(:failed(:denied))
   affinities.read_newcomers(pools_of([8, 9, 10, 11, 12], [13]))
   expect affinities.listed("a") == [2] and affinities.listed("b").is_empty()

@@ -1,9 +1,10 @@
 import system { FakeDisk }
+import ../fixtures/kernel { put }
 
 with Fs, Disk, FileInfo, FileControl = FakeDisk.new()
 
 fn reading_of(text: Str) -> Reading? {
-  Fs.files["/proc/stat"] = copy text.bytes
+  put("/proc/stat", text)
   read()
 }
 

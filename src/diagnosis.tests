@@ -1,16 +1,16 @@
-import ./fixtures/figures { steady, with_loads }
+import ./fixtures/figures { diagnosed, steady, with_loads }
 import ./occupancy { Bar }
 
-// The pool is the only work on these processors.
+// Returns the verdict, the suggested size and any size to try.
 fn advice(pool: Evidence, processors: Size = 4) -> Text {
-  diagnosis =
-    diagnose(pool, Capacity { available: processors * 100, used: pool.running }) else return "none"
+  diagnosis = diagnosed(pool, processors * 100)
   size = diagnosis.suggested_size else return "{diagnosis.verdict.name} -"
   "{diagnosis.verdict.name} {size}{diagnosis.size_to_try.map(larger => ", try {larger}") else ""}"
 }
 
 test "it takes 20 samples" {
-  expect advice(Evidence { ..steady(8, 0), samples: 19 }) == "none"
+  expect diagnose(Evidence { ..steady(8, 0), samples: 19 }, Capacity { available: 400, used: 0 })
+    is none
   expect advice(Evidence { ..steady(8, 0), samples: 20 }) == "oversized 1"
 }
 
@@ -24,7 +24,7 @@ test "a saturated pool grows as far as the processors allow" {
 }
 
 test "the server's other pools use processors too" {
-  diagnosis = diagnose(steady(2, 2, running: 200), Capacity { available: 400, used: 405 })
+  diagnosis = diagnosed(steady(2, 2, running: 200), used: 405)
   expect diagnosis
     == Diagnosis { verdict: :saturated, suggested_size: 2, spare: 0, obstacle: :no_processor }
 }
@@ -32,7 +32,7 @@ test "the server's other pools use processors too" {
 test "a pool has the lesser of its own idle processors and those that the server didn't use" {
   (idle, spare, size) = each((0, 0, 8), (49, 49, 8), (50, 50, 9), (299, 299, 11), (900, 300, 11))
   obstacle = if size == 8 { Obstacle.no_processor } else { none }
-  expect diagnose(steady(8, 8, running: 800), Capacity { available: 1100, used: 800, idle })
+  expect diagnosed(steady(8, 8, running: 800), available: 1100, idle: idle)
     == Diagnosis { verdict: :saturated, suggested_size: size, spare, obstacle }
 }
 
@@ -79,34 +79,25 @@ test "the short waits of an idle pool don't matter" {
   expect advice(steady(50, 1, running: 2, queued: 10)) == "waiting 50"
 }
 
-// The pool has a peak of 6, and is queued for far longer than it runs.
-fn verdict_when(size: Size, queued: Size, idle: Hundredths?, available: Size = 400) -> Verdict? {
-  diagnose(steady(size, 6, running: 2, queued: queued), Capacity {
-    available,
-    used: 2,
-    idle,
-  })?.verdict
-}
+// It has a peak of 6, and is queued for far longer than it runs.
+fn almost_idle(size: Size) -> Evidence { steady(size, 6, running: 2, queued: 19) }
 
 test "nor do those of a large one, though they add up to a tenth of a thread" {
-  expect diagnose(steady(300, 6, running: 2, queued: 19), Capacity {
-    available: 400,
-    used: 2,
-    idle: 390,
-  }) == Diagnosis { verdict: :oversized, suggested_size: 8 }
+  expect diagnosed(almost_idle(300), idle: 390)
+    == Diagnosis { verdict: :oversized, suggested_size: 8 }
 }
 
 test "its queue has to be under a hundredth of its size, and a tenth of its spare processors" {
-  expect verdict_when(20, 19, idle: 191) == :oversized
-  expect verdict_when(each(16, 19), 19, idle: 390) == :waiting
-  expect verdict_when(300, 19, idle: each(150, 190)) == :waiting
-  expect verdict_when(300, 19, idle: 390, available: 192) == :waiting
-  expect verdict_when(300, 19, idle: none) == :waiting
+  expect diagnosed(almost_idle(20), idle: 191).verdict == :oversized
+  expect diagnosed(almost_idle(each(16, 19)), idle: 390).verdict == :waiting
+  expect diagnosed(almost_idle(300), idle: each(150, 190)).verdict == :waiting
+  expect diagnosed(almost_idle(300), available: 192, idle: 390).verdict == :waiting
+  expect diagnosed(almost_idle(300), idle: none).verdict == :waiting
 }
 
 test "threads that are pinned to one processor are waiting for it, however idle the others are" {
   pool = steady(4, 4, running: 100, queued: 300)
-  expect diagnose(pool, Capacity { available: 400, used: 100, idle: 0 })?.verdict == :waiting
+  expect diagnosed(pool, idle: 0).verdict == :waiting
 }
 
 test "an oversized pool keeps its peak and a quarter more" {
@@ -140,7 +131,7 @@ test "a pool that spends longer on the disk than wanting a processor isn't waiti
 
 test "a waiting pool keeps a thread for a part of a processor" {
   pool = steady(8, 8, running: 150, queued: 650)
-  expect diagnose(pool, Capacity { available: 110, used: 110 })?.suggested_size == 2
+  expect diagnosed(pool, available: 110, used: 110).suggested_size == 2
 }
 
 test "the samples in which a pool was away count against its being saturated" {
@@ -158,16 +149,9 @@ test "queued time counts toward what a pool wants of the processors" {
 }
 
 test "so do the states in the samples, if they show more" {
-  capacity = Capacity { available: 400, used: 305 }
   pool = steady(3, 3, running: 171, queued: 1)
-  expect diagnose(
-    Evidence { ..pool, runnable: 300 },
-    Capacity { ..capacity, idle: 95 },
-  )?.suggested_size == 4
-  expect diagnose(
-    Evidence { ..pool, runnable: 100 },
-    Capacity { ..capacity, idle: 45 },
-  )?.suggested_size == 4
+  expect diagnosed(Evidence { ..pool, runnable: 300 }, idle: 95, used: 305).suggested_size == 4
+  expect diagnosed(Evidence { ..pool, runnable: 100 }, idle: 45, used: 305).suggested_size == 4
 }
 
 test "uneven comes after saturated, and before oversized" {
@@ -177,8 +161,7 @@ test "uneven comes after saturated, and before oversized" {
 
 test "an uneven pool's second size is at most its largest" {
   pool = with_loads(Evidence { ..steady(4, 4, running: 200), full_samples: 1 }, [95, 95, 5, 5])
-  expect diagnose(pool, Capacity { available: 400, used: 200 })
-    == Diagnosis { verdict: :uneven, suggested_size: 4, size_if_spread: 4 }
+  expect diagnosed(pool) == Diagnosis { verdict: :uneven, suggested_size: 4, size_if_spread: 4 }
 }
 
 test "a full pool is waiting on the network if that's over half of its busy time" {
@@ -244,10 +227,8 @@ test "a pool on the network may try just what it would get as a saturated pool" 
   }
 
   own: Hundredths? = idle.map(amount => amount)
-  capacity = Capacity { available: Int(available) * 4, used: twin.running, idle: own }
-  saturated = diagnose(twin, capacity) else panic("no diagnosis")
-  found =
-    diagnose(Evidence { ..twin, blocked: 0, network: 600 }, capacity) else panic("no diagnosis")
+  saturated = diagnosed(twin, Int(available) * 4, own)
+  found = diagnosed(Evidence { ..twin, blocked: 0, network: 600 }, Int(available) * 4, own)
   expect saturated.verdict is :saturated and found.verdict is :network
   expect (found.size_to_try else found.suggested_size) == saturated.suggested_size
   expect found.spare == saturated.spare

@@ -1,15 +1,18 @@
 import addr
-import ./fixtures/figures { steady, with_loads }
+import ./fixtures/figures { diagnosed, steady, with_loads }
 import ./occupancy { Bar }
 import ./processors { Hundredths }
-import ./spare/capacity { Capacity }
 import ./thread { OtherEnd }
 
 // The lines above the chart, for a pool that has four processors to itself.
 fn words_for(pool: Evidence) -> Text {
-  found = diagnosis.diagnose(pool, Capacity { available: 400, used: pool.running })
-    else panic("no diagnosis")
-  explain(pool, found).join("\n").cut_text("\nSamples, by").0
+  explain(pool, diagnosed(pool)).join("\n").cut_text("\nSamples, by").0
+}
+
+// The verdict and the line with the size. Other programs leave `idle` of the processors.
+fn outcome(pool: Evidence, idle: Hundredths? = 0, available: Hundredths = 400) -> Text {
+  found = diagnosed(pool, available, idle)
+  "{found.verdict.title}. {suggestion(pool, found)}"
 }
 
 test "a waiting pool" {
@@ -242,14 +245,6 @@ test "no size is worded as growth if the pool had more when it was stopped" {
     .ends_with("\nSuggested size: 4, down from 12 when it was last seen.")
 }
 
-// The diagnosis and the line with the size, on four processors. Other programs leave `idle` of
-// them.
-fn outcome(pool: Evidence, idle: Hundredths? = 0) -> Text {
-  found = diagnosis.diagnose(pool, Capacity { available: 400, used: pool.running, idle })
-    else panic("no diagnosis")
-  "{found.verdict.title}. {suggestion(pool, found)}"
-}
-
 test "a pool that hardly wants a processor is healthy on a busy machine, as on an idle one" {
   pool = Evidence {
     ..steady(64, 38, running: 4, queued: 12, network: 5477),
@@ -264,8 +259,8 @@ test "a pool that hardly wants a processor is healthy on a busy machine, as on a
 }
 
 test "such a pool can be oversized" {
-  expect outcome(steady(200, 16, running: 4, queued: 12, network: 1584))
-    == "oversized. Suggested size: 20, down from 200."
+  pool = steady(200, 16, running: 4, queued: 12, network: 1584)
+  expect outcome(pool) == "oversized. Suggested size: 20, down from 200."
 }
 
 test "such a pool can be unevenly loaded" {
@@ -276,18 +271,18 @@ test "such a pool can be unevenly loaded" {
 }
 
 test "a pool can be waiting for a processor once it wants one for a tenth of its busy time" {
-  expect outcome(steady(20, 10, running: 30, queued: 60, network: 910))
-    == "healthy. Suggested size: 20, as it is."
+  under = steady(20, 10, running: 30, queued: 60, network: 910)
+  expect outcome(under) == "healthy. Suggested size: 20, as it is."
 
   by_totals = steady(20, 10, running: 40, queued: 60, network: 900)
   by_states = Evidence { ..steady(20, 10, running: 30, queued: 60, network: 800), runnable: 200 }
-  expect outcome(each(by_totals, by_states))
-    == "waiting for a processor. Suggested size: 19, down from 20."
+  pool = each(by_totals, by_states)
+  expect outcome(pool) == "waiting for a processor. Suggested size: 19, down from 20."
 }
 
 test "so can an almost idle pool, if a processor is all that it wants" {
-  expect outcome(steady(300, 6, running: 2, queued: 19), 150)
-    == "waiting for a processor. Suggested size: 300, as it is."
+  pool = steady(300, 6, running: 2, queued: 19)
+  expect outcome(pool, 150) == "waiting for a processor. Suggested size: 300, as it is."
 }
 
 test "a saturated pool with none to spare is told that its largest size is the most that it had" {
@@ -299,7 +294,7 @@ test "a saturated pool with none to spare is told that its largest size is the m
     most_busy: 9,
   }
 
-  expect outcome(pool, 0) == "saturated. Suggested size: 9, the most that it had."
+  expect outcome(pool) == "saturated. Suggested size: 9, the most that it had."
 }
 
 test "a saturated pool that mostly waits, and may be queuing unseen too, is told of the second" {
@@ -312,8 +307,7 @@ test "a pool on the network that may be queuing unseen is left as it is, with no
   (running, idle, larger) = each((50, 300, none), (200, 200, some(12)))
   pool = Evidence { ..steady(8, 8, running: running, network: 600), runnable: 200 }
   expect outcome(pool, idle) == "waiting on the network. Suggested size: 8, as it is."
-  expect diagnosis.diagnose(pool, Capacity { available: 400, used: running, idle })?.size_to_try
-    == larger
+  expect diagnosed(pool, idle: idle).size_to_try == larger
 }
 
 test "a pool that mostly waits is held, even if its queue is too tiny to need more processors" {
@@ -325,10 +319,8 @@ test "a pool that mostly waits is held, even if its queue is too tiny to need mo
     busy_at_once: [Bar { value: 0, samples: 99 }, Bar { value: 130, samples: 1 }],
   }
 
-  found = diagnosis.diagnose(pool, Capacity { available: 1600, used: 60, idle: 1500 })
-    else panic("no diagnosis")
-  expect found.verdict is :healthy
-  expect suggestion(pool, found) == "Suggested size: 300, down from 400 when it was last seen."
+  expect outcome(pool, 1500, available: 1600)
+    == "healthy. Suggested size: 300, down from 400 when it was last seen."
 }
 
 test "an oversized pool that has shrunk is cut from its usual size, unless it's already there" {

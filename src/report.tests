@@ -1,8 +1,13 @@
 import random
 import ./fixtures/figures { steady }
+import ./fixtures/samples { sample_of, watch_from, watch_of, worker }
 import ./patterns { Pattern }
-import ./procfs { Sample }
-import ./thread { Stat, State, Thread, ThreadId, Times }
+import ./thread { State, Thread, Times }
+
+// Makes a value for each round, counting from 1.
+fn rounds<T>(count: Size, make: fn(Int) -> T) -> List<T> {
+  List.filled_by(count, at => make(at + 1))
+}
 
 type Name = red | green
 
@@ -25,29 +30,23 @@ fn Simulated.follow(edit self, habit: Habit) -> Size {
 
 // Each phase lasts seven samples, in which each of four threads has one habit or is absent. It also
 // returns how long each pool really waited.
-fn watch_of(phases: [[Habit?; 4]]) -> (Watch, Map<Name, Int>) {
-  process = Stat { id: ThreadId { number: 1, started: 0s }, name: [], state: :asleep, used: 0s }
-  var watch = Watch(Sample(1s, process, []))
-  var kernel = [Simulated {}; 4], waits = Map<Name, Int>()
+fn watch_habits(phases: [[Habit?; 4]]) -> (Watch, Map<Name, Int>) {
+  var kernel = [Simulated {}; 4], waits = Map<Name, Int>(), samples = List<List<Thread>>()
   for phase in phases {
     for _ in 0..7 {
       var threads = List<Thread>()
       for at, slot in phase {
         habit = slot else continue
         waits.get_or_insert(habit.name, 0) += kernel[at].follow(habit)
-        threads.push(Thread {
-          id: ThreadId { number: at + 2, started: 2s },
-          name: habit.name.name.bytes,
-          state: habit.state,
-          times: kernel[at].reported,
-        })
+        times = kernel[at].reported
+        threads.push(worker(at + 2, habit.name.name, habit.state, times.running, times.queued))
       }
 
-      _ = watch.record(Sample(2s, process, threads), 100)
+      samples.push(threads)
     }
   }
 
-  (watch, waits)
+  (watch_of(samples), waits)
 }
 
 const no_size =
@@ -81,7 +80,7 @@ fn sizes_advised(output: Str, row: Str, pool: Str) -> List<Int> {
 }
 
 test "whatever the threads do, the printed advice keeps the rules" (phases: List<[Habit?; 4]>) {
-  (watch, waits) = watch_of(phases)
+  (watch, waits) = watch_habits(phases)
   output = render(watch, 6400, Map())
   for name in Name.all {
     members = phases
@@ -138,34 +137,21 @@ test "whatever the threads do, the printed advice keeps the rules" (phases: List
 // The pool "w-*" has three threads in 10 samples, is away for 5, and then has two in 10 more. One
 // of them is always busy, and "late" is only in the last sample.
 test "a whole report" {
-  process = Stat {
-    id: ThreadId { number: 1, started: 0s },
-    name: "shop".bytes,
-    state: :asleep,
-    used: 9s,
-  }
-
-  var watch = Watch(Sample(1s, process, []))
   var ran = 0
-  for round in 0..25 {
+  samples = List.filled_by(25, round => {
     size = if round < 10 { 3 } else if round < 15 { 0 } else { 2 }
     if size > 0 { ran += 1 }
-    var threads = List.filled_by(size, at => Thread {
-      id: ThreadId { number: at + 2, started: 2s },
-      name: "w-{at}".bytes,
-      state: if at == 0 { :runnable } else { :asleep },
-      times: Times { running: 40_000 * ran, queued: 5000 * ran },
+    var threads = List.filled_by(size, at => {
+      state = if at == 0 { State.runnable } else { :asleep }
+      worker(at + 2, "w-{at}", state, 40_000 * ran, 5000 * ran)
     })
 
-    threads.push(Thread { id: process.id, name: process.name, state: :asleep, times: Times {} })
-    if round == 24 {
-      id = ThreadId { number: 9, started: 2s }
-      threads.push(Thread { id, name: "late".bytes, state: :asleep, times: Times {} })
-    }
+    threads.push(worker(1, "shop", :asleep, started: 0s))
+    if round == 24 { threads.push(worker(9, "late", :asleep)) }
+    sample_of(threads, used: 11s, name: "shop")
+  })
 
-    _ = watch.record(Sample(2s, Stat { ..process, used: 11s }, threads), 100_000)
-  }
-
+  watch = watch_from(sample_of([], used: 9s, name: "shop"), samples)
   expect render(watch, 400, Map()) == """
     shop (process 1): 26 samples in 2.5s
     Processors: 0.80 used of 4.00 available
@@ -202,20 +188,12 @@ test "unseen time is pointed out from a tenth of the whole, and from 100ms" {
 // Each job is caught by one sample, when it has run for 1ms, and ends before the next. The tenth of
 // the 20 samples catches a burst.
 fn report_on_jobs(usual: Size, burst: Size, asleep: Size = 0, waited: Duration = 0s) -> Text {
-  process = Stat { id: ThreadId { number: 1, started: 0s }, name: [], state: :asleep, used: 0s }
-  var watch = Watch(Sample(1s, process, []))
-  for round in 1..=20 {
-    threads = List.filled_by(if round == 10 { burst } else { usual }, at => Thread {
-      id: ThreadId { number: round * burst + at, started: 2s },
-      name: "job".bytes,
-      state: if at < asleep { :asleep } else { :runnable },
-      times: Times { running: 1ms.micros(), queued: waited.micros() },
-    })
+  samples = rounds(20, round => List.filled_by(if round == 10 { burst } else { usual }, at => {
+    state = if at < asleep { State.asleep } else { :runnable }
+    worker(round * burst + at, "job", state, 1ms.micros(), waited.micros())
+  }))
 
-    _ = watch.record(Sample(2s, process, threads), 100ms.micros())
-  }
-
-  render(watch, 400, Map())
+  render(watch_of(samples, 100ms), 400, Map())
 }
 
 test "a pool whose threads end before their waits are reported isn't advised to grow" {
@@ -249,35 +227,23 @@ test "but if its waits are reported, it's held to its usual size" {
 test "a wait that's reported after a rename stays with the pool that did the waiting" {
   starved = Habit { name: :red, state: :runnable, ran: 0, waited: 0 }
   working = Habit { name: :green, state: :runnable, ran: 90, waited: 3 }
-  (watch, _) = watch_of([[starved, none, none, none], [working, none, none, none]])
+  (watch, _) = watch_habits([[starved, none, none, none], [working, none, none, none]])
   expect watch.evidence_by_pool()["red"].queued == 600
   expect watch.evidence_by_pool()["green"].queued == 21
 }
 
 // The threads run all of the time, and have each list of names for 20 samples. The process is 1.
 fn watch_spinning(phases: [List<Str>], first_number: Int) -> Watch {
-  process = Stat {
-    id: ThreadId { number: 1, started: 0s },
-    name: "node".bytes,
-    state: :asleep,
-    used: 0s,
-  }
+  samples = rounds(20 * phases.size, round => {
+    (names, ran) = (phases[(round - 1) / 20], 100ms * round)
+    threads = List.filled_by(
+      names.size,
+      at => worker(first_number + at, names[at], :runnable, ran.micros()),
+    )
+    sample_of(threads, used: ran * names.size, name: "node")
+  })
 
-  var watch = Watch(Sample(1s, process, []))
-  for round in 1..=20 * phases.size {
-    names = phases[(round - 1) / 20]
-    threads = List.filled_by(names.size, at => Thread {
-      id: ThreadId { number: first_number + at, started: 2s },
-      name: names[at].bytes,
-      state: :runnable,
-      times: Times { running: (100ms * round).micros() },
-    })
-
-    used = 100ms * round * names.size
-    _ = watch.record(Sample(2s, Stat { ..process, used }, threads), 100ms.micros())
-  }
-
-  watch
+  watch_from(sample_of([], name: "node"), samples)
 }
 
 test "a pool doesn't grow past its quota, however many processors are idle" {
@@ -326,27 +292,22 @@ test "whatever threads are named, just the main one is held to 1" (phases: [[Ali
 // A pool db-* in 20 samples, 100ms apart. `state_of` takes the sample and the member, from 0. A
 // runnable member runs for `percent` of the time, and is queued for the rest.
 fn watch_pool(size: Size, state_of: fn(Int, Int) -> State, percent: Int = 100) -> Watch {
-  process = Stat { id: ThreadId { number: 1, started: 0s }, name: [], state: :asleep, used: 0s }
-  var watch = Watch(Sample(1s, process, []))
   var totals = List.filled(size, Times {})
-  for round in 0..20 {
-    var threads = List<Thread>()
-    for at in 0..size {
+  samples = List.filled_by(20, round => {
+    threads = List.filled_by(size, at => {
       state = state_of(round, at)
       if state is :runnable {
         totals[at].running += 1000 * percent
         totals[at].queued += 1000 * (100 - percent)
       }
 
-      id = ThreadId { number: at + 2, started: 2s }
-      threads.push(Thread { id, name: "db-{at + 1}".bytes, state, times: totals[at] })
-    }
+      worker(at + 2, "db-{at + 1}", state, totals[at].running, totals[at].queued)
+    })
 
-    used = 1us * totals.sum(times => times.running)
-    _ = watch.record(Sample(2s, Stat { ..process, used }, threads), 100ms.micros())
-  }
+    sample_of(threads, used: 1us * totals.sum(times => times.running))
+  })
 
-  watch
+  watch_from(sample_of([]), samples)
 }
 
 // Returns the cells of the first row in the table, without the pool's name.
@@ -425,21 +386,17 @@ test "a pool on the network has no size to try if it queued for longer than it r
 // A pool of 64 has 200 threads from sample `joins` until sample `leaves`, of 100. Three in five are
 // in network waits, by turns. The first is queued for 12ms of each interval, and runs for 4ms.
 fn report_on_burst(joins: Int, leaves: Int) -> Text {
-  process = Stat { id: ThreadId { number: 1, started: 0s }, name: [], state: :asleep, used: 0s }
-  var watch = Watch(Sample(1s, process, []))
-  for round in 1..=100 {
-    times = Times { running: (4ms * round).micros(), queued: (12ms * round).micros() }
-    threads = List.filled_by(if joins <= round < leaves { 200 } else { 64 }, at => Thread {
-      id: ThreadId { number: at + 2, started: 2s },
-      name: "db-{at + 1}".bytes,
-      state: if (round + at) % 5 < 3 { polling } else { :asleep },
-      times: if at == 0 { times } else { Times {} },
+  samples = rounds(100, round => {
+    var threads = List.filled_by(if joins <= round < leaves { 200 } else { 64 }, at => {
+      state = if (round + at) % 5 < 3 { polling } else { :asleep }
+      worker(at + 2, "db-{at + 1}", state)
     })
 
-    _ = watch.record(Sample(2s, Stat { ..process, used: 4ms * round }, threads), 100ms.micros())
-  }
+    threads[0].times = Times { running: (4ms * round).micros(), queued: (12ms * round).micros() }
+    sample_of(threads, used: 4ms * round)
+  })
 
-  render(watch, 400, Map.of_pairs([("db-*", 0)]))
+  render(watch_from(sample_of([]), samples), 400, Map.of_pairs([("db-*", 0)]))
 }
 
 test "a pool that's mostly on the network keeps the most that it had, with no processor to spare" {
@@ -453,21 +410,13 @@ test "a pool that's mostly on the network keeps the most that it had, with no pr
 // Reports on 40 samples of srv, whose threads sleep. `names_in` takes the sample, from 1, and
 // returns the names of all but the main thread.
 fn report_with(pattern: Pattern, names_in: fn(Int) -> List<Text>) -> Text {
-  id = ThreadId { number: 1, started: 0s }
-  process = Stat { id, name: "srv".bytes, state: :asleep, used: 0s }
-  samples = List.filled_by(40, round => {
-    names: List<Text> = ["srv"] + names_in(round + 1)
-    Sample(1s, process, List.filled_by(names.size, at => Thread {
-      id: ThreadId { ..id, number: at + 1 },
-      name: names[at].bytes,
-      state: :asleep,
-      times: Times {},
-    }))
+  samples = rounds(40, round => {
+    names: List<Text> = ["srv"] + names_in(round)
+    threads = List.filled_by(names.size, at => worker(at + 1, names[at], :asleep, started: 0s))
+    sample_of(threads, name: "srv")
   })
 
-  var watch = Watch(samples[0], [pattern])
-  for sample in samples[1..] { _ = watch.record(sample, 100ms.micros()) }
-  render(watch, 400, Map())
+  render(watch_from(samples[0], samples[1..], given: [pattern]), 400, Map())
 }
 
 fn cells_of(output: Str, pool: Str) -> Text {
@@ -498,23 +447,16 @@ test "a pattern that's matched in only some samples has a row, and no line in th
 // Three threads spin, and each is replaced by one of the same name at the end of its life. Other
 // programs leave them 0.95 of a processor to spare.
 fn report_on_relay(life: Duration) -> Text {
-  process = Stat { id: ThreadId { number: 1, started: 0s }, name: [], state: :asleep, used: 0s }
-  var watch = Watch(Sample(1s, process, []))
-  for round in 1..=100 {
+  samples = rounds(100, round => {
     threads = List.filled_by(3, at => {
       spun = (100ms * round + 7ms * at).micros()
-      Thread {
-        id: ThreadId { number: 2 + at + 3 * (spun / life.micros()), started: 2s },
-        name: "job-{at + 1}".bytes,
-        state: :runnable,
-        times: Times { running: spun % life.micros() },
-      }
+      worker(2 + at + 3 * (spun / life.micros()), "job-{at + 1}", :runnable, spun % life.micros())
     })
 
-    _ = watch.record(Sample(2s, Stat { ..process, used: 300ms * round }, threads), 100ms.micros())
-  }
+    sample_of(threads, used: 300ms * round)
+  })
 
-  render(watch, 400, Map.of_pairs([("job-*", 95)]))
+  render(watch_from(sample_of([]), samples), 400, Map.of_pairs([("job-*", 95)]))
 }
 
 test "short-lived threads each want a whole processor, though the totals miss much of that" {
@@ -526,19 +468,12 @@ test "short-lived threads each want a whole processor, though the totals miss mu
 }
 
 test "a pool that's stopped in every other sample has nothing that's known to be spare" {
-  process = Stat { id: ThreadId { number: 1, started: 0s }, name: [], state: :asleep, used: 0s }
-  var watch = Watch(Sample(1s, process, []))
-  for round in 1..=40 {
-    thread = Thread {
-      id: ThreadId { number: 2, started: 2s },
-      name: "w-1".bytes,
-      state: if round % 2 == 0 { :runnable } else { :stopped },
-      times: Times { running: (50ms * round).micros() },
-    }
+  samples = rounds(40, round => {
+    state = if round % 2 == 0 { State.runnable } else { :stopped }
+    sample_of([worker(2, "w-1", state, (50ms * round).micros())], used: 50ms * round)
+  })
 
-    _ = watch.record(Sample(2s, Stat { ..process, used: 50ms * round }, [thread]), 100ms.micros())
-  }
-
+  watch = watch_from(sample_of([]), samples)
   expect render(watch, 400, Map()).contains("had 0.00 to spare.\n  Suggested size: 1, since")
 }
 
@@ -547,19 +482,12 @@ test "a pool that's stopped in every other sample has nothing that's known to be
 test "a checkup keeps up with threads that take a new name in every sample" {
   (before, after) = each(("worker-1:", ""), ("worker-100:", ""), ("", "-1"))
   given = each(List<Pattern>(), ["*"])
-  process = Stat { id: ThreadId { number: 1, started: 0s }, name: [], state: :asleep, used: 0s }
-  var watch = Watch(Sample(1s, process, []), given), rng = random.new(1)
-  for _ in 0..200 {
-    threads = List.filled_by(300, at => Thread {
-      id: ThreadId { number: at + 2, started: 2s },
-      name: concat([before, List.filled_by(5, _ => 'a' + u8(rng.below(26))), after])
-        .first_items(15),
-      state: :asleep,
-      times: Times {},
-    })
+  var rng = random.new(1)
+  samples = List.filled_by(200, _ => sample_of(List.filled_by(300, at => {
+    tag = List.filled_by(5, _ => 'a' + u8(rng.below(26)))
+    worker(at + 2, concat([before, tag, after]).first_items(15), :asleep)
+  })))
 
-    _ = watch.record(Sample(2s, process, threads), 100ms.micros())
-  }
-
+  watch = watch_from(sample_of([]), samples, given: given)
   expect render(watch, 400, Map()).starts_with(" (process 1): 201 samples in 20.0s\n")
 }

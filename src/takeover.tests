@@ -1,16 +1,15 @@
-import ./thread { Stat, ThreadId, Times }
+import ./fixtures/samples { process, worker }
 import ./watch { Watch }
-
-const process = Stat { id: ThreadId { number: 1, started: 0s }, name: [], state: :asleep, used: 0s }
 
 // Each thread is its number, its running time and its queued time.
 fn sample_at(uptime: Duration, threads: [(Int, Size, Size)]) -> Sample {
-  Sample(uptime, process, threads.map(((number, running, queued)) => Thread {
-    id: ThreadId { number, started: 0s },
-    name: [],
-    state: :asleep,
-    times: Times { running, queued },
-  }))
+  Sample(
+    uptime,
+    process,
+    threads.map(
+      ((number, running, queued)) => worker(number, "", :asleep, running, queued, started: 0s)
+    ),
+  )
 }
 
 // The samples are 100ms apart.
@@ -65,26 +64,25 @@ fn charged(samples: [List<Thread>]) -> Times {
 }
 
 fn runnable(number: Int, running: Size, queued: Size) -> Thread {
-  id = ThreadId { number, started: 0s }
-  Thread { id, name: [], state: :runnable, times: Times { running, queued } }
+  worker(number, "", :runnable, running, queued, started: 0s)
 }
 
 data Past { running: u16, queued: u16 }
 type Few = Int where 0 <= it <= 3
 
-// The worker is stalled for some intervals, runs for a microsecond and calls exec. If it has no
+// The usurper is stalled for some intervals, runs for a microsecond and calls exec. If it has no
 // past, it started after the last of those samples.
 test "whichever thread calls exec, no time is made up, and what follows is counted" (
   leader: Past,
-  worker: Past?,
+  usurper: Past?,
   stalls: Few,
 ) {
   var before =
     [Thread { ..runnable(1, leader.running, leader.queued), state: :asleep }] + List<Thread>()
-  if worker is some(past) { before.push(runnable(2, past.running, past.queued)) }
-  waited = if worker is none { 0 } else { stalls * 1000 }
-  running = Int(worker?.running else 0) + 1
-  queued = Int(worker?.queued else 0) + waited
+  if usurper is some(past) { before.push(runnable(2, past.running, past.queued)) }
+  waited = if usurper is none { 0 } else { stalls * 1000 }
+  running = Int(usurper?.running else 0) + 1
+  queued = Int(usurper?.queued else 0) + waited
 
   var samples = List.filled(stalls + 1, before)
   samples.push([runnable(1, running, queued)])

@@ -1,20 +1,7 @@
 import ./evidence { Load }
+import ./fixtures/samples { sample_of, watch_from, watch_of, worker }
 import ./occupancy { Bar }
-import ./thread { OtherEnd, State, ThreadId, Times }
-
-const process = Stat { id: ThreadId { number: 1, started: 0s }, name: [], state: :asleep, used: 0s }
-
-// It starts after the checkup has begun, so all of its time counts.
-fn worker(number: Int, name: Str, state: State, running: Size = 0, queued: Size = 0) -> Thread {
-  id = ThreadId { number, started: 2s }
-  Thread { id, name: name.bytes, state, times: Times { running, queued } }
-}
-
-fn watch_of(samples: [List<Thread>]) -> Watch {
-  var watch = Watch(Sample(1s, process, []))
-  for threads in samples { _ = watch.record(Sample(2s, process, threads), 100) }
-  watch
-}
+import ./thread { OtherEnd, State, Times }
 
 test "a pool's evidence allows for a member that comes and goes" {
   watch = watch_of([
@@ -93,13 +80,10 @@ test "a network wait is busy time, in a member's own load too" {
 }
 
 test "a process's total that goes down is counted up to its highest, as a thread's is" {
-  var watch = Watch(Sample(1s, Stat { ..process, used: 30s }, []))
-  _ = watch.record(Sample(2s, Stat { ..process, used: 310ms }, []), 100)
-  expect watch.process_running() == 0
-
-  _ = watch.record(Sample(2s, Stat { ..process, used: 31s }, []), 100)
-  _ = watch.record(Sample(2s, Stat { ..process, used: 310ms }, []), 100)
-  expect watch.process_running() == 1_000_000
+  (first, fallen) = (sample_of([], used: 30s), sample_of([], used: 310ms))
+  expect watch_from(first, [fallen]).process_running() == 0
+  expect watch_from(first, [fallen, sample_of([], used: 31s), fallen]).process_running()
+    == 1_000_000
 }
 
 // What one of three threads did in an interval. It's none if the sample missed the thread.
@@ -200,8 +184,6 @@ test "any other cut name gets a pool of its own from when it's first shared" {
 
 test "threads that inherited the process's name stay in their pool when it's renamed" {
   threads = [worker(2, "python3", :asleep)]
-  python = Stat { ..process, name: "python3".bytes }
-  var watch = Watch(Sample(1s, python, threads))
-  _ = watch.record(Sample(2s, Stat { ..process, name: "shop".bytes }, threads), 100)
+  watch = watch_from(sample_of(threads, name: "python3"), [sample_of(threads, name: "shop")])
   expect watch.evidence_by_pool().keys() == ["python3"]
 }

@@ -2,6 +2,7 @@
 import tasks
 import server/scenarios { CommandResult, main_host, run_command, start_command, write_file }
 import ./fixtures/kernel { X86Call, call_line, fdinfo, stat_line, tcp_table }
+import ./fixtures/printed { row, section, unseen_line }
 
 fn with_machine(scene: fn()) {
   files: List<(Str, [u8])> = [
@@ -35,12 +36,6 @@ fn write_server() {
   write_file("/proc/7/stat", stat_line(7, "shop", "S"))
   write_file("/proc/7/status", "Name:\tshop\nTgid:\t7\n")
   write_thread(7, "shop", "S")
-}
-
-// Returns the cells of a pool's row in the table, without its name.
-fn row(output: Str, pool: Str) -> Text {
-  line = output.lines().first_where(line => line.starts_with("{pool}  ")) else return "no row"
-  line[pool.size..].words().list().join(" ")
 }
 
 fn refused(message: Str) -> CommandResult {
@@ -552,12 +547,6 @@ test "whatever happens while a pool isn't judged, it has just what was spare whi
   })
 }
 
-// Returns the lines of a pool's section that are above its chart.
-fn section(output: Str, pool: Str) -> Text {
-  "{pool}: "
-    + (output.cut_text("\n{pool}: ").1 else panic("{output}")).cut_text("\n  Samples, by").0
-}
-
 test "a main thread that polls one descriptor is waiting on the network, and stays at 1"
     with scenarios {
   with_machine(() => {
@@ -671,9 +660,6 @@ test "every other sleep is idle" with scenarios {
     expect not output.contains("network")
   })
 }
-
-const unseen_line =
-  "Some network waits couldn't be seen, so those threads look idle. Try running as root."
 
 test "a pool whose calls can't be seen looks idle, and the report says so" with scenarios {
   with_machine(() => {

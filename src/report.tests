@@ -1,5 +1,6 @@
 import random
 import ./fixtures/figures { steady }
+import ./fixtures/printed { row }
 import ./fixtures/samples { sample_of, watch_from, watch_of, worker }
 import ./patterns { Pattern }
 import ./thread { State, Thread, Times }
@@ -310,11 +311,6 @@ fn watch_pool(size: Size, state_of: fn(Int, Int) -> State, percent: Int = 100) -
   watch_from(sample_of([]), samples)
 }
 
-// Returns the cells of the first row in the table, without the pool's name.
-fn first_row(output: Str) -> Text {
-  (output.cut_text("DIAGNOSIS\ndb-* ").1 else panic("{output}")).lines()[0].words().list().join(" ")
-}
-
 const polling = State.on_network(:unknown)
 
 // Of 20 threads, this many are in network waits in each sample, and they take equal turns.
@@ -324,8 +320,8 @@ fn report_on_turns(waiting: Int) -> Text {
 }
 
 test "network waits are in the peak that limits a cut" {
-  expect first_row(report_on_turns(6)) == "20 6.00 6 0.00 0.00 6.00 8 oversized"
-  expect first_row(report_on_turns(9)) == "20 9.00 9 0.00 0.00 9.00 20 healthy"
+  expect row(report_on_turns(6), "db-*") == "20 6.00 6 0.00 0.00 6.00 8 oversized"
+  expect row(report_on_turns(9), "db-*") == "20 9.00 9 0.00 0.00 9.00 20 healthy"
   expect report_on_turns(6)
     .contains("Threads that wait on a lock look idle, so rule that out first.")
 }
@@ -335,7 +331,7 @@ test "one wait that couldn't be seen is pointed out, and those that were seen st
   output = render(watch, 400, Map())
   expect output.lines()[2..4]
     == ["Some network waits couldn't be seen, so those threads look idle. Try running as root.", ""]
-  expect first_row(output) == "4 3.95 4 0.00 0.00 - 4 waiting on the network"
+  expect row(output, "db-*") == "4 3.95 4 0.00 0.00 - 4 waiting on the network"
 }
 
 test "an oversized or healthy pool lists its other ends, and has no size to try" {
@@ -352,14 +348,14 @@ fn spinning_first(spinning: Int, at: Int) -> State {
 
 test "a pool with two of four on the network is saturated" {
   output = render(watch_pool(4, (_, at) => spinning_first(2, at)), 400, Map())
-  expect first_row(output) == "4 4.00 4 2.00 0.00 2.00 6 saturated"
+  expect row(output, "db-*") == "4 4.00 4 2.00 0.00 2.00 6 saturated"
   expect output.contains("had 2.00 to spare.\n  Suggested size: 6, up from 4.\n  Samples, by")
 }
 
 test "with three it's waiting on the network, and may try more if there are processors for them" {
   watch = watch_pool(4, (_, at) => spinning_first(1, at))
   output = render(watch, 400, Map.of_pairs([("db-*", 300)]))
-  expect first_row(output) == "4 4.00 4 1.00 0.00 3.00 4 waiting on the network"
+  expect row(output, "db-*") == "4 4.00 4 1.00 0.00 3.00 4 waiting on the network"
   expect output.contains("They spent 75% of their busy time in network waits")
   expect output.contains(
     "had 3.00 to spare.\n  Suggested size: 4, as it is.\n"
@@ -377,10 +373,11 @@ fn report_on_queuing(size: Size) -> Text {
 
 test "a pool on the network has no size to try if it queued for longer than it ran" {
   output = report_on_queuing(10)
-  expect first_row(output) == "10 10.00 10 0.40 1.60 8.00 10 waiting on the network"
+  expect row(output, "db-*") == "10 10.00 10 0.40 1.60 8.00 10 waiting on the network"
   expect output.contains("They spent 80% of their busy time in network waits")
   expect output.contains("\n  Suggested size: 10, as it is.\n  Samples, by")
-  expect first_row(report_on_queuing(20)) == "20 10.00 10 0.40 1.60 8.00 18 waiting for a processor"
+  expect row(report_on_queuing(20), "db-*")
+    == "20 10.00 10 0.40 1.60 8.00 18 waiting for a processor"
 }
 
 // A pool of 64 has 200 threads from sample `joins` until sample `leaves`, of 100. Three in five are
@@ -402,7 +399,7 @@ fn report_on_burst(joins: Int, leaves: Int) -> Text {
 test "a pool that's mostly on the network keeps the most that it had, with no processor to spare" {
   (joins, leaves, busy) = each((41, 61, "54.72"), (61, 101, "71.04"))
   output = report_on_burst(joins, leaves)
-  expect first_row(output) == "64 (64-200) {busy} 120 0.04 0.12 {busy} 200 healthy"
+  expect row(output, "db-*") == "64 (64-200) {busy} 120 0.04 0.12 {busy} 200 healthy"
   expect output.contains("\n  Suggested size: 200, the most that it had.\n")
   expect not output.contains("more processors")
 }
@@ -419,10 +416,6 @@ fn report_with(pattern: Pattern, names_in: fn(Int) -> List<Text>) -> Text {
   render(watch_from(samples[0], samples[1..], given: [pattern]), 400, Map())
 }
 
-fn cells_of(output: Str, pool: Str) -> Text {
-  (output.cut_text("\n{pool}  ").1 else panic("{output}")).lines()[0].words().list().join(" ")
-}
-
 test "a thread is in a pattern's pool just while its name matches" {
   spare_in = each(1, 31)
   output = report_with("w*-io", sample => [
@@ -431,16 +424,16 @@ test "a thread is in a pattern's pool just while its name matches" {
     "w3-io",
     if spare_in <= sample < spare_in + 10 { "spare" } else { "w4-io" },
   ])
-  expect cells_of(output, "w*-io") == "4 (3-4) 0.00 0 0.00 0.00 0.00 1 oversized"
-  expect cells_of(output, "spare") == "1 0.00 0 0.00 0.00 0.00 - too few samples"
+  expect row(output, "w*-io") == "4 (3-4) 0.00 0 0.00 0.00 0.00 1 oversized"
+  expect row(output, "spare") == "1 0.00 0 0.00 0.00 0.00 - too few samples"
 }
 
 test "a pattern that's matched in only some samples has a row, and no line in the heading" {
   (first, last) = each((31, 40), (1, 1), (15, 16))
   output =
     report_with("job-*", sample => if first <= sample <= last { ["job-a", "job-b"] } else { [] })
-  expect cells_of(output, "job-*").starts_with("2 ")
-  expect cells_of(output, "job-*").ends_with(" - too few samples")
+  expect row(output, "job-*").starts_with("2 ")
+  expect row(output, "job-*").ends_with(" - too few samples")
   expect output.lines()[2] == ""
 }
 
@@ -461,7 +454,7 @@ fn report_on_relay(life: Duration) -> Text {
 
 test "short-lived threads each want a whole processor, though the totals miss much of that" {
   output = report_on_relay(120ms)
-  expect cells_of(output, "job-*") == "3 3.00 3 1.70 0.00 0.00 4 saturated"
+  expect row(output, "job-*") == "3 3.00 3 1.70 0.00 0.00 4 saturated"
   expect output.contains("had 0.95 to spare.\n  Suggested size: 4, up from 3.\n")
   expect report_on_relay(60ms)
     .contains("Suggested size: 3, since its threads may be queuing unseen.")

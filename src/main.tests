@@ -3,6 +3,7 @@ import tasks
 import server/scenarios { CommandResult, run_command, start_command, write_file }
 import ./fixtures/kernel { stat_line }
 import ./fixtures/machine { with_machine, write_server, write_sleeper, write_tables, write_thread }
+import ./fixtures/phases { Phase, Use, Worker, checkup_of, checkup_through }
 import ./fixtures/printed { row, section, unseen_line }
 
 fn refused(message: Str) -> CommandResult {
@@ -195,61 +196,6 @@ test "a thread in the first sample brings no past, whatever the uptime says" wit
   })
 }
 
-// What a processor does throughout a checkup.
-type Use = busy | idle | waits_for_disk
-
-// A thread that keeps its state. If that's R, it runs all of the time.
-data Worker { name: Text, state: Text = "R", allowed: Text = "0-3" }
-
-fn write_processors(processors: [Use], elapsed: Duration) {
-  var text = "cpu  1 1 1 1 1 1 1 1 0 0\n"
-  for number, use in processors {
-    ticks = Use.all.map(one => 900 + if one == use { elapsed.ms() / 10 } else { 0 })
-    text.add("cpu{number} {ticks[0]} 5 5 {ticks[1]} {ticks[2]} 0 5 5 0 0\n")
-  }
-
-  write_file("/proc/stat", "{text}intr 7 0 0\nctxt 9\n")
-}
-
-// Writes the totals of a machine and its server. The first worker is the main thread.
-fn write_totals(processors: [Use], workers: [Worker], elapsed: Duration) {
-  write_processors(processors, elapsed)
-  used = workers.count(worker => worker.state == "R") * (elapsed.ms() / 10)
-  write_file("/proc/7/stat", stat_line(7, workers[0].name, "S", used: used))
-  for at, worker in workers {
-    running = if worker.state == "R" { elapsed } else { 0s }
-    write_thread(at + 7, worker.name, worker.state, running, allowed: worker.allowed)
-  }
-}
-
-// The totals move in steps, just ahead of the clock, so the server seems to use up to 4% too much.
-// `amend` may change the files after each step.
-fn checkup_with(
-  processors: [Use],
-  workers: [Worker],
-  amend: fn(Duration),
-  samples: Int = 20,
-  options: Str = "",
-) -> Text {
-  write_server()
-  write_totals(processors, workers, 0s)
-  amend(0s)
-  began = Clock.monotonic()
-  checkup = start_command("7 -n {samples} {options}")
-  while checkup.stdout().is_empty() and checkup.stderr().is_empty() {
-    _ = tasks.sleep(50ms)
-    write_totals(processors, workers, Clock.monotonic() - began + 60ms)
-    amend(Clock.monotonic() - began)
-  }
-
-  expect checkup.wait_for_exit(1s) == 0
-  checkup.stdout()
-}
-
-fn checkup_of(processors: [Use], workers: [Worker]) -> Text {
-  checkup_with(processors, workers, _ => {})
-}
-
 // Returns the lines of a saturated pool's section that are about its size.
 fn advice_for(output: Str, pool: Str) -> Text {
   rest = output.cut_text("\n{pool}: saturated\n").1 else panic("{output}")
@@ -306,13 +252,10 @@ test "a pool that needs no processor grows with none to spare" with scenarios {
 
 test "a pool that's pinned during the checkup has the processors that it ends with" with scenarios {
   with_machine(() => {
-    output = checkup_with([:busy, :busy, :idle, :idle], server_with(2), elapsed => {
-      if elapsed < 1s { return }
-      for number in 8..=9 {
-        write_file("/proc/7/task/{number}/status", "Cpus_allowed_list:\t0-1\n")
-      }
-    })
-
+    free = Phase { processors: [:busy, :busy, :idle, :idle], workers: server_with(2), lasts: 1s }
+    var pinned = Phase { ..free, lasts: 2s }
+    for edit worker in pinned.workers[1..] { worker.allowed = "0-1" }
+    output = checkup_through([free, pinned])
     expect advice_for(output, "w-*") == stays(2)
   })
 }
@@ -329,30 +272,27 @@ test "a processor that isn't online isn't spare, even if a pool may use it" with
 // that they may use, until the process ends, which takes a second to be sure of.
 test "a pool's processors are found if it comes late, and its server ends early" with scenarios {
   with_machine(() => {
-    write_server()
-    write_processors([:idle, :busy, :idle, :idle], 0s)
-    checkup = start_command("7 -n 1000")
-    for step in 1..=60 {
-      _ = tasks.sleep(50ms)
-      write_thread(8, "late-1", "D", allowed: "0-1")
-      write_processors([:idle, :busy, :idle, :idle], 55ms * step + 50ms)
-    }
-
-    write_thread(7, "shop", "Z")
-    write_thread(8, "late-1", "Z")
-    write_processors([Use.idle; 4], 5s)
-    expect checkup.wait_for_exit(1m) == 0
-    expect advice_for(checkup.stdout(), "late-*") == grows("1.00", 2, from: 1)
+    processors: List<Use> = [:idle, :busy, :idle, :idle]
+    late = Worker { name: "w-1", state: "D", allowed: "0-1" }
+    output = checkup_through([
+      Phase { processors, workers: server_with(0), lasts: 50ms },
+      Phase { processors, workers: server_with(0) + [late] },
+      Phase {
+        processors: [Use.idle; 4],
+        workers: [Worker { name: "shop", state: "Z" }, Worker { ..late, state: "Z" }],
+      },
+    ])
+    expect advice_for(output, "w-*") == grows("1.00", 2, from: 1)
   })
 }
 
 test "a processor that went offline before a pool came isn't spare" with scenarios {
   with_machine(() => {
-    output = checkup_with([Use.idle; 4], server_with(0), elapsed => {
-      if elapsed > 0s { write_processors([:busy, :idle], elapsed + 60ms) }
-      if elapsed > 500ms { write_thread(8, "w-1", "D") }
-    }, samples: 30)
-
+    output = checkup_through([
+      Phase { processors: [Use.idle; 4], workers: server_with(0), lasts: 0s },
+      Phase { processors: [:busy, :idle], workers: server_with(0), lasts: 500ms },
+      Phase { processors: [:busy, :idle], workers: server_with(1, state: "D") },
+    ])
     expect has_to_spare(output, 1)
   })
 }
@@ -366,11 +306,9 @@ test "without idle times or a pool's own processors, it has all that the server 
       ("/proc/7/task/8/status", "Name:\tw-1\n"),
     )
     write_file("/sys/devices/system/cpu/online", "0-3\n")
-    output = checkup_with([Use.busy; 4], server_with(0), elapsed => {
-      if elapsed > 0s { write_thread(8, "w-1", "D") }
-      write_file(path, text)
-    }, samples: 21)
-
+    before = Phase { processors: [Use.busy; 4], workers: server_with(0), lasts: 0s }
+    work = Phase { processors: [Use.busy; 4], workers: server_with(1, state: "D") }
+    output = checkup_through([before, work], overrides: [(path, text)])
     expect advice_for(output, "w-*") == grows("4.00", 2, from: 1)
   })
 }
@@ -426,43 +364,16 @@ table Doing | state: Str {
 type UpToFour = Int where 0 <= it <= 4
 data Usage { used: UpToFour, idle: UpToFour }
 
-// One part of a checkup, and what the pool batch-* does in it.
-data Phase { doing: Doing, lasts: Duration, usage: Usage }
-
-fn write_ticks(used: Int, idle: [Int]) {
-  write_file("/proc/7/stat", stat_line(7, "shop", "S", used: used))
-  write_file("/proc/stat", List.filled_by(idle.size, at => "cpu{at} 5 5 5 {idle[at]} 5\n").join(""))
-}
-
-// The totals move every 10ms, and the checkup is ended after the last phase.
-fn checkup_through(size: Size, phases: [Phase]) -> Text {
-  write_server()
-  var spun = 0s, used = 3000, idle = [900; 4]
-  write_ticks(used, idle)
-  checkup = start_command("7 -n 1000")
-  for phase in phases {
-    for step in 0..phase.lasts.ms() / 10 {
-      if phase.doing is :spinning { spun += 10ms }
-      if step % 5 == 0 {
-        for at in 1..=size { write_thread(at + 7, "batch-{at}", phase.doing.state, spun) }
-      }
-
-      _ = tasks.sleep(10ms)
-      used += phase.usage.used
-      for number in 0..phase.usage.idle { idle[number] += 1 }
-      write_ticks(used, idle)
-    }
-  }
-
-  checkup.signal(:int)
-  expect checkup.wait_for_exit(1s) == 0
-  checkup.stdout()
+// The pool w-* does one thing, on a machine of four processors.
+fn phase_of(size: Size, doing: Doing, lasts: Duration, usage: Usage) -> Phase {
+  processors = List.filled_by(4, number => if number < usage.idle { Use.idle } else { :busy })
+  Phase { processors, workers: server_with(size, doing.state), lasts, used: usage.used }
 }
 
 // The pool is the only work on the machine.
 fn alone(doing: Doing, lasts: Duration, size: UpToFour) -> Phase {
   used = if doing is :spinning { size } else { 0 }
-  Phase { doing, lasts, usage: Usage { used, idle: 4 - used } }
+  phase_of(size, doing, lasts, Usage { used, idle: 4 - used })
 }
 
 fn hundredths_after(output: Str, words: Str) -> Int {
@@ -479,8 +390,8 @@ test "a pool that fills every processor doesn't grow onto the time when it wasn'
     with scenarios {
   with_machine(() => {
     (work, before, after) = (alone(:spinning, 4s, 4), alone(:away, 6s, 4), alone(:stopped, 6s, 4))
-    output = checkup_through(4, each([before, work], [work, before], [work, after]))
-    expect row(output, "batch-*").ends_with(" 4 saturated") and has_to_spare(output, 0)
+    output = checkup_through(each([before, work], [work, before], [work, after]))
+    expect row(output, "w-*").ends_with(" 4 saturated") and has_to_spare(output, 0)
     expect 155 <= hundredths_after(output, "Processors: ") <= 165
   })
 }
@@ -490,8 +401,8 @@ test "a pool that comes late has what was spare from then on, within any quota" 
     (quota, spare, size) = each(("max", 2, 3), ("2000", 0, 2))
     write_file("/proc/7/task/7/cgroup", "0::/shop\n")
     write_file("/sys/fs/cgroup/shop/cpu.max", "{quota} 1000\n")
-    output = checkup_through(2, [alone(:away, 6s, 2), alone(:spinning, 4s, 2)])
-    expect row(output, "batch-*").ends_with(" {size} saturated") and has_to_spare(output, spare)
+    output = checkup_through([alone(:away, 6s, 2), alone(:spinning, 4s, 2)])
+    expect row(output, "w-*").ends_with(" {size} saturated") and has_to_spare(output, spare)
   })
 }
 
@@ -501,15 +412,15 @@ test "whatever happens while a pool isn't judged, it has just what was spare whi
   while_judged: Usage,
   rests: [(Doing, Usage); 3],
 ) with scenarios {
-  work = Phase { doing: :spinning, lasts: 1.5s, usage: while_judged }
+  work = phase_of(2, :spinning, 1.5s, while_judged)
   others = List.filled_by(3, at => {
     (doing, usage) = rests[at]
     is_judged = doing is :spinning or (doing is :away and at == 1)
-    Phase { doing, lasts: 1s, usage: if is_judged { while_judged } else { usage } }
+    phase_of(2, doing, 1s, if is_judged { while_judged } else { usage })
   })
 
   with_machine(() => {
-    output = checkup_through(2, [others[0], work, others[1], work, others[2]])
+    output = checkup_through([others[0], work, others[1], work, others[2]])
     expect has_to_spare(output, min(4 - while_judged.used, while_judged.idle))
   })
 }
@@ -636,7 +547,7 @@ test "a pattern's pool is judged as one, so its work is spread and not grown" wi
     workers = [Worker { name: "srv", state: "S" }, Worker { name: "w1-io" }]
       + List.filled_by(3, at => Worker { name: "w{at + 2}-io", state: "S" })
     processors: List<Use> = [:busy, :idle, :idle, :idle]
-    output = checkup_with(processors, workers, _ => {}, options: "--pool 'w*-io'")
+    output = checkup_of(processors, workers, "--pool 'w*-io'")
     expect sizes(output) == "w*-io=4, srv (main)=1"
     expect row(output, "w*-io").starts_with("4 1.00 1 ")
     expect row(output, "w*-io").ends_with(" 4 unevenly loaded")
@@ -654,7 +565,7 @@ test "a pattern's pool grows only onto its own processors" with scenarios {
       Worker { name: "w1-io", allowed: "0" },
       Worker { name: "w2-io", allowed: "1" },
     ]
-    output = checkup_with([:busy, :busy, :idle, :idle], workers, _ => {}, options: "--pool 'w*-io'")
+    output = checkup_of([:busy, :busy, :idle, :idle], workers, "--pool 'w*-io'")
     expect advice_for(output, "w*-io") == stays(2)
   })
 }

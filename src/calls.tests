@@ -59,7 +59,7 @@ test "a 32-bit program's calls aren't understood, but low addresses alone don't 
   expect parse("7 0x3 0x1 0x0 0x0 0x0 0x0 0xc000051e88 0x40328e\n", :x86_64) == :poll_of_one
 }
 
-test "nor is a damaged file" (text: List<u8>) {
+test "a damaged syscall file isn't understood, and doesn't panic" (text: List<u8>) {
   _ = parse(text, :x86_64)
   expect parse(each("", "0 0x3\n", "x 0x3 0x1 0x0 0x0 0x0 0x0 {pointers}"), :x86_64) is none
 }

@@ -8,7 +8,7 @@ test "a socket has its inode, whether it blocks or not" {
 }
 
 // The flags and fields are as a kernel wrote them.
-test "nothing else passes for one, even with the same inode" {
+test "no other descriptor passes for a socket, even with a socket's inode" {
   expect parse(
     each(
       fdinfo(29558, flags: "02000000"),  // A pipe's two ends.
@@ -28,7 +28,7 @@ test "a kernel that gives no inode hides only what may be a socket" {
   expect parse("pos:\t0\nflags:\t00\nmnt_id:\t20\n") == :other
 }
 
-test "a damaged file doesn't panic" (text: List<u8>) {
+test "a damaged fdinfo file doesn't panic" (text: List<u8>) {
   _ = parse(concat(["flags:", text]))
   expect parse("") == :unseen
 }

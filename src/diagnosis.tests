@@ -8,7 +8,7 @@ fn advice(pool: Evidence, processors: Size = 4) -> Text {
   "{diagnosis.verdict.name} {size}{diagnosis.size_to_try.map(larger => ", try {larger}") else ""}"
 }
 
-test "it takes 20 samples" {
+test "a diagnosis takes 20 samples" {
   expect diagnose(Evidence { ..steady(8, 0), samples: 19 }, Capacity { available: 400, used: 0 })
     is none
   expect advice(Evidence { ..steady(8, 0), samples: 20 }) == "oversized 1"
@@ -23,7 +23,7 @@ test "a saturated pool grows as far as the processors allow" {
   expect advice(steady(4, 4, blocked: 400)) == "saturated 6"
 }
 
-test "the server's other pools use processors too" {
+test "a pool doesn't grow onto processors that the server's other pools use" {
   diagnosis = diagnosed(steady(2, 2, running: 200), used: 405)
   expect diagnosis
     == Diagnosis { verdict: :saturated, suggested_size: 2, spare: 0, obstacle: :no_processor }
@@ -63,7 +63,7 @@ test "a pool doesn't grow if most of its runnable time may have been spent queue
   expect advice(Evidence { ..steady(4, 4, running: 1, blocked: 397), runnable: 3 }) == "saturated 6"
 }
 
-test "such a pool gets no size if that would be below its peak, unless it was seen to wait" {
+test "a pool that may be queuing unseen gets no size below its peak, unless it was seen to wait" {
   bursty = Evidence { ..steady(2, 1, running: 20), runnable: 100, largest: 5, most_busy: 3 }
   expect advice(bursty) == "healthy -"
   expect advice(Evidence { ..bursty, most_busy: 2 }) == "healthy 2"
@@ -74,7 +74,7 @@ test "such a pool gets no size if that would be below its peak, unless it was se
   expect advice(Evidence { ..bursty, queued: 21, blocked: 50 }) == "healthy 2"
 }
 
-test "the short waits of an idle pool don't matter" {
+test "a pool isn't waiting for a processor until a tenth of a thread is queued" {
   expect advice(steady(50, 1, running: 2, queued: 9)) == "oversized 2"
   expect advice(steady(50, 1, running: 2, queued: 10)) == "waiting 50"
 }
@@ -82,12 +82,12 @@ test "the short waits of an idle pool don't matter" {
 // It has a peak of 6, and is queued for far longer than it runs.
 fn almost_idle(size: Size) -> Evidence { steady(size, 6, running: 2, queued: 19) }
 
-test "nor do those of a large one, though they add up to a tenth of a thread" {
+test "a large idle pool isn't waiting for a processor, though a tenth of a thread is queued" {
   expect diagnosed(almost_idle(300), idle: 390)
     == Diagnosis { verdict: :oversized, suggested_size: 8 }
 }
 
-test "its queue has to be under a hundredth of its size, and a tenth of its spare processors" {
+test "a queue is tiny only under a hundredth of the pool's size, and a tenth of what's spare" {
   expect diagnosed(almost_idle(20), idle: 191).verdict == :oversized
   expect diagnosed(almost_idle(each(16, 19)), idle: 390).verdict == :waiting
   expect diagnosed(almost_idle(300), idle: each(150, 190)).verdict == :waiting
@@ -148,7 +148,7 @@ test "queued time counts toward what a pool wants of the processors" {
   expect advice(steady(20, 0, running: 350, queued: 60)) == "oversized 7"
 }
 
-test "so do the states in the samples, if they show more" {
+test "the states in the samples limit growth, if they show more demand than the totals" {
   pool = steady(3, 3, running: 171, queued: 1)
   expect diagnosed(Evidence { ..pool, runnable: 300 }, idle: 95, used: 305).suggested_size == 4
   expect diagnosed(Evidence { ..pool, runnable: 100 }, idle: 45, used: 305).suggested_size == 4
@@ -172,7 +172,7 @@ test "a full pool is waiting on the network if that's over half of its busy time
   expect advice(Evidence { ..steady(4, 4, network: 300), full_samples: 49 }) == "healthy 4"
 }
 
-test "that's tried before waiting for a processor, but a pool that mostly waits doesn't grow" {
+test "the network comes before waiting for a processor, but a pool that mostly waits doesn't grow" {
   expect advice(steady(10, 10, running: 40, queued: 160, network: 800)) == "network 10"
   expect advice(steady(10, 10, running: 100, queued: 100, network: 800)) == "network 10, try 15"
 }
@@ -187,7 +187,7 @@ test "a pool that hardly wants a processor has a size to try, though it queued m
   expect advice(Evidence { ..pool, runnable: each(10, 23) }) == "network 64, try 96"
 }
 
-test "that takes under a tenth of its busy time, by the totals and by the states" {
+test "a pool hardly wants a processor only under a tenth of its busy time, by both measures" {
   expect advice(steady(10, 10, running: 30, queued: 60, network: 910)) == "network 10, try 15"
   expect advice(steady(10, 10, running: 40, queued: 60, network: 900)) == "network 10"
   expect advice(Evidence { ..steady(10, 10, running: 40, queued: 60, network: 900), runnable: 0 })
@@ -199,7 +199,7 @@ test "that takes under a tenth of its busy time, by the totals and by the states
   expect advice(Evidence { ..unexplained, runnable: 200, network: 800 }) == "network 10"
 }
 
-test "time on the disk is busy time too" {
+test "a pool that's mostly on the disk can hardly want a processor, and so grow" {
   expect advice(steady(16, 16, running: 30, queued: 40, blocked: 1530)) == "saturated 24"
 }
 

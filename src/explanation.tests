@@ -15,7 +15,7 @@ fn outcome(pool: Evidence, idle: Hundredths? = 0, available: Hundredths = 400) -
   "{found.verdict.title}. {suggestion(pool, found)}"
 }
 
-test "a waiting pool" {
+test "a waiting pool is told how long it was queued, and that more threads won't help" {
   expect words_for(steady(16, 16, running: 400, queued: 1200)) == """
     Its threads were queued for 75% of the time that they wanted a processor.
     More threads won't help. It needs more processors, or less competition for them.
@@ -23,7 +23,7 @@ test "a waiting pool" {
     """
 }
 
-test "a saturated pool" {
+test "a saturated pool is told how often it was full, and what was spare" {
   expect words_for(steady(4, 4, running: 400)) == """
     All or nearly all of its threads were busy in 100% of the samples.
     The processors that it may use had 0.00 to spare.
@@ -71,7 +71,7 @@ test "a main thread that's waiting for a processor is told what any thread would
   expect words_for(Evidence { ..pool, is_main: true }) == words_for(pool)
 }
 
-test "an uneven pool" {
+test "an uneven pool is told of its busiest thread, and to spread the work" {
   expect words_for(with_loads(steady(4, 1, running: 100), [95, 5, 0, 0])) == """
     Thread 1 was busy 95% of the time, and 3 of 4 had a quarter of that load or less.
     Spread the work before resizing. But if any thread can take any job, 2 would do.
@@ -110,7 +110,7 @@ test "an uneven pool that gets no size gets no second size" {
     """
 }
 
-test "an oversized pool" {
+test "an oversized pool is told its peak, and which waits look idle" {
   expect words_for(steady(300, 4, running: 100)) == """
     No more than 4 of its threads were seen busy at once.
     Threads that wait on a lock look idle, so rule that out first.
@@ -120,7 +120,7 @@ test "an oversized pool" {
     == "Threads that wait on a lock or the network look idle, so rule that out first."
 }
 
-test "a healthy pool whose threads come and go" {
+test "a healthy pool whose threads come and go is told so, and keeps the most that it had" {
   expect words_for(Evidence { ..steady(4, 3, running: 200), largest: 9, threads_seen: 30 }) == """
     All or nearly all of its threads were busy in 0% of the samples.
     Threads came and went: 30 in all, at most 9 at once, and 4 when it was last seen.
@@ -143,7 +143,7 @@ test "a wide distribution is drawn in ranges" {
   ]
 }
 
-test "a pool that never worked" {
+test "a pool that never worked is told that no thread was ever seen busy" {
   expect words_for(steady(8, 0)).starts_with("None of its threads was ever seen busy.\n")
 }
 
@@ -169,7 +169,7 @@ test "the second size is the diagnosis's own, for a pool whose size varied too" 
   expect words_for(with_loads(pool, [95, 5, 0, 0])).contains("any job, 2 would do.")
 }
 
-test "a pool that's waiting on the network, and whose threads come and go" {
+test "a pool on the network is told of its ends, its turnover, what was spare and a size to try" {
   expect words_for(Evidence { ..steady(8, 8, running: 10, network: 790), threads_seen: 9 }) == """
     All or nearly all of its threads were busy in 100% of the samples.
     They spent 98% of their busy time in network waits, on:
@@ -258,12 +258,12 @@ test "a pool that hardly wants a processor is healthy on a busy machine, as on a
     == "healthy. Suggested size: 200, the most that it had."
 }
 
-test "such a pool can be oversized" {
+test "a pool that hardly wants a processor can be oversized" {
   pool = steady(200, 16, running: 4, queued: 12, network: 1584)
   expect outcome(pool) == "oversized. Suggested size: 20, down from 200."
 }
 
-test "such a pool can be unevenly loaded" {
+test "a pool that hardly wants a processor can be unevenly loaded" {
   pool =
     with_loads(steady(8, 2, running: 3, queued: 12, network: 185), [100, 100, 0, 0, 0, 0, 0, 0])
   expect outcome(pool) == "unevenly loaded. Suggested size: 8, as it is."
@@ -280,7 +280,7 @@ test "a pool can be waiting for a processor once it wants one for a tenth of its
   expect outcome(pool) == "waiting for a processor. Suggested size: 19, down from 20."
 }
 
-test "so can an almost idle pool, if a processor is all that it wants" {
+test "an almost idle pool can be waiting for a processor, if that's all that it wants" {
   pool = steady(300, 6, running: 2, queued: 19)
   expect outcome(pool, 150) == "waiting for a processor. Suggested size: 300, as it is."
 }
@@ -297,7 +297,7 @@ test "a saturated pool with none to spare is told that its largest size is the m
   expect outcome(pool) == "saturated. Suggested size: 9, the most that it had."
 }
 
-test "a saturated pool that mostly waits, and may be queuing unseen too, is told of the second" {
+test "a saturated pool that may be queuing unseen is told so, even if it mostly waits too" {
   pool = Evidence { ..steady(16, 16, running: 70, queued: 90, blocked: 1300), runnable: 300 }
   expect outcome(pool, 300)
     == "saturated. Suggested size: 16, since its threads may be queuing unseen. Try a shorter interval."

@@ -143,7 +143,8 @@ test "a worker that calls exec doesn't bring its past to the main thread" with s
   })
 }
 
-test "nor does a starved worker, which has hardly run" with scenarios {
+test "a starved worker that calls exec doesn't bring its past waits to the main thread"
+    with scenarios {
   with_machine(() => {
     write_server()
     write_thread(8, "worker-1", "S", running: 5ms, queued: 9s)

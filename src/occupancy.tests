@@ -17,7 +17,7 @@ test "a sample with no members counts as idle, but has no size" {
 
 type Few = Int where 0 <= it <= 4
 
-test "agrees with a plain list of the samples" (samples: List<(Few, Few)>) {
+test "an occupancy agrees with a plain list of the samples" (samples: List<(Few, Few)>) {
   var occupancy = Occupancy()
   for (busy, idle) in samples { occupancy.add(Headcount { members: busy + idle, busy }) }
 

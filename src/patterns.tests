@@ -10,7 +10,7 @@ test "the whole name has to match, and no byte of it counts twice" {
   expect not matches("io*io", "io")
 }
 
-test "every other character stands for itself, and case matters" {
+test "every character but a star stands for itself, and case matters" {
   (pattern, other) = each(
     ("io", "IO"),
     ("io-?", "io-1"),
@@ -49,7 +49,10 @@ table Letter | byte: u8 {
 
 fn spelled(letters: [Letter?]) -> List<u8> { letters.filter_map(letter => letter?.byte) }
 
-test "agrees with trying every run for every star" (pattern: [Letter?; 8], name: [Letter?; 10]) {
+test "matching agrees with trying every run for every star" (
+  pattern: [Letter?; 8],
+  name: [Letter?; 10],
+) {
   expect matches(spelled(pattern).utf8_lossy(), spelled(name))
     == matches_slowly(spelled(pattern), spelled(name))
 }

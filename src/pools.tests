@@ -34,7 +34,7 @@ test "members are told apart by the number at the end" {
     == "pool-1-thread-*=2, pool-2-thread-*=1"
 }
 
-test "a number elsewhere counts too, however much of the name it pushes out" {
+test "a member's number can be anywhere, however much of the name it pushes out" {
   expect pools_of(["1_scheduler", "12_scheduler", "1_aux"]) == "*_scheduler=2, *_aux=1"
   expect pools_of(["9_dirty_io_scheduler", "10_dirty_io_scheduler", "100_dirty_io_scheduler"])
     == "*_dirty_io_sche=3"
@@ -86,7 +86,7 @@ test "the main thread is apart from the threads that inherited its name" {
     == "python3 (main)=1, python3=2, (unnamed)=1"
 }
 
-test "and from those that have the name of its pool, which stays with whoever had it first" {
+test "the main thread is apart from its pool's namesakes, and whoever had the name first keeps it" {
   both = [named(2, "app (main)"), named(1, "app")]
   expect summary(both) == "app (main) (namesake)=1, app (main)=1"
 

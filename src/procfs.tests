@@ -128,7 +128,7 @@ test "a call that's forbidden, missing or not understood is unseen" {
   expect states() == [:asleep, :unseen]
 }
 
-test "so is every call on an unfamiliar machine, which an older kernel names only by uname" {
+test "every call is unseen on an unfamiliar machine, which an older kernel names only by uname" {
   put_server()
   put("/proc/sys/kernel/arch", "s390x\n")
   expect states() == [:unseen, :unseen]
@@ -142,7 +142,7 @@ test "so is every call on an unfamiliar machine, which an older kernel names onl
 }
 
 // An ending thread's files come to belong to root.
-test "but not that of a thread that wakes or ends while it's read" {
+test "the call of a thread that wakes or ends while it's read isn't taken to be unseen" {
   put_server()
   put("/proc/7/task/8/syscall", "running\n")
   expect states() == [:asleep, :asleep]

@@ -137,7 +137,7 @@ test "whatever the threads do, the printed advice keeps the rules" (phases: List
 
 // The pool "w-*" has three threads in 10 samples, is away for 5, and then has two in 10 more. One
 // of them is always busy, and "late" is only in the last sample.
-test "a whole report" {
+test "a report has a heading, a row for each pool and the sections, in that order" {
   var ran = 0
   samples = List.filled_by(25, round => {
     size = if round < 10 { 3 } else if round < 15 { 0 } else { 2 }
@@ -204,13 +204,13 @@ test "a pool whose threads end before their waits are reported isn't advised to 
   )
 }
 
-test "nor is such a pool advised to grow to the size of a burst" {
+test "a pool that may be queuing unseen isn't advised to grow to the size of a burst" {
   asleep = each(0, 1)  // With none it's saturated, and with one it's healthy.
   output = report_on_jobs(4, burst: 30, asleep: asleep)
   expect output.contains(no_size) and not output.contains("Suggested size")
 }
 
-test "nor is it cut below its peak, so it gets no size" {
+test "a pool that may be queuing unseen isn't cut below its peak, so it gets no size" {
   output = report_on_jobs(2, burst: 6)
   expect output.contains(
     "\njob   2 (2-6)  2.20     6     0.02    0.00     0.00          -  saturated\n"
@@ -219,7 +219,7 @@ test "nor is it cut below its peak, so it gets no size" {
   expect not output.contains("Suggested size") and not output.contains("A diagnosis takes")
 }
 
-test "but if its waits are reported, it's held to its usual size" {
+test "a pool of short jobs whose waits are reported is held to its usual size" {
   output = report_on_jobs(2, burst: 6, waited: 50ms)
   expect output.contains(" 2  waiting for a processor\n")
   expect output.contains("Suggested size: 2, as it is.\n")
@@ -352,7 +352,7 @@ test "a pool with two of four on the network is saturated" {
   expect output.contains("had 2.00 to spare.\n  Suggested size: 6, up from 4.\n  Samples, by")
 }
 
-test "with three it's waiting on the network, and may try more if there are processors for them" {
+test "a pool with three of four on the network is waiting on it, and may try more if there's room" {
   watch = watch_pool(4, (_, at) => spinning_first(1, at))
   output = render(watch, 400, Map.of_pairs([("db-*", 300)]))
   expect row(output, "db-*") == "4 4.00 4 1.00 0.00 3.00 4 waiting on the network"

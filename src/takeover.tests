@@ -22,7 +22,7 @@ fn is_takeover(before: [(Int, Size, Size)], after: [(Int, Size, Size)]) -> Bool 
   sample.threads.any(thread => thread.id.taken_over is not none)
 }
 
-test "it's a takeover if the other threads have ended and the main one's totals jump" {
+test "the main thread is taken over if the others have ended and its totals jump" {
   before: List<(Int, Size, Size)> = [(1, 50, 50), (2, 900_000, 0)]
   expect is_takeover(before, [(1, 110_051, 50), (3, 0, 0)])
   expect is_takeover(before, [(1, 49, 50)])

@@ -20,7 +20,7 @@ test "any bytes can be a name" (name: List<u8>) {
   expect parse_stat(concat(["7 (", name, ") ", real_fields]))?.name == name
 }
 
-test "damaged files don't panic" (text: List<u8>) {
+test "damaged stat and schedstat files don't panic" (text: List<u8>) {
   _ = parse_stat(text)
   _ = parse_stat(concat(["7 (a) ", text]))
   _ = parse_schedstat(text)

@@ -98,7 +98,9 @@ table Activity | state: State              | is_busy: Bool {
   resting      | :asleep                   | false
 }
 
-test "agrees with a plain model as threads come, go and are renamed" (rounds: List<[Step?; 3]>) {
+test "a pool's evidence agrees with a plain model as threads come, go and are renamed" (
+  rounds: List<[Step?; 3]>,
+) {
   var totals = [Times {}; 3], samples = List<List<Thread>>()
   for round in rounds {
     var threads = List<Thread>()
@@ -175,7 +177,7 @@ test "a pool whose members' numbers weren't cut off keeps its name at any size" 
 }
 
 // Until then, nothing tells "pool-1-worker-t" from a member such as "shard-1-compact".
-test "any other cut name gets a pool of its own from when it's first shared" {
+test "a cut name that may have a member's number gets its own pool from when it's first shared" {
   lone: List<Str> = ["pool-1-worker-thread-1"]
   both = lone + ["pool-1-worker-thread-2"]
   expect pools_over([lone, both, lone, both, lone])

@@ -80,7 +80,8 @@ test "each kind of network wait goes to its own other end" with scenarios {
 }
 
 // Every inode but the UDP socket's is also a TCP connection's, so it can't be what rules them out.
-test "every other sleep is idle" with scenarios {
+test "a sleep that isn't on a TCP connection or in a poll of one descriptor is idle"
+    with scenarios {
   with_machine(() => {
     write_server()
     for at in 0..4 {

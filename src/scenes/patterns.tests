@@ -79,7 +79,8 @@ test "a pattern that matches nothing has a line in the heading, and no other eff
   })
 }
 
-test "it has just one line, before any warning, and can't send control characters" with scenarios {
+test "an unmatched pattern has just one line, before any warning, with no control characters"
+    with scenarios {
   with_machine(() => {
     write_srv(["io-1"])
     write_file("/proc/7/task/7/syscall", "?\n")

@@ -55,7 +55,7 @@ test "a pool doesn't grow onto processors that another process keeps busy" with 
   })
 }
 
-test "nor onto those that it's pinned away from" with scenarios {
+test "a pool doesn't grow onto processors that it's pinned away from" with scenarios {
   with_machine(() => {
     output = checkup_of(
       [:busy, :busy, :busy, :busy, :idle, :idle, :idle, :idle],
@@ -127,7 +127,7 @@ test "a processor that went offline before a pool came isn't spare" with scenari
   })
 }
 
-test "without idle times or a pool's own processors, it has all that the server didn't use"
+test "a pool whose idle processors can't be found out has all that the server didn't use"
     with scenarios {
   with_machine(() => {
     (path, text) = each(

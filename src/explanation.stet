@@ -96,7 +96,7 @@ type Change = already_cut | cut_from_usual | cut_from_latest | unchanged | to_la
 // Places a size beside the pool's usual size and its latest. No two rows overlap, so their order
 // doesn't matter. A pool whose size varied keeps its largest, which is above its usual size but
 // isn't growth.
-table change(beside_usual: Side, beside_latest: Side, is_largest: Bool) -> Change {
+table change_of(beside_usual: Side, beside_latest: Side, is_largest: Bool) -> Change {
   :below        | :at              | _     => :already_cut
   :below        | :below or :above | _     => :cut_from_usual
   :at or :above | :below           | _     => :cut_from_latest
@@ -107,8 +107,11 @@ table change(beside_usual: Side, beside_latest: Side, is_largest: Bool) -> Chang
 
 const queuing_unseen = "since its threads may be queuing unseen. Try a shorter interval."
 
+const one_main_thread =
+  "since a process has only one main thread. Move work off it, or run more processes."
+
 table why_unchanged(obstacle: Obstacle?) -> Str {
-  some(:one_main_thread) => "since a process has only one main thread. Move work off it, or run more processes."
+  some(:one_main_thread) => one_main_thread
   some(:unseen_queue)    => queuing_unseen
   some(:no_processor)    => "since more threads would only queue for a processor."
   none                   => "as it is."
@@ -131,11 +134,8 @@ fn suggestion(pool: Evidence, found: Diagnosis) -> Text {
   }
 
   size = found.suggested_size else return "No size is suggested, {queuing_unseen}"
-  words: Text = match change(
-    side(size, pool.size),
-    side(size, pool.last_size),
-    size == pool.largest,
-  ) {
+  change = change_of(side(size, pool.size), side(size, pool.last_size), size == pool.largest)
+  words: Text = match change {
     :already_cut => "as it was when last seen."
     :cut_from_usual => "down from {pool.size}."
     :cut_from_latest => "down from {pool.last_size} when it was last seen."

@@ -1,8 +1,7 @@
 // The rules on a pool's waits for a processor, each named as README.md names it.
 //
 // A function whose name ends in `_spec` is the spec of the one without that ending. The program
-// runs the code, and claims use the spec. Neither may call the other, or one slip would change
-// both.
+// runs the code, and claims use the spec. Keep them apart, or one slip would change both.
 import ./diagnosis { Verdict }
 import ./evidence { Evidence }
 import ./spare/capacity { Capacity }

@@ -43,7 +43,8 @@ Names, where no pattern takes the thread
   `http-nio-8080-e` is apart from `http-nio-8443-e`. Pools whose names differ only after 15 bytes
   can't be told apart.
 - A longer number pushes more of a name out, so `9_dirty_io_sche` and `10_dirty_io_sch` make one
-  pool, for numbers of up to seven digits. A name that fits several pools joins the first seen.
+  pool, for numbers of up to seven digits (but see README.md's limits). A name that fits several
+  pools joins the first seen.
 - Nothing tells a lone `pool-1-worker-t` from `shard-1-compact`, so its number is taken as the
   member's, in `pool-*-worker-t`. If a second thread gets the same name, both are in
   `pool-1-worker-t` from then on, and earlier samples stay where they were. So `shard-1-compact`
@@ -107,9 +108,9 @@ Diagnoses and sizes
 - An oversized pool has at least two threads to spare. Its average of running and queued threads
   stands in for its peak if that's higher.
 - Where a pool's size varied, "unchanged" means its largest size, and a saturated pool gets at least
-  that. But one that's waiting for a processor, mostly waits or may be queuing unseen is held to the
-  lower of its median and latest sizes, and has no size to try.
-- A pool that gets no size keeps its section.
+  that.
+- A pool that's held gets the size that its diagnosis gives, its median or its latest, whichever is
+  lowest. If it gets no size, it keeps its section.
 - A size that's at least a pool's median, but below its latest size, is "down from 12 when it was
   last seen". The latest size can be from a sample in which it was stopped, and so above its
   largest.

@@ -1,17 +1,24 @@
 # Thread Pool Checkup
 
-Groups a Linux server's threads into pools by their names, samples them for a while, and says which
-pools are saturated, oversized, unevenly loaded, waiting for a processor or waiting on the network.
-Each pool gets a diagnosis, the evidence for it and a suggested size.
+Three hundred threads with numbered names tell a server's owner very little. This Linux program
+groups a running server's threads into pools by their names, and samples them for a while. It then
+says which pools are saturated, oversized, unevenly loaded, waiting for a processor or waiting on
+the network. Each pool gets a diagnosis, the evidence for it and a suggested size.
 
-    stet release -o out/poolcheck     # builds it
-    out/poolcheck PID                 # 100 samples, about 100ms apart
-    out/poolcheck PID -n 600 -i 1s    # ten minutes. Ctrl-C stops early and still reports
-    out/poolcheck PID --pool 'w*-io'  # w1-io, w2-io and so on are one pool
+## A first checkup
+These commands build the program and a stand-in for a server, and check the stand-in. Run them from
+the top of a checkout. They need `stet` and a C compiler.
 
-Run it while the server is under the load that you care about, and with `-i 2s` if it's on
-`nohz_full` processors. It prints a table, and then a section for each pool that isn't a lone
-healthy thread:
+    stet release -o out/poolcheck
+    cc -O1 -pthread -o out/workload test/workload.c
+    out/workload idle 300 db 8 disk 4 shard 8 spin 16 > /dev/null &
+    sleep 2
+    out/poolcheck $!
+    kill $!
+
+The build takes a minute or two, and the checkup about 15 seconds. It prints a table, and then a
+section for each pool that isn't a lone healthy thread. On four processors, the report begins like
+this:
 
     workload (process 7787): 100 samples in 14.0s
     Processors: 3.92 used of 4.00 available
@@ -28,7 +35,7 @@ healthy thread:
     db-*: waiting on the network
       All or nearly all of its threads were busy in 100% of the samples.
       They spent 100% of their busy time in network waits, on:
-        100%  127.0.0.1:5432
+        100%  127.0.0.1:59931
       The processors that it may use had 0.00 to spare.
       Suggested size: 8, as it is.
       If they await replies and the other end can take more, try 12.
@@ -41,6 +48,16 @@ healthy thread:
       Suggested size: 4, down from 16.
       Samples, by how many threads were busy at once:
              16 busy  ########################################   100
+
+## Checking your own server
+Give the program the server's process ID, while the server is under the load that you care about:
+
+    out/poolcheck PID                 # 100 samples, about 100ms apart
+    out/poolcheck PID -n 600 -i 1s    # ten minutes. Ctrl-C stops early and still reports
+    out/poolcheck PID --pool 'w*-io'  # w1-io, w2-io and so on are one pool
+
+You may need to run it as root for it to see network waits. Add `-i 2s` if the server is on
+`nohz_full` processors.
 
 It exits with 0 after a report, 1 if the process can't be sampled, and 2 for a wrong command line.
 
@@ -98,15 +115,20 @@ the last, apart from those in which it's stopped. The heading covers the whole c
 processors are still an average, so a pool that works in bursts may be told to grow onto the time
 between them.**
 
-A pool that's queued for longer than it runs mostly waits, and is never told to grow. But a pool
-*hardly wants a processor* if it wanted one for under a tenth of its busy time, both by the kernel's
-totals and by the states in the samples. Then it's never waiting for a processor, however few are
-spare, and gets the next diagnosis that fits. It neither mostly waits nor may be queuing unseen, and
-it gets at least its peak.
+The rules on waiting use these terms:
 
-Threads that end between samples take their waits with them, so a pool of short-lived ones may be
-queuing unseen. It's never told to grow. If holding it to its size would put it below its peak, and
-it wasn't seen to wait, it has "-" for a size. Try a shorter interval then.
+- A pool *hardly wants a processor* if it wanted one for under a tenth of its busy time, both by the
+  kernel's totals and by the states in the samples. None of the other terms applies to it then. It's
+  never waiting for a processor, however few are spare, so it gets the next diagnosis that fits, and
+  at least its peak.
+- A pool *mostly waits* if it's queued for longer than it runs.
+- It was *seen to wait* if it mostly waits, or is diagnosed as waiting for a processor.
+- It *may be queuing unseen* if the samples found it wanting a processor for much longer than the
+  kernel's totals show. That happens to short-lived threads, since those that end between samples
+  take their waits with them.
+- It's *held* if it was seen to wait or may be queuing unseen, and is then never told to grow. If
+  holding it would put it below its peak, and it wasn't seen to wait, it has "-" for a size. Try a
+  shorter interval then.
 
 NOTES.md has the finer rules, and those for names.
 
@@ -133,17 +155,52 @@ is traced. Calls are understood for 64-bit programs on x86, Arm and RISC-V, and 
 5.14 on. Otherwise the checkup still succeeds, and those threads count as idle. Their pools have "-"
 under NETWORK, and the heading says so.
 
+## Limits
+These four are known bugs:
+
+- A pool can be split if a longer number pushes out all the rest of its threads' names, as with
+  `async-worker[10`. `--pool 'async-worker*'` joins it.
+- If the checkup itself is suspended, one sample can decide a pool's share of network waits, with no
+  warning.
+- Different names that aren't UTF-8 can share a pool.
+- Network waits may be unseen in a statically linked server whose stacks are at low addresses.
+  Running as root doesn't help then, though the warning suggests it.
+
+These follow from the rules, but can mislead:
+
+- Threads that never end can be taken to be queuing unseen if they run in very short bursts, as when
+  they call fsync in a loop. Their pool may then be held in one checkup, and told to grow in the
+  next.
+- A pool that's waiting for a processor keeps a thread for each of the server's processors, and not
+  just its own. So four threads that are pinned to one processor of four get "4, as it is".
+- Threads that await replies in `select` or on Unix sockets look idle, so their pool can be called
+  oversized, with a warning only about locks.
+- A pool whose threads are all replaced every few seconds isn't found to be unevenly loaded, and can
+  be called oversized instead.
+- A thread that ends while a sample is being taken isn't in it, so a pool of very short-lived
+  threads looks smaller than it is.
+- A starved server starves the checkup too, which prints nothing meanwhile. Against 1,000 spinning
+  threads on four processors, 20 samples took three minutes. The suggested size also drifts up, to
+  10 in that case.
+
 ## What's proved and what's tested
+You can rely on these things, because they're proved. Every thread in a sample is in exactly one
+pool, and renaming a thread never gets its time counted twice. A pool that mostly waits for a
+processor is never told to grow. No pool is cut below the most threads that a sample found busy in
+it, unless it was seen to wait. Fewer than 20 samples give no diagnosis. The compiler also checks
+that the program changes no file, signals nothing and makes no connection.
+
+The proofs take the samples as given, so reading them from Linux and telling one thread from another
+are only tested. So are which names make a pool, most of the choice among diagnoses, the exact sizes
+and most of the report's words. The rest of this section gives the details.
+
+### Proved
 The proofs begin with the samples, as they were read, and end with each pool's diagnosis and sizes.
 Some figures that the rules use are only tested: how long a pool was watched, its largest size, how
 often it was full, and how many processors were spare.
 
-Two terms are used below. A pool was *seen to wait* if it's diagnosed as waiting for a processor, or
-its threads were queued for longer than they ran. It *may be queuing unseen* if the samples found it
-wanting a processor for much longer than the kernel's totals show (NOTES.md says when). Neither is
-ever said of a pool that hardly wants a processor.
+These are about what's counted:
 
-Proved:
 - **One pool for each thread.** A sample has no thread twice, and each of its threads is in exactly
   one pool. Every pool of every sample is judged once.
 - **Just the right threads in a pattern's pool.** Names are matched by the rule on `*` above. In
@@ -163,6 +220,9 @@ Proved:
 - **Each network wait counted once.** A sample counts a thread as busy in one way at most. A pool's
   count for each other end is just the number of waits that the samples found on it, and those
   counts add up to all of its waits. Ranking and printing them is only tested.
+
+These are about diagnoses and sizes:
+
 - **When a pool is waiting on the network.** It gets that diagnosis just if it was full in at least
   half of the samples, and spent over half of its busy time in network waits. It then keeps its
   largest size, unless the next rule holds it back. No other pool gets a size to try.
@@ -194,6 +254,9 @@ Proved:
 - **When there's no size.** A diagnosis comes without a size just if the pool may be queuing unseen,
   wasn't seen to wait, and has a PEAK above its median size or its latest. It then has no other size
   either. That PEAK isn't too high is only tested.
+
+These are about what's printed:
+
 - **The size shown.** A pool's row and its "Suggested size" line have the size that was decided on.
   With no size, they have "-" and "No size is suggested". A pool with no diagnosis has "-" too, and
   no section.
@@ -202,11 +265,15 @@ Proved:
 - **The most is the most.** That line goes on with "the most that it had" only if the size is the
   pool's largest.
 
-The compiler checks that it changes no file, starts or signals no program, and makes no connection.
-It can read only /proc, the list of online processors and /sys/fs/cgroup, which is also checked at
-run time. So are overflows and the ranges of numbers, such as that a second size is at least 1.
+### Checked by the compiler or at run time
+The compiler checks that the program changes no file, starts or signals no other program, and makes
+no connection. It can read only /proc, the list of online processors and /sys/fs/cgroup, which is
+also checked at run time. So are overflows and the ranges of numbers, such as that a second size is
+at least 1.
 
-Only tested:
+### Only tested
+Tests cover these jobs, and no proof does:
+
 - Reading /proc, timing the samples, and telling when the process has ended.
 - Which sleeps are network waits, their other ends, and noticing when they can't be seen.
 - That finding them reads none of the server's memory or traffic, which /proc could also reach.
@@ -226,4 +293,5 @@ Only tested:
 test/live.sh tries the built program on real threads. slow/renames.sh, which is run by hand, checks
 that its cost stays in step with the samples while threads keep taking new names. Processor quotas
 are tested only on simulated cgroup files, and the calls of Arm and RISC-V only against the numbers
-in the kernel's headers.
+in the kernel's headers. It hasn't been tried on a real machine with a hidden /proc/stat or
+`nohz_full` processors, or on a server in another namespace.
